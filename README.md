@@ -1,0 +1,3 @@
+# One Spoken Rename
+
+Carries a dictated list of renames through a mixed-language project.

@@ -1,0 +1,103 @@
+// Reads a dictated list, such as "rename customer id to client id and cart to basket".
+import unicode
+
+// A name as it was spoken, in lower-case words.
+pub type Name = List<Text> where it.size > 0
+
+// `is_forced` is set by "anyway", which accepts a new name that the project already uses.
+pub data Rename { from: Name, to: Name, is_forced: Bool = false }
+
+pub fn Rename.spoken(self) -> Text { "{@from.join(" ")} to {@to.join(" ")}" }
+
+// Each case holds the words that it's about.
+pub type Misheard =
+  | nothing
+  | not_a_word(Text)
+  | not_a_rename(Text)
+  | ambiguous(Text)
+  | starts_with_digit(Text)
+  | same_name(Text)
+  | renamed_twice(Text)
+
+pub fn Misheard.spoken(self) -> Text {
+  match self {
+    :nothing => "I heard no renames. Say an old name, then to, then a new name."
+    :not_a_word(word) => "I can't spell {word}. Use only letters and digits."
+    :not_a_rename(words) => "I heard {words}. Say an old name, then to, then a new name."
+    :ambiguous(words) => "I heard {words}. Say literal to where to is part of a name."
+    :starts_with_digit(name) => "The name {name} starts with a digit."
+    :same_name(name) => "I heard {name} as both the old name and the new name."
+    :renamed_twice(name) => "I heard two different renames of {name}."
+  }
+}
+
+// A word that follows "literal" is part of a name, whatever else it could mean.
+data Word { text: Text, is_literal: Bool }
+
+fn Word.means(self, keyword: Str) -> Bool { not @is_literal and @text == keyword }
+
+const sentence_breaks = ascii_set(",.;!?\n")
+
+// Splits the dictation into the words of each rename.
+fn clauses(dictation: Str) -> List<List<Word>> {
+  var found = List<List<Word>>()
+  for sentence in unicode.lower(dictation).split_in(sentence_breaks) {
+    var words = List<Word>()
+
+    // Dictation software hyphenates some phrases by itself.
+    for text in sentence.replace("-", " ").words() {
+      if not text.chars.all(c => unicode.is_letter(c) or c.is_digit()) {
+        fail Misheard.not_a_word(text)
+      }
+
+      is_literal = words.last() is some(last) and last.means("literal")
+      if is_literal { _ = words.pop() }
+      words.push(Word { text, is_literal })
+    }
+
+    for clause in words.split_where(word => word.means("and") or word.means("then")) {
+      if not clause.is_empty() { found.push(copy clause) }
+    }
+  }
+
+  found
+}
+
+fn joined(words: [Word]) -> Text { words.map(word => word.text).join(" ") }
+
+fn parse_name(words: [Word], clause: [Word]) -> Name {
+  name = Name.of(words.map(word => word.text)) else fail Misheard.not_a_rename(joined(clause))
+  if name[0].get(0) is some('0'..='9') { fail Misheard.starts_with_digit(joined(words)) }
+  name
+}
+
+fn parse_rename(clause: [Word]) -> Rename {
+  var words = clause
+  if words.first() is some(first) and first.means("rename") { words = words[1..] }
+  is_forced = words.last() is some(last) and last.means("anyway")
+  if is_forced { words = words[..words.size - 1] }
+
+  if words.count(word => word.means("to")) > 1 { fail Misheard.ambiguous(joined(clause)) }
+  at = words.find_where(word => word.means("to")) else fail Misheard.not_a_rename(joined(clause))
+  from = parse_name(words[..at], clause)
+  to = parse_name(words[at + 1..], clause)
+  if from == to { fail Misheard.same_name(from.join(" ")) }
+  Rename { from, to, is_forced }
+}
+
+// Fails if any part is unclear, so that a misheard list changes nothing.
+pub fn parse(dictation: Str) -> List<Rename> {
+  var renames = List<Rename>()
+  for clause in clauses(dictation) {
+    rename = parse_rename(clause)
+    if renames.has(rename) { continue }
+    if renames.any(earlier => earlier.from == rename.from) {
+      fail Misheard.renamed_twice(rename.from.join(" "))
+    }
+
+    renames.push(rename)
+  }
+
+  if renames.is_empty() { fail Misheard.nothing }
+  renames
+}

@@ -1,0 +1,65 @@
+fn heard(dictation: Str) -> List<Text> { parse(dictation).map(rename => rename.spoken()) }
+
+test "a list may be joined by words, punctuation or lines" {
+  joint = each(" and ", " then ", ", and then ", ". Rename ", ";", "\r\n")
+  expect heard("Rename Customer ID to client-id{joint}cart to basket.")
+    == ["customer id to client id", "cart to basket"]
+}
+
+test "literal makes a keyword part of a name" {
+  expect parse("time literal to live to drag literal and drop literal anyway")
+    == [Rename { from: ["time", "to", "live"], to: ["drag", "and", "drop", "anyway"] }]
+  expect heard("literal literal to literal rename") == ["literal to rename"]
+  expect heard("rename rename count to string literal") == ["rename count to string literal"]
+}
+
+test "anyway forces only its own rename" {
+  expect parse("a to b anyway and c to d").map(rename => rename.is_forced) == [true, false]
+}
+
+test "a rename that's said twice counts once" { expect heard("a to b, a to b") == ["a to b"] }
+
+test "an unclear list is refused whole" {
+  expect parse(" , and ") fails :nothing
+  expect parse("a to b and cart") fails :not_a_rename("cart")
+  expect parse("a to") fails :not_a_rename("a to")
+  expect parse("rename to b") fails :not_a_rename("rename to b")
+  expect parse("time to live to lifetime") fails :ambiguous("time to live to lifetime")
+  expect parse("a to 2 b") fails :starts_with_digit("2 b")
+  expect parse("a to user's") fails :not_a_word("user's")
+  expect parse("Cart to cart") fails :same_name("cart")
+  expect parse("a to b, a to c") fails :renamed_twice("a")
+}
+
+table Token | text: Str {
+  a         | "a"
+  umlaut    | "Ü"
+  digit     | "2"
+  to        | "to"
+  joint     | "and"
+  literal   | "literal"
+  rename    | "rename"
+  anyway    | "anyway"
+}
+
+test "any two names can be said, with literal before each word" (
+  from: List<Token>,
+  to: List<Token>,
+) {
+  say = (
+    ["x"] + from.map(token => "literal {token.text}"),
+    ["y"] + to.map(token => "literal {token.text}"),
+  )
+  expect parse("{say.0.join(" ")} to {say.1.join(" ")}") == [
+    Rename {
+      from: ["x"] + from.map(token => unicode.lower(token.text)),
+      to: ["y"] + to.map(token => unicode.lower(token.text)),
+    },
+  ]
+}
+
+test "any text is understood or refused" (text: Text, tokens: List<Token>) {
+  dictation = each(text, tokens.map(token => token.text).join(" "))
+  renames = parse(dictation) catch _ { return }
+  expect renames.all(rename => rename.from != rename.to)
+}
