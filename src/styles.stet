@@ -1,0 +1,102 @@
+// Spells a spoken name in each naming style, and finds a spelling in a file.
+import json { Json }
+import unicode
+import ./dictation { Name, Rename }
+
+// How a word is written. `:go_title` writes an initialism, such as ID, in capitals.
+pub type Casing = lower | upper | title | go_title
+
+pub table Style | separator: Str | first: Casing | rest: Casing {
+  snake         | "_"            | :lower        | :lower
+  screaming     | "_"            | :upper        | :upper
+  kebab         | "-"            | :lower        | :lower
+  camel         | ""             | :lower        | :title
+  pascal        | ""             | :title        | :title
+  go_camel      | ""             | :lower        | :go_title
+  go_pascal     | ""             | :go_title     | :go_title
+}
+
+pub Style is Json
+
+const go_initialisms: List<Text> = [
+  "api", "ascii", "cpu", "css", "db", "dns", "eof", "html", "http", "https", "id", "ip", "json",
+  "rpc", "sql", "ssh", "tcp", "tls", "ttl", "udp", "ui", "uri", "url", "utf8", "uuid", "xml",
+]
+
+fn capitalized(word: Str) -> Text {
+  var text = ""
+  for c in word.chars {
+    text.push_char(if text.is_empty() { unicode.title_char(c) } else { c })
+  }
+
+  text
+}
+
+fn Casing.write(self, word: Str) -> Text {
+  match self {
+    :lower => word
+    :upper => unicode.upper(word)
+    :title => capitalized(word)
+    :go_title => if go_initialisms.has(word) { unicode.upper(word) } else { capitalized(word) }
+  }
+}
+
+pub fn Style.spell(self, name: Name) -> Text {
+  ([@first.write(name[0])] + name[1..].map(word => @rest.write(word))).join(@separator)
+}
+
+pub data Spelling is Json { style: Style, from: Text, to: Text }
+
+// A one-word name looks the same in several styles, and then the first of them decides.
+pub fn spellings(rename: Rename, styles: [Style]) -> List<Spelling> {
+  var found = List<Spelling>()
+  for style in styles {
+    spelling = Spelling { style, from: style.spell(rename.from), to: style.spell(rename.to) }
+    if not found.any(earlier => earlier.from == spelling.from) { found.push(spelling) }
+  }
+
+  // "Line 1" and "line1" are the same name in some styles.
+  found.filter(spelling => spelling.from != spelling.to)
+}
+
+// A byte that isn't UTF-8 counts as a letter, which is what it usually is in an older encoding.
+fn is_name_char_at(text: [u8], at: Int) -> Bool {
+  if not (0 <= at < text.size) { return false }
+  (c, _) = text.decode_char(at) else return true
+  c == '_'
+    or unicode.is_letter(c)
+    or unicode.is_digit(c)
+    or unicode.category(c) is :nonspacing_mark | :spacing_mark
+}
+
+fn is_name_char_before(text: [u8], end: Int) -> Bool {
+  for at in reverse max(end - 4, 0)..end {
+    if text.decode_char(at) is some((_, size)) and at + size == end {
+      return is_name_char_at(text, at)
+    }
+  }
+
+  end > 0
+}
+
+fn is_whole_name(text: [u8], start: Int, end: Int, hyphens_join: Bool) -> Bool {
+  from = if hyphens_join and text.get(start - 1) is some('-') { start - 1 } else { start }
+  to = if hyphens_join and text.get(end) is some('-') { end + 1 } else { end }
+  not is_name_char_before(text, from) and not is_name_char_at(text, to)
+}
+
+// Returns each place where `name` stands whole, and not as a part of a longer name. In a language
+// that has kebab case, a hyphen between two words makes them one name.
+pub fn find_name(text: [u8], name: Str, styles: [Style]) -> List<Size> {
+  require not name.is_empty()
+
+  hyphens_join = styles.has(:kebab)
+  var found = List<Size>(), from = 0
+  while text[from..].find_bytes(name) is some(offset) {
+    start = from + offset
+    if is_whole_name(text, start, start + name.size, hyphens_join) { found.push(start) }
+    from = start + 1
+  }
+
+  found
+}

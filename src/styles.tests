@@ -1,0 +1,58 @@
+fn pairs(said: Str, styles: [Style]) -> List<Text> {
+  spellings(dictation.parse(said)[0], styles).map(spelling => "{spelling.from} {spelling.to}")
+}
+
+test "a name is spelled in each style" {
+  expect Style.all.map(style => style.spell(["http", "customer", "id"])) == [
+    "http_customer_id",
+    "HTTP_CUSTOMER_ID",
+    "http-customer-id",
+    "httpCustomerId",
+    "HttpCustomerId",
+    "httpCustomerID",
+    "HTTPCustomerID",
+  ]
+  expect Style.pascal.spell(["größe", "über", "2"]) == "GrößeÜber2"
+}
+
+test "the first style decides how a one-word name grows" {
+  expect pairs("user to account holder", [:snake, :camel, :pascal])
+    == ["user account_holder", "User AccountHolder"]
+  expect pairs("user to account holder", [:camel, :snake]) == ["user accountHolder"]
+}
+
+test "a spelling that wouldn't change is left out" {
+  expect pairs("line 1 to line1", [:camel, :snake]) == ["line_1 line1"]
+}
+
+test "only whole names are found" {
+  expect find_name("cart carts my_cart $cart cart2 (cart)", "cart", [:snake]) == [0, 20, 32]
+  expect find_name("écart carté cart\u{301}", "cart", [:snake]) == []
+  expect find_name("\u{feff}cart “cart”", "cart", [:snake]) == [3, 11]
+  expect find_name(concat([[0xe9], "cart cart", [0xe9], " cart"]), "cart", [:snake]) == [12]
+  expect find_name("", "cart", [:snake]) == []
+}
+
+test "a hyphen joins names only where there's kebab case" {
+  text = "user-select end-user --user user-"
+  expect find_name(text, "user", [:kebab]) == [23, 28]
+  expect find_name(text, "user", [:snake]) == [0, 16, 23, 28]
+}
+
+table Piece | text: Str {
+  a         | "a"
+  joint     | "_"
+  space     | " "
+  dot       | "."
+}
+
+test "it finds what splitting the text into words finds" (pieces: List<Piece>) {
+  text = pieces.map(piece => piece.text).join("")
+  var expected = List<Size>(), at = 0
+  for word in text.replace(".", " ").split(' ') {
+    if word == "a_a" { expected.push(at) }
+    at += word.size + 1
+  }
+
+  expect find_name(text, "a_a", [:snake]) == expected
+}
