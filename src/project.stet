@@ -1,0 +1,94 @@
+// Reads the project's files, and replaces one without losing a change of the user's.
+import glob
+import io
+import tasks
+import ./config { Config }
+
+// Where this program keeps its own files.
+pub const state_folder = ".spoken-rename"
+
+const draft = ".spoken-rename/draft"
+
+// A file as it was read. `helpers` are the positions of those that handle it. `stat` shows a file
+// that was rewritten with the same bytes, of which a helper may have seen only a part.
+pub data Source { bytes: List<u8>, stat: io.Stat, helpers: List<Size> }
+
+// Every file that some helper handles, by its path.
+pub type Sources = Map<Text, Source>
+
+fn skip_rules(root: io.Folder, settings: Config) -> glob.Gitignore {
+  ignored = root.read(".gitignore") catch io.Error { reason: :missing | :link, .. } { [] }
+
+  // A later rule wins, so the settings can bring back anything but the last two.
+  rules = [ignored.utf8_lossy(), ".*"] + settings.skip + [".git", state_folder]
+  glob.parse_gitignore(rules.join("\n"))
+}
+
+// Follows no link. Fails if something can't be read, since a rename would then miss it.
+pub fn scan(root: io.Folder, settings: Config) -> Sources {
+  skipped = skip_rules(root, settings)
+  handled = settings.helpers.map(helper => helper.patterns())
+  entries = root.walk(
+    enter: folder => not skipped.ignores(folder, true),
+    on_failure: (_, e) => if e.reason is not :missing { fail e },
+  )
+
+  var sources = Sources()
+  for entry in entries {
+    if entry.stat.kind is not :file or skipped.ignores(entry.name, false) { continue }
+
+    var helpers = List<Size>()
+    for at, patterns in handled {
+      if patterns.any(pattern => pattern.matches(entry.name)) { helpers.push(at) }
+    }
+
+    if helpers.is_empty() { continue }
+
+    bytes = contents(root, entry.name) else continue
+    sources[entry.name] = Source { bytes, stat: entry.stat, helpers }
+  }
+
+  sources
+}
+
+// Returns none if there's no regular file at that path any more.
+pub fn contents(root: io.Folder, path: Str) -> List<u8>? {
+  root.read(path) catch io.Error {
+    reason: :missing | :link | :is_folder | :not_folder | :not_file,
+    ..,
+  } {
+    return none
+  }
+}
+
+// Replaces the file if it still holds `expected`, and returns whether it did. The caller has to
+// hold the project's lock.
+pub fn replace_if_unchanged(root: io.Folder, path: Str, expected: [u8], bytes: [u8]) -> Bool {
+  // A cancel between the two swaps would strand the user's version in the draft.
+  tasks.uncanceled(forever, () => {
+    if not holds(root, path, expected) { return false }
+    root.remove(draft, durable: false)
+    root.stage(path, bytes, at: draft)
+    is_replaced = holds(root, path, expected) and swap_in_draft(root, path, expected)
+    root.remove(draft, durable: false)
+    is_replaced
+  })
+}
+
+fn holds(root: io.Folder, path: Str, expected: [u8]) -> Bool {
+  contents(root, path) is some(bytes) and bytes == expected
+}
+
+// An editor may save between the last look at a file and its replacement. A swap keeps what was
+// there, so such a save can be seen and put back.
+fn swap_in_draft(root: io.Folder, path: Str, expected: [u8]) -> Bool {
+  is_swapped = root.swap(draft, path) catch io.Error { reason: :missing, .. } { return false }
+  if not is_swapped {
+    root.rename(draft, path)  // This disk can't swap.
+    return true
+  }
+
+  if holds(root, draft, expected) { return true }
+  root.rename(draft, path)
+  false
+}

@@ -1,0 +1,55 @@
+import file_details
+import system { FakeDisk }
+import ./config { Helper }
+
+const settings = Config {
+  helpers: [
+    Helper { name: "python", files: ["*.py"], styles: [:snake], command: none },
+    Helper { name: "text", files: ["*.py", "docs/**"], styles: [:snake], command: none },
+  ],
+  check: ["true"],
+  skip: ["vendor/", "!.tools"],
+}
+
+fn project_with(paths: [Str]) -> io.Folder {
+  for path in paths { Fs.files[path] = copy "old".bytes }
+  io.make_folders(".spoken-rename")
+  io.Folder.open_to_edit(".")
+}
+
+with Fs, Disk, FileInfo, FileControl = FakeDisk.new()
+
+test "a scan finds the helpers' files, and none that are skipped or linked" {
+  root = project_with([
+    ".git/a.py", ".tools/a.py", ".venv/a.py", "a.py", "a.txt", "build/a.py", "docs/a.txt",
+    "src/vendor/a.py",
+  ])
+  io.save(".gitignore", "build/")
+  file_details.make_symlink("a.py", "link.py")
+  expect scan(root, settings).map((path, source) => "{path} {source.helpers}")
+    == [".tools/a.py [0, 1]", "a.py [0, 1]", "docs/a.txt [1]"]
+}
+
+test "a file that can't be read fails the scan" {
+  root = project_with(["a.py"])
+  Fs.denied = ["a.py"]
+  expect scan(root, settings) fails io.Error { reason: :denied, .. }
+}
+
+test "only a file that holds what's expected is replaced" {
+  root = project_with(["a.py"])
+  expect not replace_if_unchanged(root, "a.py", "other", "new")
+  expect not replace_if_unchanged(root, "gone.py", "old", "new")
+  expect root.read("a.py") == "old".bytes and not root.exists("gone.py")
+
+  expect replace_if_unchanged(root, "a.py", "old", "new")
+  expect root.read("a.py") == "new".bytes and root.list_names(state_folder) == []
+}
+
+test "a save that comes after the last look is put back" {
+  root = project_with(["a.py"])
+  root.stage("a.py", "new", at: draft)
+  root.save("a.py", "the user's")
+  expect not swap_in_draft(root, "a.py", "old")
+  expect root.read("a.py") == "the user's".bytes
+}
