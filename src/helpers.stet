@@ -1,0 +1,113 @@
+// Asks the language helpers for edits, all at once, and checks what they answer.
+import json { Json }
+import tasks
+import ./config { Helper }
+import ./dictation { Rename }
+import ./edits { Edit, Excerpt }
+import ./programs
+import ./project { Source, Sources }
+import ./styles { Spelling }
+
+// README.md describes these for the people who write helpers.
+pub data Question is Json { renames: List<AskedRename>, files: List<Text> }
+pub data AskedRename is Json { id: Size, spellings: List<Spelling> }
+pub data Reply is Json { edits: List<RepliedEdit>, collisions: List<RepliedCollision> = [] }
+pub data RepliedEdit is Json { rename: Size, file: Text, start: Size, from: Excerpt, to: Text }
+pub data RepliedCollision is Json { rename: Size, file: Text }
+
+// What the helpers said about one version of a file. `collisions` are the renames that one of them
+// refused there.
+pub data Answer { source: Source, edits: List<Edit> = [], collisions: List<Size> = [] }
+
+pub type Answers = Map<Text, Answer>
+
+pub table Trouble | spoken: Str {
+  not_started     | "couldn't be started"
+  failed          | "failed"
+  malformed       | "gave an answer that I can't read"
+  not_asked       | "answered something that I didn't ask"
+  misplaced       | "gave an edit that doesn't fit its file"
+}
+
+// `helper` is a position in the settings.
+pub data HelperFailed { helper: Size, trouble: Trouble }
+
+// The built-in helper, which renames every whole name, in code, strings and comments alike.
+pub fn match_names(question: Question, helper: Helper, sources: Sources) -> Reply {
+  var reply = Reply { edits: [] }
+  for file in question.files {
+    for rename in question.renames {
+      for Spelling { from, to, .. } in rename.spellings {
+        for start in styles.find_name(sources[file].bytes, from, helper.styles) {
+          reply.edits.push(RepliedEdit { rename: rename.id, file, start, from, to })
+        }
+      }
+    }
+  }
+
+  reply
+}
+
+fn RepliedEdit.in_file(self) -> Edit {
+  Edit { rename: @rename, start: @start, from: @from, to: @to }
+}
+
+fn find_trouble(reply: Reply, question: Question, sources: Sources) -> Trouble? {
+  files = Set.of(question.files)
+  rename_count = question.renames.size
+  if reply.edits.any(each => each.rename >= rename_count or not files.has(each.file))
+      or reply.collisions.any(each => each.rename >= rename_count or not files.has(each.file)) {
+    return :not_asked
+  }
+
+  if reply.edits.all(each => each.in_file().fits(sources[each.file].bytes)) {
+    none
+  } else {
+    :misplaced
+  }
+}
+
+fn ask(at: Size, helper: Helper, renames: [Rename], sources: Sources) -> Reply {
+  var question = Question {
+    renames: [],
+    files: sources.filter_map((path, source) => if source.helpers.has(at) { path } else { none }),
+  }
+
+  if question.files.is_empty() { return Reply { edits: [] } }
+  for id, rename in renames {
+    question.renames.push(AskedRename { id, spellings: styles.spellings(rename, helper.styles) })
+  }
+
+  command = helper.command else return match_names(question, helper, sources)
+  output = programs.run_helper(command, at + 1, json.encode(question)) catch e {
+    fail HelperFailed {
+      helper: at,
+      trouble: if e is :not_started { :not_started } else { :failed },
+    }
+  }
+
+  reply = json.decode<Reply>(output) catch _ {
+    fail HelperFailed { helper: at, trouble: :malformed }
+  }
+
+  if find_trouble(reply, question, sources) is some(trouble) {
+    fail HelperFailed { helper: at, trouble }
+  }
+
+  reply
+}
+
+// Returns an answer for each of the sources. If one helper fails, the others are stopped, since a
+// rename that misses a language is half-finished.
+pub fn ask_all(helpers: [Helper], renames: [Rename], take sources: Sources) -> Answers {
+  replies = tasks.map_index(helpers.size, at => ask(at, helpers[at], renames, sources))
+
+  var answers = Answers()
+  for path, source in take sources { answers[path] = Answer { source } }
+  for reply in replies {
+    for each in reply.edits { answers[each.file].edits.push(each.in_file()) }
+    for each in reply.collisions { answers[each.file].collisions.push(each.rename) }
+  }
+
+  answers
+}

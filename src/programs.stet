@@ -1,0 +1,31 @@
+// Runs the commands that the project's settings name. No other module starts a program.
+// What they print goes to a log in the state folder, since nobody wants it read aloud.
+import exec
+import ./config { CommandLine }
+
+pub type Failure = not_started | failed
+
+// Stopping one of these also stops all that it started, so nothing writes after a cancel.
+fn run(command: CommandLine, options: exec.Start, input: [u8]?) -> List<u8> {
+  start = exec.Start { ..options, group: :tree_until_exit }
+  ended = exec.run(exec.any_program(command[0], command[1..]), start, input: input) catch e {
+    fail if e.result.status is :not_runnable | :failed(_) {
+      Failure.not_started
+    } else {
+      Failure.failed
+    }
+  }
+
+  copy ended.output_if_ok() else fail Failure.failed
+}
+
+// `number` is the helper's place in the settings, from 1.
+pub fn run_helper(command: CommandLine, number: Int, question: Str) -> List<u8> {
+  log: Path = ".spoken-rename/helper-{number}.log"
+  run(command, exec.Start { error: :file(log, :truncate) }, question.bytes)
+}
+
+pub fn run_check(command: CommandLine) {
+  log: Path = ".spoken-rename/check.log"
+  _ = run(command, exec.Start { output: :file(log, :truncate), error: :same_as_output }, none)
+}
