@@ -46,7 +46,7 @@ pub fn disputed_renames(text: [u8], edits: [Edit]) -> Set<Size> {
 }
 
 // Puts undisputed edits in order, and keeps one of those that overlap.
-fn merge(edits: [Edit]) -> List<Edit> {
+pub fn merge(edits: [Edit]) -> List<Edit> {
   var merged = List<Edit>()
   for change in edits.sorted_by(change => change.start) {
     if merged.last() is some(last) and change.start < last.end() { continue }

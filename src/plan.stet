@@ -1,11 +1,13 @@
 // Decides which renames go ahead, and what each file becomes.
 import bytes { Bytes }
+import ./collisions { Collision }
+import ./config { Helper }
 import ./dictation { Rename }
 import ./edits { Edit }
 import ./helpers { Answers }
 
 // Why a rename can't go ahead.
-pub type Block = not_found | disputed(file: Text) | refused(file: Text)
+pub type Block = not_found | disputed(file: Text) | refused(file: Text) | collides(Collision)
 
 // By a rename's position in the dictated list.
 pub type Blocks = Map<Size, Block>
@@ -35,6 +37,25 @@ fn find_blocks(renames: [Rename], answers: Answers) -> Blocks {
   blocks
 }
 
+// A blocked rename keeps its old name, which another may have counted on being free. So this looks
+// again until nothing more is blocked.
+fn block_collisions(edit blocks: Blocks, renames: [Rename], helpers: [Helper], answers: Answers) {
+  loop {
+    var going = Set<Size>()
+    for id in 0..renames.size {
+      if not blocks.has(id) { going.add(id) }
+    }
+
+    for id in going {
+      if renames[id].is_forced { continue }
+      collision = collisions.find(id, renames[id], going, helpers, answers) else continue
+      blocks[id] = :collides(collision)
+    }
+
+    if going.all(id => not blocks.has(id)) { return }
+  }
+}
+
 fn unblocked(proposed: [Edit], blocks: Blocks) -> List<Edit> {
   proposed.filter(change => not blocks.has(change.rename))
 }
@@ -52,8 +73,9 @@ fn changes_for(answers: Answers, blocks: Blocks) -> List<Change> {
 }
 
 // All the renames are made together, so two names can trade places.
-pub fn make(renames: [Rename], answers: Answers) -> Plan {
-  blocks = find_blocks(renames, answers)
+pub fn make(renames: [Rename], helpers: [Helper], answers: Answers) -> Plan {
+  var blocks = find_blocks(renames, answers)
+  block_collisions(edit blocks, renames, helpers, answers)
   changes = changes_for(answers, blocks)
   Plan { blocks, changes }
 }

@@ -1,4 +1,3 @@
-import ./config { Helper }
 import ./helpers { Answer, AskedRename, Question }
 import ./project { Sources }
 import ./samples
@@ -44,7 +43,7 @@ fn answers_for(said: Str, files: [(Str, Str)]) -> Answers {
 }
 
 fn planned(said: Str, files: [(Str, Str)]) -> Plan {
-  make(samples.renames(said), answers_for(said, files))
+  make(samples.renames(said), [python, web], answers_for(said, files))
 }
 
 fn Plan.texts(self) -> List<Text> {
@@ -74,7 +73,7 @@ test "a helper's refusal blocks the rename, even after anyway" {
   said = "cart to basket anyway"
   var answers = answers_for(said, [("a.py", "cart"), ("a.js", "")])
   answers["a.js"].collisions.push(0)
-  expect make(samples.renames(said), answers)
+  expect make(samples.renames(said), [python, web], answers)
     == Plan { blocks: Map.of_pairs([(0, :refused("a.js"))]), changes: [] }
 }
 
@@ -85,4 +84,76 @@ test "a name that's nowhere is reported" {
 test "two names can trade places" {
   expect planned("left to right, right to left", [("a.py", "left < right")]).texts()
     == ["a.py: right < left"]
+}
+
+fn collided(said: Str, files: [(Str, Str)]) -> List<(Size, Collision)> {
+  planned(said, files).blocks
+    .filter_map((id, block) => if block is :collides(how) { (id, how) } else { none })
+}
+
+test "a new name that's used in any file blocks the rename, unless it's forced" {
+  files: [(Str, Str)] = [("a.py", "cart"), ("b.py", "baskets\nbasket")]
+  expect collided("cart to basket", files) == [(0, :name_in_use("b.py", 2))]
+  expect planned("cart to basket", files).changes == []
+  expect planned("cart to basket anyway", files).texts() == ["a.py: basket"]
+}
+
+test "only the spellings that would be written can collide" {
+  expect planned("user to account", [("a.py", "user = Account()")]).texts()
+    == ["a.py: account = Account()"]
+}
+
+test "two renames to one name block each other" {
+  expect collided("cart to basket, trolley to basket", [("a.py", "cart"), ("b.py", "trolley")])
+    == [(0, :same_new_name("b.py")), (1, :same_new_name("a.py"))]
+}
+
+test "two spellings may become one only in different languages" {
+  expect collided("user id to owner", [("a.py", "user_id"), ("b.py", "userId")])
+    == [(0, :spellings_merge("b.py"))]
+  expect collided("user id to owner", [("a.py", "user_id"), ("b.js", "userId")]) == []
+}
+
+test "a name is free only if the rename that frees it goes ahead" {
+  expect planned("a to b, b to c", [("x.py", "a b")]).texts() == ["x.py: b c"]
+  expect collided("a to b, b to c", [("x.py", "a b c")])
+    == [(1, :name_in_use("x.py", 1)), (0, :name_in_use("x.py", 1))]
+}
+
+test "a name isn't free where the helper left it, as in another scope" {
+  said = "a to b, b to c"
+  var answers = answers_for(said, [("x.py", "a b b")])
+  _ = answers["x.py"].edits.pop()
+  expect make(samples.renames(said), [python, web], answers).texts() == ["x.py: a c b"]
+}
+
+type Noun = cart | order | user | item | total
+
+test "no two names become one, and each name changes everywhere or nowhere" (
+  said: List<(Noun, Noun)>,
+  first: List<Noun>,
+  second: List<Noun>,
+) {
+  targets = Map.of_pairs(said.filter(((from, to)) => from != to))
+  if targets.is_empty() { return }
+  texts = [first, second].map(nouns => nouns.map(noun => noun.name).join(" "))
+  plan = planned(targets.map((from, to) => "{from.name} to {to.name}").join(", "), [
+    ("a.py", texts[0]),
+    ("b.js", texts[1]),
+  ])
+
+  var expected = Map<Str, Str>()
+  for id, (from, to) in targets.map((from, to) => (from, to)) {
+    if not plan.blocks.has(id) { expected[from.name] = to.name }
+  }
+
+  var new_names = Set<Text>()
+  for at, path in ["a.py", "b.js"] {
+    after =
+      plan.changes.first_where(change => change.path == path)?.after.utf8_lossy() else texts[at]
+    expect after == texts[at].words().map(word => expected.get(word) else word).join(" ")
+    for word in after.words() { new_names.add(word) }
+  }
+
+  expect new_names.size == Set.of(first + second).size
 }
