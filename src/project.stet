@@ -75,7 +75,7 @@ pub fn replace_if_unchanged(root: io.Folder, path: Str, expected: [u8], bytes: [
   })
 }
 
-fn holds(root: io.Folder, path: Str, expected: [u8]) -> Bool {
+pub fn holds(root: io.Folder, path: Str, expected: [u8]) -> Bool {
   contents(root, path) is some(bytes) and bytes == expected
 }
 

@@ -1,0 +1,107 @@
+// Writes a run's changes so that they can be undone, even after a crash.
+//
+// The record of the changes is saved before any file is touched. Its name says whether the project
+// may be half-changed, so one rename of it finishes a run.
+import bytes { Bytes }
+import io
+import system
+import tasks
+import ./plan { Change }
+import ./project { state_folder }
+
+const unfinished = ".spoken-rename/unfinished"
+const finished = ".spoken-rename/finished"
+
+data Record { changes: List<Change> }
+
+Record is Bytes { is_saved = true }
+
+// Only one process at a time has the project's Journal.
+pub type Journal { pub readonly root: io.Folder, lock: io.Lock }
+
+// Fails as busy if another process has it for all of `wait`.
+pub fn Journal.open(take root: io.Folder, wait: Duration) -> Journal {
+  root.make_folders(state_folder, mode: 0o700)  // It has copies of files that may be private.
+  lock = root.subfolder(state_folder).lock(wait)
+  ignore_file = "{state_folder}/.gitignore"
+  if not root.exists(ignore_file) { root.save(ignore_file, "*\n") }
+  Journal { root, lock }
+}
+
+pub fn Journal.is_unfinished(self) -> Bool { @root.exists(unfinished) }
+
+// Keeps the files as they are, and gives up the means to undo the latest run.
+pub fn Journal.forget(self) {
+  @root.remove(finished)
+  @root.remove(unfinished)
+}
+
+fn Journal.record(self, changes: [Change]) {
+  @root.save(unfinished, bytes.encode(Record { changes }))
+}
+
+// Returns false if it stopped early, because it was canceled or a file had changed. Either way, the
+// run is unfinished until `finish` or `undo`.
+pub fn Journal.write(self, changes: [Change]) -> Bool {
+  @record(changes)
+  for at, change in changes {
+    if not (tasks.yield_now()
+        and project.replace_if_unchanged(@root, change.path, change.before, change.after)) {
+      // Otherwise an undo would take a file that wasn't touched for one that has changed since.
+      tasks.uncanceled(forever, () => @record(changes[..at]))
+      return false
+    }
+  }
+
+  true
+}
+
+pub fn Journal.finish(self) { @root.rename(unfinished, finished) }
+
+pub data Stuck { path: Text, reason: system.FsError }
+
+// `left_alone` have changed since they were written, and `stuck` couldn't be read or written.
+pub data Undone { restored: List<Text> = [], left_alone: List<Text> = [], stuck: List<Stuck> = [] }
+
+pub data DamagedRecord {}
+
+// Returns false if the file has changed since it was written.
+fn Journal.restore(self, change: Change) -> Bool {
+  if project.replace_if_unchanged(@root, change.path, change.after, change.before) { return true }
+  if not project.holds(@root, change.path, change.before) { return false }
+
+  // An undo that was killed may have put it back, but not yet for good.
+  @root.with_parent(change.path, (folder, _) => folder.sync())
+  true
+}
+
+// Undoes the latest run, whether or not it finished. The files that aren't restored stay in the
+// record, so that another undo can try them again.
+pub fn Journal.undo(self) -> Undone {
+  if not @is_unfinished() and @root.exists(finished) { @root.rename(finished, unfinished) }
+  saved = project.contents(@root, unfinished) else return Undone {}
+  record = bytes.try_decode<Record>(saved) else fail DamagedRecord {}
+
+  var undone = Undone {}, remaining = List<Change>()
+  for change in record.changes {
+    is_restored = @restore(change) catch e {
+      undone.stuck.push(Stuck { path: change.path, reason: e.reason })
+      continue
+    }
+
+    if is_restored {
+      undone.restored.push(change.path)
+    } else {
+      undone.left_alone.push(change.path)
+      remaining.push(change)
+    }
+  }
+
+  // On a failing disk, the whole record stays as it is, and the user still hears about each file.
+  if undone.stuck.is_empty() {
+    @record(remaining)
+    @finish()
+  }
+
+  undone
+}

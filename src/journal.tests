@@ -1,0 +1,78 @@
+import system { FakeDisk }
+
+with Fs, Disk, FileInfo, FileControl = FakeDisk.new()
+
+fn change_of(path: Str) -> Change {
+  Change { path, before: concat(["old\r\n", [0xff, 0]]), after: copy "new".bytes }
+}
+
+const changes: List<Change> = [change_of("a"), change_of("src/b"), change_of("src/c")]
+
+fn new_journal() -> Journal {
+  for change in changes { Fs.files[change.path] = change.before }
+  Journal.open(io.Folder.open_to_edit("."), 0s)
+}
+
+test "a run is undone byte for byte, whether or not it finished" {
+  journal = new_journal()
+  expect journal.write(changes) and journal.is_unfinished()
+  expect changes.all(change => Fs.files[change.path] == change.after)
+  if each(false, true) { journal.finish() }
+
+  expect journal.undo() == Undone { restored: ["a", "src/b", "src/c"] }
+  expect changes.all(change => Fs.files[change.path] == change.before)
+  expect not journal.is_unfinished() and journal.undo() == Undone {}
+}
+
+test "a file that was changed or removed since is left alone, until it's changed back" {
+  journal = new_journal()
+  expect journal.write(changes)
+  io.save("a", "mine")
+  io.remove("src/b")
+  expect journal.undo() == Undone { restored: ["src/c"], left_alone: ["a", "src/b"] }
+  expect io.read_text("a") == "mine" and not io.exists("src/b") and not journal.is_unfinished()
+
+  io.save("a", "new")
+  io.save("src/c", "new")  // This one was restored, so what it holds now is the user's.
+  expect journal.undo() == Undone { restored: ["a"], left_alone: ["src/b"] }
+}
+
+test "writing stops at a file that has changed, which doesn't count as touched" {
+  journal = new_journal()
+  io.save("src/b", "mine")
+  expect not journal.write(changes)
+  expect journal.undo() == Undone { restored: ["a"] }
+  expect io.read_text("src/b") == "mine"
+}
+
+test "a file that can't be restored doesn't stop the others, and the run stays unfinished" {
+  journal = new_journal()
+  expect journal.write(changes)
+  Fs.denied = ["a"]
+  expect journal.undo()
+    == Undone { restored: ["src/b", "src/c"], stuck: [Stuck { path: "a", reason: :denied }] }
+  expect journal.is_unfinished()
+
+  Fs.denied = []
+  expect journal.undo() == Undone { restored: ["a", "src/b", "src/c"] }
+}
+
+test "a damaged record is reported, and kept" {
+  journal = new_journal()
+  io.save(unfinished, "nonsense")
+  expect journal.undo() fails DamagedRecord {}
+  expect journal.is_unfinished()
+}
+
+test "only one process has the journal" {
+  _first = new_journal()
+  expect Journal.open(io.Folder.open_to_edit("."), 0s) fails io.Error { reason: :busy, .. }
+}
+
+test "what's written after an undo can be undone too" {
+  journal = new_journal()
+  for _ in 0..2 {
+    expect journal.write(changes)
+    expect journal.undo() == Undone { restored: ["a", "src/b", "src/c"] }
+  }
+}
