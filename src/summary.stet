@@ -1,0 +1,113 @@
+// Words what happened, in short sentences for a speech synthesizer or a screen reader.
+import printf
+import system
+import ./collisions { Collision }
+import ./dictation { Rename }
+import ./journal { Undone }
+import ./plan { Block, Blocks }
+
+// A longer list is hard to follow by ear.
+const max_listed = 3
+
+// The file's own name comes first, as in "cart dot py in src slash shop".
+pub fn file(path: Str) -> Text {
+  (first, last) = path.cut_last('/')
+  ordered: Text = if last is some(name) { "{name} in {first}" } else { first }
+  printf.replace_control_chars(ordered)
+    .replace(".", " dot ")
+    .replace("/", " slash ")
+    .words()
+    .list()
+    .join(" ")
+}
+
+fn count_files(count: Int) -> Text { count.with_noun("file", "files") }
+
+fn listed(items: [Text]) -> Text {
+  match items {
+    [] => ""
+    [only] => only
+    else => "{items[..items.size - 1].join(", ")}, and {items[items.size - 1]}"
+  }
+}
+
+pub fn files(paths: [Text]) -> Text {
+  if paths.size > max_listed {
+    count_files(paths.size)
+  } else {
+    listed(paths.map(path => file(path)))
+  }
+}
+
+pub fn file_error(path: Str, reason: system.FsError) -> Text {
+  "I couldn't read or write {file(path.trim_prefix("./"))}: {reason}."
+}
+
+fn why_collides(collision: Collision) -> Text {
+  match collision {
+    :name_in_use(path, line) => "the new name is already on line {line} of {file(path)}"
+    :same_new_name(path) => "another rename writes the same new name in {file(path)}"
+    :spellings_merge(path) => "two of its spellings would become one in {file(path)}"
+  }
+}
+
+fn why_blocked(block: Block) -> Text {
+  match block {
+    :not_found => "the old name wasn't found"
+    :disputed(path) => "overlapping edits disagree in {file(path)}"
+    :refused(path) => "a helper found a name collision in {file(path)}"
+    :collides(collision) => why_collides(collision)
+  }
+}
+
+// For a run whose check has passed, if it changed any file. `unsettled` changed during the check.
+pub fn of_run(renames: [Rename], blocks: Blocks, file_count: Int, unsettled: [Text]) -> List<Text> {
+  var made = List<Text>(), skipped = List<Text>()
+  for id, rename in renames {
+    if blocks.get(id) is some(block) {
+      skipped.push("Skipped {rename.spoken()}, because {why_blocked(block)}.")
+    } else {
+      made.push(rename.spoken())
+    }
+  }
+
+  var sentences = List<Text>()
+  if file_count == 0 {
+    sentences.push("Nothing was changed.")
+  } else {
+    what = if made.size > max_listed { "{made.size} names" } else { listed(made) }
+    sentences.push("Renamed {what}, in {count_files(file_count)}. The check passed.")
+  }
+
+  sentences += skipped
+  if blocks.any((_, block) => block is :collides(_)) {
+    sentences.push("To allow a name collision, say anyway after that rename.")
+  }
+
+  for path in unsettled {
+    sentences.push("Look at {file(path)}, which changed during the check.")
+  }
+
+  sentences
+}
+
+// Every file that wasn't restored is named, however many there are.
+pub fn of_undo(undone: Undone) -> List<Text> {
+  var sentences = List<Text>()
+  if not undone.restored.is_empty() {
+    sentences.push("Restored {count_files(undone.restored.size)}.")
+  }
+
+  for path in undone.left_alone { sentences.push(left_alone(path)) }
+  for stuck in undone.stuck {
+    sentences.push("I couldn't restore {file(stuck.path)}: {stuck.reason}.")
+  }
+
+  if not undone.stuck.is_empty() { sentences.push(try_again) }
+  if sentences.is_empty() { sentences.push("No file needed restoring.") }
+  sentences
+}
+
+fn left_alone(path: Str) -> Text { "I left {file(path)} alone, because it has changed since." }
+
+pub const try_again = "Say cancel to try again, or keep to leave things as they are."
