@@ -2,4 +2,6 @@ stet 55 sha384:26ddffcae810c9e652173bd82c143449b901fbec22662ef3d37be99e9c436ea6b
 
 // All that this program may access.
 limits src/main.stet
-  may read nothing
+  may edit .
+  may run anything  // The project's settings name its helpers and its check.
+  only src/programs may use programs, exec.any_program

@@ -1,6 +1,9 @@
 // spoken-rename WORD...
 import cli
-import ./dictation
+import io
+import printf
+import ./commands { Report }
+import ./summary
 
 // Carries a dictated list of renames through the project in this folder.
 data Options { words: List<Text> }
@@ -9,11 +12,13 @@ Options is cli.Cli { words as "WORD" }
 
 fn main() -> u8 {
   options = cli.read<Options>("spoken-rename") catch e { return cli.report(e) }
-  renames = dictation.parse(options.words.join(" ")) catch e {
-    Console.print(e.spoken())
-    return 2
+  report = commands.rename(options.words.join(" ")) catch e {
+    match e {
+      Report(refusal) => refusal
+      io.Error(error) => commands.refusal(summary.file_error(error.path, error.reason))
+    }
   }
 
-  for rename in renames { Console.print("I heard {rename.spoken()}.") }
-  0
+  for sentence in report.sentences { Console.print(printf.replace_control_chars(sentence)) }
+  report.ending.exit_code
 }

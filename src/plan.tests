@@ -1,5 +1,4 @@
 import ./helpers { Answer, AskedRename, Question }
-import ./project { Sources }
 import ./samples
 import ./styles
 
