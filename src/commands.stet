@@ -4,7 +4,7 @@ import json
 import ./config { Config }
 import ./dictation { Rename }
 import ./helpers { HelperFailed }
-import ./journal { Journal }
+import ./journal { DamagedRecord, Journal }
 import ./programs
 import ./run
 import ./summary
@@ -63,6 +63,8 @@ fn attempt(journal: Journal, settings: Config, renames: [Rename]) -> Report {
         "The {settings.helpers[failure.helper].name} helper {failure.trouble.spoken}."
       programs.Failure(:not_started) => "The check couldn't be started."
       programs.Failure(:failed) => "The check failed."
+      run.Canceled(_) => "Canceled."
+      DamagedRecord(_) => "The undo record is damaged."
       run.ChangedWhileWriting(_) => "A file changed while I was writing."
     }
 

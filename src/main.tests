@@ -1,6 +1,7 @@
 // These tests run the real main on a simulated machine, with helpers and a check that take time.
 import exec { Script }
 import json
+import sim
 import tasks
 import server/scenarios { CommandResult, read_file, run_command, start_command, wait, write_file }
 import ./config { Helper }
@@ -28,15 +29,16 @@ const success = "Renamed cart id to basket id, in 3 files. The check passed.\n"
 fn texts() -> List<Text?> { paths.map(path => read_file(path)) }
 
 // Reads its files after a second, and answers when `delay` is over.
-fn slow_helper(style: Str, delay: Duration) {
+fn slow_helper(name: Str, delay: Duration) {
   question = json.decode<Question>(io.read_stdin())
+  io.append_lines("./{name}.log", "{question.files.join(" ")}\n")
   _ = tasks.sleep(1s)
   root = io.Folder.open_to_read(".")
   var sources = Sources()
   for path in question.files { sources[path] = samples.source(root.read_text(path), []) }
   _ = tasks.sleep(delay - 1s)
 
-  helper = Helper { name: style, files: ["*"], styles: [:snake], command: none }
+  helper = Helper { name, files: ["*"], styles: [:snake], command: none }
   Console.print(json.encode(helpers.match_names(question, helper, sources)))
 }
 
@@ -73,7 +75,7 @@ fn says(arguments: Str) -> (Int, Text) {
 
 test "a rename goes through every language, and is checked" with scenarios {
   in_project(() => {
-    expect run_command(cart) == CommandResult { stdout: success, stderr: "Checking.\n" }
+    expect run_command(cart) == CommandResult { stdout: success, stderr: "Asking.\nChecking.\n" }
     expect texts() == renamed
   })
 }
@@ -138,5 +140,77 @@ test "an unclear list or bad settings change nothing" with scenarios {
     scenarios.remove_file(".spoken-rename.json")
     expect says(cart) == (2, "This folder has no settings. Put them in .spoken-rename.json.\n")
     expect texts() == originals
+  })
+}
+
+fn questions_to(program: Str) -> Text? { read_file("{program}.log") }
+
+test "only a file that changed meanwhile is asked about again" with scenarios {
+  in_project(() => {
+    process = start_command(cart)
+    wait(each(500ms, 3s))  // Before its helper reads it, and after.
+    write_file("b.py", "# mine\ncart_id = cart_id")
+    expect process.wait_for_exit(1m) == 0 and process.stdout() == success
+    expect process.stderr().contains("Asking again about")
+    expect texts() == [renamed[0], "# mine\nbasket_id = basket_id", renamed[2]]
+    expect questions_to("python-helper") == "b.py\nb.py\n"
+  })
+}
+
+test "a new file is asked about, a removed one is dropped, and other helpers rest" with scenarios {
+  in_project(() => {
+    process = start_command(cart)
+    wait(3s)
+    write_file("new.py", "cart_id")
+    scenarios.remove_file("b.py")
+    expect process.wait_for_exit(1m) == 0
+    expect process.stderr() == "Asking.\nAsking again about new dot py.\nChecking.\n"
+    expect read_file("new.py") == "basket_id" and read_file("b.py") is none
+    expect questions_to("web-helper") == "web/c.js\n"
+    expect questions_to("python-helper") == "b.py\nnew.py\n"
+  })
+}
+
+test "a file that was empty when its helper read it, during a save, is asked about again"
+    with scenarios {
+  in_project(() => {
+    process = start_command(cart)
+    wait(500ms)
+    write_file("b.py", "")
+    wait(2s)
+    write_file("b.py", originals[1] else "")
+    expect process.wait_for_exit(1m) == 0 and texts() == renamed
+  })
+}
+
+test "a collision that's typed meanwhile blocks the rename" with scenarios {
+  in_project(() => {
+    process = start_command(cart)
+    wait(7s)
+    write_file("web/c.js", "cartId + basketId")
+    expect process.wait_for_exit(1m) == 1
+    expect texts() == [originals[0], originals[1], "cartId + basketId"]
+  })
+}
+
+const most_file_operations = 300
+
+test "a line that's added at any moment is kept, and no rename is left half-done" with scenarios {
+  set_time_limit(120s)
+  in_project(() => {
+    operation = each(1..=most_file_operations)
+    (result, added) = sim.pause_at_file_operation(
+      operation,
+      1m,
+      () => run_command(cart),
+      _ => {
+        write_file("web/c.js", "// mine\n{read_file("web/c.js") else ""}")
+      },
+    )
+
+    if operation == most_file_operations { expect added is none }  // So none was left out.
+    if added is none { return }
+    expect result.stdout.starts_with(success)
+    expect texts() == [renamed[0], renamed[1], "// mine\nf(basketId)\n"]
   })
 }

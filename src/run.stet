@@ -1,17 +1,24 @@
 // One run: asks the helpers, writes the changes, and runs the check.
 import io
+import system
+import tasks
 import ./config { Config }
 import ./dictation { Rename }
-import ./helpers { Answers }
+import ./helpers { Answers, HelperFailed }
 import ./journal { Journal }
 import ./plan { Plan }
 import ./programs
-import ./project
+import ./project { Sources }
+import ./summary
+
+// Lets an editor finish saving.
+const pause_before_asking_again = 1s
 
 // `unsettled` are the files that changed during the check, so they may have an old name again.
 pub data Done { plan: Plan, unsettled: List<Text> = [] }
 
 pub data ChangedWhileWriting {}
+pub data Canceled {}
 
 // Compares the project with what the run left there.
 fn find_unsettled(root: io.Folder, settings: Config, answers: Answers, made: Plan) -> List<Text> {
@@ -25,12 +32,68 @@ fn find_unsettled(root: io.Folder, settings: Config, answers: Answers, made: Pla
   unsettled
 }
 
+// Forgets each answer whose file has changed or gone, and returns the files that now have none.
+fn unanswered(edit answers: Answers, sources: Sources) -> Sources {
+  answers.retain((path, answer) => sources.get(path) is some(source) and source == answer.source)
+  var stale = Sources()
+  for path, source in sources {
+    if not answers.has(path) { stale[path] = source }
+  }
+
+  stale
+}
+
+fn ask(edit answers: Answers, root: io.Folder, settings: Config, renames: [Rename]) {
+  sources = project.scan(root, settings)
+  stale = unanswered(edit answers, sources)
+  fresh = helpers.ask_all(settings.helpers, renames, stale) catch HelperFailed(failure) {
+    // A file that changed under a helper may explain its failure, so that earns it another try.
+    if project.scan(root, settings) == sources { fail failure }
+    return
+  }
+
+  for path, answer in take fresh { answers[path] = answer }
+}
+
+// Asks again until every file has an answer about what it holds now.
+fn settle(edit answers: Answers, root: io.Folder, settings: Config, renames: [Rename]) {
+  loop {
+    stale = unanswered(edit answers, project.scan(root, settings)).keys()
+    if stale.is_empty() { return }
+
+    Log.line("Asking again about {system.unquoted_line(summary.files(stale))}.")
+    if tasks.sleep(pause_before_asking_again) is not :woke { fail Canceled {} }
+    ask(edit answers, root, settings, renames)
+  }
+}
+
+// Returns the plan that it wrote. If a file changes just before its turn, this takes back the
+// others, since the new answer may block a rename.
+fn plan_and_write(
+  edit answers: Answers,
+  journal: Journal,
+  settings: Config,
+  renames: [Rename],
+) -> Plan {
+  loop {
+    settle(edit answers, journal.root, settings, renames)
+    made = plan.make(renames, settings.helpers, answers)
+    if made.changes.is_empty() or journal.write(made.changes) { return made }
+
+    undone = journal.undo()
+    if not (undone.left_alone.is_empty() and undone.stuck.is_empty()) {
+      fail ChangedWhileWriting {}
+    }
+  }
+}
+
 // If this fails, the caller has to undo it.
 pub fn attempt(journal: Journal, settings: Config, renames: [Rename]) -> Done {
-  answers = helpers.ask_all(settings.helpers, renames, project.scan(journal.root, settings))
-  made = plan.make(renames, settings.helpers, answers)
+  Log.line("Asking.")
+  var answers = Answers()
+  ask(edit answers, journal.root, settings, renames)
+  made = plan_and_write(edit answers, journal, settings, renames)
   if made.changes.is_empty() { return Done { plan: made } }
-  if not journal.write(made.changes) { fail ChangedWhileWriting {} }
 
   Log.line("Checking.")
   programs.run_check(settings.check)
