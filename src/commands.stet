@@ -9,6 +9,8 @@ import ./programs
 import ./run
 import ./summary
 
+const damaged_record = "The undo record is damaged."
+
 pub table Ending | exit_code: u8 {
   done           | 0
   needs_a_look   | 1
@@ -42,17 +44,22 @@ fn open_idle_journal(take root: io.Folder) -> Journal {
   }
 }
 
-fn undo(journal: Journal, reason: Str) -> Report {
+// `if_nothing` is what to say if there's nothing to undo.
+fn undo(journal: Journal, if_nothing: Str) -> Report {
   undone = journal.undo() catch e {
     problem = match e {
       io.Error(error) => summary.file_error(error.path, error.reason)
-      else => "The undo record is damaged."
+      DamagedRecord(_) => damaged_record
     }
 
-    return Report { ending: :needs_a_look, sentences: [reason, problem, summary.try_again] }
+    return Report { ending: :needs_a_look, sentences: [problem, summary.try_again] }
   }
 
-  Report { ending: :needs_a_look, sentences: [reason] + summary.of_undo(undone) }
+  sentences = summary.of_undo(undone)
+  Report {
+    ending: if undone.is_complete() { :done } else { :needs_a_look },
+    sentences: if sentences.is_empty() { [if_nothing] } else { sentences },
+  }
 }
 
 fn attempt(journal: Journal, settings: Config, renames: [Rename]) -> Report {
@@ -64,11 +71,14 @@ fn attempt(journal: Journal, settings: Config, renames: [Rename]) -> Report {
       programs.Failure(:not_started) => "The check couldn't be started."
       programs.Failure(:failed) => "The check failed."
       run.Canceled(_) => "Canceled."
-      DamagedRecord(_) => "The undo record is damaged."
+      DamagedRecord(_) => damaged_record
       run.ChangedWhileWriting(_) => "A file changed while I was writing."
     }
 
-    return undo(journal, reason)
+    return Report {
+      ending: :needs_a_look,
+      sentences: [reason] + undo(journal, "Nothing was changed.").sentences,
+    }
   }
 
   Report {
@@ -81,11 +91,35 @@ fn attempt(journal: Journal, settings: Config, renames: [Rename]) -> Report {
   }
 }
 
-pub fn rename(said: Str) -> Report {
+fn rename(said: Str) -> Report {
   renames = dictation.parse(said) catch e { fail refusal(e.spoken()) }
   root = open_project()
   settings = read_settings(root)
   journal = open_idle_journal(root)
+  if journal.is_unfinished() {
+    fail refusal(
+      "The last rename was interrupted. Say cancel to undo it, or keep to leave things as they are."
+    )
+  }
+
+  // From here on, "cancel" means this run, and can't reach an earlier one by mistake.
   journal.forget()
   attempt(journal, settings, renames)
+}
+
+fn cancel() -> Report {
+  undo(open_idle_journal(open_project()), "Nothing is left to undo.")
+}
+
+fn keep() -> Report {
+  open_idle_journal(open_project()).forget()
+  Report { ending: :done, sentences: ["Kept the files as they are."] }
+}
+
+pub fn obey(said: Str) -> Report {
+  match dictation.control_word(said) {
+    some(:cancel) => cancel()
+    some(:keep) => keep()
+    none => rename(said)
+  }
 }

@@ -101,3 +101,14 @@ pub fn parse(dictation: Str) -> List<Rename> {
   if renames.is_empty() { fail Misheard.nothing }
   renames
 }
+
+// The words that are commands when they're said alone.
+pub type Control = cancel | keep
+
+pub fn control_word(said: Str) -> Control? {
+  match said.lower_ascii().trim().trim_chars(sentence_breaks) {
+    "cancel" | "undo" | "stop" => :cancel
+    "keep" => :keep
+    else => none
+  }
+}

@@ -63,3 +63,8 @@ test "any text is understood or refused" (text: Text, tokens: List<Token>) {
   renames = parse(dictation) catch _ { return }
   expect renames.all(rename => rename.from != rename.to)
 }
+
+test "a word is a command only when it's alone" {
+  expect control_word(each("cancel", " Undo.\r", "STOP!")) == :cancel
+  expect control_word(each("cancel to abort", "don't cancel", "")) is none
+}

@@ -63,6 +63,8 @@ pub data Stuck { path: Text, reason: system.FsError }
 // `left_alone` have changed since they were written, and `stuck` couldn't be read or written.
 pub data Undone { restored: List<Text> = [], left_alone: List<Text> = [], stuck: List<Stuck> = [] }
 
+pub fn Undone.is_complete(self) -> Bool { @left_alone.is_empty() and @stuck.is_empty() }
+
 pub data DamagedRecord {}
 
 // Returns false if the file has changed since it was written.

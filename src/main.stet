@@ -12,7 +12,7 @@ Options is cli.Cli { words as "WORD" }
 
 fn main() -> u8 {
   options = cli.read<Options>("spoken-rename") catch e { return cli.report(e) }
-  report = commands.rename(options.words.join(" ")) catch e {
+  report = commands.obey(options.words.join(" ")) catch e {
     match e {
       Report(refusal) => refusal
       io.Error(error) => commands.refusal(summary.file_error(error.path, error.reason))

@@ -108,7 +108,7 @@ test "a failed check undoes everything" with scenarios {
 test "a failed helper leaves every language as it was" with scenarios {
   in_project(() => {
     Exec.register("web-helper", Script { code: 1 })
-    expect says(cart) == (1, "The web helper failed.\nNo file needed restoring.\n")
+    expect says(cart) == (1, "The web helper failed.\nNothing was changed.\n")
     expect texts() == originals
   })
 }
@@ -212,5 +212,91 @@ test "a line that's added at any moment is kept, and no rename is left half-done
     if added is none { return }
     expect result.stdout.starts_with(success)
     expect texts() == [renamed[0], renamed[1], "// mine\nf(basketId)\n"]
+  })
+}
+
+test "cancel undoes a finished run, once" with scenarios {
+  in_project(() => {
+    expect says("cancel") == (0, "Nothing is left to undo.\n")
+    expect says(cart) == (0, success)
+    expect says("Undo.") == (0, "Restored 3 files.\n") and texts() == originals
+    expect says("cancel") == (0, "Nothing is left to undo.\n")
+  })
+}
+
+test "cancel leaves alone a file that the user has since changed, and names it" with scenarios {
+  in_project(() => {
+    expect says(cart) == (0, success)
+    write_file("web/c.js", "mine")
+    expect says("cancel")
+      == (1, "Restored 2 files.\nI left c dot js in web alone, because it has changed since.\n")
+    expect texts() == [originals[0], originals[1], "mine"]
+  })
+}
+
+test "cancel reaches only the latest run, and none after keep" with scenarios {
+  in_project(() => {
+    expect says(cart) == (0, success)
+    _ = says(each("f to g", "x to y", "keep"))
+    expect says("cancel").0 == 0 and says("cancel").0 == 0
+    expect texts() == renamed
+  })
+}
+
+test "after a crash, no rename starts until the user has chosen" with scenarios {
+  in_project(() => {
+    process = start_command(cart)
+    wait(15s)
+    process.signal(:kill)
+    expect process.wait_for_exit(1m) is not none
+    expect says("f to g").1.starts_with("The last rename was interrupted.")
+
+    (word, expected) = each(("cancel", originals), ("keep", renamed))
+    expect says(word).0 == 0 and texts() == expected
+    expect says("f to g").0 == 0
+  })
+}
+
+test "whatever fails during a rename, cancel gives back every byte" with scenarios {
+  in_project(() => {
+    result = simulate(() => run_command(cart))
+    if result.exit_code == 0 { expect texts() == renamed }
+    expect says("cancel").0 == 0 and texts() == originals
+    scenarios.power_loss()
+    expect texts() == originals
+  })
+}
+
+test "whatever fails during a cancel, another finishes it" with scenarios {
+  in_project(() => {
+    expect says(cart) == (0, success)
+    result = simulate(() => run_command("cancel"))
+    if result.exit_code == 0 { expect texts() == originals }
+    expect says("cancel").0 == 0
+    scenarios.power_loss()
+    expect texts() == originals
+  })
+}
+
+test "a save at any moment of a cancel is kept" with scenarios {
+  set_time_limit(120s)
+  in_project(() => {
+    expect says(cart) == (0, success)
+    operation = each(1..=most_file_operations)
+    (result, saved) = sim.pause_at_file_operation(
+      operation,
+      1m,
+      () => run_command("cancel"),
+      _ => {
+        was_restored = read_file("b.py") == originals[1]
+        write_file("b.py", "mine")
+        was_restored
+      },
+    )
+
+    if operation == most_file_operations { expect saved is none }  // So none was left out.
+    was_restored = saved else return
+    expect texts() == [originals[0], "mine", originals[2]]
+    expect result.stdout.contains("I left b dot py alone") == not was_restored
   })
 }

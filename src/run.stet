@@ -80,10 +80,7 @@ fn plan_and_write(
     made = plan.make(renames, settings.helpers, answers)
     if made.changes.is_empty() or journal.write(made.changes) { return made }
 
-    undone = journal.undo()
-    if not (undone.left_alone.is_empty() and undone.stuck.is_empty()) {
-      fail ChangedWhileWriting {}
-    }
+    if not journal.undo().is_complete() { fail ChangedWhileWriting {} }
   }
 }
 

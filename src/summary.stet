@@ -104,7 +104,6 @@ pub fn of_undo(undone: Undone) -> List<Text> {
   }
 
   if not undone.stuck.is_empty() { sentences.push(try_again) }
-  if sentences.is_empty() { sentences.push("No file needed restoring.") }
   sentences
 }
 

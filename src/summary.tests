@@ -27,7 +27,7 @@ test "each skipped rename has its reason" {
 }
 
 test "an undo names every file that it didn't restore" {
-  expect of_undo(Undone {}) == ["No file needed restoring."]
+  expect of_undo(Undone {}) == []
   expect of_undo(Undone {
     restored: ["a", "b"],
     left_alone: ["c"],
