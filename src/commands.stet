@@ -1,10 +1,12 @@
 // What the user can ask for, and what's said in reply.
 import io
 import json
+import tasks
 import ./config { Config }
 import ./dictation { Rename }
 import ./helpers { HelperFailed }
 import ./journal { DamagedRecord, Journal }
+import ./listening
 import ./programs
 import ./run
 import ./summary
@@ -15,9 +17,10 @@ pub table Ending | exit_code: u8 {
   done           | 0
   needs_a_look   | 1
   not_started    | 2
+  canceled       | 3
 }
 
-// A command that can't start fails with its Report.
+// A command that can't start, or a run that stops, fails with its Report.
 pub data Report { ending: Ending, sentences: List<Text> }
 
 pub fn refusal(sentence: Str) -> Report { Report { ending: :not_started, sentences: [sentence] } }
@@ -40,7 +43,7 @@ fn read_settings(root: io.Folder) -> Config {
 
 fn open_idle_journal(take root: io.Folder) -> Journal {
   Journal.open(root, 0s) catch io.Error { reason: :busy, .. } {
-    fail refusal("Another rename is running.")
+    fail refusal("Another rename is running. Say cancel to stop it.")
   }
 }
 
@@ -62,22 +65,24 @@ fn undo(journal: Journal, if_nothing: Str) -> Report {
   }
 }
 
+fn stopped(reason: Str) -> Report { Report { ending: :needs_a_look, sentences: [reason] } }
+
+fn canceled() -> Report { Report { ending: :canceled, sentences: ["Canceled."] } }
+
+// If this fails, the caller has to undo it.
 fn attempt(journal: Journal, settings: Config, renames: [Rename]) -> Report {
   done = run.attempt(journal, settings, renames) catch e {
-    reason = match e {
-      io.Error(error) => summary.file_error(error.path, error.reason)
+    // A cancel makes whatever was under way fail, in its own way.
+    if tasks.is_canceled() { fail canceled() }
+    fail match e {
+      io.Error(error) => stopped(summary.file_error(error.path, error.reason))
       HelperFailed(failure) =>
-        "The {settings.helpers[failure.helper].name} helper {failure.trouble.spoken}."
-      programs.Failure(:not_started) => "The check couldn't be started."
-      programs.Failure(:failed) => "The check failed."
-      run.Canceled(_) => "Canceled."
-      DamagedRecord(_) => damaged_record
-      run.ChangedWhileWriting(_) => "A file changed while I was writing."
-    }
-
-    return Report {
-      ending: :needs_a_look,
-      sentences: [reason] + undo(journal, "Nothing was changed.").sentences,
+        stopped("The {settings.helpers[failure.helper].name} helper {failure.trouble.spoken}.")
+      programs.Failure(:not_started) => stopped("The check couldn't be started.")
+      programs.Failure(:failed) => stopped("The check failed.")
+      run.ChangedWhileWriting(_) => stopped("A file changed while I was writing.")
+      run.Canceled(_) => canceled()
+      DamagedRecord(_) => stopped(damaged_record)
     }
   }
 
@@ -104,11 +109,28 @@ fn rename(said: Str) -> Report {
 
   // From here on, "cancel" means this run, and can't reach an earlier one by mistake.
   journal.forget()
-  attempt(journal, settings, renames)
+  var input = io.stdin()
+  tasks.cancel_when_with(
+    edit input,
+    () => attempt(journal, settings, renames),
+    reader => listening.wait_for_cancel(edit reader, journal),
+  ) catch stop {
+    undone = undo(journal, "Nothing was changed.")
+    Report {
+      ending: if undone.ending is :done { stop.ending } else { undone.ending },
+      sentences: stop.sentences + undone.sentences,
+    }
+  }
 }
 
 fn cancel() -> Report {
-  undo(open_idle_journal(open_project()), "Nothing is left to undo.")
+  journal = Journal.open(open_project(), 0s) catch io.Error { reason: :busy, .. } {
+    // The run undoes itself, but the files that it leaves alone are named here too.
+    undone = undo(Journal.take_over(open_project()), "Its files are as they were.")
+    return Report { ..undone, sentences: ["Canceled the running rename."] + undone.sentences }
+  }
+
+  undo(journal, "Nothing is left to undo.")
 }
 
 fn keep() -> Report {

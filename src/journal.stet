@@ -12,6 +12,10 @@ import ./project { state_folder }
 const unfinished = ".spoken-rename/unfinished"
 const finished = ".spoken-rename/finished"
 
+// A process that wants to cancel locks this folder. Unlike a file, a lock can't be left behind to
+// cancel a later run.
+const request = ".spoken-rename/cancel"
+
 data Record { changes: List<Change> }
 
 Record is Bytes { is_saved = true }
@@ -26,6 +30,19 @@ pub fn Journal.open(take root: io.Folder, wait: Duration) -> Journal {
   ignore_file = "{state_folder}/.gitignore"
   if not root.exists(ignore_file) { root.save(ignore_file, "*\n") }
   Journal { root, lock }
+}
+
+// Asks any process that has the Journal to stop, and waits until it has.
+pub fn Journal.take_over(take root: io.Folder) -> Journal {
+  root.make_folders(request, mode: 0o700)
+  _request = root.subfolder(request).lock()
+  Journal.open(root, forever)
+}
+
+// Whether another process is waiting in `take_over`. If that can't be told, it just waits longer.
+pub fn Journal.is_wanted(self) -> Bool {
+  _lock = @root.subfolder(request).lock(0s, shared: true) catch e { return e.reason is :busy }
+  false
 }
 
 pub fn Journal.is_unfinished(self) -> Bool { @root.exists(unfinished) }
@@ -79,7 +96,9 @@ fn Journal.restore(self, change: Change) -> Bool {
 
 // Undoes the latest run, whether or not it finished. The files that aren't restored stay in the
 // record, so that another undo can try them again.
-pub fn Journal.undo(self) -> Undone {
+pub fn Journal.undo(self) -> Undone { tasks.uncanceled(forever, () => @restore_all()) }
+
+fn Journal.restore_all(self) -> Undone {
   if not @is_unfinished() and @root.exists(finished) { @root.rename(finished, unfinished) }
   saved = project.contents(@root, unfinished) else return Undone {}
   record = bytes.try_decode<Record>(saved) else fail DamagedRecord {}

@@ -2,6 +2,7 @@
 import cli
 import io
 import printf
+import sockets
 import ./commands { Report }
 import ./summary
 
@@ -10,9 +11,8 @@ data Options { words: List<Text> }
 
 Options is cli.Cli { words as "WORD" }
 
-fn main() -> u8 {
-  options = cli.read<Options>("spoken-rename") catch e { return cli.report(e) }
-  report = commands.obey(options.words.join(" ")) catch e {
+fn respond(said: Str) -> u8 {
+  report = commands.obey(said) catch e {
     match e {
       Report(refusal) => refusal
       io.Error(error) => commands.refusal(summary.file_error(error.path, error.reason))
@@ -21,4 +21,14 @@ fn main() -> u8 {
 
   for sentence in report.sentences { Console.print(printf.replace_control_chars(sentence)) }
   report.ending.exit_code
+}
+
+fn main() -> u8 {
+  options = cli.read<Options>("spoken-rename") catch e { return cli.report(e) }
+
+  // An undo gets all the time that it needs. A second Ctrl-C ends it, and "cancel" resumes it.
+  (exit_code, received) =
+    sockets.until_signal([:int, :term, :hup], forever, () => respond(options.words.join(" ")))
+  if received is some(signal) { Signals.exit_with_signal(signal) }
+  exit_code
 }

@@ -127,7 +127,7 @@ test "a second rename is refused while one is running" with scenarios {
   in_project(() => {
     first = start_command(cart)
     wait(2s)
-    expect says("f to g") == (2, "Another rename is running.\n")
+    expect says("f to g") == (2, "Another rename is running. Say cancel to stop it.\n")
     expect first.wait_for_exit(1m) == 0 and texts() == renamed
   })
 }
@@ -193,7 +193,7 @@ test "a collision that's typed meanwhile blocks the rename" with scenarios {
   })
 }
 
-const most_file_operations = 300
+const most_file_operations = 600
 
 test "a line that's added at any moment is kept, and no rename is left half-done" with scenarios {
   set_time_limit(120s)
@@ -298,5 +298,76 @@ test "a save at any moment of a cancel is kept" with scenarios {
     was_restored = saved else return
     expect texts() == [originals[0], "mine", originals[2]]
     expect result.stdout.contains("I left b dot py alone") == not was_restored
+  })
+}
+
+type Way = word | signal | other_terminal
+
+test "a run can be canceled while it's asking or checking, without waiting for either" (way: Way)
+    with scenarios {
+  in_project(() => {
+    (delay, restored) = each((2s, "Nothing was changed."), (12s, "Restored 3 files."))
+    process = start_command(cart)
+    wait(delay)
+    match way {
+      :word => process.type_text("um\nCancel.\n")
+      :signal => process.signal(:int)
+      :other_terminal =>
+        expect says("cancel") == (0, "Canceled the running rename.\nIts files are as they were.\n")
+    }
+
+    expect process.wait_for_exit(2s) == if way is :signal { 130 } else { 3 }
+    expect process.stdout() == "Canceled.\n{restored}\n" and texts() == originals
+    expect says(cart) == (0, success)
+  })
+}
+
+test "a file that's changed during the check is left alone, and named in both terminals"
+    with scenarios {
+  in_project(() => {
+    process = start_command(cart)
+    wait(12s)
+    write_file("b.py", "mine")
+    named = "I left b dot py alone, because it has changed since.\n"
+    expect says("cancel") == (1, "Canceled the running rename.\n{named}")
+    expect process.wait_for_exit(1s) == 1
+      and process.stdout() == "Canceled.\nRestored 2 files.\n{named}"
+    expect texts() == [originals[0], "mine", originals[2]]
+  })
+}
+
+test "a cancel at any moment leaves all of a rename or none, and says which" with scenarios {
+  set_time_limit(120s)
+  in_project(() => {
+    operation = each(1..=most_file_operations)
+    process = start_command(cart)
+    (exit_code, is_before_check) = sim.pause_at_file_operation(
+      operation,
+      1m,
+      () => process.wait_for_exit(5m),
+      _ => {
+        process.type_text("cancel\n")
+        not process.stderr().contains("Checking.")
+      },
+    )
+
+    // So none was left out.
+    if operation == most_file_operations { expect is_before_check is none }
+    if is_before_check is some(true) { expect exit_code == 3 }
+    expect (exit_code == 3 and texts() == originals) or (exit_code == 0 and texts() == renamed)
+  })
+}
+
+test "a rename and two cancels at once leave all of the rename or none" with scenarios {
+  in_project(() => {
+    delay = each(0s, 10s, 20s)
+    results = simulate(only: [], () => tasks.map([cart, "cancel", "cancel"], words => {
+      if words == "cancel" { _ = tasks.sleep(delay) }
+      run_command(words)
+    }))
+
+    expect results[1].exit_code == 0 and results[2].exit_code == 0
+    expect texts() == originals or (texts() == renamed and results[0].exit_code == 0)
+    expect says("cancel").0 == 0 and texts() == originals
   })
 }

@@ -76,6 +76,7 @@ fn plan_and_write(
   renames: [Rename],
 ) -> Plan {
   loop {
+    if not tasks.yield_now() { fail Canceled {} }
     settle(edit answers, journal.root, settings, renames)
     made = plan.make(renames, settings.helpers, answers)
     if made.changes.is_empty() or journal.write(made.changes) { return made }
@@ -95,6 +96,7 @@ pub fn attempt(journal: Journal, settings: Config, renames: [Rename]) -> Done {
   Log.line("Checking.")
   programs.run_check(settings.check)
   unsettled = find_unsettled(journal.root, settings, answers, made)
+  if not tasks.yield_now() { fail Canceled {} }
   journal.finish()
   Done { plan: made, unsettled }
 }
