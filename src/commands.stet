@@ -96,7 +96,7 @@ fn attempt(journal: Journal, settings: Config, renames: [Rename]) -> Report {
   }
 }
 
-fn rename(said: Str) -> Report {
+fn rename(said: Str, edit input: io.Reader) -> Report {
   renames = dictation.parse(said) catch e { fail refusal(e.spoken()) }
   root = open_project()
   settings = read_settings(root)
@@ -109,13 +109,12 @@ fn rename(said: Str) -> Report {
 
   // From here on, "cancel" means this run, and can't reach an earlier one by mistake.
   journal.forget()
-  var input = io.stdin()
   tasks.cancel_when_with(
     edit input,
     () => attempt(journal, settings, renames),
     reader => listening.wait_for_cancel(edit reader, journal),
   ) catch stop {
-    undone = undo(journal, "Nothing was changed.")
+    undone = undo(journal, summary.nothing_changed)
     Report {
       ending: if undone.ending is :done { stop.ending } else { undone.ending },
       sentences: stop.sentences + undone.sentences,
@@ -139,9 +138,18 @@ fn keep() -> Report {
 }
 
 pub fn obey(said: Str) -> Report {
+  var input = io.stdin()
+  if said.is_empty() {
+    _ = read_settings(open_project())  // Nobody should dictate a long list in vain.
+    Log.line("Say each rename, and then go.")
+    list = listening.take_dictation(edit input)
+      else return Report { ..canceled(), sentences: ["Canceled.", summary.nothing_changed] }
+    return rename(list, edit input)
+  }
+
   match dictation.control_word(said) {
     some(:cancel) => cancel()
     some(:keep) => keep()
-    none => rename(said)
+    some(:go) | none => rename(said, edit input)
   }
 }

@@ -103,12 +103,13 @@ pub fn parse(dictation: Str) -> List<Rename> {
 }
 
 // The words that are commands when they're said alone.
-pub type Control = cancel | keep
+pub type Control = cancel | keep | go
 
 pub fn control_word(said: Str) -> Control? {
   match said.lower_ascii().trim().trim_chars(sentence_breaks) {
     "cancel" | "undo" | "stop" => :cancel
     "keep" => :keep
+    "go" => :go
     else => none
   }
 }

@@ -1,10 +1,26 @@
-// Listens for "cancel" while a run is going.
+// Listens to standard input: for the list, and then for "cancel" while its run is going.
 import io
 import tasks
 import ./dictation
 import ./journal { Journal }
 
 const poll_interval = 200ms
+
+// Reads lines up to "go" or the end of the input. Returns none if the user cancels first.
+pub fn take_dictation(edit input: io.Reader) -> Text? {
+  var said = ""
+  while (input.read_line() catch io.Error { reason: :canceled, .. } { return none })
+      is some(bytes) {
+    line = bytes.utf8_lossy()
+    match dictation.control_word(line) {
+      some(:go) => break
+      some(:cancel) => return none
+      some(:keep) | none => said.add("{line}\n")
+    }
+  }
+
+  said
+}
 
 // A run goes on without its input, as when it's started by a voice command with none.
 fn wait_for_word(edit input: io.Reader) {

@@ -6,7 +6,9 @@ import sockets
 import ./commands { Report }
 import ./summary
 
-// Carries a dictated list of renames through the project in this folder.
+// Carries a dictated list of renames through the project in this folder, as in
+// "customer id to client id and cart to basket". With no words, it reads the list from its input.
+// Say "cancel" to stop or undo the latest run, or "keep" to accept one that was interrupted.
 data Options { words: List<Text> }
 
 Options is cli.Cli { words as "WORD" }

@@ -371,3 +371,21 @@ test "a rename and two cancels at once leave all of the rename or none" with sce
     expect says("cancel").0 == 0 and texts() == originals
   })
 }
+
+test "a list is dictated line by line, up to go or the end of the input" with scenarios {
+  in_project(() => {
+    result =
+      run_command("", input: "Rename cart ID to basket ID.\n\nf to g{each("", "\nGo.\nh to i\n")}")
+    expect result.exit_code == 0 and read_file("web/c.js") == "g(basketId)\n"
+  })
+}
+
+test "cancel after go stops the run, and before go it leaves the earlier run alone" with scenarios {
+  in_project(() => {
+    expect run_command("", input: "{cart}\ngo\ncancel\n").exit_code == 3 and texts() == originals
+    expect says(cart) == (0, success)
+    expect run_command("", input: "f to g\ncancel\n").stdout == "Canceled.\nNothing was changed.\n"
+    expect texts() == renamed
+    expect says("cancel") == (0, "Restored 3 files.\n")
+  })
+}

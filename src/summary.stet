@@ -73,7 +73,7 @@ pub fn of_run(renames: [Rename], blocks: Blocks, file_count: Int, unsettled: [Te
 
   var sentences = List<Text>()
   if file_count == 0 {
-    sentences.push("Nothing was changed.")
+    sentences.push(nothing_changed)
   } else {
     what = if made.size > max_listed { "{made.size} names" } else { listed(made) }
     sentences.push("Renamed {what}, in {count_files(file_count)}. The check passed.")
@@ -109,4 +109,5 @@ pub fn of_undo(undone: Undone) -> List<Text> {
 
 fn left_alone(path: Str) -> Text { "I left {file(path)} alone, because it has changed since." }
 
+pub const nothing_changed = "Nothing was changed."
 pub const try_again = "Say cancel to try again, or keep to leave things as they are."
