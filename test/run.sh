@@ -1,8 +1,89 @@
 #!/bin/sh
-# Tries the built program, $PROGRAM, in an empty folder.
+# Tries the built program, $PROGRAM, with real helpers, signals and files, in an empty folder.
 set -eu
 
-echo '{"helpers": [{"name": "python", "files": ["*.py"], "styles": ["snake"]}], "check": ["true"]}' > .spoken-rename.json
-echo 'cart = 1' > a.py
-test "$("$PROGRAM" cart to basket)" = "Renamed cart to basket, in 1 file. The check passed."
-test "$(cat a.py)" = 'basket = 1'
+helper=$(cd "$(dirname "$0")/../helpers" && pwd)/python_names.py
+mkdir -p project/web
+cd project
+
+settings() {
+  cat > .spoken-rename.json <<END
+{
+  "helpers": [
+    {"name": "python", "files": ["*.py"], "styles": ["snake", "screaming"], "command": ["python3", "$helper"]},
+    {"name": "web", "files": ["*.js"], "styles": ["camel"]}
+  ],
+  "check": ["sh", "-c", "$1"]
+}
+END
+}
+
+# says CODE TEXT WORD... runs the program, and compares its exit code and output.
+says() {
+  expected="$1 $2"
+  shift 2
+  code=0
+  out=$("$PROGRAM" "$@" < /dev/null 2> ../err) || code=$?
+  [ "$code $out" = "$expected" ] || { echo "$*: expected '$expected', got '$code $out'"; exit 1; }
+}
+
+is_as_before() { diff -r -x '.spoken-rename*' . ../before; }
+
+wait_for_file() {
+  for _ in $(seq 300); do
+    [ -s "$1" ] && return
+    sleep 0.1
+  done
+  echo "$1 never came"
+  exit 1
+}
+
+printf '\357\273\277CART_ID = "\303\251"; cart_id = CART_ID  # cart_id\r\nprint(cart_id)' > shop.py
+printf 'show(cartId, "\377")\n' > web/shop.js
+chmod 750 shop.py
+cp -a . ../before
+
+# A rename keeps every other byte and the mode, and a cancel gives it all back.
+settings 'python3 shop.py'
+says 0 'Renamed cart id to basket id, in 2 files. The check passed.' cart id to basket id
+printf '\357\273\277BASKET_ID = "\303\251"; basket_id = BASKET_ID  # cart_id\r\nprint(basket_id)' | cmp - shop.py
+printf 'show(basketId, "\377")\n' | cmp - web/shop.js
+says 0 'Restored 2 files.' cancel
+is_as_before
+[ "$(stat -c %a shop.py)" = 750 ]
+
+says 1 'Nothing was changed.
+Skipped cart id to class, because a helper found a name collision in shop dot py.' cart id to class
+
+says 1 'The check failed.
+Restored 1 file.' print to shout
+grep -q NameError .spoken-rename/check.log
+is_as_before
+
+# However a run is stopped, its check and all that the check started are stopped too.
+settings 'sleep 60 & echo $! > ../sleeper; wait'
+mkfifo ../voice
+for way in word signal terminal kill; do
+  rm -f ../sleeper
+  "$PROGRAM" cart id to basket id < ../voice > ../out 2> /dev/null &
+  running=$!
+  exec 3> ../voice
+  wait_for_file ../sleeper
+  grep -q basketId web/shop.js
+  case $way in
+    word) echo cancel >&3 ;;
+    signal) kill -TERM $running ;;
+    terminal) "$PROGRAM" cancel > /dev/null ;;
+    kill) kill -KILL $running ;;
+  esac
+
+  wait $running 2> /dev/null && { echo "$way: the run succeeded"; exit 1; }
+  exec 3>&-
+  if [ $way = kill ]; then
+    says 0 'Restored 2 files.' cancel
+  else
+    printf 'Canceled.\nRestored 2 files.\n' | cmp - ../out
+    if kill -0 "$(cat ../sleeper)" 2> /dev/null; then echo "$way: the check lives on"; exit 1; fi
+  fi
+  is_as_before
+done

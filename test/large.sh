@@ -1,0 +1,29 @@
+#!/bin/sh
+# Carries 20 renames through 5,000 files and one of 8 MB, and takes them back.
+set -eu
+
+mkdir project
+cd project
+python3 - <<'END'
+import os
+filler = "def total(items): return sum(item.price for item in items)\n" * 80
+for n in range(5000):
+    os.makedirs(f"part{n % 50}", exist_ok=True)
+    with open(f"part{n % 50}/file{n}.py", "w") as file:
+        file.write(filler + (f"old_name_{n // 10 % 20} = 1\n" if n % 10 == 0 else ""))
+with open("huge.py", "w") as file:
+    file.writelines(f"value = old_name_{n % 20} + 1  # filler\n" for n in range(250000))
+END
+cp -a . ../before
+
+# Two helpers give every edit, so each has to be merged.
+helper='{"name": "python", "files": ["*.py"], "styles": ["snake", "pascal", "screaming"]}'
+echo "{\"helpers\": [$helper, $helper], \"check\": [\"true\"]}" > .spoken-rename.json
+
+said=$(for n in $(seq 0 19); do echo "old name $n to new name $n"; done | "$PROGRAM" 2> /dev/null)
+[ "$said" = "Renamed 20 names, in 501 files. The check passed." ]
+sed s/old_name/new_name/ ../before/huge.py | cmp - huge.py
+if grep -rq --include '*.py' old_name .; then echo "an old name is left"; exit 1; fi
+
+[ "$("$PROGRAM" cancel)" = "Restored 501 files." ]
+diff -r -x '.spoken-rename*' . ../before
