@@ -84,14 +84,18 @@ pub fn Undone.is_complete(self) -> Bool { @left_alone.is_empty() and @stuck.is_e
 
 pub data DamagedRecord {}
 
-// Returns false if the file has changed since it was written.
-fn Journal.restore(self, change: Change) -> Bool {
-  if project.replace_if_unchanged(@root, change.path, change.after, change.before) { return true }
-  if not project.holds(@root, change.path, change.before) { return false }
+type Restoring = restored | as_it_was | changed_since
+
+fn Journal.restore(self, change: Change) -> Restoring {
+  if project.replace_if_unchanged(@root, change.path, change.after, change.before) {
+    return :restored
+  }
+
+  if not project.holds(@root, change.path, change.before) { return :changed_since }
 
   // An undo that was killed may have put it back, but not yet for good.
   @root.with_parent(change.path, (folder, _) => folder.sync())
-  true
+  :as_it_was
 }
 
 // Undoes the latest run, whether or not it finished. The files that aren't restored stay in the
@@ -105,16 +109,18 @@ fn Journal.restore_all(self) -> Undone {
 
   var undone = Undone {}, remaining = List<Change>()
   for change in record.changes {
-    is_restored = @restore(change) catch e {
+    outcome = @restore(change) catch e {
       undone.stuck.push(Stuck { path: change.path, reason: e.reason })
       continue
     }
 
-    if is_restored {
-      undone.restored.push(change.path)
-    } else {
-      undone.left_alone.push(change.path)
-      remaining.push(change)
+    match outcome {
+      :restored => undone.restored.push(change.path)
+      :as_it_was => {}
+      :changed_since => {
+        undone.left_alone.push(change.path)
+        remaining.push(change)
+      }
     }
   }
 

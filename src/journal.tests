@@ -54,7 +54,8 @@ test "a file that can't be restored doesn't stop the others, and the run stays u
   expect journal.is_unfinished()
 
   Fs.denied = []
-  expect journal.undo() == Undone { restored: ["a", "src/b", "src/c"] }
+  expect journal.undo() == Undone { restored: ["a"] }
+  expect changes.all(change => Fs.files[change.path] == change.before)
 }
 
 test "a damaged record is reported, and kept" {

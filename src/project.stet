@@ -9,6 +9,9 @@ pub const state_folder = ".spoken-rename"
 
 const draft = ".spoken-rename/draft"
 
+// How long to wait for a program that has a file open for writing, such as an editor that's saving.
+const patience = 2s
+
 // A file as it was read. `helpers` are the positions of those that handle it. `stat` shows a file
 // that was rewritten with the same bytes, of which a helper may have seen only a part.
 pub data Source { bytes: List<u8>, stat: io.Stat, helpers: List<Size> }
@@ -82,7 +85,7 @@ pub fn holds(root: io.Folder, path: Str, expected: [u8]) -> Bool {
 // An editor may save between the last look at a file and its replacement. A swap keeps what was
 // there, so such a save can be seen and put back.
 fn swap_in_draft(root: io.Folder, path: Str, expected: [u8]) -> Bool {
-  is_swapped = root.swap(draft, path) catch io.Error { reason: :missing, .. } { return false }
+  is_swapped = swap_once_closed(root, path) catch io.Error { reason: :missing, .. } { return false }
   if not is_swapped {
     root.rename(draft, path)  // This disk can't swap.
     return true
@@ -91,4 +94,13 @@ fn swap_in_draft(root: io.Folder, path: Str, expected: [u8]) -> Bool {
   if holds(root, draft, expected) { return true }
   root.rename(draft, path)
   false
+}
+
+fn swap_once_closed(root: io.Folder, path: Str) -> Bool {
+  deadline = Clock.monotonic() + patience
+  while root.is_open_for_writing(path) is some(true) and Clock.monotonic() < deadline {
+    if tasks.sleep(20ms) is not :woke { break }
+  }
+
+  root.swap(draft, path)
 }

@@ -60,6 +60,16 @@ Restored 1 file.' print to shout
 grep -q NameError .spoken-rename/check.log
 is_as_before
 
+# A save that's under way isn't lost: its file is asked about again when it's over.
+settings true
+{ echo started > ../saving; sleep 1; echo 'hide(cartId)'; } >> web/shop.js &
+wait_for_file ../saving
+says 0 'Renamed cart id to basket id, in 2 files. The check passed.' cart id to basket id
+wait
+says 0 'Restored 2 files.' cancel
+printf 'show(cartId, "\377")\nhide(cartId)\n' | cmp - web/shop.js
+cp ../before/web/shop.js web/
+
 # However a run is stopped, its check and all that the check started are stopped too.
 settings 'sleep 60 & echo $! > ../sleeper; wait'
 mkfifo ../voice
