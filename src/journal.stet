@@ -60,6 +60,18 @@ fn Journal.record(self, changes: [Change]) {
 // Returns false if it stopped early, because it was canceled or a file had changed. Either way, the
 // run is unfinished until `finish` or `undo`.
 pub fn Journal.write(self, changes: [Change]) -> Bool {
+  // No file is touched until all of them are in the record, and each gets just what's recorded.
+  claim before project.replace_if_unchanged(_, path, expected, bytes) {
+    changes.has(Change { path, before: expected, after: bytes })
+      and last Journal.record(_, recorded) returned _
+      and recorded == changes
+  }
+
+  claim if succeeds and result {
+    project.replace_if_unchanged.calls.size == changes.size
+      and not project.replace_if_unchanged returned false
+  }
+
   @record(changes)
   for at, change in changes {
     if not (tasks.yield_now()
@@ -87,6 +99,11 @@ pub data DamagedRecord {}
 type Restoring = restored | as_it_was | changed_since
 
 fn Journal.restore(self, change: Change) -> Restoring {
+  // An undo puts back the recorded bytes, and only over those that the run wrote.
+  claim before project.replace_if_unchanged(_, path, expected, bytes) {
+    path == change.path and expected == change.after and bytes == change.before
+  }
+
   if project.replace_if_unchanged(@root, change.path, change.after, change.before) {
     return :restored
   }

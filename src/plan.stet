@@ -4,7 +4,7 @@ import ./collisions { Collision }
 import ./config { Helper }
 import ./dictation { Rename }
 import ./edits { Edit }
-import ./helpers { Answers }
+import ./helpers { Answer, Answers }
 
 // Why a rename can't go ahead.
 pub type Block = not_found | disputed(file: Text) | refused(file: Text) | collides(Collision)
@@ -16,36 +16,65 @@ pub data Change is Bytes { path: Text, before: List<u8>, after: List<u8> }
 
 pub data Plan { blocks: Blocks, changes: List<Change> }
 
-// The blocks that follow from the helpers' answers alone. A rename keeps the first that's found.
+spec fn blocks_disputes_in(blocks: Blocks, answer: Answer) -> Bool {
+  every a in answer.edits {
+    every b in answer.edits {
+      if edits.clash(answer.source.bytes, a, b) { blocks.has(a.rename) }
+    }
+  }
+}
+
+spec fn blocks_every_dispute(blocks: Blocks, answers: Answers) -> Bool {
+  every _, answer in answers { blocks_disputes_in(blocks, answer) }
+}
+
+fn all_ids(renames: [Rename]) -> Set<Size> {
+  var ids = Set<Size>()
+  for id in 0..renames.size { ids.add(id) }
+  ids
+}
+
+// A rename keeps the first reason that's found.
+fn block_each(edit blocks: Blocks, ids: Set<Size>, reason: Block) {
+  claim every id: Size { blocks.has(id) == ((old blocks).has(id) or ids.has(id)) }
+
+  for id in ids {
+    if not blocks.has(id) { blocks[id] = reason }
+  }
+}
+
+// The blocks that follow from the helpers' answers alone.
 fn find_blocks(renames: [Rename], answers: Answers) -> Blocks {
+  claim blocks_every_dispute(result, answers)
+
   var blocks = Blocks(), found = Set<Size>()
   for path, answer in answers {
-    for rename in edits.disputed_renames(answer.source.bytes, answer.edits) {
-      _ = blocks.get_or_insert(rename, :disputed(path))
+    invariant every done, earlier in answers {
+      if not _rest.has(done) { blocks_disputes_in(blocks, earlier) }
     }
 
-    for rename in answer.collisions { _ = blocks.get_or_insert(rename, :refused(path)) }
+    block_each(
+      edit blocks,
+      edits.disputed_renames(answer.source.bytes, answer.edits),
+      :disputed(path),
+    )
+    block_each(edit blocks, Set.of(answer.collisions), :refused(path))
     for change in answer.edits {
       if change.from != change.to { found.add(change.rename) }
     }
   }
 
-  for rename in 0..renames.size {
-    if not found.has(rename) { _ = blocks.get_or_insert(rename, :not_found) }
-  }
-
+  block_each(edit blocks, all_ids(renames).difference(found), :not_found)
   blocks
 }
 
 // A blocked rename keeps its old name, which another may have counted on being free. So this looks
 // again until nothing more is blocked.
 fn block_collisions(edit blocks: Blocks, renames: [Rename], helpers: [Helper], answers: Answers) {
-  loop {
-    var going = Set<Size>()
-    for id in 0..renames.size {
-      if not blocks.has(id) { going.add(id) }
-    }
+  claim every rename, _ in old blocks { blocks.has(rename) }
 
+  loop {
+    going = all_ids(renames).difference(Set.of(blocks.keys()))
     for id in going {
       if renames[id].is_forced { continue }
       collision = collisions.find(id, renames[id], going, helpers, answers) else continue
@@ -57,13 +86,36 @@ fn block_collisions(edit blocks: Blocks, renames: [Rename], helpers: [Helper], a
 }
 
 fn unblocked(proposed: [Edit], blocks: Blocks) -> List<Edit> {
+  claim every change: Edit {
+    result.has(change) == (proposed.has(change) and not blocks.has(change.rename))
+  }
+
   proposed.filter(change => not blocks.has(change.rename))
 }
 
 fn changes_for(answers: Answers, blocks: Blocks) -> List<Change> {
+  claim every change in result {
+    answers.get(change.path) is some(answer)
+      and change.before == answer.source.bytes
+      and change.after == edits.apply(answer.source.bytes, unblocked(answer.edits, blocks))
+  }
+
+  claim every path, answer in answers {
+    if edits.apply(answer.source.bytes, unblocked(answer.edits, blocks)) != answer.source.bytes {
+      any change in result { change.path == path }
+    }
+  }
+
   var changes = List<Change>()
   for path, answer in answers {
-    if answer.edits.is_empty() { continue }
+    invariant every done, earlier in answers {
+      if not _rest.has(done)
+          and edits.apply(earlier.source.bytes, unblocked(earlier.edits, blocks))
+            != earlier.source.bytes {
+        any change in changes { change.path == done }
+      }
+    }
+
     before = answer.source.bytes
     after = edits.apply(before, unblocked(answer.edits, blocks))
     if after != before { changes.push(Change { path, before, after }) }
@@ -74,6 +126,9 @@ fn changes_for(answers: Answers, blocks: Blocks) -> List<Change> {
 
 // All the renames are made together, so two names can trade places.
 pub fn make(renames: [Rename], helpers: [Helper], answers: Answers) -> Plan {
+  claim blocks_every_dispute(result.blocks, answers)
+  claim result.changes == changes_for(answers, result.blocks)
+
   var blocks = find_blocks(renames, answers)
   block_collisions(edit blocks, renames, helpers, answers)
   changes = changes_for(answers, blocks)

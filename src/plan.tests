@@ -1,4 +1,4 @@
-import ./helpers { Answer, AskedRename, Question }
+import ./helpers { AskedRename, Question }
 import ./samples
 import ./styles
 

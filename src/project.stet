@@ -67,6 +67,14 @@ pub fn contents(root: io.Folder, path: Str) -> List<u8>? {
 // Replaces the file if it still holds `expected`, and returns whether it did. The caller has to
 // hold the project's lock.
 pub fn replace_if_unchanged(root: io.Folder, path: Str, expected: [u8], bytes: [u8]) -> Bool {
+  // The file is only replaced just after it was seen to hold what's expected.
+  claim before swap_in_draft(_, swapped, _) {
+    swapped == path
+      and last holds(_, seen, held) returned true
+      and seen == path
+      and held == expected
+  }
+
   // A cancel between the two swaps would strand the user's version in the draft.
   tasks.uncanceled(forever, () => {
     if not holds(root, path, expected) { return false }

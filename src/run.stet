@@ -87,6 +87,13 @@ fn plan_and_write(
 
 // If this fails, the caller has to undo it.
 pub fn attempt(journal: Journal, settings: Config, renames: [Rename]) -> Done {
+  // A run that changes files is only done once the check has passed.
+  claim if succeeds and not result.plan.changes.is_empty() {
+    last programs.run_check(command) returned _ and command == settings.check
+  }
+
+  claim before Journal.write(_, _) { not programs.run_check called }
+
   Log.line("Asking.")
   var answers = Answers()
   ask(edit answers, journal.root, settings, renames)
