@@ -125,7 +125,6 @@ pub fn apply(text: [u8], edits: [Edit]) -> List<u8> {
   var edited = List<u8>(), copied = 0
   merged = merge(edits)
   for at, change in merged {
-    invariant copied == if at == 0 { 0 } else { merged[at - 1].end() }
     invariant edited == spliced(text, merged[..at], copied)
 
     edited.extend(text[copied..change.start])

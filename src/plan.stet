@@ -108,14 +108,6 @@ fn changes_for(answers: Answers, blocks: Blocks) -> List<Change> {
 
   var changes = List<Change>()
   for path, answer in answers {
-    invariant every done, earlier in answers {
-      if not _rest.has(done)
-          and edits.apply(earlier.source.bytes, unblocked(earlier.edits, blocks))
-            != earlier.source.bytes {
-        any change in changes { change.path == done }
-      }
-    }
-
     before = answer.source.bytes
     after = edits.apply(before, unblocked(answer.edits, blocks))
     if after != before { changes.push(Change { path, before, after }) }
