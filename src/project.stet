@@ -80,6 +80,7 @@ pub fn replace_if_unchanged(root: io.Folder, path: Str, expected: [u8], bytes: [
     if not holds(root, path, expected) { return false }
     root.remove(draft, durable: false)
     root.stage(path, bytes, at: draft)
+    wait_until_closed(root, path)
     is_replaced = holds(root, path, expected) and swap_in_draft(root, path, expected)
     root.remove(draft, durable: false)
     is_replaced
@@ -93,7 +94,7 @@ pub fn holds(root: io.Folder, path: Str, expected: [u8]) -> Bool {
 // An editor may save between the last look at a file and its replacement. A swap keeps what was
 // there, so such a save can be seen and put back.
 fn swap_in_draft(root: io.Folder, path: Str, expected: [u8]) -> Bool {
-  is_swapped = swap_once_closed(root, path) catch io.Error { reason: :missing, .. } { return false }
+  is_swapped = root.swap(draft, path) catch io.Error { reason: :missing, .. } { return false }
   if not is_swapped {
     root.rename(draft, path)  // This disk can't swap.
     return true
@@ -104,11 +105,9 @@ fn swap_in_draft(root: io.Folder, path: Str, expected: [u8]) -> Bool {
   false
 }
 
-fn swap_once_closed(root: io.Folder, path: Str) -> Bool {
+fn wait_until_closed(root: io.Folder, path: Str) {
   deadline = Clock.monotonic() + patience
   while root.is_open_for_writing(path) is some(true) and Clock.monotonic() < deadline {
-    if tasks.sleep(20ms) is not :woke { break }
+    if tasks.sleep(20ms) is not :woke { return }
   }
-
-  root.swap(draft, path)
 }
