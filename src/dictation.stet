@@ -107,7 +107,7 @@ pub type Control = cancel | keep | go
 
 pub fn control_word(said: Str) -> Control? {
   match said.lower_ascii().trim().trim_chars(sentence_breaks) {
-    "cancel" | "undo" | "stop" => :cancel
+    "cancel" | "undo" | "stop" | "cancel that" | "undo that" => :cancel
     "keep" => :keep
     "go" => :go
     else => none
