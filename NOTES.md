@@ -18,3 +18,28 @@
 5. Nothing outside the helpers' edits changes, and an edit only lands on the text it was made for.
 6. Two different names never become one, unless I say "anyway".
 7. I'm only told that a rename is done after the check has passed.
+
+## Other rules
+- An unclear list is refused whole, as is one that gives a name two new names.
+- A number is a word of its own, so "sha 256" is `sha_256` and "sha256" is `sha256`.
+- The renames of a list are made together. "A to b and b to a" swaps them, and "a to b and b to c"
+  doesn't turn a into c.
+- Overlapping edits agree if either one alone gives the same file. If two renames' edits disagree,
+  both are blocked.
+- Only the spellings that a rename really writes can collide. A name that a helper makes up, beyond
+  those spellings, is that helper's to check. "Anyway" doesn't override a helper's collision.
+- Two renames to one new name block each other. A rename is also blocked if two of its spellings
+  would become one in the same helper's files.
+- Where a helper has kebab case, a hyphen joins two words into one name.
+- Helpers and the check have no time limit, and a file is asked about again for as long as it keeps
+  changing. "Cancel" ends the wait. A helper's answer ends when its output is closed.
+- A helper that fails while the project changes gets another try.
+- A file that changes during the check isn't asked about again. The summary names it.
+- Every run that starts replaces the undo record, even if it changes nothing.
+- A file that a cancel left alone is restored by a later cancel, if it's been changed back by then.
+- After a crash, no rename starts until "cancel" or "keep". Only one run goes at a time.
+- File names aren't renamed, and symbolic links aren't followed.
+- A changed file keeps its permissions, even if it's read-only, but not its hard links.
+- A run fails and is undone if a file that it needs is unreadable, is on another disk than the
+  project's top, or stays open for writing for two seconds.
+- In a file name that isn't UTF-8, helpers get a private-use character for each bad byte.
