@@ -4,7 +4,12 @@ import io
 import printf
 import sockets
 import ./commands { Report }
+import ./journal { Journal }
+import ./project
 import ./summary
+
+// So the claims on these two cover every file that's replaced.
+claim never uses project.replace_if_unchanged except [Journal.write, Journal.restore]
 
 // Carries a dictated list of renames through the project in this folder, as in
 // "customer id to client id and cart to basket". With no words, it reads the list from its input.

@@ -171,6 +171,17 @@ test "a new file is asked about, a removed one is dropped, and other helpers res
   })
 }
 
+test "a helper that fails because its file has gone gets another try" with scenarios {
+  in_project(() => {
+    write_file("other.py", "cart_id")
+    process = start_command(cart)
+    wait(500ms)
+    scenarios.remove_file("b.py")
+    expect process.wait_for_exit(1m) == 0 and read_file("other.py") == "basket_id"
+    expect questions_to("python-helper") == "b.py other.py\nother.py\n"
+  })
+}
+
 test "a file that was empty when its helper read it, during a save, is asked about again"
     with scenarios {
   in_project(() => {
