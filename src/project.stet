@@ -100,7 +100,11 @@ fn swap_in_draft(root: io.Folder, path: Str, expected: [u8]) -> Bool {
     return true
   }
 
-  if holds(root, draft, expected) { return true }
+  // A program that opened the file just before the swap is still to write to the draft.
+  if root.is_open_for_writing(draft) is not some(true) and holds(root, draft, expected) {
+    return true
+  }
+
   root.rename(draft, path)
   false
 }

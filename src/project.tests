@@ -53,3 +53,34 @@ test "a save that comes after the last look is put back" {
   expect not swap_in_draft(root, "a.py", "old")
   expect root.read("a.py") == "the user's".bytes
 }
+
+test "a save that begins just before the swap, and writes after it, is kept" {
+  root = project_with(["a.py"])
+  root.stage("a.py", "new", at: draft)
+  saving = io.open_to_write("a.py")
+  FileInfo.has_writer_in.answer_next(:no)  // It wasn't open yet when the swap looked.
+  is_swapped = swap_in_draft(root, "a.py", "old")
+  saving.add(", and mine")
+  expect root.read_text("a.py") == "old, and mine" and not is_swapped
+}
+
+test "a file that stays open for writing is given up on after two seconds" {
+  root = project_with(["a.py"])
+  _saving = io.open_to_write("a.py")
+  began = Clock.monotonic()
+  expect replace_if_unchanged(root, "a.py", "old", "new") fails io.Error { reason: :busy, .. }
+  expect 2s <= Clock.monotonic() - began < 3s and root.read_text("a.py") == "old"
+}
+
+test "a file that's removed just before the swap stays removed" {
+  root = project_with(["a.py"])
+  root.stage("a.py", "new", at: draft)
+  root.remove("a.py")
+  expect not swap_in_draft(root, "a.py", "old") and not root.exists("a.py")
+}
+
+test "a disk that can't swap files still replaces them" {
+  root = project_with(["a.py"])
+  Fs.supports_swaps = false
+  expect replace_if_unchanged(root, "a.py", "old", "new") and root.read_text("a.py") == "new"
+}
