@@ -90,9 +90,17 @@ pub fn Journal.finish(self) { @root.rename(unfinished, finished) }
 pub data Stuck { path: Text, reason: system.FsError }
 
 // `left_alone` have changed since they were written, and `stuck` couldn't be read or written.
-pub data Undone { restored: List<Text> = [], left_alone: List<Text> = [], stuck: List<Stuck> = [] }
+// `stuck_record` is set if the record couldn't be brought up to date afterward.
+pub data Undone {
+  restored: List<Text> = [],
+  left_alone: List<Text> = [],
+  stuck: List<Stuck> = [],
+  stuck_record: Stuck? = none,
+}
 
-pub fn Undone.is_complete(self) -> Bool { @left_alone.is_empty() and @stuck.is_empty() }
+pub fn Undone.is_complete(self) -> Bool {
+  @left_alone.is_empty() and @stuck.is_empty() and @stuck_record is none
+}
 
 pub data DamagedRecord {}
 
@@ -143,8 +151,12 @@ fn Journal.restore_all(self) -> Undone {
 
   // On a failing disk, the whole record stays as it is, and the user still hears about each file.
   if undone.stuck.is_empty() {
-    @record(remaining)
-    @finish()
+    {
+      @record(remaining)
+      @finish()
+    } catch e {
+      undone.stuck_record = Stuck { path: e.path, reason: e.reason }
+    }
   }
 
   undone

@@ -77,3 +77,13 @@ test "what's written after an undo can be undone too" {
     expect journal.undo() == Undone { restored: ["a", "src/b", "src/c"] }
   }
 }
+
+test "an undo that can't update its record still says what it left alone" {
+  journal = new_journal()
+  expect journal.write(changes)
+  for change in changes { journal.root.save(change.path, "mine") }
+  Fs.free_bytes = 0
+  undone = journal.undo()
+  expect undone.left_alone == ["a", "src/b", "src/c"] and undone.stuck_record?.reason == :full
+  expect journal.is_unfinished()
+}

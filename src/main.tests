@@ -400,3 +400,14 @@ test "cancel after go stops the run, and before go it leaves the earlier run alo
     expect says("cancel") == (0, "Restored 3 files.\n")
   })
 }
+
+test "whatever fails during a cancel, a changed file is named once the others are restored"
+    with scenarios {
+  in_project(() => {
+    expect says(cart) == (0, success)
+    write_file("b.py", "mine")
+    result = simulate(except: [:crash, :power_loss], () => run_command("cancel"))
+    expect result.exit_code != 0 and read_file("b.py") == "mine"
+    if read_file("web/c.js") == originals[2] { expect result.stdout.contains("b dot py") }
+  })
+}

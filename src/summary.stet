@@ -103,7 +103,8 @@ pub fn of_undo(undone: Undone) -> List<Text> {
     sentences.push("I couldn't restore {file(stuck.path)}: {stuck.reason}.")
   }
 
-  if not undone.stuck.is_empty() { sentences.push(try_again) }
+  if undone.stuck_record is some(record) { sentences.push(file_error(record.path, record.reason)) }
+  if not undone.stuck.is_empty() or undone.stuck_record is not none { sentences.push(try_again) }
   sentences
 }
 
