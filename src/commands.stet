@@ -23,6 +23,13 @@ pub table Ending | exit_code: u8 {
 // A command that can't start, or a run that stops, fails with its Report.
 pub data Report { ending: Ending, sentences: List<Text> }
 
+pub spec fn Report.tells_success(self) -> Bool { summary.any_tells_success(@sentences) }
+
+// The check that the project's settings name has exited with 0.
+pub spec fn has_check_passed() -> Bool {
+  any config.parse(_) returned settings { programs.has_passed(settings.check) }
+}
+
 pub fn refusal(sentence: Str) -> Report { Report { ending: :not_started, sentences: [sentence] } }
 
 // The project is the working folder, and its settings file shows that it's one.
@@ -49,6 +56,8 @@ fn open_idle_journal(take root: io.Folder) -> Journal {
 
 // `if_nothing` is what to say if there's nothing to undo.
 fn undo(journal: Journal, if_nothing: Str) -> Report {
+  claim if result.tells_success() { summary.tells_success(if_nothing.bytes) }
+
   undone = journal.undo() catch e {
     problem = match e {
       io.Error(error) => summary.file_error(error.path, error.reason)
@@ -71,6 +80,9 @@ fn canceled() -> Report { Report { ending: :canceled, sentences: ["Canceled."] }
 
 // If this fails, the caller has to undo it.
 fn attempt(journal: Journal, settings: Config, renames: [Rename]) -> Report {
+  claim if succeeds and result.tells_success() { programs.has_passed(settings.check) }
+  claim if fails Report(stop) { not stop.tells_success() }
+
   done = run.attempt(journal, settings, renames) catch e {
     // A cancel makes whatever was under way fail, in its own way.
     if tasks.is_canceled() { fail canceled() }
@@ -97,6 +109,9 @@ fn attempt(journal: Journal, settings: Config, renames: [Rename]) -> Report {
 }
 
 fn rename(said: Str, edit input: io.Reader) -> Report {
+  claim if succeeds and result.tells_success() { has_check_passed() }
+  claim if fails Report(refused) { not refused.tells_success() }
+
   renames = dictation.parse(said) catch e { fail refusal(e.spoken()) }
   root = open_project()
   settings = read_settings(root)
@@ -123,6 +138,8 @@ fn rename(said: Str, edit input: io.Reader) -> Report {
 }
 
 fn cancel() -> Report {
+  claim if succeeds { not result.tells_success() }
+
   journal = Journal.open(open_project(), 0s) catch io.Error { reason: :busy, .. } {
     // The run undoes itself, but the files that it leaves alone are named here too.
     undone = undo(Journal.take_over(open_project()), "Its files are as they were.")
@@ -138,6 +155,9 @@ fn keep() -> Report {
 }
 
 pub fn obey(said: Str) -> Report {
+  claim if succeeds and result.tells_success() { has_check_passed() }
+  claim if fails Report(refused) { not refused.tells_success() }
+
   var input = io.stdin()
   if said.is_empty() {
     _ = read_settings(open_project())  // Nobody should dictate a long list in vain.

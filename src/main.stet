@@ -11,6 +11,13 @@ import ./summary
 // So the claims on these two cover every file that's replaced.
 claim never uses project.replace_if_unchanged except [Journal.write, Journal.restore]
 
+// The user only hears that a rename is done after the project's check has exited with 0.
+claim before Console.print(line) {
+  if summary.tells_success(line.bytes) { commands.has_check_passed() }
+}
+
+claim never uses Stdout except [Console.print, cli.read, cli.report]
+
 // Carries a dictated list of renames through the project in this folder, as in
 // "customer id to client id and cart to basket". With no words, it reads the list from its input.
 // Say "cancel" to stop or undo the latest run, or "keep" to accept one that was interrupted.

@@ -105,6 +105,18 @@ test "a failed check undoes everything" with scenarios {
   })
 }
 
+test "a check that doesn't exit with 0 hasn't passed, whatever it prints" with scenarios {
+  in_project(() => {
+    (script, said) = each(
+      (Script { code: 2, steps: [:stdout("The check passed.")] }, "The check failed."),
+      (Script { code: 255 }, "The check failed."),
+      (Script { runnable: false }, "The check couldn't be started."),
+    )
+    Exec.register("check", script)
+    expect says(cart) == (1, "{said}\nRestored 3 files.\n") and texts() == originals
+  })
+}
+
 test "a failed helper leaves every language as it was" with scenarios {
   in_project(() => {
     Exec.register("web-helper", Script { code: 1 })

@@ -5,8 +5,17 @@ import ./config { CommandLine }
 
 pub type Failure = not_started | failed
 
+// The command has been run, with its own arguments, and has exited with 0.
+pub spec fn has_passed(command: CommandLine) -> Bool {
+  any exec.run(started) returned ended {
+    started == exec.any_program(command[0], command[1..]) and ended.status is :exited(0)
+  }
+}
+
 // Stopping one of these also stops all that it started, so nothing writes after a cancel.
 fn run(command: CommandLine, options: exec.Start, input: [u8]?) -> List<u8> {
+  claim if succeeds { has_passed(command) }
+
   start = exec.Start { ..options, group: :tree_until_exit }
   ended = exec.run(exec.any_program(command[0], command[1..]), start, input: input) catch e {
     fail if e.result.status is :not_runnable | :failed(_) {
@@ -26,6 +35,9 @@ pub fn run_helper(command: CommandLine, number: Int, question: Str) -> List<u8> 
 }
 
 pub fn run_check(command: CommandLine) {
+  claim if succeeds { has_passed(command) }
+  claim exec.run.calls.size == 1
+
   log: Path = ".spoken-rename/check.log"
   _ = run(command, exec.Start { output: :file(log, :truncate), error: :same_as_output }, none)
 }

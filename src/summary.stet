@@ -60,8 +60,20 @@ fn why_blocked(block: Block) -> Text {
   }
 }
 
+// Whether the sentence tells the user that a rename is done, or that the check passed.
+pub spec fn tells_success(sentence: [u8]) -> Bool {
+  sentence.starts_with("Renamed") or sentence == "The check passed.".bytes
+}
+
+pub spec fn any_tells_success(sentences: [Text]) -> Bool {
+  any sentence in sentences { tells_success(sentence.bytes) }
+}
+
 // For a run whose check has passed, if it changed any file. `unsettled` changed during the check.
 pub fn of_run(renames: [Rename], blocks: Blocks, file_count: Int, unsettled: [Text]) -> List<Text> {
+  claim any_tells_success(result) == (file_count != 0)
+  claim result.size > 0 and result[0].ends_with("The check passed.") == (file_count != 0)
+
   var made = List<Text>(), skipped = List<Text>()
   for id, rename in renames {
     if blocks.get(id) is some(block) {
@@ -93,6 +105,8 @@ pub fn of_run(renames: [Rename], blocks: Blocks, file_count: Int, unsettled: [Te
 
 // Every file that wasn't restored is named, however many there are.
 pub fn of_undo(undone: Undone) -> List<Text> {
+  claim not any_tells_success(result)
+
   var sentences = List<Text>()
   if not undone.restored.is_empty() {
     sentences.push("Restored {count_files(undone.restored.size)}.")

@@ -60,6 +60,12 @@ Restored 1 file.' print to shout
 grep -q NameError .spoken-rename/check.log
 is_as_before
 
+# A check that's killed hasn't passed.
+settings 'kill -KILL $$'
+says 1 'The check failed.
+Restored 2 files.' cart id to basket id
+is_as_before
+
 # A save that's under way isn't lost: its file is asked about again when it's over.
 settings true
 { echo started > ../saving; sleep 1; echo 'hide(cartId)'; } >> web/shop.js &
