@@ -20,6 +20,10 @@ data Record { changes: List<Change> }
 
 Record is Bytes { is_saved = true }
 
+spec fn is_record_of(saved: [u8], changes: [Change]) -> Bool {
+  bytes.try_decode<Record>(saved) is some(record) and record.changes == changes
+}
+
 // Only one process at a time has the project's Journal.
 pub type Journal { pub readonly root: io.Folder, lock: io.Lock }
 
@@ -54,7 +58,34 @@ pub fn Journal.forget(self) {
 }
 
 fn Journal.record(self, changes: [Change]) {
+  claim if succeeds {
+    any io.Folder.save(_, path, saved, _, is_durable) returned _ {
+      path == unfinished and is_durable and is_record_of(saved, changes)
+    }
+  }
+
   @root.save(unfinished, bytes.encode(Record { changes }))
+}
+
+// Returns none if there's no record of an unfinished run.
+fn Journal.recorded(self) -> List<Change>? {
+  claim if succeeds {
+    last project.contents(_, path) returned found
+      and path == unfinished
+      and if found is some(saved) {
+        result is some(changes) and is_record_of(saved, changes)
+      } else {
+        result is none
+      }
+  }
+
+  saved = project.contents(@root, unfinished) else return none
+  record = bytes.try_decode<Record>(saved) else fail DamagedRecord {}
+  record.changes
+}
+
+pub spec fn is_written(change: Change) -> Bool {
+  project.replace_if_unchanged(_, change.path, change.before, change.after) returned true
 }
 
 // Returns false if it stopped early, because it was canceled or a file had changed. Either way, the
@@ -70,6 +101,17 @@ pub fn Journal.write(self, changes: [Change]) -> Bool {
   claim if succeeds and result {
     project.replace_if_unchanged.calls.size == changes.size
       and not project.replace_if_unchanged returned false
+  }
+
+  claim if succeeds and result {
+    every change in changes { is_written(change) }
+  }
+
+  // A file that has been written is never dropped from the record.
+  claim before Journal.record(_, kept) {
+    every project.replace_if_unchanged(_, path, expected, bytes) returned is_replaced {
+      if is_replaced { kept.has(Change { path, before: expected, after: bytes }) }
+    }
   }
 
   @record(changes)
@@ -102,6 +144,20 @@ pub fn Undone.is_complete(self) -> Bool {
   @left_alone.is_empty() and @stuck.is_empty() and @stuck_record is none
 }
 
+// The file has been given its old bytes, or has been seen to have them.
+spec fn is_back(change: Change) -> Bool {
+  project.replace_if_unchanged(_, change.path, change.after, change.before) returned true
+    or project.holds(_, change.path, change.before) returned true
+}
+
+spec fn Undone.accounts_for(self, changes: [Change]) -> Bool {
+  every change in changes {
+    is_back(change)
+      or @left_alone.has(change.path)
+      or @stuck.any(stuck => stuck.path == change.path)
+  }
+}
+
 pub data DamagedRecord {}
 
 type Restoring = restored | as_it_was | changed_since
@@ -110,6 +166,14 @@ fn Journal.restore(self, change: Change) -> Restoring {
   // An undo puts back the recorded bytes, and only over those that the run wrote.
   claim before project.replace_if_unchanged(_, path, expected, bytes) {
     path == change.path and expected == change.after and bytes == change.before
+  }
+
+  claim if succeeds and result is not :changed_since { is_back(change) }
+
+  // A file is only left alone if it couldn't be replaced, and doesn't have its old bytes either.
+  claim if succeeds and result is :changed_since {
+    project.replace_if_unchanged(_, change.path, change.after, change.before) returned false
+      and project.holds(_, change.path, change.before) returned false
   }
 
   if project.replace_if_unchanged(@root, change.path, change.after, change.before) {
@@ -125,15 +189,45 @@ fn Journal.restore(self, change: Change) -> Restoring {
 
 // Undoes the latest run, whether or not it finished. The files that aren't restored stay in the
 // record, so that another undo can try them again.
-pub fn Journal.undo(self) -> Undone { tasks.uncanceled(forever, () => @restore_all()) }
+pub fn Journal.undo(self) -> Undone {
+  // Every file in the record is tried, and each gets its old bytes back or else is listed.
+  claim if succeeds {
+    last Journal.recorded returned found
+      and if found is some(changes) {
+        result.accounts_for(changes)
+          and every change in changes { Journal.restore(_, change) called }
+      }
+  }
+
+  // A run that had finished is reached too.
+  claim before Journal.recorded(_) {
+    io.Folder.exists(_, unfinished) returned true
+      or io.Folder.exists(_, finished) returned false
+      or io.Folder.rename(_, finished, unfinished) returned _
+  }
+
+  // No other file is touched, and a failure never hides what happened to one.
+  claim before Journal.restore(_, change) {
+    last Journal.recorded returned some(changes) and changes.has(change)
+  }
+
+  claim if fails { Journal.restore never called }
+
+  // A file only leaves the record once it's back.
+  claim before Journal.record(_, kept) {
+    last Journal.recorded returned some(changes)
+      and every change in changes { is_back(change) or kept.has(change) }
+  }
+
+  tasks.uncanceled(forever, () => @restore_all())
+}
 
 fn Journal.restore_all(self) -> Undone {
   if not @is_unfinished() and @root.exists(finished) { @root.rename(finished, unfinished) }
-  saved = project.contents(@root, unfinished) else return Undone {}
-  record = bytes.try_decode<Record>(saved) else fail DamagedRecord {}
+  changes = @recorded() else return Undone {}
 
   var undone = Undone {}, remaining = List<Change>()
-  for change in record.changes {
+  for change in changes {
     outcome = @restore(change) catch e {
       undone.stuck.push(Stuck { path: change.path, reason: e.reason })
       continue

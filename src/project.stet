@@ -56,6 +56,12 @@ pub fn scan(root: io.Folder, settings: Config) -> Sources {
 
 // Returns none if there's no regular file at that path any more.
 pub fn contents(root: io.Folder, path: Str) -> List<u8>? {
+  claim if succeeds and result is some(bytes) {
+    last io.Folder.read(_, seen) returned found and seen == path and found == bytes
+  }
+
+  claim if succeeds and result is none { io.Folder.read(_, path) failed _ }
+
   root.read(path) catch io.Error {
     reason: :missing | :link | :is_folder | :not_folder | :not_file,
     ..,
@@ -75,6 +81,21 @@ pub fn replace_if_unchanged(root: io.Folder, path: Str, expected: [u8], bytes: [
       and held == expected
   }
 
+  // What takes the file's place is the bytes that were given.
+  claim before swap_in_draft(_, _, held) {
+    held == expected
+      and last io.Folder.stage(_, _, staged, at) returned _
+      and staged == bytes
+      and at == draft
+  }
+
+  claim if succeeds { result == (swap_in_draft returned true) }
+
+  // It only gives up for a file that has changed.
+  claim if succeeds and not result {
+    holds(_, path, expected) returned false or swap_in_draft returned false
+  }
+
   // A cancel between the two swaps would strand the user's version in the draft.
   tasks.uncanceled(forever, () => {
     if not holds(root, path, expected) { return false }
@@ -88,12 +109,36 @@ pub fn replace_if_unchanged(root: io.Folder, path: Str, expected: [u8], bytes: [
 }
 
 pub fn holds(root: io.Folder, path: Str, expected: [u8]) -> Bool {
+  claim if succeeds {
+    last contents(_, seen) returned found
+      and seen == path
+      and result == (found is some(bytes) and bytes == expected)
+  }
+
   contents(root, path) is some(bytes) and bytes == expected
 }
 
 // An editor may save between the last look at a file and its replacement. A swap keeps what was
 // there, so such a save can be seen and put back.
 fn swap_in_draft(root: io.Folder, path: Str, expected: [u8]) -> Bool {
+  claim if succeeds and result {
+    io.Folder.swap(_, draft, path) returned true or io.Folder.rename(_, draft, path) returned _
+  }
+
+  // What was swapped out is put back, unless it's what was expected and nobody is writing to it.
+  claim if succeeds {
+    after io.Folder.swap(_, _, _) returned true {
+      if result {
+        holds(_, draft, expected) returned true
+          and last io.Folder.is_open_for_writing(_, asked) returned is_open
+          and asked == draft
+          and is_open != some(true)
+      } else {
+        io.Folder.rename(_, draft, path) returned _
+      }
+    }
+  }
+
   is_swapped = root.swap(draft, path) catch io.Error { reason: :missing, .. } { return false }
   if not is_swapped {
     root.rename(draft, path)  // This disk can't swap.
