@@ -30,6 +30,14 @@ pub spec fn has_check_passed() -> Bool {
   any config.parse(_) returned settings { programs.has_passed(settings.check) }
 }
 
+// If the latest undo left a file unrestored, the report names it, and doesn't end as done.
+pub spec fn Report.owns_up(self) -> Bool {
+  if last Journal.undo returned undone {
+    summary.names_unrestored(@sentences, undone)
+      and (undone.is_complete() or @ending is :needs_a_look)
+  }
+}
+
 pub fn refusal(sentence: Str) -> Report { Report { ending: :not_started, sentences: [sentence] } }
 
 // The project is the working folder, and its settings file shows that it's one.
@@ -56,6 +64,8 @@ fn open_idle_journal(take root: io.Folder) -> Journal {
 
 // `if_nothing` is what to say if there's nothing to undo.
 fn undo(journal: Journal, if_nothing: Str) -> Report {
+  claim Journal.undo.calls.size == 1 and result.owns_up()
+  claim if Journal.undo failed _ { result.ending is :needs_a_look }
   claim if result.tells_success() { summary.tells_success(if_nothing.bytes) }
 
   undone = journal.undo() catch e {
@@ -81,6 +91,10 @@ fn canceled() -> Report { Report { ending: :canceled, sentences: ["Canceled."] }
 // If this fails, the caller has to undo it.
 fn attempt(journal: Journal, settings: Config, renames: [Rename]) -> Report {
   claim if succeeds and result.tells_success() { programs.has_passed(settings.check) }
+  claim if succeeds {
+    run.undoes_writes(result.tells_success()) and run.undos_were_complete()
+  }
+
   claim if fails Report(stop) { not stop.tells_success() }
 
   done = run.attempt(journal, settings, renames) catch e {
@@ -109,6 +123,14 @@ fn attempt(journal: Journal, settings: Config, renames: [Rename]) -> Report {
 }
 
 fn rename(said: Str, edit input: io.Reader) -> Report {
+  // Whatever was written is undone, unless the user is told that the rename is done. Then it stays.
+  claim if succeeds { run.undoes_writes(result.tells_success()) }
+  claim before Journal.forget(_) {
+    last Journal.is_unfinished returned false and Journal.write never called
+  }
+
+  claim if succeeds { result.owns_up() }
+  claim if fails { Journal.write never called }
   claim if succeeds and result.tells_success() { has_check_passed() }
   claim if fails Report(refused) { not refused.tells_success() }
 
@@ -138,6 +160,7 @@ fn rename(said: Str, edit input: io.Reader) -> Report {
 }
 
 fn cancel() -> Report {
+  claim if succeeds { Journal.undo called and result.owns_up() }
   claim if succeeds { not result.tells_success() }
 
   journal = Journal.open(open_project(), 0s) catch io.Error { reason: :busy, .. } {
@@ -155,6 +178,9 @@ fn keep() -> Report {
 }
 
 pub fn obey(said: Str) -> Report {
+  claim if succeeds and dictation.control_word(said) is some(:cancel) { Journal.undo called }
+  claim if succeeds { result.owns_up() }
+  claim if fails { Journal.undo never called }
   claim if succeeds and result.tells_success() { has_check_passed() }
   claim if fails Report(refused) { not refused.tells_success() }
 

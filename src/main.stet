@@ -26,6 +26,13 @@ data Options { words: List<Text> }
 Options is cli.Cli { words as "WORD" }
 
 fn respond(said: Str) -> u8 {
+  // The whole report is printed.
+  claim after commands.obey(_) returned report {
+    result == report.ending.exit_code and every sentence in report.sentences {
+      Console.print(printf.replace_control_chars(sentence)) called
+    }
+  }
+
   report = commands.obey(said) catch e {
     match e {
       Report(refusal) => refusal

@@ -238,6 +238,49 @@ test "a line that's added at any moment is kept, and no rename is left half-done
   })
 }
 
+test "if a run has to stop for the user's changes, each file that keeps the new name is named"
+    with scenarios {
+  set_time_limit(120s)
+  in_project(() => {
+    operation = each(1..=most_file_operations)
+    (result, saved) = sim.pause_at_file_operation(
+      operation,
+      1m,
+      () => run_command(cart),
+      _ => {
+        found = texts()
+        for at in [0, 2] { write_file(paths[at], "mine {found[at] else ""}") }
+        found
+      },
+    )
+
+    if operation == most_file_operations { expect saved is none }  // So none was left out.
+    found = saved else return
+    if found[0] == renamed[0] and found[2] == originals[2] {
+      expect result.exit_code == 1
+        and result.stdout.starts_with("A file changed while I was writing.\n")
+      expect result.stdout.contains("I left a dot css alone")
+      expect texts() == ["mine .basket-id \{\}\r\n", originals[1], "mine f(cartId)\n"]
+    } else {
+      expect result.stdout.starts_with(success)
+      expect texts() == ["mine .basket-id \{\}\r\n", renamed[1], "mine f(basketId)\n"]
+    }
+  })
+}
+
+test "a cancel ends the wait for a file that keeps changing" with scenarios {
+  in_project(() => {
+    process = start_command(cart)
+    wait(3s)
+    write_file("b.py", "cart_id = 2")
+    wait(7500ms)
+    expect process.stderr().ends_with("Asking again about b dot py.\n")
+    process.type_text("cancel\n")
+    expect process.wait_for_exit(100ms) == 3 and questions_to("python-helper") == "b.py\n"
+    expect texts() == [originals[0], "cart_id = 2", originals[2]]
+  })
+}
+
 test "cancel undoes a finished run, once" with scenarios {
   in_project(() => {
     expect says("cancel") == (0, "Nothing is left to undo.\n")
@@ -281,6 +324,7 @@ test "after a crash, no rename starts until the user has chosen" with scenarios 
 }
 
 test "whatever fails during a rename, cancel gives back every byte" with scenarios {
+  set_time_limit(120s)
   in_project(() => {
     result = simulate(() => run_command(cart))
     if result.exit_code == 0 { expect texts() == renamed }

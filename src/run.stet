@@ -67,6 +67,18 @@ fn settle(edit answers: Answers, root: io.Folder, settings: Config, renames: [Re
   }
 }
 
+// Each write is followed by an undo, except for a whole one that's kept.
+pub spec fn undoes_writes(is_kept: Bool) -> Bool {
+  (after Journal.write(_, _) failed _ { Journal.undo called })
+    and after Journal.write(_, _) returned is_whole {
+      (Journal.undo called) != (is_whole and is_kept)
+    }
+}
+
+pub spec fn undos_were_complete() -> Bool {
+  Journal.undo never failed and every Journal.undo returned undone { undone.is_complete() }
+}
+
 // Returns the plan that it wrote. If a file changes just before its turn, this takes back the
 // others, since the new answer may block a rename.
 fn plan_and_write(
@@ -75,6 +87,10 @@ fn plan_and_write(
   settings: Config,
   renames: [Rename],
 ) -> Plan {
+  claim if succeeds {
+    undoes_writes(not result.changes.is_empty()) and undos_were_complete()
+  }
+
   loop {
     if not tasks.yield_now() { fail Canceled {} }
     settle(edit answers, journal.root, settings, renames)
@@ -93,6 +109,9 @@ pub fn attempt(journal: Journal, settings: Config, renames: [Rename]) -> Done {
   }
 
   claim before Journal.write(_, _) { not programs.run_check called }
+  claim if succeeds {
+    undoes_writes(not result.plan.changes.is_empty()) and undos_were_complete()
+  }
 
   Log.line("Asking.")
   var answers = Answers()

@@ -3,7 +3,7 @@ import printf
 import system
 import ./collisions { Collision }
 import ./dictation { Rename }
-import ./journal { Undone }
+import ./journal { Stuck, Undone }
 import ./plan { Block, Blocks }
 
 // A longer list is hard to follow by ear.
@@ -103,8 +103,15 @@ pub fn of_run(renames: [Rename], blocks: Blocks, file_count: Int, unsettled: [Te
   sentences
 }
 
+// Each file that the undo didn't restore has a sentence of its own.
+pub spec fn names_unrestored(sentences: [Text], undone: Undone) -> Bool {
+  (every path in undone.left_alone { sentences.has(left_alone(path)) })
+    and every stuck in undone.stuck { sentences.has(not_restored(stuck)) }
+}
+
 // Every file that wasn't restored is named, however many there are.
 pub fn of_undo(undone: Undone) -> List<Text> {
+  claim names_unrestored(result, undone)
   claim not any_tells_success(result)
 
   var sentences = List<Text>()
@@ -112,17 +119,26 @@ pub fn of_undo(undone: Undone) -> List<Text> {
     sentences.push("Restored {count_files(undone.restored.size)}.")
   }
 
-  for path in undone.left_alone { sentences.push(left_alone(path)) }
-  for stuck in undone.stuck {
-    sentences.push("I couldn't restore {file(stuck.path)}: {stuck.reason}.")
-  }
-
+  sentences += undone.left_alone.map(path => left_alone(path))
+  sentences += undone.stuck.map(stuck => not_restored(stuck))
   if undone.stuck_record is some(record) { sentences.push(file_error(record.path, record.reason)) }
   if not undone.stuck.is_empty() or undone.stuck_record is not none { sentences.push(try_again) }
   sentences
 }
 
-fn left_alone(path: Str) -> Text { "I left {file(path)} alone, because it has changed since." }
+fn left_alone(path: Str) -> Text {
+  claim result.contains(file(path))
+  claim not tells_success(result.bytes)
+
+  "I left {file(path)} alone, because it has changed since."
+}
+
+fn not_restored(stuck: Stuck) -> Text {
+  claim result.contains(file(stuck.path))
+  claim not tells_success(result.bytes)
+
+  "I couldn't restore {file(stuck.path)}: {stuck.reason}."
+}
 
 pub const nothing_changed = "Nothing was changed."
 pub const try_again = "Say cancel to try again, or keep to leave things as they are."

@@ -1,4 +1,3 @@
-import ./journal { Stuck }
 import ./samples
 
 test "a path is spoken with its file first, and no control characters" {
