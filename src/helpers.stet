@@ -97,17 +97,71 @@ fn ask(at: Size, helper: Helper, renames: [Rename], sources: Sources) -> Reply {
   reply
 }
 
-// Returns an answer for each of the sources. If one helper fails, the others are stopped, since a
-// rename that misses a language is half-finished.
-pub fn ask_all(helpers: [Helper], renames: [Rename], take sources: Sources) -> Answers {
-  replies = tasks.map_index(helpers.size, at => ask(at, helpers[at], renames, sources))
+spec fn edits_in(path: Str, replied: [RepliedEdit]) -> [Edit] {
+  replied.filter(each => each.file == path).map(each => each.in_file())
+}
+
+spec fn collisions_in(path: Str, replied: [RepliedCollision]) -> [Size] {
+  replied.filter(each => each.file == path).map(each => each.rename)
+}
+
+fn add_reply(edit answers: Answers, reply: Reply) {
+  claim every path: Text { answers.has(path) == (old answers).has(path) }
+  claim every path, answer in answers {
+    (old answers).get(path) is some(earlier)
+      and answer.source == earlier.source
+      and answer.edits == earlier.edits + edits_in(path, reply.edits)
+      and answer.collisions == earlier.collisions + collisions_in(path, reply.collisions)
+  }
+
+  for each in reply.edits { answers[each.file].edits.push(each.in_file()) }
+  for each in reply.collisions { answers[each.file].collisions.push(each.rename) }
+}
+
+// Each answer has all that the replies say about its file, and nothing else.
+spec fn are_gathered(answers: Answers, replies: [Reply]) -> Bool {
+  every path, answer in answers {
+    answer.edits == replies.flat_map(reply => edits_in(path, reply.edits))
+      and answer.collisions == replies.flat_map(reply => collisions_in(path, reply.collisions))
+  }
+}
+
+fn gather(replies: [Reply], take sources: Sources) -> Answers {
+  claim every path: Text { result.get(path)?.source == (old sources).get(path) }
+  claim are_gathered(result, replies)
 
   var answers = Answers()
   for path, source in take sources { answers[path] = Answer { source } }
-  for reply in replies {
-    for each in reply.edits { answers[each.file].edits.push(each.in_file()) }
-    for each in reply.collisions { answers[each.file].collisions.push(each.rename) }
+  for at, reply in replies {
+    invariant every path: Text { answers.get(path)?.source == (old sources).get(path) }
+    invariant are_gathered(answers, replies[..at])
+
+    add_reply(edit answers, reply)
   }
 
   answers
+}
+
+// Returns an answer for each of the sources. If one helper fails, the others are stopped, since a
+// rename that misses a language is half-finished.
+pub fn ask_all(helpers: [Helper], renames: [Rename], take sources: Sources) -> Answers {
+  claim if succeeds {
+    every path: Text { result.get(path)?.source == (old sources).get(path) }
+  }
+
+  // Every helper is heard, and the answers hold just what they said.
+  claim if succeeds {
+    last gather(replies) returned _ and are_gathered(result, replies)
+  }
+
+  claim before gather(replies, _) {
+    replies.size == helpers.size and every at, reply in replies {
+      any ask(asked, helper, about) returned given {
+        asked == at and helper == helpers[at] and about == renames and given == reply
+      }
+    }
+  }
+
+  replies = tasks.map_index(helpers.size, at => ask(at, helpers[at], renames, sources))
+  gather(replies, sources)
 }

@@ -29,6 +29,12 @@ fn skip_rules(root: io.Folder, settings: Config) -> glob.Gitignore {
 
 // Follows no link. Fails if something can't be read, since a rename would then miss it.
 pub fn scan(root: io.Folder, settings: Config) -> Sources {
+  claim if succeeds {
+    every path, source in result {
+      any contents(_, seen) returned found { seen == path and found == source.bytes }
+    }
+  }
+
   skipped = skip_rules(root, settings)
   handled = settings.helpers.map(helper => helper.patterns())
   entries = root.walk(

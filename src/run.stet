@@ -4,9 +4,9 @@ import system
 import tasks
 import ./config { Config }
 import ./dictation { Rename }
-import ./helpers { Answers, HelperFailed }
+import ./helpers { Answer, Answers, HelperFailed }
 import ./journal { Journal }
-import ./plan { Plan }
+import ./plan { Change, Plan }
 import ./programs
 import ./project { Sources }
 import ./summary
@@ -32,8 +32,54 @@ fn find_unsettled(root: io.Folder, settings: Config, answers: Answers, made: Pla
   unsettled
 }
 
+// The answers are about just these files, and just these versions of them.
+spec fn is_current(answers: Answers, sources: Sources) -> Bool {
+  (every path, answer in answers { sources.get(path) == answer.source })
+    and every path, _ in sources { answers.has(path) }
+}
+
+// The project's helpers gave this answer when they were asked about these renames.
+spec fn was_given(path: Str, answer: Answer, settings: Config, renames: [Rename]) -> Bool {
+  any helpers.ask_all(asked, about, _) returned given {
+    asked == settings.helpers and about == renames and given.get(path) == answer
+  }
+}
+
+// Each answer is one of the earlier ones, or else has been given since.
+spec fn are_given(answers: Answers, earlier: Answers, settings: Config, renames: [Rename]) -> Bool {
+  every path, answer in answers {
+    earlier.get(path) == answer or was_given(path, answer, settings, renames)
+  }
+}
+
+// The latest plan is this one, and was made from the helpers' answers about what the latest scan
+// found.
+spec fn is_fresh_plan(
+  changes: [Change],
+  earlier: Answers,
+  settings: Config,
+  renames: [Rename],
+) -> Bool {
+  last plan.make(about, asked, answers) returned made
+    and made.changes == changes
+    and about == renames
+    and asked == settings.helpers
+    and are_given(answers, earlier, settings, renames)
+    and last project.scan(_, rules) returned sources
+    and rules == settings
+    and is_current(answers, sources)
+}
+
 // Forgets each answer whose file has changed or gone, and returns the files that now have none.
 fn unanswered(edit answers: Answers, sources: Sources) -> Sources {
+  claim every path, answer in answers { (old answers).get(path) == answer }
+  claim if result.is_empty() { is_current(answers, sources) }
+
+  // Only a file that's new or has changed is asked about again.
+  claim every path, source in result {
+    sources.get(path) == source and (old answers).get(path)?.source != source
+  }
+
   answers.retain((path, answer) => sources.get(path) is some(source) and source == answer.source)
   var stale = Sources()
   for path, source in sources {
@@ -44,6 +90,8 @@ fn unanswered(edit answers: Answers, sources: Sources) -> Sources {
 }
 
 fn ask(edit answers: Answers, root: io.Folder, settings: Config, renames: [Rename]) {
+  claim are_given(answers, old answers, settings, renames)
+
   sources = project.scan(root, settings)
   stale = unanswered(edit answers, sources)
   fresh = helpers.ask_all(settings.helpers, renames, stale) catch HelperFailed(failure) {
@@ -57,6 +105,13 @@ fn ask(edit answers: Answers, root: io.Folder, settings: Config, renames: [Renam
 
 // Asks again until every file has an answer about what it holds now.
 fn settle(edit answers: Answers, root: io.Folder, settings: Config, renames: [Rename]) {
+  claim are_given(answers, old answers, settings, renames)
+  claim if succeeds {
+    last project.scan(_, rules) returned sources
+      and rules == settings
+      and is_current(answers, sources)
+  }
+
   loop {
     stale = unanswered(edit answers, project.scan(root, settings)).keys()
     if stale.is_empty() { return }
@@ -87,11 +142,14 @@ fn plan_and_write(
   settings: Config,
   renames: [Rename],
 ) -> Plan {
+  claim before Journal.write(_, changes) { is_fresh_plan(changes, old answers, settings, renames) }
   claim if succeeds {
     undoes_writes(not result.changes.is_empty()) and undos_were_complete()
   }
 
   loop {
+    invariant are_given(answers, old answers, settings, renames)
+
     if not tasks.yield_now() { fail Canceled {} }
     settle(edit answers, journal.root, settings, renames)
     made = plan.make(renames, settings.helpers, answers)
@@ -106,6 +164,15 @@ pub fn attempt(journal: Journal, settings: Config, renames: [Rename]) -> Done {
   // A run that changes files is only done once the check has passed.
   claim if succeeds and not result.plan.changes.is_empty() {
     last programs.run_check(command) returned _ and command == settings.check
+  }
+
+  // What's written is the plan for the files as they are, and what's reported is what was written.
+  claim before Journal.write(_, changes) { is_fresh_plan(changes, Answers(), settings, renames) }
+  claim if succeeds {
+    last plan.make returned made
+      and identical(made, result.plan)
+      and (made.changes.is_empty()
+        or (last Journal.write(_, written) returned true and written == made.changes))
   }
 
   claim before Journal.write(_, _) { not programs.run_check called }
