@@ -1,15 +1,46 @@
 // spoken-rename WORD...
 import cli
+import exec
 import io
 import printf
 import sockets
 import ./commands { Report }
 import ./journal { Journal }
 import ./project
+import ./run
 import ./summary
 
 // So the claims on these two cover every file that's replaced.
 claim never uses project.replace_if_unchanged except [Journal.write, Journal.restore]
+claim never uses Journal.write except [run.attempt]
+claim never uses Journal.restore except [Journal.undo]
+
+// Apart from those replacements, it only writes its own files.
+claim never uses files except [
+  files.read,
+  io.Folder.open_to_edit,
+  io.Folder.subfolder,
+  io.Folder.with_parent,
+  io.Folder.lock,
+  io.Folder.sync,
+  io.Folder.make_folders,
+  io.Folder.save,
+  io.Folder.stage,
+  io.Folder.remove,
+  io.Folder.rename,
+  project.swap_in_draft,
+  exec.run,
+]
+
+claim never uses project.swap_in_draft except [project.replace_if_unchanged]
+claim before io.Folder.make_folders(_, path) { project.is_own(path) }
+claim before io.Folder.save(_, path) { project.is_own(path) }
+claim before io.Folder.stage(_, _, _, at) { project.is_own(at) }
+claim before io.Folder.remove(_, path) { project.is_own(path) }
+
+claim before io.Folder.rename(_, from, to) {
+  project.is_own(from) and (project.is_own(to) or io.Folder.swap(_, from, to) returned _)
+}
 
 // The user only hears that a rename is done after the project's check has exited with 0.
 claim before Console.print(line) {

@@ -7,6 +7,10 @@ import ./config { Config }
 // Where this program keeps its own files.
 pub const state_folder = ".spoken-rename"
 
+pub spec fn is_own(path: Str) -> Bool {
+  path == state_folder or path.starts_with(".spoken-rename/")
+}
+
 const draft = ".spoken-rename/draft"
 
 // How long to wait for a program that has a file open for writing, such as an editor that's saving.
