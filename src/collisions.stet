@@ -18,13 +18,13 @@ data Use { file: Text, spelling: Spelling }
 fn find_uses(id: Size, rename: Rename, helpers: [Helper], answers: Answers) -> List<Use> {
   var uses = List<Use>()
   for file, answer in answers {
-    own = edits.merge(answer.edits.filter(change => change.rename == id))
+    own = answer.edits.filter(change => change.rename == id)
     if own.is_empty() { continue }
 
     for at in answer.source.helpers {
       for spelling in styles.spellings(rename, helpers[at].styles) {
         places = styles.find_name(answer.source.bytes, spelling.from, helpers[at].styles)
-        if places.any(start => is_edited(own, start, start + spelling.from.size)) {
+        if own.any(change => reaches_any(change, places, spelling.from.size)) {
           uses.push(Use { file, spelling })
         }
       }
@@ -34,9 +34,11 @@ fn find_uses(id: Size, rename: Rename, helpers: [Helper], answers: Answers) -> L
   uses
 }
 
-fn is_edited(merged: [Edit], start: Int, end: Int) -> Bool {
-  next = merged.get(merged.partition_point(change => change.end() <= start))
-  next is some(change) and change.overlaps(start, end)
+// An edit can't be empty, so one that only adds to a name may replace the byte beside it. `places`
+// are in order.
+fn reaches_any(change: Edit, places: [Size], size: Size) -> Bool {
+  next = places.get(places.partition_point(start => start + size < change.start))
+  next is some(start) and start <= change.end()
 }
 
 // Two spellings may become one if they're in different languages, which is to say that no helper

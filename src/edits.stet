@@ -14,7 +14,7 @@ pub fn Edit.fits(self, text: [u8]) -> Bool {
   @end() <= text.size and text[@start..@end()] == @from.bytes
 }
 
-pub fn Edit.overlaps(self, start: Int, end: Int) -> Bool { @start < end and start < @end() }
+spec fn Edit.overlaps(self, start: Int, end: Int) -> Bool { @start < end and start < @end() }
 
 // Two edits of this text overlap, and would each make a different file of it.
 pub spec fn clash(text: [u8], a: Edit, b: Edit) -> Bool {

@@ -126,6 +126,17 @@ test "a name isn't free where the helper left it, as in another scope" {
   expect make(samples.renames(said), [python, web], answers).texts() == ["x.py: a c b"]
 }
 
+test "a new name collides even if the helper only edits the text beside the old one" {
+  (said, change) = each(
+    ("cart to cart id", Edit { rename: 0, start: 5, from: ")", to: "_id)" }),
+    ("cart to my cart", Edit { rename: 0, start: 0, from: "(", to: "(my_" }),
+  )
+  var answers = answers_for(said, [("a.py", "(cart)"), ("b.py", "cart_id my_cart")])
+  answers["a.py"].edits = [change]
+  expect make(samples.renames(said), [python, web], answers).blocks
+    == Map.of_pairs([(0, :collides(:name_in_use("b.py", 1)))])
+}
+
 type Noun = cart | order | user | item | total
 
 test "no two names become one, and each name changes everywhere or nowhere" (
