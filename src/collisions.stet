@@ -1,5 +1,7 @@
 // Finds out whether a rename would make two different names into one. No helper can see that alone,
 // since it knows one language, and may not know what the other renames do.
+part rules/collisions
+
 import ./config { Helper }
 import ./dictation { Rename }
 import ./edits { Edit }
@@ -13,30 +15,60 @@ pub type Collision =
 
 // A spelling that the rename really replaces in a file. Only these can collide, so renaming the
 // variable `user` to `account` isn't blocked by a class `Account`.
-data Use { file: Text, spelling: Spelling }
+pub data Use { file: Text, spelling: Spelling }
 
 fn find_uses(id: Size, rename: Rename, helpers: [Helper], answers: Answers) -> List<Use> {
+  claim every use: Use { result.has(use) == is_use(use, id, rename, helpers, answers) }
+
   var uses = List<Use>()
   for file, answer in answers {
-    own = answer.edits.filter(change => change.rename == id)
-    if own.is_empty() { continue }
-
-    for at in answer.source.helpers {
-      for spelling in styles.spellings(rename, helpers[at].styles) {
-        places = styles.find_name(answer.source.bytes, spelling.from, helpers[at].styles)
-        if own.any(change => reaches_any(change, places, spelling.from.size)) {
-          uses.push(Use { file, spelling })
-        }
-      }
+    invariant every use: Use {
+      uses.has(use) == (not _rest.has(use.file) and is_use(use, id, rename, helpers, answers))
     }
+
+    uses += replaced_in(id, rename, helpers, answer).map(spelling => Use { file, spelling })
   }
 
   uses
 }
 
+fn replaced_in(id: Size, rename: Rename, helpers: [Helper], answer: Answer) -> List<Spelling> {
+  claim every spelling: Spelling {
+    result.has(spelling) == replaces(id, rename, spelling, helpers, answer)
+  }
+
+  own = answer.edits.filter(change => change.rename == id)
+  if own.is_empty() { return [] }
+
+  var replaced = List<Spelling>()
+  for done, at in answer.source.helpers {
+    invariant every spelling: Spelling {
+      replaced.has(spelling) == any earlier in answer.source.helpers[..done] {
+        replaces_for(id, rename, spelling, helpers.get(earlier), answer)
+      }
+    }
+
+    replaced += styles.spellings(rename, helpers[at].styles)
+      .filter(spelling => edits_name(own, spelling.from, helpers[at], answer))
+  }
+
+  replaced
+}
+
+fn edits_name(own: [Edit], name: Str, helper: Helper, answer: Answer) -> Bool {
+  claim result == any change in own { is_at(change, name, helper, answer) }
+
+  places = styles.find_name(answer.source.bytes, name, helper.styles)
+  own.any(change => reaches_any(change, places, name.size))
+}
+
 // An edit can't be empty, so one that only adds to a name may replace the byte beside it. `places`
 // are in order.
 fn reaches_any(change: Edit, places: [Size], size: Size) -> Bool {
+  claim if places.is_sorted() {
+    result == any start in places { reaches(change, start, size) }
+  }
+
   next = places.get(places.partition_point(start => start + size < change.start))
   next is some(start) and start <= change.end()
 }
@@ -44,9 +76,24 @@ fn reaches_any(change: Edit, places: [Size], size: Size) -> Bool {
 // Two spellings may become one if they're in different languages, which is to say that no helper
 // handles both of their files.
 fn find_merging_spellings(uses: [Use], answers: Answers) -> Collision? {
+  claim (result is not none) == any a in uses {
+    any b in uses { become_one(a, b, answers) }
+  }
+
+  claim result is none | some(:spellings_merge(_))
+
   var old_names = Map<(Size, Text), Text>()
-  for use in uses {
-    for at in answers[use.file].source.helpers {
+  for done, use in uses {
+    invariant every earlier in uses[..done] { is_noted(old_names, earlier, answers) }
+    invariant are_from(old_names, uses, answers)
+
+    for seen, at in answers[use.file].source.helpers {
+      invariant every earlier in uses[..done] { is_noted(old_names, earlier, answers) }
+      invariant are_from(old_names, uses, answers)
+      invariant every other in answers[use.file].source.helpers[..seen] {
+        old_names.get((other, use.spelling.to)) == use.spelling.from
+      }
+
       if old_names.get_or_insert((at, use.spelling.to), use.spelling.from) != use.spelling.from {
         return :spellings_merge(use.file)
       }
@@ -57,9 +104,22 @@ fn find_merging_spellings(uses: [Use], answers: Answers) -> Collision? {
 }
 
 fn first_place(name: Str, text: [u8], answer: Answer, helpers: [Helper]) -> Size? {
+  claim (result is not none) == is_in(name, text, answer, helpers)
+
   answer.source.helpers
     .filter_map(at => styles.find_name(text, name, helpers[at].styles).first())
     .min()
+}
+
+// The answer's file as all the other renames that are going would leave it.
+fn after_others(id: Size, going: Set<Size>, answer: Answer) -> List<u8> {
+  claim result == edits.apply(
+    answer.source.bytes,
+    answer.edits.filter(change => is_other(change.rename, id, going)),
+  )
+
+  others = answer.edits.filter(change => change.rename != id and going.has(change.rename))
+  edits.apply(answer.source.bytes, others)
 }
 
 // `going` are the renames that aren't blocked, which include this one, `id`. A new name is free if
@@ -71,19 +131,50 @@ pub fn find(
   helpers: [Helper],
   answers: Answers,
 ) -> Collision? {
+  claim (result is not none) == collides(id, rename, going, helpers, answers) by {
+    unfold collides(id, rename, going, helpers, answers)
+  }
+
   uses = find_uses(id, rename, helpers, answers)
   if find_merging_spellings(uses, answers) is some(collision) { return collision }
 
   new_names = Set.of(uses.map(use => use.spelling.to))
+  prove every use in uses { new_names.has(use.spelling.to) }
+  prove every name in new_names {
+    any use in uses { use.spelling.to == name }
+  }
+
   for file, answer in answers {
-    before = answer.source.bytes
-    others = answer.edits.filter(change => change.rename != id and going.has(change.rename))
-    after_others = edits.apply(before, others)
-    for name in new_names {
-      if first_place(name, after_others, answer, helpers) is none { continue }
-      start = first_place(name, before, answer, helpers) else return :same_new_name(file)
-      return :name_in_use(file, before[..start].count(byte => byte == '\n') + 1)
+    invariant every done, earlier in answers {
+      if not _rest.has(done) {
+        every name in new_names { not is_taken(name, id, going, helpers, earlier) }
+      }
     }
+
+    if find_taken(new_names, id, going, helpers, file, answer) is some(collision) {
+      return collision
+    }
+  }
+
+  none
+}
+
+fn find_taken(
+  names: Set<Text>,
+  id: Size,
+  going: Set<Size>,
+  helpers: [Helper],
+  file: Str,
+  answer: Answer,
+) -> Collision? {
+  claim (result is not none) == any name in names { is_taken(name, id, going, helpers, answer) }
+
+  before = answer.source.bytes
+  after = after_others(id, going, answer)
+  for name in names {
+    if first_place(name, after, answer, helpers) is none { continue }
+    start = first_place(name, before, answer, helpers) else return :same_new_name(file)
+    return :name_in_use(file, before[..start].count(byte => byte == '\n') + 1)
   }
 
   none

@@ -7,10 +7,16 @@ pub type Excerpt = Text where it.size > 0
 // goes first.
 pub data Edit { rename: Size, start: Size, from: Excerpt, to: Text }
 
-pub fn Edit.end(self) -> Int { @start + @from.size }
+pub fn Edit.end(self) -> Int {
+  claim result - @start == @from.size
+
+  @start + @from.size
+}
 
 // Whether the text has what this edit expects to replace.
 pub fn Edit.fits(self, text: [u8]) -> Bool {
+  claim result == appears_at(text, @from.bytes, @start)
+
   @end() <= text.size and text[@start..@end()] == @from.bytes
 }
 

@@ -1,4 +1,6 @@
 // Decides which renames go ahead, and what each file becomes.
+part rules/plan
+
 import bytes { Bytes }
 import ./collisions { Collision }
 import ./config { Helper }
@@ -16,19 +18,9 @@ pub data Change is Bytes { path: Text, before: List<u8>, after: List<u8> }
 
 pub data Plan { blocks: Blocks, changes: List<Change> }
 
-spec fn blocks_disputes_in(blocks: Blocks, answer: Answer) -> Bool {
-  every a in answer.edits {
-    every b in answer.edits {
-      if edits.clash(answer.source.bytes, a, b) { blocks.has(a.rename) }
-    }
-  }
-}
-
-spec fn blocks_every_dispute(blocks: Blocks, answers: Answers) -> Bool {
-  every _, answer in answers { blocks_disputes_in(blocks, answer) }
-}
-
 fn all_ids(renames: [Rename]) -> Set<Size> {
+  claim every id: Size { result.has(id) == (id < renames.size) }
+
   var ids = Set<Size>()
   for id in 0..renames.size { ids.add(id) }
   ids
@@ -37,21 +29,43 @@ fn all_ids(renames: [Rename]) -> Set<Size> {
 // A rename keeps the first reason that's found.
 fn block_each(edit blocks: Blocks, ids: Set<Size>, reason: Block) {
   claim every id: Size { blocks.has(id) == ((old blocks).has(id) or ids.has(id)) }
+  claim every id, block in blocks { block == ((old blocks).get(id) else reason) }
 
   for id in ids {
     if not blocks.has(id) { blocks[id] = reason }
   }
 }
 
+fn found_renames(answers: Answers) -> Set<Size> {
+  claim every id: Size { result.has(id) == changes_something(id, answers) }
+
+  var found = Set<Size>()
+  for _, answer in answers {
+    found.extend(
+      answer.edits.filter(change => change.from != change.to).map(change => change.rename)
+    )
+  }
+
+  found
+}
+
 // The blocks that follow from the helpers' answers alone.
 fn find_blocks(renames: [Rename], answers: Answers) -> Blocks {
   claim blocks_every_dispute(result, answers)
+  claim every _, answer in answers {
+    every id in answer.collisions { result.has(id) }
+  }
 
-  var blocks = Blocks(), found = Set<Size>()
+  claim every id in 0..renames.size { result.has(id) or changes_something(id, answers) }
+  claim every id, block in result { is_shown_by(answers, id, block) }
+
+  var blocks = Blocks()
   for path, answer in answers {
     invariant every done, earlier in answers {
       if not _rest.has(done) { blocks_disputes_in(blocks, earlier) }
     }
+
+    invariant every id, block in blocks { is_shown_by(answers, id, block) }
 
     block_each(
       edit blocks,
@@ -59,29 +73,69 @@ fn find_blocks(renames: [Rename], answers: Answers) -> Blocks {
       :disputed(path),
     )
     block_each(edit blocks, Set.of(answer.collisions), :refused(path))
-    for change in answer.edits {
-      if change.from != change.to { found.add(change.rename) }
-    }
   }
 
-  block_each(edit blocks, all_ids(renames).difference(found), :not_found)
+  block_each(edit blocks, all_ids(renames).difference(found_renames(answers)), :not_found)
   blocks
 }
 
 // A blocked rename keeps its old name, which another may have counted on being free. So this looks
 // again until nothing more is blocked.
 fn block_collisions(edit blocks: Blocks, renames: [Rename], helpers: [Helper], answers: Answers) {
-  claim every rename, _ in old blocks { blocks.has(rename) }
+  claim every id, block in old blocks { blocks.get(id) == block }
+  claim is_collision_free(blocks, renames, helpers, answers)
+  claim every id, block in blocks {
+    (old blocks).has(id)
+      or (block is :collides(_) and could_collide(id, blocks, renames, helpers, answers))
+  }
+
+  claim if none_collide(old blocks, renames, helpers, answers) {
+    every id, _ in blocks { (old blocks).has(id) }
+  }
 
   loop {
+    invariant every id, block in old blocks { blocks.get(id) == block }
+    invariant every id, block in blocks {
+      (old blocks).has(id)
+        or (block is :collides(_) and could_collide(id, blocks, renames, helpers, answers))
+    }
+
+    invariant if none_collide(old blocks, renames, helpers, answers) {
+      every id, _ in blocks { (old blocks).has(id) }
+    }
+
     going = all_ids(renames).difference(Set.of(blocks.keys()))
-    for id in going {
-      if renames[id].is_forced { continue }
-      collision = collisions.find(id, renames[id], going, helpers, answers) else continue
-      blocks[id] = :collides(collision)
+    prove are_unblocked(going, renames, blocks)
+    block_round(edit blocks, going, renames, helpers, answers)
+    prove every id in going {
+      if is_colliding(id, going, renames, helpers, answers) {
+        could_collide(id, blocks, renames, helpers, answers)
+      }
     }
 
     if going.all(id => not blocks.has(id)) { return }
+  }
+}
+
+fn block_round(
+  edit blocks: Blocks,
+  going: Set<Size>,
+  renames: [Rename],
+  helpers: [Helper],
+  answers: Answers,
+) {
+  claim every id: Size {
+    if is_colliding(id, going, renames, helpers, answers) {
+      blocks.get(id) is some(:collides(_))
+    } else {
+      blocks.get(id) == (old blocks).get(id)
+    }
+  }
+
+  for id in going {
+    if renames[id].is_forced { continue }
+    collision = collisions.find(id, renames[id], going, helpers, answers) else continue
+    blocks[id] = :collides(collision)
   }
 }
 
@@ -119,6 +173,30 @@ fn changes_for(answers: Answers, blocks: Blocks) -> List<Change> {
 // All the renames are made together, so two names can trade places.
 pub fn make(renames: [Rename], helpers: [Helper], answers: Answers) -> Plan {
   claim blocks_every_dispute(result.blocks, answers)
+  claim is_collision_free(result.blocks, renames, helpers, answers)
+
+  // A helper's refusal always blocks, and a rename that would change nothing isn't called done.
+  claim every _, answer in answers {
+    every id in answer.collisions { result.blocks.has(id) }
+  }
+
+  claim every id in 0..renames.size { result.blocks.has(id) or changes_something(id, answers) }
+
+  // No rename is blocked without cause.
+  claim every id, block in result.blocks {
+    if block is :collides(_) {
+      could_collide(id, result.blocks, renames, helpers, answers)
+    } else {
+      is_shown_by(answers, id, block)
+    }
+  }
+
+  // A list that's free of collisions as a whole, such as a swap, goes ahead whole.
+  claim if none_collide(Blocks(), renames, helpers, answers)
+      and (every _, block in result.blocks { block is :collides(_) }) {
+    result.blocks.is_empty()
+  }
+
   claim result.changes == changes_for(answers, result.blocks)
 
   var blocks = find_blocks(renames, answers)

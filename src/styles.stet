@@ -85,14 +85,27 @@ fn is_whole_name(text: [u8], start: Int, end: Int, hyphens_join: Bool) -> Bool {
   not is_name_char_before(text, from) and not is_name_char_at(text, to)
 }
 
+pub spec fn stands_at(text: [u8], name: Str, start: Size, styles: [Style]) -> Bool {
+  appears_at(text, name.bytes, start)
+    and is_whole_name(text, start, start + name.size, styles.has(:kebab))
+}
+
 // Returns each place where `name` stands whole, and not as a part of a longer name. In a language
 // that has kebab case, a hyphen between two words makes them one name.
 pub fn find_name(text: [u8], name: Str, styles: [Style]) -> List<Size> {
   require not name.is_empty()
+  claim every start: Size { result.has(start) == stands_at(text, name, start, styles) }
+  claim result.is_sorted()
 
   hyphens_join = styles.has(:kebab)
   var found = List<Size>(), from = 0
   while text[from..].find_bytes(name) is some(offset) {
+    invariant every place: Size {
+      found.has(place) == (place < from and stands_at(text, name, place, styles))
+    }
+
+    invariant found.is_sorted()
+
     start = from + offset
     if is_whole_name(text, start, start + name.size, hyphens_join) { found.push(start) }
     from = start + 1
