@@ -467,3 +467,65 @@ test "whatever fails during a cancel, a changed file is named once the others ar
     if read_file("web/c.js") == originals[2] { expect result.stdout.contains("b dot py") }
   })
 }
+
+type Place = Int where 0 <= it <= 2
+type Step = rename | fail_check | add_line(Place) | remove_line(Place) | cancel | keep
+type Steps = List<Step> where it.size <= 8
+
+// A file is what the user has added at its top, and then either its old text or its renamed one.
+data ModelFile { added: Size = 0, is_renamed: Bool = false }
+
+fn ModelFile.text(self, at: Place) -> Text {
+  "{"mine\n".repeat(@added)}{(if @is_renamed { renamed[at] } else { originals[at] }) else ""}"
+}
+
+test "renames, edits and cancels agree with a plain model" (steps: Steps) with scenarios {
+  set_time_limit(120s)
+  in_project(() => {
+    var files = [ModelFile {}; 3], written = Map<Size, ModelFile>()
+    for step in [Step.rename] + steps {
+      match step {
+        :rename | :fail_check => {
+          if step is :fail_check { write_file("broken", "") }
+          (_, said) = says("{cart} anyway")
+          if step is :fail_check { scenarios.remove_file("broken") }
+          written.clear()
+          for at, edit file in files {
+            if step is :fail_check or file.is_renamed { continue }
+            file.is_renamed = true
+            written[at] = file
+          }
+
+          expect said.contains("The check passed.") == not written.is_empty()
+        }
+        :add_line(at) => {
+          files[at].added += 1
+          write_file(paths[at], files[at].text(at))
+        }
+        :remove_line(at) => {
+          files[at].added = max(files[at].added - 1, 0)
+          write_file(paths[at], files[at].text(at))
+        }
+        :cancel => {
+          (exit_code, said) = says("cancel")
+          for at, spoken in ["a dot css", "b dot py", "c dot js in web"] {
+            if written.get(at) == files[at] {
+              files[at].is_renamed = false
+              _ = written.swap_remove(at)
+            }
+
+            expect said.contains("I left {spoken} alone") == written.has(at)
+          }
+
+          expect exit_code == if written.is_empty() { 0 } else { 1 }
+        }
+        :keep => {
+          expect says("keep").0 == 0
+          written.clear()
+        }
+      }
+
+      for at in 0..3 { expect read_file(paths[at]) == files[at].text(at) }
+    }
+  })
+}

@@ -167,3 +167,71 @@ test "no two names become one, and each name changes everywhere or nowhere" (
 
   expect new_names.size == Set.of(first + second).size
 }
+
+table Phrase | words: Str | snake: Str | camel: Str | pascal: Str {
+  id         | "id"       | "id"       | "id"       | "Id"
+  user       | "user"     | "user"     | "user"     | "User"
+  user_id    | "user id"  | "user_id"  | "userId"   | "UserId"
+  owner      | "owner"    | "owner"    | "owner"    | "Owner"
+}
+
+type Form = snake | camel | pascal
+data Written { phrase: Phrase, form: Form }
+
+fn Written.text(self) -> Str {
+  match @form {
+    :snake => @phrase.snake
+    :camel => @phrase.camel
+    :pascal => @phrase.pascal
+  }
+}
+
+// The same edit from a helper that only adds what's new, by replacing a parenthesis beside the
+// name.
+fn narrowed(change: Edit) -> Edit {
+  if change.to.strip_prefix(change.from) is some(added) {
+    Edit { ..change, start: change.end(), from: ")", to: "{added})" }
+  } else if change.to.strip_suffix(change.from) is some(added) {
+    Edit { ..change, start: change.start - 1, from: "(", to: "({added}" }
+  } else {
+    change
+  }
+}
+
+type Few<T> = List<T> where it.size <= 3
+
+test "in each language, names that differed still differ, however they're spelled and edited" (
+  said: Few<(Phrase, Phrase)>,
+  written: [Few<Written>; 3],
+) {
+  targets = Map.of_pairs(said.filter(((from, to)) => from != to))
+  if targets.is_empty() { return }
+  list = targets.map((from, to) => "{from.words} to {to.words}").join(", ")
+  texts = written.map(names => names.map(name => "({name.text()})").join(" "))
+  files: [(Str, Str)] = [("a.py", texts[0]), ("b.js", texts[1]), ("c.vue", texts[2])]
+  var answers = answers_for(list, files)
+  if each(false, true) {
+    for _, edit answer in answers { answer.edits = answer.edits.map(change => narrowed(change)) }
+  }
+
+  plan = make(samples.renames(list), [python, web], answers)
+  for language in [[files[0], files[2]], [files[1], files[2]]] {
+    var old_names = Map<Text, Text>()
+    for (path, before) in language {
+      after =
+        plan.changes.first_where(change => change.path == path)?.after.utf8_lossy() else before
+      new_names = after.words().list()
+      for at, old_name in before.words().list() {
+        expect old_names.get_or_insert(new_names[at], old_name) == old_name
+      }
+    }
+  }
+}
+
+test "the only names that a list can take over are those of its renames with anyway" {
+  files: [(Str, Str)] = [("a.py", "cart basket order sale")]
+  expect planned("cart to basket anyway, order to sale", files).texts()
+    == ["a.py: basket basket order sale"]
+  expect planned("cart to item anyway, order to item", files).texts()
+    == ["a.py: item basket order sale"]
+}
