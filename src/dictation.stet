@@ -72,6 +72,11 @@ fn parse_name(words: [Word], clause: [Word]) -> Name {
 }
 
 fn parse_rename(clause: [Word]) -> Rename {
+  // Only "anyway" lets a name collide.
+  claim if succeeds {
+    result.is_forced == (clause.last() == Word { text: "anyway", is_literal: false })
+  }
+
   var words = clause
   if words.first() is some(first) and first.means("rename") { words = words[1..] }
   is_forced = words.last() is some(last) and last.means("anyway")

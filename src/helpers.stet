@@ -67,16 +67,38 @@ fn find_trouble(reply: Reply, question: Question, sources: Sources) -> Trouble? 
   }
 }
 
-fn ask(at: Size, helper: Helper, renames: [Rename], sources: Sources) -> Reply {
+fn question_for(at: Size, helper: Helper, renames: [Rename], sources: Sources) -> Question {
+  // A helper is asked about every one of its files, and every rename.
+  claim every path: Text {
+    result.files.has(path) == (sources.get(path) is some(source) and source.helpers.has(at))
+  }
+
+  claim result.renames.size == renames.size and every id, asked in result.renames {
+    asked.id == id and asked.spellings == styles.spellings(renames[id], helper.styles)
+  }
+
   var question = Question {
     renames: [],
     files: sources.filter_map((path, source) => if source.helpers.has(at) { path } else { none }),
   }
 
-  if question.files.is_empty() { return Reply { edits: [] } }
   for id, rename in renames {
     question.renames.push(AskedRename { id, spellings: styles.spellings(rename, helper.styles) })
   }
+
+  question
+}
+
+fn ask(at: Size, helper: Helper, renames: [Rename], sources: Sources) -> Reply {
+  // A helper that has files is never passed over, and its answer only counts if it exited with 0.
+  claim if succeeds
+      and helper.command is some(command)
+      and (any _, source in sources { source.helpers.has(at) }) {
+    programs.has_passed(command) and last json.decode<Reply> returned reply and reply == result
+  }
+
+  question = question_for(at, helper, renames, sources)
+  if question.files.is_empty() { return Reply { edits: [] } }
 
   command = helper.command else return match_names(question, helper, sources)
   output = programs.run_helper(command, at + 1, json.encode(question)) catch e {

@@ -323,6 +323,19 @@ test "after a crash, no rename starts until the user has chosen" with scenarios 
   })
 }
 
+test "a cancel with a damaged record says so, and changes nothing" with scenarios {
+  in_project(() => {
+    expect says(cart) == (0, success)
+    write_file(".spoken-rename/finished", "nonsense")
+    expect says("cancel")
+      == (
+        1,
+        "The undo record is damaged.\nSay cancel to try again, or keep to leave things as they are.\n",
+      )
+    expect texts() == renamed
+  })
+}
+
 test "whatever fails during a rename, cancel gives back every byte" with scenarios {
   set_time_limit(120s)
   in_project(() => {

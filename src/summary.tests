@@ -25,6 +25,27 @@ test "each skipped rename has its reason" {
   ]
 }
 
+test "every other reason names its file" {
+  expect why_blocked(:disputed("x.py")) == "overlapping edits disagree in x dot py"
+  expect why_blocked(:refused("x.py")) == "a helper found a name collision in x dot py"
+  expect why_blocked(:collides(:same_new_name("x.py")))
+    == "another rename writes the same new name in x dot py"
+  expect why_blocked(:collides(:spellings_merge("x.py")))
+    == "two of its spellings would become one in x dot py"
+}
+
+test "an undo whose record is stuck names its files, and says to try again" {
+  expect of_undo(Undone {
+    left_alone: ["c"],
+    stuck_record: Stuck { path: "record", reason: :denied },
+  })
+    == [
+      "I left c alone, because it has changed since.",
+      "I couldn't read or write record: access is denied.",
+      "Say cancel to try again, or keep to leave things as they are.",
+    ]
+}
+
 test "an undo names every file that it didn't restore" {
   expect of_undo(Undone {}) == []
   expect of_undo(Undone {
