@@ -178,6 +178,7 @@ fn keep() -> Report {
 }
 
 pub fn obey(said: Str) -> Report {
+  claim before keep { dictation.control_word(said) is some(:keep) }
   claim if succeeds and dictation.control_word(said) is some(:cancel) { Journal.undo called }
   claim if succeeds { result.owns_up() }
   claim if fails { Journal.undo never called }

@@ -10,10 +10,15 @@ import ./project
 import ./run
 import ./summary
 
-// So the claims on these two cover every file that's replaced.
+// So the claims on these functions cover every file that's replaced.
 claim never uses project.replace_if_unchanged except [Journal.write, Journal.restore]
 claim never uses Journal.write except [run.attempt]
+claim never uses run.attempt except [commands.rename]
 claim never uses Journal.restore except [Journal.undo]
+
+// Nothing else can shorten the undo record, or give it up.
+claim never uses Journal.record except [Journal.write, Journal.undo]
+claim never uses Journal.forget except [commands.rename, commands.keep]
 
 // Apart from those replacements, it only writes its own files.
 claim never uses files except [
