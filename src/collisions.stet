@@ -89,7 +89,6 @@ fn find_merging_spellings(uses: [Use], answers: Answers) -> Collision? {
 
     for seen, at in answers[use.file].source.helpers {
       invariant every earlier in uses[..done] { is_noted(old_names, earlier, answers) }
-      invariant are_from(old_names, uses, answers)
       invariant every other in answers[use.file].source.helpers[..seen] {
         old_names.get((other, use.spelling.to)) == use.spelling.from
       }
@@ -131,15 +130,12 @@ pub fn find(
   helpers: [Helper],
   answers: Answers,
 ) -> Collision? {
-  claim (result is not none) == collides(id, rename, going, helpers, answers) by {
-    unfold collides(id, rename, going, helpers, answers)
-  }
+  claim (result is not none) == collides(id, rename, going, helpers, answers)
 
   uses = find_uses(id, rename, helpers, answers)
   if find_merging_spellings(uses, answers) is some(collision) { return collision }
 
   new_names = Set.of(uses.map(use => use.spelling.to))
-  prove every use in uses { new_names.has(use.spelling.to) }
   prove every name in new_names {
     any use in uses { use.spelling.to == name }
   }

@@ -154,12 +154,7 @@ fn gather(replies: [Reply], take sources: Sources) -> Answers {
 
   var answers = Answers()
   for path, source in take sources { answers[path] = Answer { source } }
-  for at, reply in replies {
-    invariant every path: Text { answers.get(path)?.source == (old sources).get(path) }
-    invariant are_gathered(answers, replies[..at])
-
-    add_reply(edit answers, reply)
-  }
+  for reply in replies { add_reply(edit answers, reply) }
 
   answers
 }

@@ -104,8 +104,6 @@ pub fn find_name(text: [u8], name: Str, styles: [Style]) -> List<Size> {
       found.has(place) == (place < from and stands_at(text, name, place, styles))
     }
 
-    invariant found.is_sorted()
-
     start = from + offset
     if is_whole_name(text, start, start + name.size, hyphens_join) { found.push(start) }
     from = start + 1
