@@ -26,8 +26,9 @@
   doesn't turn a into c.
 - Overlapping edits agree if either one alone gives the same file. If two renames' edits disagree,
   both are blocked.
-- Only the spellings that a rename really writes can collide. A name that a helper makes up, beyond
-  those spellings, is that helper's to check. "Anyway" doesn't override a helper's collision.
+- Only the spellings that a rename really writes can collide, which are those with one of its edits
+  in or right beside the old name. A name that a helper makes up, beyond those spellings, is that
+  helper's to check. "Anyway" doesn't override a helper's collision.
 - Two renames to one new name block each other. A rename is also blocked if two of its spellings
   would become one in the same helper's files.
 - Where a helper has kebab case, a hyphen joins two words into one name.
@@ -37,6 +38,9 @@
 - A file that changes during the check isn't asked about again. The summary names it.
 - Every run that starts replaces the undo record, even if it changes nothing.
 - A file that a cancel left alone is restored by a later cancel, if it's been changed back by then.
+- A cancel that can't update its record still names its files, and has to be said again.
+- If a file changes during the writing, the run takes back the others and asks again. If one of those
+  has changed too, the run stops, and leaves that one alone.
 - After a crash, no rename starts until "cancel" or "keep". Only one run goes at a time.
 - File names aren't renamed, and symbolic links aren't followed.
 - A changed file keeps its permissions, even if it's read-only, but not its hard links.

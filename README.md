@@ -75,22 +75,61 @@ It changes no file itself. It prints its answer about just those files, and exit
 `{"rename": 0, "file": "shop.py"}`, blocks that rename. helpers/python_names.py is a sample.
 
 ## What's proved, and what's tested
-Proved, for every input:
+The proofs cover every input. They're about what the program works out, and what it asks of the disk
+and of other programs. They don't cover a crash, or what the system then really does.
+
+**Merging.** It's proved that:
 - A rename whose edit overlaps another and disagrees with it is blocked.
 - The plan has each file's edits for the renames that aren't blocked, and none for those that are.
 - Of edits that overlap, identical ones included, no more than one is applied to any byte. An edit is
   only dropped for one that overlaps it, and every byte outside the applied edits is kept.
-- A rename replaces no file until all its changes have been handed to the undo record. An undo only
-  asks to put a file's recorded old bytes in place of the ones that the run wrote.
+
+**Collisions.** It's proved that:
+- Without "anyway", no rename goes ahead if a new spelling of a name that it edits would be in the
+  helpers' files even without it, or if two such names would become one in one helper's files.
+- A rename that a helper refuses is always blocked.
+- A rename is only blocked if it has no edit that changes anything, is disputed or refused, or
+  collides when it's made with the unblocked renames and perhaps some of the blocked ones. If none
+  is blocked for another reason, and the list has no collision as a whole, all of it goes ahead.
+
+Which spellings a name has, and where a name begins and ends, are only tested. So are the file and
+line that are given for a collision. A name that a helper makes up isn't checked at all.
+
+**Asking and writing.** It's proved that:
+- Every helper is heard, and its reply only counts if it exited with 0. No edit in the replies is
+  lost, and none is made up.
+- What's written is the latest plan. That was made from the helpers' answers about just the files,
+  and the versions of them, that the latest scan found.
+- No file is replaced until the undo record has been saved with all the changes.
 - A file is only swapped for its new version after a last look has found the expected bytes.
-- A run that changes files only succeeds if the call that runs the check did, after the last write.
+- Apart from those files, it only writes in `.spoken-rename/`. That leaves out the helpers and the
+  check, and where their logs go.
 
-Checked on every run: each edit fits its file, and a file that was swapped out held what was
-expected, or else it's put back.
+A question is proved to list the helper's files and every rename, but sending it is only tested. So
+are the built-in helper's reply, and that a scan finds every file.
 
-Only tested: understanding the list, the spellings, finding collisions, not blocking a good rename,
-asking again, the summary, and all that happens on the disk and between processes. Those tests try a
-kill, a power cut, a failing disk, an edit and a cancel at each step of a run.
+**Undoing.** It's proved that:
+- A run that has begun to write ends with an undo, unless it's reported as done. Then it has none
+  after its last write.
+- An undo that can read the record tries every file in it. It only puts a file's old bytes in place
+  of those that the run wrote, and only drops a file from the record once it has its old bytes.
+- For each file that it couldn't give its old bytes, a sentence that names the file is printed, and
+  the command doesn't end as done.
 
-One gap is known. A save of yours that lands in the instant between the last look and the swap is
-lost if the program is killed before it has put it back, or if the disk can't swap files, as on NFS.
+That a cancel interrupts a run that's going, and how a file's name is spoken, are only tested.
+
+**The check.** It's proved that the sentence "Renamed …. The check passed." is only printed after
+the command in the settings has exited with 0, and that no rename is written once that has begun.
+The rest of the summary is only tested, as is understanding the list.
+
+**Checked on every run:** each edit fits its file. A file that was swapped out held what was
+expected, and isn't known to be open for writing, or else it's put back.
+
+**Tested:** all that happens on the disk and between processes. Those tests try a kill, a power cut,
+a failing disk, an edit and a cancel at each step of a run, and compare runs, edits and cancels with
+a plain model.
+
+**Known gaps.** A save of yours that lands in the instant between the last look and the swap is lost
+if the program is killed or the disk fails before it has been put back, if you save again in that
+same instant, or if the disk can't swap files, as on NFS. A save that's still under way is only
+noticed on Linux, for your own files on a local disk.
