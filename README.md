@@ -116,7 +116,8 @@ are the built-in helper's reply, and that a scan finds every file.
 - For each file that it couldn't give its old bytes, a sentence that names the file is printed, and
   the command doesn't end as done.
 
-That a cancel interrupts a run that's going, and how a file's name is spoken, are only tested.
+That a cancel interrupts a run that's going, that a run with nothing wrong gets to its end, and how
+a file's name is spoken, are only tested.
 
 **The check.** It's proved that the sentence "Renamed …. The check passed." is only printed after
 the command in the settings has exited with 0, and that no rename is written once that has begun.

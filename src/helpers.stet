@@ -49,6 +49,10 @@ pub fn match_names(question: Question, helper: Helper, sources: Sources) -> Repl
 }
 
 fn RepliedEdit.in_file(self) -> Edit {
+  claim (result.rename, result.start) == (@rename, @start)
+    and result.from == @from
+    and result.to == @to
+
   Edit { rename: @rename, start: @start, from: @from, to: @to }
 }
 

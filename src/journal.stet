@@ -141,6 +141,8 @@ pub data Undone {
 }
 
 pub fn Undone.is_complete(self) -> Bool {
+  claim if result { @left_alone.size + @stuck.size == 0 }
+
   @left_alone.is_empty() and @stuck.is_empty() and @stuck_record is none
 }
 

@@ -33,10 +33,11 @@ claim never uses files except [
   io.Folder.stage,
   io.Folder.remove,
   io.Folder.rename,
-  project.swap_in_draft,
+  io.Folder.swap,
   exec.run,
 ]
 
+claim never uses io.Folder.swap except [project.swap_in_draft]
 claim never uses project.swap_in_draft except [project.replace_if_unchanged]
 claim before io.Folder.make_folders(_, path) { project.is_own(path) }
 claim before io.Folder.save(_, path) { project.is_own(path) }
@@ -63,6 +64,7 @@ Options is cli.Cli { words as "WORD" }
 
 fn respond(said: Str) -> u8 {
   // The whole report is printed.
+  claim commands.obey(said) called
   claim after commands.obey(_) returned report {
     result == report.ending.exit_code and every sentence in report.sentences {
       Console.print(printf.replace_control_chars(sentence)) called

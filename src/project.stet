@@ -131,6 +131,7 @@ pub fn holds(root: io.Folder, path: Str, expected: [u8]) -> Bool {
 // An editor may save between the last look at a file and its replacement. A swap keeps what was
 // there, so such a save can be seen and put back.
 fn swap_in_draft(root: io.Folder, path: Str, expected: [u8]) -> Bool {
+  claim before io.Folder.swap(_, from, to) { from == draft and to == path }
   claim if succeeds and result {
     io.Folder.swap(_, draft, path) returned true or io.Folder.rename(_, draft, path) returned _
   }
