@@ -336,6 +336,38 @@ test "a cancel with a damaged record says so, and changes nothing" with scenario
   })
 }
 
+// As `git clean -x` does, since the folder is ignored.
+fn remove_state_folder() {
+  scenarios.main_host().run_function(() => {
+    io.remove_tree(project.state_folder) catch _ { panic("it can be removed") }
+  })
+}
+
+test "a run can still be undone if the project is cleaned during its check" with scenarios {
+  in_project(() => {
+    process = start_command(cart)
+    wait(15s)
+    remove_state_folder()
+    match each("passes", "fails", "is canceled") {
+      "passes" => {
+        expect process.wait_for_exit(1m) == 0 and process.stdout() == success
+        expect says("cancel") == (0, "Restored 3 files.\n")
+      }
+      "fails" => {
+        write_file("broken", "")
+        expect process.wait_for_exit(1m) == 1
+        expect process.stdout() == "The check failed.\nRestored 3 files.\n"
+      }
+      else => {
+        expect says("cancel") == (0, "Canceled the running rename.\nIts files are as they were.\n")
+        expect process.wait_for_exit(1s) == 3
+      }
+    }
+
+    expect texts() == originals
+  })
+}
+
 test "whatever fails during a rename, cancel gives back every byte" with scenarios {
   set_time_limit(120s)
   in_project(() => {
