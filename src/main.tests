@@ -22,6 +22,7 @@ const settings = `
 
 const cart = "cart id to basket id"
 const paths: List<Text> = ["a.css", "b.py", "web/c.js"]
+const spoken_paths: List<Text> = ["a dot css", "b dot py", "c dot js in web"]
 const originals: List<Text?> = [".cart-id \{\}\r\n", "cart_id = 1", "f(cartId)\n"]
 const renamed: List<Text?> = [".basket-id \{\}\r\n", "basket_id = 1", "f(basketId)\n"]
 const success = "Renamed cart id to basket id, in 3 files. The check passed.\n"
@@ -368,6 +369,35 @@ test "a run can still be undone if the project is cleaned during its check" with
   })
 }
 
+test "whenever its own files are removed, a run says truly what became of the user's"
+    with scenarios {
+  set_time_limit(120s)
+  in_project(() => {
+    is_broken = each(false, true)
+    if is_broken { write_file("broken", "") }
+    operation = each(1..=most_file_operations)
+    (result, removed) = sim.pause_at_file_operation(
+      operation,
+      1m,
+      () => run_command(cart),
+      _ => remove_state_folder(),
+    )
+
+    if operation == most_file_operations { expect removed is none }  // So none was left out.
+    if result.stdout == success {
+      expect texts() == renamed and not is_broken
+      return
+    }
+
+    // Only an undo that's itself disturbed may leave a file for the next one.
+    for at, text in texts() {
+      expect text == originals[at] or (is_broken and result.stdout.contains(spoken_paths[at]))
+    }
+
+    expect says("cancel").0 == 0 and texts() == originals
+  })
+}
+
 test "whatever fails during a rename, cancel gives back every byte" with scenarios {
   set_time_limit(120s)
   in_project(() => {
@@ -553,7 +583,7 @@ test "renames, edits and cancels agree with a plain model" (steps: Steps) with s
         }
         :cancel => {
           (exit_code, said) = says("cancel")
-          for at, spoken in ["a dot css", "b dot py", "c dot js in web"] {
+          for at, spoken in spoken_paths {
             if written.get(at) == files[at] {
               files[at].is_renamed = false
               _ = written.swap_remove(at)
