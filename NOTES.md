@@ -41,7 +41,10 @@
 - A cancel that can't update its record still names its files, and has to be said again.
 - If a file changes during the writing, the run takes back the others and asks again. If one of those
   has changed too, the run stops, and leaves that one alone.
-- After a crash, no rename starts until "cancel" or "keep". Only one run goes at a time.
+- After a crash, no rename starts until "cancel" or "keep". Only one run goes at a time, and it
+  locks the project's top folder, as `flock .` would.
+- If `.spoken-rename/` is removed while a run is going, as by `git clean -x`, the run can still be
+  undone. Removing it after the run, or a crash then, gives up the undo.
 - File names aren't renamed, and symbolic links aren't followed.
 - A changed file keeps its permissions, even if it's read-only, but not its hard links.
 - A run fails and is undone if a file that it needs is unreadable, is on another disk than the

@@ -63,7 +63,7 @@ fn open_idle_journal(take root: io.Folder) -> Journal {
 }
 
 // `if_nothing` is what to say if there's nothing to undo.
-fn undo(journal: Journal, if_nothing: Str) -> Report {
+fn undo(edit journal: Journal, if_nothing: Str) -> Report {
   claim Journal.undo.calls.size == 1 and result.owns_up()
   claim if Journal.undo failed _ { result.ending is :needs_a_look }
   claim if result.tells_success() { summary.tells_success(if_nothing.bytes) }
@@ -89,7 +89,7 @@ fn stopped(reason: Str) -> Report { Report { ending: :needs_a_look, sentences: [
 fn canceled() -> Report { Report { ending: :canceled, sentences: ["Canceled."] } }
 
 // If this fails, the caller has to undo it.
-fn attempt(journal: Journal, settings: Config, renames: [Rename]) -> Report {
+fn attempt(edit journal: Journal, settings: Config, renames: [Rename]) -> Report {
   claim if succeeds and result.tells_success() { programs.has_passed(settings.check) }
   claim if succeeds {
     run.undoes_writes(result.tells_success()) and run.undos_were_complete()
@@ -97,7 +97,7 @@ fn attempt(journal: Journal, settings: Config, renames: [Rename]) -> Report {
 
   claim if fails Report(stop) { not stop.tells_success() }
 
-  done = run.attempt(journal, settings, renames) catch e {
+  done = run.attempt(edit journal, settings, renames) catch e {
     // A cancel makes whatever was under way fail, in its own way.
     if tasks.is_canceled() { fail canceled() }
     fail match e {
@@ -137,7 +137,7 @@ fn rename(said: Str, edit input: io.Reader) -> Report {
   renames = dictation.parse(said) catch e { fail refusal(e.spoken()) }
   root = open_project()
   settings = read_settings(root)
-  journal = open_idle_journal(root)
+  var journal = open_idle_journal(open_project())
   if journal.is_unfinished() {
     fail refusal(
       "The last rename was interrupted. Say cancel to undo it, or keep to leave things as they are."
@@ -148,10 +148,10 @@ fn rename(said: Str, edit input: io.Reader) -> Report {
   journal.forget()
   tasks.cancel_when_with(
     edit input,
-    () => attempt(journal, settings, renames),
-    reader => listening.wait_for_cancel(edit reader, journal),
+    () => attempt(edit journal, settings, renames),
+    reader => listening.wait_for_cancel(edit reader, root),
   ) catch stop {
-    undone = undo(journal, summary.nothing_changed)
+    undone = undo(edit journal, summary.nothing_changed)
     Report {
       ending: if undone.ending is :done { stop.ending } else { undone.ending },
       sentences: stop.sentences + undone.sentences,
@@ -163,13 +163,14 @@ fn cancel() -> Report {
   claim if succeeds { Journal.undo called and result.owns_up() }
   claim if succeeds { not result.tells_success() }
 
-  journal = Journal.open(open_project(), 0s) catch io.Error { reason: :busy, .. } {
+  var journal = Journal.open(open_project(), 0s) catch io.Error { reason: :busy, .. } {
     // The run undoes itself, but the files that it leaves alone are named here too.
-    undone = undo(Journal.take_over(open_project()), "Its files are as they were.")
+    var taken = Journal.take_over(open_project())
+    undone = undo(edit taken, "Its files are as they were.")
     return Report { ..undone, sentences: ["Canceled the running rename."] + undone.sentences }
   }
 
-  undo(journal, "Nothing is left to undo.")
+  undo(edit journal, "Nothing is left to undo.")
 }
 
 fn keep() -> Report {

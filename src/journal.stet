@@ -24,15 +24,20 @@ spec fn is_record_of(saved: [u8], changes: [Change]) -> Bool {
   bytes.try_decode<Record>(saved) is some(record) and record.changes == changes
 }
 
-// Only one process at a time has the project's Journal.
-pub type Journal { pub readonly root: io.Folder, lock: io.Lock }
+// Only one process at a time has the project's Journal. `held` is the record of an unfinished run,
+// if this process has saved one.
+pub type Journal { pub readonly root: io.Folder, lock: io.Lock, held: List<u8>? = none }
+
+fn make_state_folder(root: io.Folder) {
+  root.make_folders(state_folder, mode: 0o700)  // It has copies of files that may be private.
+  ignore_file = "{state_folder}/.gitignore"
+  if not root.exists(ignore_file) { root.save(ignore_file, "*\n") }
+}
 
 // Fails as busy if another process has it for all of `wait`.
 pub fn Journal.open(take root: io.Folder, wait: Duration) -> Journal {
-  root.make_folders(state_folder, mode: 0o700)  // It has copies of files that may be private.
-  lock = root.subfolder(state_folder).lock(wait)
-  ignore_file = "{state_folder}/.gitignore"
-  if not root.exists(ignore_file) { root.save(ignore_file, "*\n") }
+  lock = root.lock(wait)  // A lock on the state folder would be lost if that were removed.
+  make_state_folder(root)
   Journal { root, lock }
 }
 
@@ -44,8 +49,8 @@ pub fn Journal.take_over(take root: io.Folder) -> Journal {
 }
 
 // Whether another process is waiting in `take_over`. If that can't be told, it just waits longer.
-pub fn Journal.is_wanted(self) -> Bool {
-  _lock = @root.subfolder(request).lock(0s, shared: true) catch e { return e.reason is :busy }
+pub fn is_wanted(root: io.Folder) -> Bool {
+  _lock = root.subfolder(request).lock(0s, shared: true) catch e { return e.reason is :busy }
   false
 }
 
@@ -57,19 +62,33 @@ pub fn Journal.forget(self) {
   @root.remove(unfinished)
 }
 
-fn Journal.record(self, changes: [Change]) {
+fn Journal.record(edit self, changes: [Change]) {
   claim if succeeds {
     any io.Folder.save(_, path, saved, _, is_durable) returned _ {
       path == unfinished and is_durable and is_record_of(saved, changes)
     }
   }
 
-  @root.save(unfinished, bytes.encode(Record { changes }))
+  encoded = bytes.encode(Record { changes })
+  @root.save(unfinished, encoded)
+  @held = encoded
+}
+
+// Saves the record again if it has been removed, as it is by a check that runs `git clean -x`.
+fn Journal.renew(self) {
+  if @held is some(encoded) and not @is_unfinished() {
+    make_state_folder(@root)
+    @root.save(unfinished, encoded)
+  }
 }
 
 // Returns none if there's no record of an unfinished run.
 fn Journal.recorded(self) -> List<Change>? {
-  claim if succeeds {
+  claim if succeeds and @held is some(saved) {
+    result is some(changes) and is_record_of(saved, changes)
+  }
+
+  claim if succeeds and @held is none {
     last project.contents(_, path) returned found
       and path == unfinished
       and if found is some(saved) {
@@ -79,7 +98,7 @@ fn Journal.recorded(self) -> List<Change>? {
       }
   }
 
-  saved = project.contents(@root, unfinished) else return none
+  saved = @held else project.contents(@root, unfinished) else return none
   record = bytes.try_decode<Record>(saved) else fail DamagedRecord {}
   record.changes
 }
@@ -90,7 +109,7 @@ pub spec fn is_written(change: Change) -> Bool {
 
 // Returns false if it stopped early, because it was canceled or a file had changed. Either way, the
 // run is unfinished until `finish` or `undo`.
-pub fn Journal.write(self, changes: [Change]) -> Bool {
+pub fn Journal.write(edit self, changes: [Change]) -> Bool {
   // No file is touched until all of them are in the record, and each gets just what's recorded.
   claim before project.replace_if_unchanged(_, path, expected, bytes) {
     changes.has(Change { path, before: expected, after: bytes })
@@ -127,7 +146,11 @@ pub fn Journal.write(self, changes: [Change]) -> Bool {
   true
 }
 
-pub fn Journal.finish(self) { @root.rename(unfinished, finished) }
+pub fn Journal.finish(edit self) {
+  @renew()
+  @root.rename(unfinished, finished)
+  @held = none
+}
 
 pub data Stuck { path: Text, reason: system.FsError }
 
@@ -191,7 +214,7 @@ fn Journal.restore(self, change: Change) -> Restoring {
 
 // Undoes the latest run, whether or not it finished. The files that aren't restored stay in the
 // record, so that another undo can try them again.
-pub fn Journal.undo(self) -> Undone {
+pub fn Journal.undo(edit self) -> Undone {
   // Every file in the record is tried, and each gets its old bytes back or else is listed.
   claim if succeeds {
     last Journal.recorded returned found
@@ -224,7 +247,8 @@ pub fn Journal.undo(self) -> Undone {
   tasks.uncanceled(forever, () => @restore_all())
 }
 
-fn Journal.restore_all(self) -> Undone {
+fn Journal.restore_all(edit self) -> Undone {
+  @renew()
   if not @is_unfinished() and @root.exists(finished) { @root.rename(finished, unfinished) }
   changes = @recorded() else return Undone {}
 
@@ -246,13 +270,14 @@ fn Journal.restore_all(self) -> Undone {
   }
 
   // On a failing disk, the whole record stays as it is, and the user still hears about each file.
-  if undone.stuck.is_empty() {
-    {
+  {
+    @renew()
+    if undone.stuck.is_empty() {
       @record(remaining)
       @finish()
-    } catch e {
-      undone.stuck_record = Stuck { path: e.path, reason: e.reason }
     }
+  } catch e {
+    undone.stuck_record = Stuck { path: e.path, reason: e.reason }
   }
 
   undone

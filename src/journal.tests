@@ -14,7 +14,7 @@ fn new_journal() -> Journal {
 }
 
 test "a run is undone byte for byte, whether or not it finished" {
-  journal = new_journal()
+  var journal = new_journal()
   expect journal.write(changes) and journal.is_unfinished()
   expect changes.all(change => Fs.files[change.path] == change.after)
   if each(false, true) { journal.finish() }
@@ -25,7 +25,7 @@ test "a run is undone byte for byte, whether or not it finished" {
 }
 
 test "a file that was changed or removed since is left alone, until it's changed back" {
-  journal = new_journal()
+  var journal = new_journal()
   expect journal.write(changes)
   io.save("a", "mine")
   io.remove("src/b")
@@ -38,7 +38,7 @@ test "a file that was changed or removed since is left alone, until it's changed
 }
 
 test "writing stops at a file that has changed, which doesn't count as touched" {
-  journal = new_journal()
+  var journal = new_journal()
   io.save("src/b", "mine")
   expect not journal.write(changes)
   expect journal.undo() == Undone { restored: ["a"] }
@@ -46,7 +46,7 @@ test "writing stops at a file that has changed, which doesn't count as touched" 
 }
 
 test "a file that can't be restored doesn't stop the others, and the run stays unfinished" {
-  journal = new_journal()
+  var journal = new_journal()
   expect journal.write(changes)
   Fs.denied = ["a"]
   expect journal.undo()
@@ -59,7 +59,7 @@ test "a file that can't be restored doesn't stop the others, and the run stays u
 }
 
 test "a damaged record is reported, and kept" {
-  journal = new_journal()
+  var journal = new_journal()
   io.save(unfinished, "nonsense")
   expect journal.undo() fails DamagedRecord {}
   expect journal.is_unfinished()
@@ -71,7 +71,7 @@ test "only one process has the journal" {
 }
 
 test "what's written after an undo can be undone too" {
-  journal = new_journal()
+  var journal = new_journal()
   for _ in 0..2 {
     expect journal.write(changes)
     expect journal.undo() == Undone { restored: ["a", "src/b", "src/c"] }
@@ -79,7 +79,7 @@ test "what's written after an undo can be undone too" {
 }
 
 test "an undo that can't update its record still says what it left alone" {
-  journal = new_journal()
+  var journal = new_journal()
   expect journal.write(changes)
   for change in changes { journal.root.save(change.path, "mine") }
   Fs.free_bytes = 0

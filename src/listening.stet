@@ -2,7 +2,7 @@
 import io
 import tasks
 import ./dictation
-import ./journal { Journal }
+import ./journal
 
 const poll_interval = 200ms
 
@@ -31,11 +31,11 @@ fn wait_for_word(edit input: io.Reader) {
   _ = tasks.sleep(forever)
 }
 
-fn wait_for_request(journal: Journal) {
-  while tasks.sleep(poll_interval) is :woke and not journal.is_wanted() {}
+fn wait_for_request(root: io.Folder) {
+  while tasks.sleep(poll_interval) is :woke and not journal.is_wanted(root) {}
 }
 
 // Returns when "cancel" is said on the input, or to another copy of this program.
-pub fn wait_for_cancel(edit input: io.Reader, journal: Journal) {
-  _ = tasks.race(() => wait_for_word(edit input), () => wait_for_request(journal))
+pub fn wait_for_cancel(edit input: io.Reader, root: io.Folder) {
+  _ = tasks.race(() => wait_for_word(edit input), () => wait_for_request(root))
 }

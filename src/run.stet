@@ -138,7 +138,7 @@ pub spec fn undos_were_complete() -> Bool {
 // others, since the new answer may block a rename.
 fn plan_and_write(
   edit answers: Answers,
-  journal: Journal,
+  edit journal: Journal,
   settings: Config,
   renames: [Rename],
 ) -> Plan {
@@ -160,7 +160,7 @@ fn plan_and_write(
 }
 
 // If this fails, the caller has to undo it.
-pub fn attempt(journal: Journal, settings: Config, renames: [Rename]) -> Done {
+pub fn attempt(edit journal: Journal, settings: Config, renames: [Rename]) -> Done {
   // A run that changes files is only done once the check has passed.
   claim if succeeds and not result.plan.changes.is_empty() {
     last programs.run_check(command) returned _ and command == settings.check
@@ -183,7 +183,7 @@ pub fn attempt(journal: Journal, settings: Config, renames: [Rename]) -> Done {
   Log.line("Asking.")
   var answers = Answers()
   ask(edit answers, journal.root, settings, renames)
-  made = plan_and_write(edit answers, journal, settings, renames)
+  made = plan_and_write(edit answers, edit journal, settings, renames)
   if made.changes.is_empty() { return Done { plan: made } }
 
   Log.line("Checking.")
