@@ -137,6 +137,21 @@ test "a new name collides even if the helper only edits the text beside the old 
     == Map.of_pairs([(0, :collides(:name_in_use("b.py", 1)))])
 }
 
+// The plan for a.py, if these are the helpers' edits.
+fn planned_from(said: Str, text: Str, proposed: [Edit]) -> Plan {
+  var answers = answers_for(said, [("a.py", text)])
+  answers["a.py"].edits = proposed
+  make(samples.renames(said), [python, web], answers)
+}
+
+test "two helpers that word one rename differently don't both get to make it" {
+  plan = planned_from(each("cart to cart id", "cart to cart id anyway"), "f(cart)", [
+    Edit { rename: 0, start: 2, from: "cart", to: each("cart_id", "cartId") },
+    Edit { rename: 0, start: 6, from: ")", to: "_id)" },
+  ])
+  expect plan.texts() == [] and plan.blocks.has(0)
+}
+
 type Noun = cart | order | user | item | total
 
 test "no two names become one, and each name changes everywhere or nowhere" (
