@@ -152,6 +152,39 @@ test "two helpers that word one rename differently don't both get to make it" {
   expect plan.texts() == [] and plan.blocks.has(0)
 }
 
+// A helper's edits that add these words to "(user_id)": before the name, inside it and after it. It
+// replaces the whole name, or else for each word it takes the byte on the left or on the right.
+fn adding(words: [Str], takes_left: [Bool; 3]?) -> List<Edit> {
+  sides = takes_left else {
+    to = "{words[0]}user_{words[1]}id{words[2]}"
+    return [Edit { rename: 0, start: 1, from: "user_id", to }]
+  }
+
+  var made = List<Edit>()
+  for at, gap in [1, 6, 8] {
+    if words[at].is_empty() { continue }
+    start = if sides[at] { gap - 1 } else { gap }
+    from = "(user_id)"[start..start + 1]
+    to = if sides[at] { "{from}{words[at]}" } else { "{words[at]}{from}" }
+    made.push(Edit { rename: 0, start, from, to })
+  }
+
+  made
+}
+
+test "however two helpers cut a rename into edits, it comes out right or is blocked" (
+  first: [Bool; 3]?,
+  second: [Bool; 3]?,
+) {
+  words: [Str; 3] = [each("", "my_", "user_"), each("", "new_", "id_"), each("", "_key", "_id")]
+  if words.all(word => word.is_empty()) { return }
+  new_name = "{words[0]}user_{words[1]}id{words[2]}"
+  said = "user id to {new_name.replace("_", " ")}"
+  plan = planned_from(said, "(user_id)", adding(words, first) + adding(words, second))
+  expect plan.texts() == ["a.py: ({new_name})"]
+    or (first != second and plan.blocks.has(0) and plan.texts() == [])
+}
+
 type Noun = cart | order | user | item | total
 
 test "no two names become one, and each name changes everywhere or nowhere" (
