@@ -26,6 +26,8 @@
   doesn't turn a into c.
 - Overlapping edits agree if either one alone gives the same file. If two renames' edits disagree,
   both are blocked.
+- Edits that don't overlap are all made. But if several are in or right beside one old name, and
+  together leave no spelling of the rename there, as in `cart_id_id`, the rename is blocked.
 - Only the spellings that a rename really writes can collide, which are those with one of its edits
   in or right beside the old name. A name that a helper makes up, beyond those spellings, is that
   helper's to check. "Anyway" doesn't override a helper's collision.

@@ -71,8 +71,10 @@ It changes no file itself. It prints its answer about just those files, and exit
     {"edits": [{"rename": 0, "file": "shop.py", "start": 17, "from": "cart", "to": "basket"}],
      "collisions": []}
 
-`start` counts bytes, and `from` is the text that's there, which can't be empty. A collision, such as
-`{"rename": 0, "file": "shop.py"}`, blocks that rename. helpers/python_names.py is a sample.
+`start` counts bytes, and `from` is the text that's there, which can't be empty. If helpers share a
+file, have each edit replace one whole name, since edits that are cut differently may block their
+rename. So does a collision, such as `{"rename": 0, "file": "shop.py"}`. helpers/python_names.py is
+a sample.
 
 ## What's proved, and what's tested
 The proofs cover every input. They're about what the program works out, and what it asks of the disk
@@ -84,13 +86,17 @@ and of other programs. They don't cover a crash, or what the system then really 
 - Of edits that overlap, identical ones included, no more than one is applied to any byte. An edit is
   only dropped for one that overlaps it, and every byte outside the applied edits is kept.
 
+Edits that don't overlap can still garble a name, as in `cart_id_id`. Finding and blocking those is
+only tested.
+
 **Collisions.** It's proved that:
 - Without "anyway", no rename goes ahead if a new spelling of a name that it edits would be in the
   helpers' files even without it, or if two such names would become one in one helper's files.
 - A rename that a helper refuses is always blocked.
-- A rename is only blocked if it has no edit that changes anything, is disputed or refused, or
-  collides when it's made with the unblocked renames and perhaps some of the blocked ones. If none
-  is blocked for another reason, and the list has no collision as a whole, all of it goes ahead.
+- A rename is only blocked if it has no edit that changes anything, is disputed, garbled or
+  refused, or collides when it's made with the unblocked renames and perhaps some of the blocked
+  ones. If none is blocked for another reason, and the list has no collision as a whole, all of it
+  goes ahead.
 
 Which spellings a name has, and where a name begins and ends, are only tested. So are the file and
 line that are given for a collision. A name that a helper makes up isn't checked at all.

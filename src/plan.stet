@@ -6,10 +6,16 @@ import ./collisions { Collision }
 import ./config { Helper }
 import ./dictation { Rename }
 import ./edits { Edit }
+import ./garbling
 import ./helpers { Answer, Answers }
 
 // Why a rename can't go ahead.
-pub type Block = not_found | disputed(file: Text) | refused(file: Text) | collides(Collision)
+pub type Block =
+  | not_found
+  | disputed(file: Text)
+  | garbled(file: Text)
+  | refused(file: Text)
+  | collides(Collision)
 
 // By a rename's position in the dictated list.
 pub type Blocks = Map<Size, Block>
@@ -50,14 +56,14 @@ fn found_renames(answers: Answers) -> Set<Size> {
 }
 
 // The blocks that follow from the helpers' answers alone.
-fn find_blocks(renames: [Rename], answers: Answers) -> Blocks {
+fn find_blocks(renames: [Rename], helpers: [Helper], answers: Answers) -> Blocks {
   claim blocks_every_dispute(result, answers)
   claim every _, answer in answers {
     every id in answer.collisions { result.has(id) }
   }
 
   claim every id in 0..renames.size { result.has(id) or changes_something(id, answers) }
-  claim every id, block in result { is_shown_by(answers, id, block) }
+  claim every id, block in result { is_shown_by(answers, id, block, renames, helpers) }
 
   var blocks = Blocks()
   for path, answer in answers {
@@ -65,13 +71,14 @@ fn find_blocks(renames: [Rename], answers: Answers) -> Blocks {
       if not _rest.has(done) { blocks_disputes_in(blocks, earlier) }
     }
 
-    invariant every id, block in blocks { is_shown_by(answers, id, block) }
+    invariant every id, block in blocks { is_shown_by(answers, id, block, renames, helpers) }
 
     block_each(
       edit blocks,
       edits.disputed_renames(answer.source.bytes, answer.edits),
       :disputed(path),
     )
+    block_each(edit blocks, garbling.find(renames, helpers, answer), :garbled(path))
     block_each(edit blocks, Set.of(answer.collisions), :refused(path))
   }
 
@@ -187,7 +194,7 @@ pub fn make(renames: [Rename], helpers: [Helper], answers: Answers) -> Plan {
     if block is :collides(_) {
       could_collide(id, result.blocks, renames, helpers, answers)
     } else {
-      is_shown_by(answers, id, block)
+      is_shown_by(answers, id, block, renames, helpers)
     }
   }
 
@@ -199,7 +206,7 @@ pub fn make(renames: [Rename], helpers: [Helper], answers: Answers) -> Plan {
 
   claim result.changes == changes_for(answers, result.blocks)
 
-  var blocks = find_blocks(renames, answers)
+  var blocks = find_blocks(renames, helpers, answers)
   block_collisions(edit blocks, renames, helpers, answers)
   changes = changes_for(answers, blocks)
   Plan { blocks, changes }

@@ -149,7 +149,18 @@ test "two helpers that word one rename differently don't both get to make it" {
     Edit { rename: 0, start: 2, from: "cart", to: each("cart_id", "cartId") },
     Edit { rename: 0, start: 6, from: ")", to: "_id)" },
   ])
-  expect plan.texts() == [] and plan.blocks.has(0)
+  expect plan.texts() == [] and plan.blocks == Map.of_pairs([(0, :garbled("a.py"))])
+}
+
+test "an edit may lie between two names, and may keep the old name beside the new one" {
+  expect planned_from("cart to cart id", "(cart,cart)", [
+    Edit { rename: 0, start: 5, from: ",", to: "_id," },
+    Edit { rename: 0, start: 10, from: ")", to: "_id)" },
+  ]).texts() == ["a.py: (cart_id,cart_id)"]
+  expect planned_from("cart to basket", "f(cart)", [
+    Edit { rename: 0, start: 1, from: "(", to: "(cart=" },
+    Edit { rename: 0, start: 2, from: "cart", to: "basket" },
+  ]).texts() == ["a.py: f(cart=basket)"]
 }
 
 // A helper's edits that add these words to "(user_id)": before the name, inside it and after it. It

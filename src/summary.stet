@@ -55,6 +55,7 @@ fn why_blocked(block: Block) -> Text {
   match block {
     :not_found => "the old name wasn't found"
     :disputed(path) => "overlapping edits disagree in {file(path)}"
+    :garbled(path) => "its edits would garble the name in {file(path)}"
     :refused(path) => "a helper found a name collision in {file(path)}"
     :collides(collision) => why_collides(collision)
   }

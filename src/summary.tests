@@ -27,6 +27,7 @@ test "each skipped rename has its reason" {
 
 test "every other reason names its file" {
   expect why_blocked(:disputed("x.py")) == "overlapping edits disagree in x dot py"
+  expect why_blocked(:garbled("x.py")) == "its edits would garble the name in x dot py"
   expect why_blocked(:refused("x.py")) == "a helper found a name collision in x dot py"
   expect why_blocked(:collides(:same_new_name("x.py")))
     == "another rename writes the same new name in x dot py"

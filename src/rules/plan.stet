@@ -14,12 +14,20 @@ spec fn blocks_every_dispute(blocks: Blocks, answers: Answers) -> Bool {
 }
 
 // The helpers' answers give this reason to block the rename.
-spec fn is_shown_by(answers: Answers, id: Size, block: Block) -> Bool {
+spec fn is_shown_by(
+  answers: Answers,
+  id: Size,
+  block: Block,
+  renames: [Rename],
+  helpers: [Helper],
+) -> Bool {
   match block {
     :not_found => not changes_something(id, answers)
     :disputed(path) => answers.get(path) is some(answer) and any a in answer.edits {
       a.rename == id and any b in answer.edits { edits.clash(answer.source.bytes, a, b) }
     }
+    :garbled(path) =>
+      answers.get(path) is some(answer) and garbling.find(renames, helpers, answer).has(id)
     :refused(path) => answers.get(path) is some(answer) and answer.collisions.has(id)
     :collides(_) => false
   }

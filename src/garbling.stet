@@ -1,0 +1,59 @@
+// Finds out whether a rename's edits would garble a name between them, although they don't overlap.
+// If one helper replaces "cart" with "cart_id", and another the ")" after it with "_id)", each is
+// right alone, but together they make "cart_id_id".
+import ./config { Helper }
+import ./dictation { Rename }
+import ./edits { Edit }
+import ./helpers { Answer }
+import ./styles { Style }
+
+// Whether these edits, which are in order and apart, leave fewer of the names than they find in the
+// text from `start` to `end` and in what they replace around it.
+fn loses_a_name(
+  text: [u8],
+  start: Int,
+  end: Int,
+  near: [Edit],
+  names: Set<Text>,
+  naming: [Style],
+) -> Bool {
+  from = min(start, near[0].start)
+  before = text[from..max(end, near[near.size - 1].end())]
+  after = edits.apply(before, near.map(change => Edit { ..change, start: change.start - from }))
+  count_names(after, names, naming) < count_names(before, names, naming)
+}
+
+fn count_names(text: [u8], names: Set<Text>, naming: [Style]) -> Int {
+  names.map(name => styles.find_name(text, name, naming).size).sum()
+}
+
+// Where several edits are in or beside one old name, they have to leave a spelling of the rename.
+fn garbles(id: Size, rename: Rename, helpers: [Helper], answer: Answer) -> Bool {
+  own = edits.merge(answer.edits.filter(change => change.rename == id))
+  if own.size < 2 { return false }
+
+  text = answer.source.bytes
+  spellings = answer.source.helpers.flat_map(at => styles.spellings(rename, helpers[at].styles))
+  old_names = Set.of(spellings.map(spelling => spelling.from))
+  names = old_names.union(Set.of(spellings.map(spelling => spelling.to)))
+  for at in answer.source.helpers {
+    for name in old_names {
+      for start in styles.find_name(text, name, helpers[at].styles) {
+        end = start + name.size
+        first = own.partition_point(change => change.end() < start)
+        near = own[first..own.partition_point(change => change.start <= end)]
+        if near.size > 1 and loses_a_name(text, start, end, near, names, helpers[at].styles) {
+          return true
+        }
+      }
+    }
+  }
+
+  false
+}
+
+// The renames that would garble a name in the answer's file.
+pub fn find(renames: [Rename], helpers: [Helper], answer: Answer) -> Set<Size> {
+  edited = Set.of(answer.edits.map(change => change.rename))
+  edited.filter(id => garbles(id, renames[id], helpers, answer))
+}
