@@ -27,3 +27,17 @@ if grep -rq --include '*.py' old_name .; then echo "an old name is left"; exit 1
 
 [ "$("$PROGRAM" cancel)" = "Restored 501 files." ]
 diff -r -x '.spoken-rename*' . ../before
+
+# One helper replaces that whole file in one edit, which overlaps each of the other's edits.
+cat > ../whole.py <<'END'
+import json
+text = open("huge.py").read()
+edit = {"rename": 0, "file": "huge.py", "start": 0, "from": text, "to": text.replace("value", "sum")}
+print(json.dumps({"edits": [edit]}))
+END
+whole='{"name": "whole", "files": ["huge.py"], "styles": ["snake"], "command": ["python3", "../whole.py"]}'
+echo "{\"helpers\": [$helper, $whole], \"check\": [\"true\"]}" > .spoken-rename.json
+
+said=$(timeout -s KILL 40 "$PROGRAM" value to sum < /dev/null 2> /dev/null) || true
+[ "$said" = "Nothing was changed.
+Skipped value to sum, because overlapping edits disagree in huge dot py." ]
