@@ -83,6 +83,9 @@ pub fn disputed_renames(text: [u8], edits: [Edit]) -> Set<Size> {
 
       second = sorted[next]
       if second.start >= first.end() { break }
+
+      // Otherwise an edit of the whole file would be compared in full with each of the others.
+      if disputed.has(first.rename) and disputed.has(second.rename) { continue }
       if not agree(text, first, second) {
         disputed.add(first.rename)
         disputed.add(second.rename)
