@@ -136,6 +136,18 @@ test "a file that changes during the check is named" with scenarios {
   })
 }
 
+test "the built-in helper leaves a file that isn't text alone, and says so" with scenarios {
+  in_project(() => {
+    write_file(".spoken-rename.json", settings.replace(`"*.css"`, `"*.css", "docs/**"`))
+    database = concat(["SQLite format 3", [0, 16], "(cart-id)", [0xff]])
+    write_file("docs/shop.db", database)
+    write_file("docs/logo.png", concat([[0x89], "PNG", [0, 0]]))
+    said = says(cart)
+    expect scenarios.read_file_bytes("docs/shop.db") == database and texts() == renamed
+    expect said == (1, "{success}I only rename in text, so I left shop dot db in docs alone.\n")
+  })
+}
+
 test "a second rename is refused while one is running" with scenarios {
   in_project(() => {
     first = start_command(cart)
