@@ -34,6 +34,11 @@ pub data HelperFailed { helper: Size, trouble: Trouble }
 
 // The built-in helper, which renames every whole name, in code, strings and comments alike.
 pub fn match_names(question: Question, helper: Helper, sources: Sources) -> Reply {
+  // It never edits a file that has a zero byte, as databases, archives and pictures do.
+  claim every each in result.edits {
+    sources.get(each.file) is some(source) and not source.bytes.has(0)
+  }
+
   var reply = Reply { edits: [] }
   for file in question.files {
     for rename in question.renames {
