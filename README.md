@@ -54,6 +54,7 @@ that was canceled. To run it as a shell's background job, add `< /dev/null`.
 
 - `helpers`: each has a `name`, patterns for its `files`, its `styles` and, unless it's the built-in
   helper, a `command`. The built-in one renames every whole name, even in strings and comments.
+  It leaves alone a file that has a zero byte, such as a database, and says if it has an old name.
 - `styles`: any of `snake`, `screaming`, `kebab`, `camel`, `pascal`, `go_camel` and `go_pascal`. The
   last two write `customerID`. Where a one-word name fits several, the first decides.
 - `check`: a program and its arguments. It passes if it exits with 0.
@@ -106,13 +107,14 @@ line that are given for a collision. A name that a helper makes up isn't checked
   lost, and none is made up.
 - What's written is the latest plan. That was made from the helpers' answers about just the files,
   and the versions of them, that the latest scan found.
+- The built-in helper edits no file that has a zero byte.
 - No file is replaced until the undo record has been saved with all the changes.
 - A file is only swapped for its new version after a last look has found the expected bytes.
 - Apart from those files, it only writes in `.spoken-rename/`. That leaves out the helpers and the
   check, and where their logs go.
 
 A question is proved to list the helper's files and every rename, but sending it is only tested. So
-are the built-in helper's reply, and that a scan finds every file.
+are the rest of the built-in helper's reply, and that a scan finds every file.
 
 **Undoing.** It's proved that:
 - A run that has begun to write ends with an undo, unless it's reported as done. Then it has none

@@ -113,12 +113,16 @@ fn attempt(edit journal: Journal, settings: Config, renames: [Rename]) -> Report
   }
 
   Report {
-    ending: if done.plan.blocks.is_empty() and done.unsettled.is_empty() {
+    ending: if done.plan.blocks.is_empty()
+        and done.not_text.is_empty()
+        and done.unsettled.is_empty() {
       :done
     } else {
       :needs_a_look
     },
-    sentences: summary.of_run(renames, done.plan.blocks, done.plan.changes.size, done.unsettled),
+    sentences: summary.of_run(
+      renames, done.plan.blocks, done.plan.changes.size, done.unsettled, done.not_text,
+    ),
   }
 }
 

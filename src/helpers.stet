@@ -41,6 +41,7 @@ pub fn match_names(question: Question, helper: Helper, sources: Sources) -> Repl
 
   var reply = Reply { edits: [] }
   for file in question.files {
+    if not sources[file].is_text() { continue }
     for rename in question.renames {
       for Spelling { from, to, .. } in rename.spellings {
         for start in styles.find_name(sources[file].bytes, from, helper.styles) {
@@ -51,6 +52,19 @@ pub fn match_names(question: Question, helper: Helper, sources: Sources) -> Repl
   }
 
   reply
+}
+
+// Whether the built-in helper would have edited the file, if it had been text.
+pub fn Answer.is_passed_over(self, helpers: [Helper], renames: [Rename]) -> Bool {
+  not @source.is_text() and @edits.is_empty() and @source.helpers.any(at => {
+    helper = helpers[at]
+    helper.command is none
+      and renames
+        .flat_map(rename => styles.spellings(rename, helper.styles))
+        .any(
+          spelling => not styles.find_name(@source.bytes, spelling.from, helper.styles).is_empty()
+        )
+  })
 }
 
 fn RepliedEdit.in_file(self) -> Edit {

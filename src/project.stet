@@ -20,6 +20,8 @@ const patience = 2s
 // that was rewritten with the same bytes, of which a helper may have seen only a part.
 pub data Source { bytes: List<u8>, stat: io.Stat, helpers: List<Size> }
 
+pub fn Source.is_text(self) -> Bool { not @bytes.has(0) }
+
 // Every file that some helper handles, by its path.
 pub type Sources = Map<Text, Source>
 

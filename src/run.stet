@@ -14,8 +14,9 @@ import ./summary
 // Lets an editor finish saving.
 const pause_before_asking_again = 1s
 
-// `unsettled` are the files that changed during the check, so they may have an old name again.
-pub data Done { plan: Plan, unsettled: List<Text> = [] }
+// `not_text` are the files that keep an old name because they aren't text. `unsettled` are those
+// that changed during the check, so they may have an old name again.
+pub data Done { plan: Plan, not_text: List<Text>, unsettled: List<Text> = [] }
 
 pub data ChangedWhileWriting {}
 pub data Canceled {}
@@ -184,12 +185,13 @@ pub fn attempt(edit journal: Journal, settings: Config, renames: [Rename]) -> Do
   var answers = Answers()
   ask(edit answers, journal.root, settings, renames)
   made = plan_and_write(edit answers, edit journal, settings, renames)
-  if made.changes.is_empty() { return Done { plan: made } }
+  not_text = answers.filter((_, answer) => answer.is_passed_over(settings.helpers, renames)).keys()
+  if made.changes.is_empty() { return Done { plan: made, not_text } }
 
   Log.line("Checking.")
   programs.run_check(settings.check)
   unsettled = find_unsettled(journal.root, settings, answers, made)
   if not tasks.yield_now() { fail Canceled {} }
   journal.finish()
-  Done { plan: made, unsettled }
+  Done { plan: made, not_text, unsettled }
 }

@@ -71,7 +71,13 @@ pub spec fn any_tells_success(sentences: [Text]) -> Bool {
 }
 
 // For a run whose check has passed, if it changed any file. `unsettled` changed during the check.
-pub fn of_run(renames: [Rename], blocks: Blocks, file_count: Int, unsettled: [Text]) -> List<Text> {
+pub fn of_run(
+  renames: [Rename],
+  blocks: Blocks,
+  file_count: Int,
+  unsettled: [Text],
+  not_text: [Text] = [],
+) -> List<Text> {
   claim any_tells_success(result) == (file_count != 0)
   claim result.size > 0 and result[0].ends_with("The check passed.") == (file_count != 0)
 
@@ -95,6 +101,10 @@ pub fn of_run(renames: [Rename], blocks: Blocks, file_count: Int, unsettled: [Te
   sentences += skipped
   if blocks.any((_, block) => block is :collides(_)) {
     sentences.push("To allow a name collision, say anyway after that rename.")
+  }
+
+  if not not_text.is_empty() {
+    sentences.push("I only rename in text, so I left {files(not_text)} alone.")
   }
 
   for path in unsettled {
