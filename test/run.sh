@@ -60,6 +60,16 @@ Restored 1 file.' print to shout
 grep -q NameError .spoken-rename/check.log
 is_as_before
 
+# After an undo, Python doesn't go on using what it cached of a renamed file of the same size.
+mkdir cached
+echo 'left = 1' > cached/sides.py
+load='env -u PYTHONDONTWRITEBYTECODE python3 -c'
+settings "$load 'import cached.sides'; false"
+says 1 'The check failed.
+Restored 1 file.' left to west
+$load 'from cached.sides import left'
+rm -r cached
+
 # A check that's killed hasn't passed.
 settings 'kill -KILL $$'
 says 1 'The check failed.
