@@ -46,6 +46,29 @@ test "only a file that holds what's expected is replaced" {
   expect root.read("a.py") == "new".bytes and root.list_names(state_folder) == []
 }
 
+type Millis = Int where 0 <= it <= 1500
+type Replacements = List<(Millis, Bool)> where it.size <= 6
+
+test "a replaced file's size or time in whole seconds always shows that it has changed" (
+  replacements: Replacements,
+) {
+  root = project_with(["a.py"])
+  for at, (pause, is_longer) in replacements {
+    _ = tasks.sleep(Duration.from_ms(pause))
+    earlier = root.stat("a.py") else panic("it's there")
+    began = Clock.monotonic()
+    expect replace_if_unchanged(
+      root,
+      "a.py",
+      root.read("a.py"),
+      "v{at}{if is_longer { "++" } else { "+" }}",
+    )
+    later = root.stat("a.py") else panic("it's there")
+    expect (earlier.size, earlier.modified.seconds) != (later.size, later.modified.seconds)
+    expect Clock.monotonic() - began < 1100ms
+  }
+}
+
 test "a save that comes after the last look is put back" {
   root = project_with(["a.py"])
   root.stage("a.py", "new", at: draft)
