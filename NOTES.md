@@ -49,6 +49,8 @@
   undone. Removing it after the run, or a crash then, gives up the undo.
 - File names aren't renamed, and symbolic links aren't followed.
 - A changed file keeps its permissions, even if it's read-only, but not its hard links.
+- A file that keeps its size isn't replaced in the second that it was last written in, since caches
+  such as Python's wouldn't notice. So a run or a cancel may wait for a second.
 - A run fails and is undone if a file that it needs is unreadable, is on another disk than the
   project's top, or stays open for writing for two seconds.
 - In a file name that isn't UTF-8, helpers get a private-use character for each bad byte.

@@ -1,6 +1,7 @@
 // Reads the project's files, and replaces one without losing a change of the user's.
 import glob
 import io
+import system
 import tasks
 import ./config { Config }
 
@@ -15,6 +16,9 @@ const draft = ".spoken-rename/draft"
 
 // How long to wait for a program that has a file open for writing, such as an editor that's saving.
 const patience = 2s
+
+// The clock that gives files their times only ticks every few milliseconds.
+const disk_clock_lag = 20ms
 
 // A file as it was read. `helpers` are the positions of those that handle it. `stat` shows a file
 // that was rewritten with the same bytes, of which a helper may have seen only a part.
@@ -111,6 +115,7 @@ pub fn replace_if_unchanged(root: io.Folder, path: Str, expected: [u8], bytes: [
   // A cancel between the two swaps would strand the user's version in the draft.
   tasks.uncanceled(forever, () => {
     if not holds(root, path, expected) { return false }
+    if bytes.size == expected.size { wait_for_later_second(root, path) }
     root.remove(draft, durable: false)
     root.stage(path, bytes, at: draft)
     wait_until_closed(root, path)
@@ -165,6 +170,14 @@ fn swap_in_draft(root: io.Folder, path: Str, expected: [u8]) -> Bool {
 
   root.rename(draft, path)
   false
+}
+
+// Python's cache, among others, takes a file for unchanged if its size and its time in whole
+// seconds are as they were. A time that's in the future isn't waited for.
+fn wait_for_later_second(root: io.Folder, path: Str) {
+  stat = root.stat(path) else return
+  age = Clock.now() - system.FileTime.from_seconds(stat.modified.seconds).moment()
+  if 0s <= age < 1s + disk_clock_lag { _ = tasks.sleep(1s + disk_clock_lag - age) }
 }
 
 fn wait_until_closed(root: io.Folder, path: Str) {

@@ -90,6 +90,7 @@ test "a save that begins just before the swap, and writes after it, is kept" {
 test "a file that stays open for writing is given up on after two seconds" {
   root = project_with(["a.py"])
   _saving = io.open_to_write("a.py")
+  _ = tasks.sleep(1m)  // So the file isn't from this very second.
   began = Clock.monotonic()
   expect replace_if_unchanged(root, "a.py", "old", "new") fails io.Error { reason: :busy, .. }
   expect 2s <= Clock.monotonic() - began < 3s and root.read_text("a.py") == "old"
