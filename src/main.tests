@@ -3,7 +3,9 @@ import exec { Script }
 import json
 import sim
 import tasks
-import server/scenarios { CommandResult, read_file, run_command, start_command, wait, write_file }
+import server/scenarios {
+  CommandResult, HostProcess, main_host, read_file, run_command, start_command, wait, write_file,
+}
 import ./config { Helper }
 import ./helpers { Question }
 import ./project { Sources }
@@ -351,7 +353,7 @@ test "a cancel with a damaged record says so, and changes nothing" with scenario
 
 // As `git clean -x` does, since the folder is ignored.
 fn remove_state_folder() {
-  scenarios.main_host().run_function(() => {
+  main_host().run_function(() => {
     io.remove_tree(project.state_folder) catch _ { panic("it can be removed") }
   })
 }
@@ -614,5 +616,65 @@ test "renames, edits and cancels agree with a plain model" (steps: Steps) with s
 
       for at in 0..3 { expect read_file(paths[at]) == files[at].text(at) }
     }
+  })
+}
+
+// Lets the process go on for `count` more file operations, and acts before the last of them.
+// Returns none if it ends or starts its check first.
+fn act_after(process: HostProcess, count: Int, act: concurrent fn(Int) -> Bool) -> Bool? {
+  target = sim.file_operations() + count
+  (_, acted) = sim.pause_at_file_operation(
+    count,
+    1m,
+    () => {
+      while sim.file_operations() < target
+          and process.exit_code() is none
+          and not process.stderr().contains("Checking.") {
+        _ = tasks.yield_now()
+      }
+    },
+    caller => act(caller),
+  )
+
+  acted
+}
+
+// Starts a rename of just b.py, or its cancel, and tries each moment at which the file's new
+// version is ready but not yet in place. There the user saves "mine", and `then` is called.
+fn save_just_before_swap(then: concurrent fn()) -> HostProcess? {
+  write_file(
+    ".spoken-rename.json",
+    `{"helpers": [{"name": "python", "files": ["*.py"], "styles": ["snake"]}], "check": ["check"]}`,
+  )
+  (words, next) = each((cart, "basket_id = 1"), ("cancel", "cart_id = 1"))
+  if words == "cancel" { expect says(cart).0 == 0 }
+
+  process = start_command(words)
+  operation = each(1..=150)
+  is_saved = act_after(process, operation, _ => {
+    is_ready = main_host().edit_disk(disk => disk.files.any((_, bytes) => bytes == next.bytes))
+    if not is_ready or read_file("b.py") == next { return false }
+    write_file("b.py", "mine")
+    then()
+    true
+  })
+
+  if operation == 150 { expect is_saved is none }  // So none was left out.
+  if is_saved is some(true) { process } else { none }
+}
+
+test "a save that's swapped out just before a kill is put back by cancel" with scenarios {
+  in_project(() => {
+    process = save_just_before_swap(() => {}) else return
+    while act_after(process, 1, caller => {
+      if read_file("b.py") == "mine" { return true }
+      sim.kill(caller)
+      false
+    }) is some(true) {}
+
+    expect process.wait_for_exit(1m) is not none
+    said = says("cancel").1
+    expect read_file("b.py") == "mine"
+    if process.exit_code() == 137 { expect said.contains("I left b dot py alone") }
   })
 }
