@@ -619,21 +619,18 @@ test "renames, edits and cancels agree with a plain model" (steps: Steps) with s
   })
 }
 
-// Lets the process go on for `count` more file operations, and acts before the last of them.
-// Returns none if it ends or starts its check first.
-fn act_after(process: HostProcess, count: Int, act: concurrent fn(Int) -> Bool) -> Bool? {
-  target = sim.file_operations() + count
+// Lets the program go on for `count` more file operations, and acts before the last of them.
+// Returns none if that doesn't come soon. The program stays paused until this returns, so calls can
+// be chained.
+fn act_after(count: Int, act: concurrent fn(Int) -> Bool) -> Bool? {
   (_, acted) = sim.pause_at_file_operation(
     count,
     1m,
-    () => {
-      while sim.file_operations() < target
-          and process.exit_code() is none
-          and not process.stderr().contains("Checking.") {
-        _ = tasks.yield_now()
-      }
+    () => tasks.sleep(150ms),
+    caller => {
+      _ = tasks.sleep(150ms)
+      act(caller)
     },
-    caller => act(caller),
   )
 
   acted
@@ -651,7 +648,7 @@ fn save_just_before_swap(then: concurrent fn()) -> HostProcess? {
 
   process = start_command(words)
   operation = each(1..=150)
-  is_saved = act_after(process, operation, _ => {
+  is_saved = act_after(operation, _ => {
     is_ready = main_host().edit_disk(disk => disk.files.any((_, bytes) => bytes == next.bytes))
     if not is_ready or read_file("b.py") == next { return false }
     write_file("b.py", "mine")
@@ -666,7 +663,7 @@ fn save_just_before_swap(then: concurrent fn()) -> HostProcess? {
 test "a save that's swapped out just before a kill is put back by cancel" with scenarios {
   in_project(() => {
     process = save_just_before_swap(() => {}) else return
-    while act_after(process, 1, caller => {
+    while act_after(1, caller => {
       if read_file("b.py") == "mine" { return true }
       sim.kill(caller)
       false
@@ -676,5 +673,37 @@ test "a save that's swapped out just before a kill is put back by cancel" with s
     said = says("cancel").1
     expect read_file("b.py") == "mine"
     if process.exit_code() == 137 { expect said.contains("I left b dot py alone") }
+  })
+}
+
+test "a save just before a swap is kept, wherever the disk then fails" with scenarios {
+  set_time_limit(120s)
+  in_project(() => {
+    process = save_just_before_swap(() => {
+      // If every later call fails too, the disk is left as a kill would leave it.
+      failures = [each(0..=40)] + List.filled(each(0, 1000), 0)
+      main_host().edit_disk(disk => { disk.failing_calls = failures })
+    }) else return
+
+    expect process.wait_for_exit(1m) is not none
+    main_host().edit_disk(disk => { disk.failing_calls = [] })
+    _ = says("cancel")
+    expect read_file("b.py") == "mine" and read_file(".spoken-rename/rescued-1") is none
+  })
+}
+
+test "of two saves around a swap, the later one stays, and neither is destroyed" with scenarios {
+  set_time_limit(120s)
+  in_project(() => {
+    process = save_just_before_swap(() => {}) else return
+    was_away = act_after(each(1..=30), _ => {
+      is_away = read_file("b.py") != "mine"
+      write_file("b.py", "later")
+      is_away
+    }) else return
+
+    expect process.wait_for_exit(1m) is not none and read_file("b.py") == "later"
+    expect read_file(".spoken-rename/rescued-1") == if was_away { "mine" } else { none }
+    expect process.stderr().contains("rescued-1") == was_away
   })
 }
