@@ -45,6 +45,10 @@ line that says "go".
 A cancel leaves alone any file that has changed since it was renamed, and names it. If a helper or
 the check fails, the run undoes itself. What they printed is in the logs in `.spoken-rename/`.
 
+A save of yours in the very instant that its file is replaced is put back, after a crash by "cancel".
+If you've saved again by then, or say "keep", it's set aside as `.spoken-rename/rescued-1`, and a
+line on standard error says so.
+
 The summary goes to standard output, and progress to standard error. The exit code is 0 if all was
 done, 1 if something was skipped, failed or needs a look, 2 if nothing could start, and 3 for a run
 that was canceled. To run it as a shell's background job, add `< /dev/null`.
@@ -132,13 +136,12 @@ the command in the settings has exited with 0, and that no rename is written onc
 The rest of the summary is only tested, as is understanding the list.
 
 **Checked on every run:** each edit fits its file. A file that was swapped out held what was
-expected, and isn't known to be open for writing, or else it's put back.
+expected, and isn't known to be open for writing, or else it's put back or set aside.
 
 **Tested:** all that happens on the disk and between processes. Those tests try a kill, a power cut,
 a failing disk, an edit and a cancel at each step of a run, and compare runs, edits and cancels with
 a plain model.
 
 **Known gaps.** A save of yours that lands in the instant between the last look and the swap is lost
-if the program is killed or the disk fails before it has been put back, if you save again in that
-same instant, or if the disk can't swap files, as on NFS. A save that's still under way is only
-noticed on Linux, for your own files on a local disk.
+if the disk can't swap files, as on NFS, or if `.spoken-rename/` is removed just then. A save that's
+still under way is only noticed on Linux, for your own files on a local disk.

@@ -58,6 +58,7 @@ pub fn Journal.is_unfinished(self) -> Bool { @root.exists(unfinished) }
 
 // Keeps the files as they are, and gives up the means to undo the latest run.
 pub fn Journal.forget(self) {
+  project.rescue_drafts(@root)
   @root.remove(finished)
   @root.remove(unfinished)
 }

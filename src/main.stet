@@ -37,8 +37,9 @@ claim never uses files except [
   exec.run,
 ]
 
-claim never uses io.Folder.swap except [project.swap_in_draft]
+claim never uses io.Folder.swap except [project.swap_in_draft, project.put_back]
 claim never uses project.swap_in_draft except [project.replace_if_unchanged]
+claim never uses project.put_back except [project.replace_if_unchanged]
 claim before io.Folder.make_folders(_, path) { project.is_own(path) }
 claim before io.Folder.save(_, path) { project.is_own(path) }
 claim before io.Folder.stage(_, _, _, at) { project.is_own(at) }

@@ -660,19 +660,35 @@ fn save_just_before_swap(then: concurrent fn()) -> HostProcess? {
   if is_saved is some(true) { process } else { none }
 }
 
+// Returns false if the program ended without swapping out the user's save.
+fn kill_once_swapped(process: HostProcess) -> Bool {
+  while act_after(1, caller => {
+    if read_file("b.py") == "mine" { return true }
+    sim.kill(caller)
+    false
+  }) is some(true) {}
+
+  expect process.wait_for_exit(1m) is not none
+  process.exit_code() == 137
+}
+
 test "a save that's swapped out just before a kill is put back by cancel" with scenarios {
   in_project(() => {
     process = save_just_before_swap(() => {}) else return
-    while act_after(1, caller => {
-      if read_file("b.py") == "mine" { return true }
-      sim.kill(caller)
-      false
-    }) is some(true) {}
-
-    expect process.wait_for_exit(1m) is not none
+    is_killed = kill_once_swapped(process)
     said = says("cancel").1
     expect read_file("b.py") == "mine"
-    if process.exit_code() == 137 { expect said.contains("I left b dot py alone") }
+    if is_killed { expect said.contains("I left b dot py alone") }
+  })
+}
+
+test "keep sets aside a save that a kill left swapped out, and says where" with scenarios {
+  in_project(() => {
+    process = save_just_before_swap(() => {}) else return
+    if not kill_once_swapped(process) { return }
+
+    expect run_command("keep").stderr.contains(".spoken-rename/rescued-1")
+    expect read_file(".spoken-rename/rescued-1") == "mine"
   })
 }
 

@@ -1,6 +1,8 @@
 // Reads the project's files, and replaces one without losing a change of the user's.
+import codec
 import glob
 import io
+import sha256
 import system
 import tasks
 import ./config { Config }
@@ -12,7 +14,16 @@ pub spec fn is_own(path: Str) -> Bool {
   path == state_folder or path.starts_with(".spoken-rename/")
 }
 
-const draft = ".spoken-rename/draft"
+// A file's new version is written here, and becomes the file's draft once it's whole.
+const staged = ".spoken-rename/staged"
+
+// A swap leaves a file's old version in its draft, and that may be a save of the user's. Each file
+// has its own, so such a save can be put back even after a crash.
+fn draft_of(path: Str) -> Text {
+  claim is_own(result)
+
+  ".spoken-rename/draft-{codec.hex(sha256.sha256(path))}"
+}
 
 // How long to wait for a program that has a file open for writing, such as an editor that's saving.
 const patience = 2s
@@ -90,7 +101,7 @@ pub fn contents(root: io.Folder, path: Str) -> List<u8>? {
 // hold the project's lock.
 pub fn replace_if_unchanged(root: io.Folder, path: Str, expected: [u8], bytes: [u8]) -> Bool {
   // The file is only replaced just after it was seen to hold what's expected.
-  claim before swap_in_draft(_, swapped, _) {
+  claim before swap_in_draft(_, swapped, _, _) {
     swapped == path
       and last holds(_, seen, held) returned true
       and seen == path
@@ -98,11 +109,14 @@ pub fn replace_if_unchanged(root: io.Folder, path: Str, expected: [u8], bytes: [
   }
 
   // What takes the file's place is the bytes that were given.
-  claim before swap_in_draft(_, _, held) {
+  claim before swap_in_draft(_, _, held, _) {
     held == expected
-      and last io.Folder.stage(_, _, staged, at) returned _
-      and staged == bytes
-      and at == draft
+      and last io.Folder.stage(_, _, written, at) returned _
+      and written == bytes
+      and at == staged
+      and last io.Folder.rename(_, from, to) returned _
+      and from == staged
+      and to == draft_of(path)
   }
 
   claim if succeeds { result == (swap_in_draft returned true) }
@@ -112,15 +126,17 @@ pub fn replace_if_unchanged(root: io.Folder, path: Str, expected: [u8], bytes: [
     holds(_, path, expected) returned false or swap_in_draft returned false
   }
 
-  // A cancel between the two swaps would strand the user's version in the draft.
+  // A cancel between the two swaps would leave the user's version in the draft.
   tasks.uncanceled(forever, () => {
+    clear_draft(root, path, [expected, bytes])  // A crash or a failure may have left one.
     if not holds(root, path, expected) { return false }
     if bytes.size == expected.size { wait_for_later_second(root, path) }
-    root.remove(draft, durable: false)
-    root.stage(path, bytes, at: draft)
+    root.remove(staged, durable: false)
+    root.stage(path, bytes, at: staged, durable: false)
+    root.rename(staged, draft_of(path))
     wait_until_closed(root, path)
-    is_replaced = holds(root, path, expected) and swap_in_draft(root, path, expected)
-    root.remove(draft, durable: false)
+    is_replaced = holds(root, path, expected) and swap_in_draft(root, path, expected, bytes)
+    clear_draft(root, path, [expected, bytes])
     is_replaced
   })
 }
@@ -137,39 +153,94 @@ pub fn holds(root: io.Folder, path: Str, expected: [u8]) -> Bool {
 
 // An editor may save between the last look at a file and its replacement. A swap keeps what was
 // there, so such a save can be seen and put back.
-fn swap_in_draft(root: io.Folder, path: Str, expected: [u8]) -> Bool {
-  claim before io.Folder.swap(_, from, to) { from == draft and to == path }
+fn swap_in_draft(root: io.Folder, path: Str, expected: [u8], bytes: [u8]) -> Bool {
+  claim before io.Folder.swap(_, from, to) { from == draft_of(path) and to == path }
   claim if succeeds and result {
-    io.Folder.swap(_, draft, path) returned true or io.Folder.rename(_, draft, path) returned _
+    io.Folder.swap(_, draft_of(path), path) returned true
+      or io.Folder.rename(_, draft_of(path), path) returned _
   }
 
   // What was swapped out is put back, unless it's what was expected and nobody is writing to it.
-  claim if succeeds {
-    after io.Folder.swap(_, _, _) returned true {
-      if result {
-        holds(_, draft, expected) returned true
-          and last io.Folder.is_open_for_writing(_, asked) returned is_open
-          and asked == draft
-          and is_open != some(true)
-      } else {
-        io.Folder.rename(_, draft, path) returned _
-      }
-    }
+  claim if succeeds and result {
+    io.Folder.swap returned false
+      or (last is_spare(_, seen, versions) returned true
+        and seen == draft_of(path)
+        and versions == [expected])
   }
 
+  claim if succeeds and not result { io.Folder.swap failed _ or put_back(_, path, _) returned _ }
+
+  draft = draft_of(path)
   is_swapped = root.swap(draft, path) catch io.Error { reason: :missing, .. } { return false }
   if not is_swapped {
     root.rename(draft, path)  // This disk can't swap.
     return true
   }
 
-  // A program that opened the file just before the swap is still to write to the draft.
-  if root.is_open_for_writing(draft) is not some(true) and holds(root, draft, expected) {
-    return true
+  if is_spare(root, draft, [expected]) { return true }
+  put_back(root, path, [bytes])
+  false
+}
+
+// Whether the file has nothing of the user's to lose, since it's one of these recorded versions. A
+// program that opened a file just before its swap is still to write to the draft.
+fn is_spare(root: io.Folder, path: Str, versions: [[u8]]) -> Bool {
+  claim if succeeds and result {
+    (any version in versions { holds(_, path, version) returned true })
+      and last io.Folder.is_open_for_writing(_, asked) returned is_open
+      and asked == path
+      and is_open != some(true)
   }
 
-  root.rename(draft, path)
+  if root.is_open_for_writing(path) is some(true) { return false }
+  for version in versions {
+    if holds(root, path, version) { return true }
+  }
+
   false
+}
+
+// Swaps the user's save in the draft for the file, unless that's a later save.
+fn put_back(root: io.Folder, path: Str, versions: [[u8]]) {
+  claim before io.Folder.swap(_, from, to) {
+    from == draft_of(path) and to == path and is_spare(_, path, versions) returned true
+  }
+
+  draft = draft_of(path)
+  if is_spare(root, path, versions) and root.swap(draft, path) {
+    if not is_spare(root, draft, versions) { _ = root.swap(draft, path) }
+  }
+}
+
+fn clear_draft(root: io.Folder, path: Str, versions: [[u8]]) {
+  // No save of the user's is removed.
+  claim before io.Folder.remove(_, removed) {
+    last is_spare(_, seen, allowed) returned true and seen == removed and allowed == versions
+  }
+
+  draft = draft_of(path)
+  if not root.exists(draft) { return }
+  if not is_spare(root, draft, versions) {
+    put_back(root, path, versions)
+    if not is_spare(root, draft, versions) { return rescue(root, draft) }
+  }
+
+  root.remove(draft, durable: false)
+}
+
+// Keeps a draft that can't be put back.
+fn rescue(root: io.Folder, draft: Str) {
+  var number = 1
+  while root.exists(".spoken-rename/rescued-{number}") { number += 1 }
+  root.rename(draft, ".spoken-rename/rescued-{number}")
+  Log.line("A save of yours may be missing from its file. It's in .spoken-rename/rescued-{number}.")
+}
+
+// Without the record, a draft can't be told from a save, and a later run mustn't put it back.
+pub fn rescue_drafts(root: io.Folder) {
+  for name in root.list_names(state_folder) {
+    if name.starts_with("draft-") { rescue(root, ".spoken-rename/{name}") }
+  }
 }
 
 // Python's cache, among others, takes a file for unchanged if its size and its time in whole

@@ -71,18 +71,18 @@ test "a replaced file's size or time in whole seconds always shows that it has c
 
 test "a save that comes after the last look is put back" {
   root = project_with(["a.py"])
-  root.stage("a.py", "new", at: draft)
+  root.stage("a.py", "new", at: draft_of("a.py"))
   root.save("a.py", "the user's")
-  expect not swap_in_draft(root, "a.py", "old")
+  expect not swap_in_draft(root, "a.py", "old", "new")
   expect root.read("a.py") == "the user's".bytes
 }
 
 test "a save that begins just before the swap, and writes after it, is kept" {
   root = project_with(["a.py"])
-  root.stage("a.py", "new", at: draft)
+  root.stage("a.py", "new", at: draft_of("a.py"))
   saving = io.open_to_write("a.py")
   FileInfo.has_writer_in.answer_next(:no)  // It wasn't open yet when the swap looked.
-  is_swapped = swap_in_draft(root, "a.py", "old")
+  is_swapped = swap_in_draft(root, "a.py", "old", "new")
   saving.add(", and mine")
   expect root.read_text("a.py") == "old, and mine" and not is_swapped
 }
@@ -98,9 +98,9 @@ test "a file that stays open for writing is given up on after two seconds" {
 
 test "a file that's removed just before the swap stays removed" {
   root = project_with(["a.py"])
-  root.stage("a.py", "new", at: draft)
+  root.stage("a.py", "new", at: draft_of("a.py"))
   root.remove("a.py")
-  expect not swap_in_draft(root, "a.py", "old") and not root.exists("a.py")
+  expect not swap_in_draft(root, "a.py", "old", "new") and not root.exists("a.py")
 }
 
 test "a disk that can't swap files still replaces them" {
