@@ -113,3 +113,9 @@ for way in word signal terminal kill; do
   fi
   is_as_before
 done
+
+# The sample helper renames the names in an f-string, and neither its text nor a keyword.
+settings true
+echo 'if PASS: pass; f"tax {tax}"' > sample.py
+says 0 'Renamed tax to duty, and pass to ticket, in 1 file. The check passed.' tax to duty, pass to ticket
+echo 'if TICKET: pass; f"tax {duty}"' | diff - sample.py
