@@ -119,3 +119,7 @@ settings true
 echo 'if PASS: pass; f"tax {tax}"' > sample.py
 says 0 'Renamed tax to duty, and pass to ticket, in 1 file. The check passed.' tax to duty, pass to ticket
 echo 'if TICKET: pass; f"tax {duty}"' | diff - sample.py
+
+# It finds a file whose name isn't UTF-8.
+echo 'rate = 1' > "$(printf 'caf\351.py')"
+says 0 'Renamed rate to ratio, in 1 file. The check passed.' rate to ratio
