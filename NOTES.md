@@ -53,4 +53,4 @@
   such as Python's wouldn't notice. So a run or a cancel may wait for a second.
 - A run fails and is undone if a file that it needs is unreadable, is on another disk than the
   project's top, or stays open for writing for two seconds.
-- In a file name that isn't UTF-8, helpers get a private-use character for each bad byte.
+- In a file name that isn't UTF-8, helpers get U+10FE00 plus the byte for each bad byte.

@@ -62,9 +62,16 @@ def name_spans(code, offset):
                 yield from name_spans(f"({token.string[start:end]})", at + start - 1)
 
 
+def name_on_disk(path):
+    """In a question, U+10FE00 plus a byte stands for that byte of a name that isn't UTF-8."""
+    return b"".join(
+        bytes([ord(c) & 0xFF]) if "\U0010fe80" <= c <= "\U0010feff" else c.encode() for c in path
+    )
+
+
 def names_in(path):
     """Yields each name in the file, with its byte offset."""
-    with open(path, "rb") as file:
+    with open(name_on_disk(path), "rb") as file:
         data = file.read()
 
     # With a letter in place of each byte outside ASCII, a column is a count of bytes.
