@@ -12,7 +12,8 @@ pub spec fn has_passed(command: CommandLine) -> Bool {
   }
 }
 
-// Stopping one of these also stops all that it started, so nothing writes after a cancel.
+// Stopping one of these also stops all that it started, so nothing writes after a cancel. If it has
+// already exited, what it left running goes on.
 fn run(command: CommandLine, options: exec.Start, input: [u8]?) -> List<u8> {
   claim if succeeds { has_passed(command) }
 

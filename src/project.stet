@@ -119,6 +119,9 @@ pub fn replace_if_unchanged(root: io.Folder, path: Str, expected: [u8], bytes: [
       and to == draft_of(path)
   }
 
+  // No other file is swapped, even to put a save back.
+  claim before io.Folder.swap(_, from, to) { from == draft_of(path) and to == path }
+
   claim if succeeds { result == (swap_in_draft returned true) }
 
   // It only gives up for a file that has changed.
