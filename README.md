@@ -32,7 +32,7 @@ Then `spoken-rename cancel` says `Restored 2 files.`
 
 ## What to say
 Run it in the project's top folder. With no words, it reads the list from standard input, up to a
-line that says "go".
+line that says "go". There, "cancel" before "go" only gives up the list.
 
 | Say | To |
 |-|-|
@@ -140,7 +140,8 @@ expected, and isn't known to be open for writing, or else it's put back or set a
 
 **Tested:** all that happens on the disk and between processes. Those tests try a kill, a power cut,
 a failing disk, an edit and a cancel at each step of a run, and compare runs, edits and cancels with
-a plain model.
+a plain model. They also remove `.spoken-rename/` at each step, and follow a save just before a swap
+with a kill, a failing disk or a second save.
 
 **Known gaps.** A save of yours that lands in the instant between the last look and the swap is lost
 if the disk can't swap files, as on NFS, or if `.spoken-rename/` is removed just then. A save that's
