@@ -5,26 +5,28 @@
   or the built-in matcher of whole names. A language server needs a small adapter.
 - **What is the check?** Here it's a command that the project names, such as its tests. If it fails,
   the whole list is undone, since nothing says which rename broke it.
-- **How near must a name be to collide?** Here it's anywhere in the helpers' files, even in a comment,
-  since a needless block costs less than two names that silently become one. "Anyway" overrides it.
-- **How far back does "cancel" reach?** Here it's the latest run alone, going or finished. So a rename
-  that's heard twice can't be undone, since the second run found nothing. It could instead reach the
-  latest run that changed a file.
+- **How near must a name be to collide?** Here it's anywhere in the helpers' files, even in a
+  comment, since a needless block costs less than two names that silently become one. "Anyway"
+  overrides it.
+- **How far back does "cancel" reach?** Here it's the latest run alone, going or finished. So a
+  rename that's heard twice can't be undone, since the second run found nothing. It could instead
+  reach the latest run that changed a file.
 - **What does "cancel" mean as the first line of a list?** Here it only gives up that list, so
   `echo cancel | spoken-rename` says "Canceled." and undoes nothing, even after a crash. It could
   undo the latest run, but that would surprise someone who only wanted to leave the prompt.
 - **Should the built-in helper know any syntax?** Here it knows none. "N to count" turns `"\n"` into
   `"\count"`, keywords are renamed, and UTF-16 files are missed. Where it has kebab case, it misses
   the `count` in `count-1`. Only the check would notice.
-- **Which .gitignore files count?** Here it's the top one alone, so a folder that only web/.gitignore
-  ignores, such as its node_modules, is renamed too. It could read them all, as git does.
+- **Which .gitignore files count?** Here it's the top one alone, so a folder that only
+  web/.gitignore ignores, such as its node_modules, is renamed too. It could read them all, as git
+  does.
 - **Should helpers' edits be compared as a whole?** Here they're compared one by one. So two helpers
   that would each make the same file block the rename if one replaces the whole file, or if they add
   the same word from different sides.
-- **How long may the summary be?** Here each file that changes during the check gets a sentence, even
-  if the check itself writes hundreds that aren't skipped. They could be counted instead.
-- **Should it refuse a disk that can't swap files, such as NFS?** Here it goes ahead, though a save in
-  the instant before a file is replaced is then lost, against rule 2.
+- **How long may the summary be?** Here each file that changes during the check gets a sentence,
+  even if the check itself writes hundreds that aren't skipped. They could be counted instead.
+- **Should it refuse a disk that can't swap files, such as NFS?** Here it goes ahead, though a save
+  in the instant before a file is replaced is then lost, against rule 2.
 
 ## Rules that must always hold
 1. Canceling gives me back every touched file byte for byte, even after a crash.
@@ -59,8 +61,8 @@
 - Every run that starts replaces the undo record, even if it changes nothing.
 - A file that a cancel left alone is restored by a later cancel, if it's been changed back by then.
 - A cancel that can't update its record still names its files, and has to be said again.
-- If a file changes during the writing, the run takes back the others and asks again. If one of those
-  has changed too, the run stops, and leaves that one alone.
+- If a file changes during the writing, the run takes back the others and asks again. If one of
+  those has changed too, the run stops, and leaves that one alone.
 - After a crash, no rename starts until "cancel" or "keep". Only one run goes at a time, and it
   locks the project's top folder, as `flock .` would.
 - If `.spoken-rename/` is removed while a run is going, as by `git clean -x`, the run can still be

@@ -45,9 +45,9 @@ line that says "go". There, "cancel" before "go" only gives up the list.
 A cancel leaves alone any file that has changed since it was renamed, and names it. If a helper or
 the check fails, the run undoes itself. What they printed is in the logs in `.spoken-rename/`.
 
-A save of yours in the very instant that its file is replaced is put back, after a crash by "cancel".
-If you've saved again by then, or say "keep", it's set aside as `.spoken-rename/rescued-1`, and a
-line on standard error says so.
+A save of yours in the very instant that its file is replaced is put back, after a crash by
+"cancel". If you've saved again by then, or say "keep", it's set aside as
+`.spoken-rename/rescued-1`, and a line on standard error says so.
 
 The summary goes to standard output, and progress to standard error. The exit code is 0 if all was
 done, 1 if something was skipped, failed or needs a look, 2 if nothing could start, and 3 for a run
@@ -88,8 +88,8 @@ and of other programs. They don't cover a crash, or what the system then really 
 **Merging.** It's proved that:
 - A rename whose edit overlaps another and disagrees with it is blocked.
 - The plan has each file's edits for the renames that aren't blocked, and none for those that are.
-- Of edits that overlap, identical ones included, no more than one is applied to any byte. An edit is
-  only dropped for one that overlaps it, and every byte outside the applied edits is kept.
+- Of edits that overlap, identical ones included, no more than one is applied to any byte. An edit
+  is only dropped for one that overlaps it, and every byte outside the applied edits is kept.
 
 Edits that don't overlap can still garble a name, as in `cart_id_id`. Finding and blocking those is
 only tested.
