@@ -324,6 +324,15 @@ test "cancel reaches only the latest run, and none after keep" with scenarios {
   })
 }
 
+test "a rename that's heard twice can still be undone" with scenarios {
+  in_project(() => {
+    expect says(cart) == (0, success)
+    expect says(cart)
+      == (1, "Nothing was changed.\nSkipped {cart}, because the old name wasn't found.\n")
+    expect says("cancel") == (0, "Restored 3 files.\n") and texts() == originals
+  })
+}
+
 test "after a crash, no rename starts until the user has chosen" with scenarios {
   in_project(() => {
     process = start_command(cart)
