@@ -315,10 +315,10 @@ test "cancel leaves alone a file that the user has since changed, and names it" 
   })
 }
 
-test "cancel reaches only the latest run, and none after keep" with scenarios {
+test "cancel reaches only the latest run that wrote a file, and none after keep" with scenarios {
   in_project(() => {
     expect says(cart) == (0, success)
-    _ = says(each("f to g", "x to y", "keep"))
+    _ = says(each("f to g", "keep"))
     expect says("cancel").0 == 0 and says("cancel").0 == 0
     expect texts() == renamed
   })
@@ -567,7 +567,18 @@ test "whatever fails during a cancel, a changed file is named once the others ar
 }
 
 type Place = Int where 0 <= it <= 2
-type Step = rename | fail_check | add_line(Place) | remove_line(Place) | cancel | keep
+
+type Step =
+  | rename
+  | fail_check
+  | find_nothing
+  | fail_helper
+  | interrupt(Way?)  // none is a kill
+  | add_line(Place)
+  | remove_line(Place)
+  | cancel
+  | keep
+
 type Steps = List<Step> where it.size <= 8
 
 // A file is what the user has added at its top, and then either its old text or its renamed one.
@@ -587,14 +598,33 @@ test "renames, edits and cancels agree with a plain model" (steps: Steps) with s
           if step is :fail_check { write_file("broken", "") }
           (_, said) = says("{cart} anyway")
           if step is :fail_check { scenarios.remove_file("broken") }
-          written.clear()
+          is_writing = files.any(file => not file.is_renamed)
+          if is_writing { written.clear() }
           for at, edit file in files {
             if step is :fail_check or file.is_renamed { continue }
             file.is_renamed = true
             written[at] = file
           }
 
-          expect said.contains("The check passed.") == not written.is_empty()
+          expect said.contains("The check passed.") == (is_writing and step is :rename)
+        }
+        :find_nothing => expect says("x to y").0 == 1
+        :fail_helper => {
+          Exec.register_once("web-helper", Script { code: 1 })
+          expect says("f to g") == (1, "The web helper failed.\nNothing was changed.\n")
+        }
+        :interrupt(way) => {
+          process = start_command("f to g")
+          wait(2s)
+          match way {
+            some(:word) => process.type_text("cancel\n")
+            some(:signal) => process.signal(:int)
+            some(:other_terminal) => expect says("cancel").0 == 0
+            none => process.signal(:kill)
+          }
+
+          expect process.wait_for_exit(2s) is not none
+          written.clear()
         }
         :add_line(at) => {
           files[at].added += 1
@@ -625,6 +655,93 @@ test "renames, edits and cancels agree with a plain model" (steps: Steps) with s
 
       for at in 0..3 { expect read_file(paths[at]) == files[at].text(at) }
     }
+  })
+}
+
+// Starts from a finished rename, with settings under which a run takes few steps.
+fn after_a_rename(scene: fn()) {
+  in_project(() => {
+    expect says(cart) == (0, success)
+    write_file(
+      ".spoken-rename.json",
+      `{"helpers": [{"name": "web", "files": ["*.js"], "styles": ["camel"]}], "check": ["check"]}`,
+    )
+    scene()
+  })
+}
+
+test "a run whose plan is dropped just before its first write leaves the undo" with scenarios {
+  set_time_limit(120s)
+  after_a_rename(() => {
+    write_file("d.js", "x")
+    operation = each(1..=most_file_operations)
+    (_, is_dropped) = sim.pause_at_file_operation(
+      operation,
+      1m,
+      () => run_command("x to y"),
+      _ => {
+        if read_file("d.js") != "x" { return false }
+        write_file("d.js", "mine")
+        true
+      },
+    )
+
+    if operation == most_file_operations { expect is_dropped is none }  // So none was left out.
+    if is_dropped is some(true) {
+      expect says("cancel") == (0, "Restored 3 files.\n") and texts() == originals
+    }
+  })
+}
+
+test "a run that the disk stops before its first write leaves the undo" with scenarios {
+  set_time_limit(120s)
+  after_a_rename(() => {
+    write_file("d.js", "x")
+    room = each(0..=100)
+    main_host().edit_disk(disk => { disk.free_bytes = room })
+    (exit_code, said) = says("x to a very long new name")
+    main_host().edit_disk(disk => { disk.free_bytes = 1_000_000 })
+    if room == 100 { expect exit_code == 0 }  // So none was left out.
+    if read_file("d.js") != "x" or said.contains("Restored 1 file.") { return }
+    expect exit_code == 1 and not said.contains("Say cancel")
+    expect says("cancel") == (0, "Restored 3 files.\n") and texts() == originals
+  })
+}
+
+test "wherever the disk fails, a run that writes nothing leaves the undo or says that it may not"
+    with scenarios {
+  after_a_rename(() => {
+    call = each(0..=150)
+    main_host().edit_disk(disk => { disk.failing_calls = [call] })
+    said = says("x to y").1
+    if call == 150 { expect said.starts_with("Nothing was changed.") }  // So none was left out.
+    main_host().edit_disk(disk => { disk.failing_calls = [] })
+    if said.contains("Cancel may no longer undo the last rename.") { return }
+    expect says("cancel") == (0, "Restored 3 files.\n") and texts() == originals
+  })
+}
+
+test "a cancel from another terminal, at any moment of a run, never undoes an earlier run"
+    with scenarios {
+  set_time_limit(120s)
+  after_a_rename(() => {
+    process = start_command(each("x to y", "f to g"))
+    operation = each(1..=most_file_operations)
+    (exit_code, started) = sim.pause_at_file_operation(
+      operation,
+      1m,
+      () => process.wait_for_exit(5m),
+      _ => if process.stderr().contains("Asking.") { start_command("cancel") } else { none },
+    )
+
+    if operation == most_file_operations { expect started is none }  // So none was left out.
+    some(some(other)) = started else return
+    expect other.wait_for_exit(1m) == 0
+
+    // Otherwise the run was over by the time that the cancel began.
+    if not other.stdout().starts_with("Canceled the running rename.") { return }
+    expect texts() == renamed
+    expect says("cancel").0 == 0 and texts() == if exit_code == 1 { originals } else { renamed }
   })
 }
 
