@@ -8,9 +8,9 @@
 - **How near must a name be to collide?** Here it's anywhere in the helpers' files, even in a
   comment, since a needless block costs less than two names that silently become one. "Anyway"
   overrides it.
-- **How far back does "cancel" reach?** Here it's the latest run alone, going or finished. So a
-  rename that's heard twice can't be undone, since the second run found nothing. It could instead
-  reach the latest run that changed a file.
+- **Should a failing disk be able to cost the undo?** A run that's killed has to replace the undo,
+  so a run that writes nothing has to give it back on the disk as it ends. If the disk refuses just
+  then, rule 8 is broken, and the summary says "Cancel may no longer undo the last rename."
 - **What does "cancel" mean as the first line of a list?** Here it only gives up that list, so
   `echo cancel | spoken-rename` says "Canceled." and undoes nothing, even after a crash. It could
   undo the latest run, but that would surprise someone who only wanted to leave the prompt.
@@ -37,6 +37,8 @@
 5. Nothing outside the helpers' edits changes, and an edit only lands on the text it was made for.
 6. Two different names never become one, unless I say "anyway".
 7. I'm only told that a rename is done after the check has passed.
+8. A run that ends by itself without writing a file never costs me my undo.
+9. One cancel undoes one run at most. Said while a run is going, it never undoes an earlier one.
 
 ## Other rules
 - An unclear list is refused whole, as is one that gives a name two new names.
@@ -58,7 +60,8 @@
   that it leaves running must not hold that open.
 - A helper that fails while the project changes gets another try.
 - A file that changes during the check isn't asked about again. The summary names it.
-- Every run that starts replaces the undo record, even if it changes nothing.
+- A run has written a file even if it then takes it back, as after a failed check, or if a failing
+  disk hides whether it did.
 - A file that a cancel left alone is restored by a later cancel, if it's been changed back by then.
 - A cancel that can't update its record still names its files, and has to be said again.
 - If a file changes during the writing, the run takes back the others and asks again. If one of

@@ -42,6 +42,9 @@ line that says "go". There, "cancel" before "go" only gives up the list.
 | `cancel`, `undo` or `stop` | undo the latest run, even after a crash. While one is going, say it on that run's input or in another terminal, or press Ctrl-C |
 | `keep` | keep the files as they are after an interrupted run, and give up undoing it |
 
+A run that ends by itself without writing a file, such as a rename that's heard twice, leaves the
+undo as it was. Any other run replaces it, even one that's canceled or killed before it writes.
+
 A cancel leaves alone any file that has changed since it was renamed, and names it. If a helper or
 the check fails, the run undoes itself. What they printed is in the logs in `.spoken-rename/`.
 

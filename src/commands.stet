@@ -5,7 +5,7 @@ import tasks
 import ./config { Config }
 import ./dictation { Rename }
 import ./helpers { HelperFailed }
-import ./journal { DamagedRecord, Journal }
+import ./journal { DamagedRecord, Journal, may_have_written, notes_writes }
 import ./listening
 import ./programs
 import ./run
@@ -67,6 +67,7 @@ fn undo(edit journal: Journal, if_nothing: Str) -> Report {
   claim Journal.undo.calls.size == 1 and result.owns_up()
   claim if Journal.undo failed _ { result.ending is :needs_a_look }
   claim if result.tells_success() { summary.tells_success(if_nothing.bytes) }
+  claim journal.has_written == old journal.has_written
 
   undone = journal.undo() catch e {
     problem = match e {
@@ -96,6 +97,7 @@ fn attempt(edit journal: Journal, settings: Config, renames: [Rename]) -> Report
   }
 
   claim if fails Report(stop) { not stop.tells_success() }
+  claim notes_writes(old journal.has_written, journal.has_written)
 
   done = run.attempt(edit journal, settings, renames) catch e {
     // A cancel makes whatever was under way fail, in its own way.
@@ -126,12 +128,22 @@ fn attempt(edit journal: Journal, settings: Config, renames: [Rename]) -> Report
   }
 }
 
+spec fn was_canceled() -> Bool { attempt failed Report { ending: :canceled, .. } }
+
 fn rename(said: Str, edit input: io.Reader) -> Report {
   // Whatever was written is undone, unless the user is told that the rename is done. Then it stays.
   claim if succeeds { run.undoes_writes(result.tells_success()) }
-  claim before Journal.forget(_) {
+  claim before Journal.begin(_) {
     last Journal.is_unfinished returned false and Journal.write never called
   }
+
+  // A run that ends by itself without writing a file gives the undo back, and no other run does.
+  claim if succeeds {
+    was_canceled() or may_have_written() or Journal.withdraw called
+  }
+
+  claim before Journal.drop_earlier(_) { was_canceled() or may_have_written() }
+  claim before Journal.withdraw(_) { not was_canceled() and not Journal.replace returned true }
 
   claim if succeeds { result.owns_up() }
   claim if fails { Journal.write never called }
@@ -148,24 +160,55 @@ fn rename(said: Str, edit input: io.Reader) -> Report {
     )
   }
 
-  // From here on, "cancel" means this run, and can't reach an earlier one by mistake.
-  journal.forget()
-  tasks.cancel_when_with(
+  journal.begin()
+  var is_canceled = false
+  report = tasks.cancel_when_with(
     edit input,
     () => attempt(edit journal, settings, renames),
     reader => listening.wait_for_cancel(edit reader, root),
   ) catch stop {
+    is_canceled = stop.ending is :canceled
     undone = undo(edit journal, summary.nothing_changed)
     Report {
       ending: if undone.ending is :done { stop.ending } else { undone.ending },
       sentences: stop.sentences + undone.sentences,
     }
   }
+
+  if not (is_canceled or journal.has_written) { return withdraw(journal, report) }
+  journal.drop_earlier()
+  report
+}
+
+// Ends a run that has written no file and wasn't canceled.
+fn withdraw(journal: Journal, report: Report) -> Report {
+  proved require not journal.has_written
+  claim Journal.withdraw called
+  claim result.tells_success() == report.tells_success()
+  claim result.ending == report.ending or result.ending is :needs_a_look
+  claim every sentence in report.sentences {
+    sentence == summary.try_again or result.sentences.has(sentence)
+  }
+
+  // There's nothing to try again, and a cancel would now undo the run before.
+  sentences = report.sentences.filter(sentence => sentence != summary.try_again)
+  journal.withdraw() catch e {
+    return Report {
+      ending: :needs_a_look,
+      sentences: sentences + [summary.file_error(e.path, e.reason), summary.undo_in_doubt],
+    }
+  }
+
+  Report { ..report, sentences }
 }
 
 fn cancel() -> Report {
   claim if succeeds { Journal.undo called and result.owns_up() }
   claim if succeeds { not result.tells_success() }
+
+  // It undoes one run at most, and if a run is going, no earlier one.
+  claim Journal.undo.calls.size <= 1
+  claim before Journal.reach_earlier(_) { Journal.open never failed }
 
   var journal = Journal.open(open_project(), 0s) catch io.Error { reason: :busy, .. } {
     // The run undoes itself, but the files that it leaves alone are named here too.
@@ -174,6 +217,7 @@ fn cancel() -> Report {
     return Report { ..undone, sentences: ["Canceled the running rename."] + undone.sentences }
   }
 
+  journal.reach_earlier()
   undo(edit journal, "Nothing is left to undo.")
 }
 

@@ -12,6 +12,13 @@ import ./project { state_folder }
 const unfinished = ".spoken-rename/unfinished"
 const finished = ".spoken-rename/finished"
 
+// The record of the run before, while a run is going. No cancel reaches it, even after a kill.
+const suspended = ".spoken-rename/suspended"
+
+// That record again, once the later run has ended by itself and written nothing. It isn't named
+// `finished`, since a cancel that was meant for the later run may be waiting for the lock.
+const earlier = ".spoken-rename/earlier"
+
 // A process that wants to cancel locks this folder. Unlike a file, a lock can't be left behind to
 // cancel a later run.
 const request = ".spoken-rename/cancel"
@@ -25,8 +32,13 @@ spec fn is_record_of(saved: [u8], changes: [Change]) -> Bool {
 }
 
 // Only one process at a time has the project's Journal. `held` is the record of an unfinished run,
-// if this process has saved one.
-pub type Journal { pub readonly root: io.Folder, lock: io.Lock, held: List<u8>? = none }
+// if this process has saved one. `has_written` stays set even if the file is restored.
+pub type Journal {
+  pub readonly root: io.Folder,
+  lock: io.Lock,
+  held: List<u8>? = none,
+  pub readonly has_written: Bool = false,
+}
 
 fn make_state_folder(root: io.Folder) {
   root.make_folders(state_folder, mode: 0o700)  // It has copies of files that may be private.
@@ -59,8 +71,48 @@ pub fn Journal.is_unfinished(self) -> Bool { @root.exists(unfinished) }
 // Keeps the files as they are, and gives up the means to undo the latest run.
 pub fn Journal.forget(self) {
   project.rescue_drafts(@root)
-  @root.remove(finished)
-  @root.remove(unfinished)
+  for record in [suspended, earlier, finished, unfinished] { @root.remove(record) }
+}
+
+// Starts a run. From here on, "cancel" means this run, and can't reach an earlier one by mistake.
+pub fn Journal.begin(self) {
+  project.rescue_drafts(@root)
+  @root.remove(suspended)  // A run that was killed leaves it behind.
+  for record in [earlier, finished] {
+    if not @root.exists(record) { continue }
+    @root.rename(record, suspended) catch e {
+      @resume_earlier()  // It may have been moved even so.
+      fail e
+    }
+  }
+}
+
+fn Journal.resume_earlier(self) {
+  if @root.exists(suspended) { @root.rename(suspended, earlier) }
+}
+
+// Ends a run that has written no file, and leaves the undo as it was before that began.
+pub fn Journal.withdraw(self) {
+  proved require not @has_written
+
+  tasks.uncanceled(forever, () => {
+    // It has a record of its own if it was about to write.
+    project.rescue_drafts(@root)
+    for record in [finished, unfinished] { @root.remove(record) }
+    @resume_earlier()
+  })
+}
+
+// Ends any other run. What this can't remove is out of reach, and the next run removes it.
+pub fn Journal.drop_earlier(self) {
+  tasks.uncanceled(forever, () => @root.remove(suspended, durable: false)) catch _ {}
+}
+
+// Lets `undo` reach past the runs that were withdrawn.
+pub fn Journal.reach_earlier(self) {
+  if @root.exists(earlier) and not @root.exists(finished) and not @is_unfinished() {
+    @root.rename(earlier, finished)
+  }
 }
 
 fn Journal.record(edit self, changes: [Change]) {
@@ -108,6 +160,18 @@ pub spec fn is_written(change: Change) -> Bool {
   project.replace_if_unchanged(_, change.path, change.before, change.after) returned true
 }
 
+pub spec fn may_have_written() -> Bool { Journal.replace returned true or Journal.replace failed _ }
+
+// `has_written` is set by every file that's replaced, and otherwise only by a failure to replace
+// one.
+pub spec fn notes_writes(was_set: Bool, is_set: Bool) -> Bool {
+  if is_set {
+    was_set or may_have_written()
+  } else {
+    not (was_set or Journal.replace returned true)
+  }
+}
+
 // Returns false if it stopped early, because it was canceled or a file had changed. Either way, the
 // run is unfinished until `finish` or `undo`.
 pub fn Journal.write(edit self, changes: [Change]) -> Bool {
@@ -134,10 +198,13 @@ pub fn Journal.write(edit self, changes: [Change]) -> Bool {
     }
   }
 
+  claim notes_writes(old @has_written, @has_written)
+
   @record(changes)
   for at, change in changes {
-    if not (tasks.yield_now()
-        and project.replace_if_unchanged(@root, change.path, change.before, change.after)) {
+    invariant notes_writes(old @has_written, @has_written)
+
+    if not (tasks.yield_now() and @replace(change)) {
       // Otherwise an undo would take a file that wasn't touched for one that has changed since.
       tasks.uncanceled(forever, () => @record(changes[..at]))
       return false
@@ -145,6 +212,22 @@ pub fn Journal.write(edit self, changes: [Change]) -> Bool {
   }
 
   true
+}
+
+fn Journal.replace(edit self, change: Change) -> Bool {
+  is_replaced = project.replace_if_unchanged(
+    @root, change.path, change.before, change.after,
+  ) catch e {
+    // The failure may have come after the swap.
+    if not (project.holds(@root, change.path, change.before) catch _ { false }) {
+      @has_written = true
+    }
+
+    fail e
+  }
+
+  if is_replaced { @has_written = true }
+  is_replaced
 }
 
 pub fn Journal.finish(edit self) {

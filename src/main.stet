@@ -11,14 +11,21 @@ import ./run
 import ./summary
 
 // So the claims on these functions cover every file that's replaced.
-claim never uses project.replace_if_unchanged except [Journal.write, Journal.restore]
+claim never uses project.replace_if_unchanged except [Journal.replace, Journal.restore]
+claim never uses Journal.replace except [Journal.write]
 claim never uses Journal.write except [run.attempt]
 claim never uses run.attempt except [commands.rename]
 claim never uses Journal.restore except [Journal.undo]
 
 // Nothing else can shorten the undo record, or give it up.
 claim never uses Journal.record except [Journal.write, Journal.undo]
-claim never uses Journal.forget except [commands.rename, commands.keep]
+claim never uses Journal.forget except [commands.keep]
+claim never uses Journal.begin except [commands.rename]
+claim never uses Journal.withdraw except [commands.rename]
+claim never uses Journal.drop_earlier except [commands.rename]
+
+// Nothing else can bring an earlier run's record within reach.
+claim never uses Journal.reach_earlier except [commands.cancel]
 
 // Apart from those replacements, it only writes its own files.
 claim never uses files except [

@@ -241,7 +241,8 @@ fn rescue(root: io.Folder, draft: Str) {
 
 // Without the record, a draft can't be told from a save, and a later run mustn't put it back.
 pub fn rescue_drafts(root: io.Folder) {
-  for name in root.list_names(state_folder) {
+  names = root.list_names(state_folder) catch io.Error { reason: :missing, .. } { return }
+  for name in names {
     if name.starts_with("draft-") { rescue(root, ".spoken-rename/{name}") }
   }
 }

@@ -5,7 +5,7 @@ import tasks
 import ./config { Config }
 import ./dictation { Rename }
 import ./helpers { Answer, Answers, HelperFailed }
-import ./journal { Journal }
+import ./journal { Journal, notes_writes }
 import ./plan { Change, Plan }
 import ./programs
 import ./project { Sources }
@@ -148,8 +148,11 @@ fn plan_and_write(
     undoes_writes(not result.changes.is_empty()) and undos_were_complete()
   }
 
+  claim notes_writes(old journal.has_written, journal.has_written)
+
   loop {
     invariant are_given(answers, old answers, settings, renames)
+    invariant notes_writes(old journal.has_written, journal.has_written)
 
     if not tasks.yield_now() { fail Canceled {} }
     settle(edit answers, journal.root, settings, renames)
@@ -180,6 +183,8 @@ pub fn attempt(edit journal: Journal, settings: Config, renames: [Rename]) -> Do
   claim if succeeds {
     undoes_writes(not result.plan.changes.is_empty()) and undos_were_complete()
   }
+
+  claim notes_writes(old journal.has_written, journal.has_written)
 
   Log.line("Asking.")
   var answers = Answers()

@@ -139,17 +139,18 @@ pub fn of_undo(undone: Undone) -> List<Text> {
 
 fn left_alone(path: Str) -> Text {
   claim result.contains(file(path))
-  claim not tells_success(result.bytes)
+  claim not tells_success(result.bytes) and result != try_again
 
   "I left {file(path)} alone, because it has changed since."
 }
 
 fn not_restored(stuck: Stuck) -> Text {
   claim result.contains(file(stuck.path))
-  claim not tells_success(result.bytes)
+  claim not tells_success(result.bytes) and result != try_again
 
   "I couldn't restore {file(stuck.path)}: {stuck.reason}."
 }
 
 pub const nothing_changed = "Nothing was changed."
+pub const undo_in_doubt = "Cancel may no longer undo the last rename."
 pub const try_again = "Say cancel to try again, or keep to leave things as they are."
