@@ -849,3 +849,32 @@ test "of two saves around a swap, the later one stays, and neither is destroyed"
     expect process.stderr().contains("rescued-1") == was_away
   })
 }
+
+// One built-in helper for Python and JavaScript, as in most projects.
+fn use_built_in_helper() {
+  write_file(
+    ".spoken-rename.json",
+    `{"helpers": [{"name": "code", "files": ["*.py", "*.js"], "styles": ["snake", "camel"]}], "check": ["check"]}`,
+  )
+}
+
+test "a one-letter name that may be an escape is skipped, even after anyway" with scenarios {
+  in_project(() => {
+    use_built_in_helper()
+    write_file("a.py", "n = x = 3\ns = \"a\"\nprint(\"%s\\n\" % s, n % x)\n")
+    write_file("b.py", `print("\n")`)
+    said = says("n to count and s to label anyway and x to width")
+    expect read_file("a.py") == "n = width = 3\ns = \"a\"\nprint(\"%s\\n\" % s, n % width)\n"
+    expect read_file("b.py") == `print("\n")`
+    expect said
+      == (
+        1,
+        """
+          Renamed x to width, in 1 file. The check passed.
+          Skipped n to count, because it may be an escape on line 3 of a dot py.
+          Skipped s to label, because it may be an escape on line 3 of a dot py.
+
+          """,
+      )
+  })
+}
