@@ -1,6 +1,7 @@
 import ./helpers { AskedRename, Question }
 import ./samples
 import ./styles
+import ./summary
 
 const python = Helper {
   name: "python",
@@ -293,4 +294,57 @@ test "the only names that a list can take over are those of its renames with any
     == ["a.py: basket basket order sale"]
   expect planned("cart to item anyway, order to item", files).texts()
     == ["a.py: item basket order sale"]
+}
+
+table Mark  | text: Str {
+  space     | " "
+  backslash | "\\"
+  percent   | "%"
+  dollar    | "$"
+}
+
+table Token | text: Str | words: Str {
+  n         | "n"       | "n"
+  capital_n | "N"       | "n"
+  accented  | "é"       | "é"
+  nn        | "nn"      | "nn"
+}
+
+test "no letter after a backslash or a percent sign is renamed, and the first one is named" (
+  first: Few<(Mark, Token)>,
+  second: Few<(Mark, Token)>,
+) {
+  // Answers that were asked for again come out of order.
+  written = [("b.py", first), ("a.py", second)]
+  texts =
+    written.map(((_, lines)) => lines.map(((mark, token)) => mark.text + token.text).join("\n"))
+  words = each("n", "é", "nn")
+  said = "{words} to count{each("", " anyway")}"
+  plan = planned(said, [("c.js", words), ("b.py", texts[0]), ("a.py", texts[1])])
+
+  var places = List<Text>()
+  for (path, lines) in written.reversed() {
+    for at, (mark, token) in lines {
+      if mark is :backslash | :percent and token is not :nn and token.words == words {
+        places.push("line {at + 1} of {summary.file(path)}")
+      }
+    }
+  }
+
+  place = places.first() else {
+    expect plan.blocks.is_empty()
+    return
+  }
+
+  expect plan.changes == []
+  expect summary.of_run(samples.renames(said), plan.blocks, 0, [])[1..]
+    == ["Skipped {words} to count, because it may be an escape on {place}."]
+}
+
+test "only what the built-in helper finds may be an escape" {
+  said = "n to count"
+  var answers = answers_for(said, [("a.py", "n '%n'"), ("b.js", "\u{0}%n"), ("c.js", "%N %n1 % n")])
+  answers["b.js"].edits = []
+  expect make(samples.renames(said), [Helper { ..python, command: ["own"] }, web], answers).texts()
+    == ["a.py: count '%count'", "c.js: %N %n1 % count"]
 }
