@@ -14,9 +14,6 @@
 - **What does "cancel" mean as the first line of a list?** Here it only gives up that list, so
   `echo cancel | spoken-rename` says "Canceled." and undoes nothing, even after a crash. It could
   undo the latest run, but that would surprise someone who only wanted to leave the prompt.
-- **Should the built-in helper know any syntax?** Here it knows none. "N to count" turns `"\n"` into
-  `"\count"`, keywords are renamed, and UTF-16 files are missed. Where it has kebab case, it misses
-  the `count` in `count-1`. Only the check would notice.
 - **Which .gitignore files count?** Here it's the top one alone, so a folder that only
   web/.gitignore ignores, such as its node_modules, is renamed too. It could read them all, as git
   does.
@@ -54,6 +51,7 @@
   helper's to check. "Anyway" doesn't override a helper's collision.
 - Two renames to one new name block each other. A rename is also blocked if two of its spellings
   would become one in the same helper's files.
+- If a rename may be an escape and is blocked for another reason too, the escape is the one given.
 - Where a helper has kebab case, a hyphen joins two words into one name.
 - Helpers and the check have no time limit, and a file is asked about again for as long as it keeps
   changing. "Cancel" ends the wait. A helper's answer ends when its output is closed, so a server

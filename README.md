@@ -62,6 +62,8 @@ that was canceled. To run it as a shell's background job, add `< /dev/null`.
 - `helpers`: each has a `name`, patterns for its `files`, its `styles` and, unless it's the built-in
   helper, a `command`. The built-in one renames every whole name, even in strings and comments.
   It leaves alone a file that has a zero byte, such as a database, and says if it has an old name.
+  If it finds a one-letter name right after a backslash or a percent sign, as in `"%s\n"`, that
+  rename is skipped, even with "anyway".
 - `styles`: any of `snake`, `screaming`, `kebab`, `camel`, `pascal`, `go_camel` and `go_pascal`. The
   last two write `customerID`. Where a one-word name fits several, the first decides.
 - `check`: a program and its arguments. It passes if it exits with 0.
@@ -100,14 +102,15 @@ only tested.
 **Collisions.** It's proved that:
 - Without "anyway", no rename goes ahead if a new spelling of a name that it edits would be in the
   helpers' files even without it, or if two such names would become one in one helper's files.
-- A rename that a helper refuses is always blocked.
-- A rename is only blocked if it has no edit that changes anything, is disputed, garbled or
-  refused, or collides when it's made with the unblocked renames and perhaps some of the blocked
-  ones. If none is blocked for another reason, and the list has no collision as a whole, all of it
-  goes ahead.
+- A rename that a helper refuses, or that's found to be a possible escape, is always blocked.
+- A rename is only blocked if it has no edit that changes anything, is disputed, garbled, refused or
+  a possible escape, or collides when it's made with the unblocked renames and perhaps some of the
+  blocked ones. If none is blocked for another reason, and the list has no collision as a whole, all
+  of it goes ahead.
 
-Which spellings a name has, and where a name begins and ends, are only tested. So are the file and
-line that are given for a collision. A name that a helper makes up isn't checked at all.
+Which spellings a name has, and where a name begins and ends, are only tested. So are finding an
+escape, and the file and line that are given for one or for a collision. A name that a helper makes
+up isn't checked at all.
 
 **Asking and writing.** It's proved that:
 - Every helper is heard, and its reply only counts if it exited with 0. No edit in the replies is

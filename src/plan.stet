@@ -6,12 +6,14 @@ import ./collisions { Collision }
 import ./config { Helper }
 import ./dictation { Rename }
 import ./edits { Edit }
+import ./escapes
 import ./garbling
 import ./helpers { Answer, Answers }
 
 // Why a rename can't go ahead.
 pub type Block =
   | not_found
+  | may_be_escape(escapes.Place)
   | disputed(file: Text)
   | garbled(file: Text)
   | refused(file: Text)
@@ -55,9 +57,22 @@ fn found_renames(answers: Answers) -> Set<Size> {
   found
 }
 
+fn find_escapes(renames: [Rename], helpers: [Helper], answers: Answers) -> Blocks {
+  claim blocks_every_escape(result, renames, helpers, answers)
+  claim every id, block in result { is_shown_by(answers, id, block, renames, helpers) }
+
+  var blocks = Blocks()
+  for id, rename in renames {
+    if escapes.find(rename, helpers, answers) is some(place) { blocks[id] = :may_be_escape(place) }
+  }
+
+  blocks
+}
+
 // The blocks that follow from the helpers' answers alone.
 fn find_blocks(renames: [Rename], helpers: [Helper], answers: Answers) -> Blocks {
   claim blocks_every_dispute(result, answers)
+  claim blocks_every_escape(result, renames, helpers, answers)
   claim every _, answer in answers {
     every id in answer.collisions { result.has(id) }
   }
@@ -65,8 +80,9 @@ fn find_blocks(renames: [Rename], helpers: [Helper], answers: Answers) -> Blocks
   claim every id in 0..renames.size { result.has(id) or changes_something(id, answers) }
   claim every id, block in result { is_shown_by(answers, id, block, renames, helpers) }
 
-  var blocks = Blocks()
+  var blocks = find_escapes(renames, helpers, answers)
   for path, answer in answers {
+    invariant blocks_every_escape(blocks, renames, helpers, answers)
     invariant every done, earlier in answers {
       if not _rest.has(done) { blocks_disputes_in(blocks, earlier) }
     }
@@ -180,6 +196,7 @@ fn changes_for(answers: Answers, blocks: Blocks) -> List<Change> {
 // All the renames are made together, so two names can trade places.
 pub fn make(renames: [Rename], helpers: [Helper], answers: Answers) -> Plan {
   claim blocks_every_dispute(result.blocks, answers)
+  claim blocks_every_escape(result.blocks, renames, helpers, answers)
   claim is_collision_free(result.blocks, renames, helpers, answers)
 
   // A helper's refusal always blocks, and a rename that would change nothing isn't called done.

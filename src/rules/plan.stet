@@ -13,6 +13,18 @@ spec fn blocks_every_dispute(blocks: Blocks, answers: Answers) -> Bool {
   every _, answer in answers { blocks_disputes_in(blocks, answer) }
 }
 
+// This holds even for a rename with "anyway".
+spec fn blocks_every_escape(
+  blocks: Blocks,
+  renames: [Rename],
+  helpers: [Helper],
+  answers: Answers,
+) -> Bool {
+  every id, rename in renames {
+    blocks.has(id) or escapes.find(rename, helpers, answers) is none
+  }
+}
+
 // The helpers' answers give this reason to block the rename.
 spec fn is_shown_by(
   answers: Answers,
@@ -23,6 +35,8 @@ spec fn is_shown_by(
 ) -> Bool {
   match block {
     :not_found => not changes_something(id, answers)
+    :may_be_escape(place) =>
+      renames.get(id) is some(rename) and escapes.find(rename, helpers, answers) == place
     :disputed(path) => answers.get(path) is some(answer) and any a in answer.edits {
       a.rename == id and any b in answer.edits { edits.clash(answer.source.bytes, a, b) }
     }
