@@ -878,3 +878,20 @@ test "a one-letter name that may be an escape is skipped, even after anyway" wit
       )
   })
 }
+
+test "what a folder's own .gitignore ignores is neither renamed nor a collision" with scenarios {
+  in_project(() => {
+    use_built_in_helper()
+    write_file(".gitignore", "*.gen.js\n")
+    write_file("web/.gitignore", "node_modules/\n/out.js\n!keep.gen.js\n")
+    write_file("web/node_modules/lib/i.js", "cart, basket\n")
+    seen: List<Text> = ["out.js", "web/a.js", "web/keep.gen.js", "web/src/out.js"]
+    ignored: List<Text> = ["keep.gen.js", "web/other.gen.js", "web/out.js"]
+    for path in seen + ignored { write_file(path, "cart\n") }
+
+    expect says("cart to basket") == (0, "Renamed cart to basket, in 4 files. The check passed.\n")
+    for path in seen { expect read_file(path) == "basket\n" }
+    for path in ignored { expect read_file(path) == "cart\n" }
+    expect read_file("web/node_modules/lib/i.js") == "cart, basket\n"
+  })
+}
