@@ -30,9 +30,24 @@ test "a scan finds the helpers' files, and none that are skipped or linked" {
     == [".tools/a.py [0, 1]", "a.py [0, 1]", "docs/a.txt [1]"]
 }
 
+test "no .gitignore brings back a hidden file, and skip overrules them all" {
+  root =
+    project_with(["web/.a.py", "web/.tools/a.py", "web/.tools/b.py", "web/a.py", "web/vendor/a.py"])
+  io.save("web/.gitignore", "!.a.py\n!vendor/\n.tools/\n/a.py")
+  io.save("web/.tools/.gitignore", "b.py")
+  expect scan(root, settings).keys() == ["web/.tools/a.py"]
+}
+
+test "a .gitignore that's a link or a folder has no rules" {
+  root = project_with(["a/a.py", "b/.gitignore/a.py", "b/a.py"])
+  io.save("a/rules", "*")
+  file_details.make_symlink("rules", "a/.gitignore")
+  expect scan(root, settings).keys() == ["a/a.py", "b/a.py"]
+}
+
 test "a file that can't be read fails the scan" {
-  root = project_with(["a.py"])
-  Fs.denied = ["a.py"]
+  root = project_with(["a.py", "web/.gitignore"])
+  Fs.denied = [each("a.py", "web/.gitignore")]
   expect scan(root, settings) fails io.Error { reason: :denied, .. }
 }
 
