@@ -14,9 +14,6 @@
 - **What does "cancel" mean as the first line of a list?** Here it only gives up that list, so
   `echo cancel | spoken-rename` says "Canceled." and undoes nothing, even after a crash. It could
   undo the latest run, but that would surprise someone who only wanted to leave the prompt.
-- **Which .gitignore files count?** Here it's the top one alone, so a folder that only
-  web/.gitignore ignores, such as its node_modules, is renamed too. It could read them all, as git
-  does.
 - **Should helpers' edits be compared as a whole?** Here they're compared one by one. So two helpers
   that would each make the same file block the rename if one replaces the whole file, or if they add
   the same word from different sides.
@@ -68,6 +65,8 @@
   locks the project's top folder, as `flock .` would.
 - If `.spoken-rename/` is removed while a run is going, as by `git clean -x`, the run can still be
   undone. Removing it after the run, or a crash then, gives up the undo.
+- Git's other lists, such as .git/info/exclude, aren't read. An ignored file is skipped even if git
+  tracks it, and a .gitignore also reaches into a submodule below it.
 - File names aren't renamed, and symbolic links aren't followed.
 - A changed file keeps its permissions, even if it's read-only, but not its hard links.
 - A file that keeps its size isn't replaced in the second that it was last written in, since caches

@@ -67,8 +67,9 @@ that was canceled. To run it as a shell's background job, add `< /dev/null`.
 - `styles`: any of `snake`, `screaming`, `kebab`, `camel`, `pascal`, `go_camel` and `go_pascal`. The
   last two write `customerID`. Where a one-word name fits several, the first decides.
 - `check`: a program and its arguments. It passes if it exits with 0.
-- `skip`: optional rules like those of .gitignore. Hidden files and what the top .gitignore ignores
-  are skipped already, and a rule that begins with `!` brings them back.
+- `skip`: optional rules like those of .gitignore. Hidden files are skipped already, and so is what
+  the project's .gitignore files ignore, in any folder, as git reads them. These rules have the last
+  word, and one that begins with `!` brings a file back.
 
 ## Writing a helper
 A helper starts in the project's folder, and gets one question on standard input:

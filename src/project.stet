@@ -1,11 +1,11 @@
 // Reads the project's files, and replaces one without losing a change of the user's.
 import codec
-import glob
 import io
 import sha256
 import system
 import tasks
 import ./config { Config }
+import ./skipping
 
 // Where this program keeps its own files.
 pub const state_folder = ".spoken-rename"
@@ -40,12 +40,8 @@ pub fn Source.is_text(self) -> Bool { not @bytes.has(0) }
 // Every file that some helper handles, by its path.
 pub type Sources = Map<Text, Source>
 
-fn skip_rules(root: io.Folder, settings: Config) -> glob.Gitignore {
-  ignored = root.read(".gitignore") catch io.Error { reason: :missing | :link, .. } { [] }
-
-  // A later rule wins, so the settings can bring back anything but the last two.
-  rules = [ignored.utf8_lossy(), ".*"] + settings.skip + [".git", state_folder]
-  glob.parse_gitignore(rules.join("\n"))
+fn read_gitignore(edit rules: skipping.Rules, root: io.Folder, prefix: Str) {
+  if contents(root, "{prefix}.gitignore") is some(found) { rules.add_gitignore(prefix, found) }
 }
 
 // Follows no link. Fails if something can't be read, since a rename would then miss it.
@@ -56,16 +52,21 @@ pub fn scan(root: io.Folder, settings: Config) -> Sources {
     }
   }
 
-  skipped = skip_rules(root, settings)
+  var rules = skipping.Rules(settings)
+  read_gitignore(edit rules, root, "")
   handled = settings.helpers.map(helper => helper.patterns())
   entries = root.walk(
-    enter: folder => not skipped.ignores(folder, true),
+    enter: folder => {
+      if rules.skips(folder, true) { return false }
+      read_gitignore(edit rules, root, "{folder}/")
+      true
+    },
     on_failure: (_, e) => if e.reason is not :missing { fail e },
   )
 
   var sources = Sources()
   for entry in entries {
-    if entry.stat.kind is not :file or skipped.ignores(entry.name, false) { continue }
+    if entry.stat.kind is not :file or rules.skips(entry.name, false) { continue }
 
     var helpers = List<Size>()
     for at, patterns in handled {
