@@ -808,12 +808,17 @@ test "a save that's swapped out just before a kill is put back by cancel" with s
   })
 }
 
+const rescue_of_b =
+  "A save of yours may be missing from b dot py. It's in rescued-1 in dot spoken-rename.\n"
+
 test "keep sets aside a save that a kill left swapped out, and says where" with scenarios {
   in_project(() => {
     process = save_just_before_swap(() => {}) else return
     if not kill_once_swapped(process) { return }
 
-    expect run_command("keep").stderr.contains(".spoken-rename/rescued-1")
+    result = run_command("keep")
+    expect result.stdout == "Kept the files as they are.\n{rescue_of_b}" and result.exit_code == 1
+    expect result.stderr.contains(".spoken-rename/rescued-1")
     expect read_file(".spoken-rename/rescued-1") == "mine"
   })
 }
