@@ -852,6 +852,61 @@ test "of two saves around a swap, the later one stays, and neither is destroyed"
     expect process.wait_for_exit(1m) is not none and read_file("b.py") == "later"
     expect read_file(".spoken-rename/rescued-1") == if was_away { "mine" } else { none }
     expect process.stderr().contains("rescued-1") == was_away
+    expect process.stdout().contains(rescue_of_b) == was_away
+    if was_away { expect process.exit_code() == 1 }
+  })
+}
+
+test "a save that's set aside is spoken of once, however its run ends" with scenarios {
+  set_time_limit(120s)
+  in_project(() => {
+    process = save_just_before_swap(() => {}) else return
+    while read_file("b.py") == "mine" {
+      _ = act_after(1, _ => {
+        if read_file("b.py") != "mine" { write_file("b.py", "cart_id = 2") }
+        true
+      }) else return
+    }
+
+    wait(5s)
+    match each("passes", "fails", "is canceled", "is killed") {
+      "passes" => {}
+      "fails" => write_file("broken", "")
+      "is canceled" => process.type_text("cancel\n")
+      else => process.signal(:kill)
+    }
+
+    exit_code = process.wait_for_exit(1m)
+    expect read_file(".spoken-rename/rescued-1") == "mine" and exit_code != 0
+    (later_code, later) = says("cancel")
+    expect process.stdout().count(rescue_of_b) == if exit_code == 137 { 0 } else { 1 }
+    expect later.count(rescue_of_b) == if exit_code == 137 { 1 } else { 0 }
+    if exit_code == 137 { expect later_code == 1 }
+  })
+}
+
+test "wherever the disk fails, a command that sets a save aside says so" with scenarios {
+  set_time_limit(120s)
+  in_project(() => {
+    use_built_in_helper()
+    write_file(".spoken-rename/rescued-1", "spoken of long ago")
+    for name in ["a", "b"] { write_file(".spoken-rename/draft-{name}", "mine") }
+
+    call = each(0..=250)
+    failures = [call] + List.filled(each(0, 1000), 0)
+    main_host().edit_disk(disk => { disk.failing_calls = failures })
+    (exit_code, said) = says(each("keep", "x to y"))
+    if call == 250 {
+      expect said.count("A save") == 2 and not said.contains("I couldn't")
+    }
+
+    main_host().edit_disk(disk => { disk.failing_calls = [] })
+
+    expect exit_code != 0
+    for number in 1..=3 {
+      is_new = number > 1 and read_file(".spoken-rename/rescued-{number}") is not none
+      expect said.contains("missing from its file. It's in rescued-{number} in") == is_new
+    }
   })
 }
 
