@@ -33,6 +33,7 @@
 7. I'm only told that a rename is done after the check has passed.
 8. A run that ends by itself without writing a file never costs me my undo.
 9. One cancel undoes one run at most. Said while a run is going, it never undoes an earlier one.
+10. If a save of mine is set aside, the summary tells me.
 
 ## Other rules
 - An unclear list is refused whole, as is one that gives a name two new names.
@@ -58,6 +59,8 @@
 - A run has written a file even if it then takes it back, as after a failed check, or if a failing
   disk hides whether it did.
 - A file that a cancel left alone is restored by a later cancel, if it's been changed back by then.
+- If a command is killed after setting a save aside, the next cancel, keep or run speaks of it.
+- "Keep" sets aside whatever a crash left half-swapped, even if it's only a version that the run had.
 - A cancel that can't update its record still names its files, and has to be said again.
 - If a file changes during the writing, the run takes back the others and asks again. If one of
   those has changed too, the run stops, and leaves that one alone.

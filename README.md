@@ -50,7 +50,7 @@ the check fails, the run undoes itself. What they printed is in the logs in `.sp
 
 A save of yours in the very instant that its file is replaced is put back, after a crash by
 "cancel". If you've saved again by then, or say "keep", it's set aside as
-`.spoken-rename/rescued-1`, and a line on standard error says so.
+`.spoken-rename/rescued-1`. The summary says so, and names the file that it belongs to if it can.
 
 The summary goes to standard output, and progress to standard error. The exit code is 0 if all was
 done, 1 if something was skipped, failed or needs a look, 2 if nothing could start, and 3 for a run

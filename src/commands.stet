@@ -40,6 +40,10 @@ pub spec fn Report.owns_up(self) -> Bool {
 
 pub fn refusal(sentence: Str) -> Report { Report { ending: :not_started, sentences: [sentence] } }
 
+pub fn disk_refusal(error: io.Error) -> Report {
+  refusal(summary.file_error(error.path, error.reason))
+}
+
 // The project is the working folder, and its settings file shows that it's one.
 fn open_project() -> io.Folder {
   root = io.Folder.open_to_edit(".")
@@ -82,6 +86,23 @@ fn undo(edit journal: Journal, if_nothing: Str) -> Report {
   Report {
     ending: if undone.is_complete() { :done } else { :needs_a_look },
     sentences: if sentences.is_empty() { [if_nothing] } else { sentences },
+  }
+}
+
+// Every command that may have set a save aside ends with this, even if it fails.
+fn with_rescues(edit journal: Journal, report: Report) -> Report {
+  claim every sentence in report.sentences { result.sentences.has(sentence) }
+  claim result.ending == report.ending or result.ending is :needs_a_look
+  claim result.tells_success() == report.tells_success()
+
+  rescues = journal.take_rescues()
+  Report {
+    ending: if report.ending is :done and not rescues.is_empty() {
+      :needs_a_look
+    } else {
+      report.ending
+    },
+    sentences: report.sentences + rescues.map(rescue => summary.of_rescue(rescue)),
   }
 }
 
@@ -160,9 +181,9 @@ fn rename(said: Str, edit input: io.Reader) -> Report {
     )
   }
 
-  journal.begin()
+  journal.begin() catch e { fail with_rescues(edit journal, disk_refusal(e)) }
   var is_canceled = false
-  report = tasks.cancel_when_with(
+  var report = tasks.cancel_when_with(
     edit input,
     () => attempt(edit journal, settings, renames),
     reader => listening.wait_for_cancel(edit reader, root),
@@ -175,13 +196,17 @@ fn rename(said: Str, edit input: io.Reader) -> Report {
     }
   }
 
-  if not (is_canceled or journal.has_written) { return withdraw(journal, report) }
-  journal.drop_earlier()
-  report
+  if is_canceled or journal.has_written {
+    journal.drop_earlier()
+  } else {
+    report = withdraw(edit journal, report)
+  }
+
+  with_rescues(edit journal, report)
 }
 
 // Ends a run that has written no file and wasn't canceled.
-fn withdraw(journal: Journal, report: Report) -> Report {
+fn withdraw(edit journal: Journal, report: Report) -> Report {
   proved require not journal.has_written
   claim Journal.withdraw called
   claim result.tells_success() == report.tells_success()
@@ -214,16 +239,19 @@ fn cancel() -> Report {
     // The run undoes itself, but the files that it leaves alone are named here too.
     var taken = Journal.take_over(open_project())
     undone = undo(edit taken, "Its files are as they were.")
-    return Report { ..undone, sentences: ["Canceled the running rename."] + undone.sentences }
+    report = Report { ..undone, sentences: ["Canceled the running rename."] + undone.sentences }
+    return with_rescues(edit taken, report)
   }
 
   journal.reach_earlier()
-  undo(edit journal, "Nothing is left to undo.")
+  report = undo(edit journal, "Nothing is left to undo.")
+  with_rescues(edit journal, report)
 }
 
 fn keep() -> Report {
-  open_idle_journal(open_project()).forget()
-  Report { ending: :done, sentences: ["Kept the files as they are."] }
+  var journal = open_idle_journal(open_project())
+  journal.forget() catch e { fail with_rescues(edit journal, disk_refusal(e)) }
+  with_rescues(edit journal, Report { ending: :done, sentences: ["Kept the files as they are."] })
 }
 
 pub fn obey(said: Str) -> Report {

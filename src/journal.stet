@@ -8,6 +8,7 @@ import system
 import tasks
 import ./plan { Change }
 import ./project { state_folder }
+import ./rescues { Rescue, Rescues }
 
 const unfinished = ".spoken-rename/unfinished"
 const finished = ".spoken-rename/finished"
@@ -37,6 +38,7 @@ pub type Journal {
   pub readonly root: io.Folder,
   lock: io.Lock,
   held: List<u8>? = none,
+  rescued: Rescues,
   pub readonly has_written: Bool = false,
 }
 
@@ -50,7 +52,7 @@ fn make_state_folder(root: io.Folder) {
 pub fn Journal.open(take root: io.Folder, wait: Duration) -> Journal {
   lock = root.lock(wait)  // A lock on the state folder would be lost if that were removed.
   make_state_folder(root)
-  Journal { root, lock }
+  Journal { root, lock, rescued: Rescues() }
 }
 
 // Asks any process that has the Journal to stop, and waits until it has.
@@ -68,15 +70,39 @@ pub fn is_wanted(root: io.Folder) -> Bool {
 
 pub fn Journal.is_unfinished(self) -> Bool { @root.exists(unfinished) }
 
+// The changes in the record that a cancel would reach.
+fn latest_changes(root: io.Folder) -> List<Change> {
+  for path in [unfinished, finished, earlier] {
+    saved = project.contents(root, path) else continue
+    record = bytes.try_decode<Record>(saved) else fail DamagedRecord {}
+    return record.changes
+  }
+
+  []
+}
+
+// Without the record, a draft can't be told from a save, and a later run mustn't put it back.
+fn Journal.rescue_drafts(edit self) {
+  for draft in project.list_drafts(@root) {
+    changes = latest_changes(@root) catch _ { [] }
+    owner = changes.first_where(change => project.draft_of(change.path) == draft)?.path
+    @rescued.set_aside(@root, draft, owner)
+  }
+}
+
+pub fn Journal.take_rescues(edit self) -> List<Rescue> {
+  tasks.uncanceled(forever, () => @rescued.take_untold(@root))
+}
+
 // Keeps the files as they are, and gives up the means to undo the latest run.
-pub fn Journal.forget(self) {
-  project.rescue_drafts(@root)
+pub fn Journal.forget(edit self) {
+  @rescue_drafts()
   for record in [suspended, earlier, finished, unfinished] { @root.remove(record) }
 }
 
 // Starts a run. From here on, "cancel" means this run, and can't reach an earlier one by mistake.
-pub fn Journal.begin(self) {
-  project.rescue_drafts(@root)
+pub fn Journal.begin(edit self) {
+  @rescue_drafts()
   @root.remove(suspended)  // A run that was killed leaves it behind.
   for record in [earlier, finished] {
     if not @root.exists(record) { continue }
@@ -92,12 +118,12 @@ fn Journal.resume_earlier(self) {
 }
 
 // Ends a run that has written no file, and leaves the undo as it was before that began.
-pub fn Journal.withdraw(self) {
+pub fn Journal.withdraw(edit self) {
   proved require not @has_written
 
   tasks.uncanceled(forever, () => {
     // It has a record of its own if it was about to write.
-    project.rescue_drafts(@root)
+    @rescue_drafts()
     for record in [finished, unfinished] { @root.remove(record) }
     @resume_earlier()
   })
@@ -216,7 +242,11 @@ pub fn Journal.write(edit self, changes: [Change]) -> Bool {
 
 fn Journal.replace(edit self, change: Change) -> Bool {
   is_replaced = project.replace_if_unchanged(
-    @root, change.path, change.before, change.after,
+    @root,
+    change.path,
+    change.before,
+    change.after,
+    edit @rescued,
   ) catch e {
     // The failure may have come after the swap.
     if not (project.holds(@root, change.path, change.before) catch _ { false }) {
@@ -271,7 +301,7 @@ pub data DamagedRecord {}
 
 type Restoring = restored | as_it_was | changed_since
 
-fn Journal.restore(self, change: Change) -> Restoring {
+fn Journal.restore(edit self, change: Change) -> Restoring {
   // An undo puts back the recorded bytes, and only over those that the run wrote.
   claim before project.replace_if_unchanged(_, path, expected, bytes) {
     path == change.path and expected == change.after and bytes == change.before
@@ -285,7 +315,7 @@ fn Journal.restore(self, change: Change) -> Restoring {
       and project.holds(_, change.path, change.before) returned false
   }
 
-  if project.replace_if_unchanged(@root, change.path, change.after, change.before) {
+  if project.replace_if_unchanged(@root, change.path, change.after, change.before, edit @rescued) {
     return :restored
   }
 

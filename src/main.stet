@@ -82,7 +82,7 @@ fn respond(said: Str) -> u8 {
   report = commands.obey(said) catch e {
     match e {
       Report(refusal) => refusal
-      io.Error(error) => commands.refusal(summary.file_error(error.path, error.reason))
+      io.Error(error) => commands.disk_refusal(error)
     }
   }
 

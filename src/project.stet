@@ -5,6 +5,7 @@ import sha256
 import system
 import tasks
 import ./config { Config }
+import ./rescues { Rescues }
 import ./skipping
 
 // Where this program keeps its own files.
@@ -19,7 +20,7 @@ const staged = ".spoken-rename/staged"
 
 // A swap leaves a file's old version in its draft, and that may be a save of the user's. Each file
 // has its own, so such a save can be put back even after a crash.
-fn draft_of(path: Str) -> Text {
+pub fn draft_of(path: Str) -> Text {
   claim is_own(result)
 
   ".spoken-rename/draft-{codec.hex(sha256.sha256(path))}"
@@ -100,7 +101,13 @@ pub fn contents(root: io.Folder, path: Str) -> List<u8>? {
 
 // Replaces the file if it still holds `expected`, and returns whether it did. The caller has to
 // hold the project's lock.
-pub fn replace_if_unchanged(root: io.Folder, path: Str, expected: [u8], bytes: [u8]) -> Bool {
+pub fn replace_if_unchanged(
+  root: io.Folder,
+  path: Str,
+  expected: [u8],
+  bytes: [u8],
+  edit rescued: Rescues,
+) -> Bool {
   // The file is only replaced just after it was seen to hold what's expected.
   claim before swap_in_draft(_, swapped, _, _) {
     swapped == path
@@ -132,7 +139,8 @@ pub fn replace_if_unchanged(root: io.Folder, path: Str, expected: [u8], bytes: [
 
   // A cancel between the two swaps would leave the user's version in the draft.
   tasks.uncanceled(forever, () => {
-    clear_draft(root, path, [expected, bytes])  // A crash or a failure may have left one.
+    // A crash or a failure may have left one.
+    clear_draft(root, path, [expected, bytes], edit rescued)
     if not holds(root, path, expected) { return false }
     if bytes.size == expected.size { wait_for_later_second(root, path) }
     root.remove(staged, durable: false)
@@ -140,7 +148,7 @@ pub fn replace_if_unchanged(root: io.Folder, path: Str, expected: [u8], bytes: [
     root.rename(staged, draft_of(path))
     wait_until_closed(root, path)
     is_replaced = holds(root, path, expected) and swap_in_draft(root, path, expected, bytes)
-    clear_draft(root, path, [expected, bytes])
+    clear_draft(root, path, [expected, bytes], edit rescued)
     is_replaced
   })
 }
@@ -216,7 +224,7 @@ fn put_back(root: io.Folder, path: Str, versions: [[u8]]) {
   }
 }
 
-fn clear_draft(root: io.Folder, path: Str, versions: [[u8]]) {
+fn clear_draft(root: io.Folder, path: Str, versions: [[u8]], edit rescued: Rescues) {
   // No save of the user's is removed.
   claim before io.Folder.remove(_, removed) {
     last is_spare(_, seen, allowed) returned true and seen == removed and allowed == versions
@@ -226,26 +234,20 @@ fn clear_draft(root: io.Folder, path: Str, versions: [[u8]]) {
   if not root.exists(draft) { return }
   if not is_spare(root, draft, versions) {
     put_back(root, path, versions)
-    if not is_spare(root, draft, versions) { return rescue(root, draft) }
+    if not is_spare(root, draft, versions) { return rescued.set_aside(root, draft, path) }
   }
 
   root.remove(draft, durable: false)
 }
 
-// Keeps a draft that can't be put back.
-fn rescue(root: io.Folder, draft: Str) {
-  var number = 1
-  while root.exists(".spoken-rename/rescued-{number}") { number += 1 }
-  root.rename(draft, ".spoken-rename/rescued-{number}")
-  Log.line("A save of yours may be missing from its file. It's in .spoken-rename/rescued-{number}.")
-}
-
-// Without the record, a draft can't be told from a save, and a later run mustn't put it back.
-pub fn rescue_drafts(root: io.Folder) {
-  names = root.list_names(state_folder) catch io.Error { reason: :missing, .. } { return }
-  for name in names {
-    if name.starts_with("draft-") { rescue(root, ".spoken-rename/{name}") }
+// The drafts that a crash or a failure has left.
+pub fn list_drafts(root: io.Folder) -> List<Text> {
+  claim if succeeds {
+    every draft in result { is_own(draft) }
   }
+
+  names = root.list_names(state_folder) catch io.Error { reason: :missing, .. } { return [] }
+  names.filter(name => name.starts_with("draft-")).map(name => ".spoken-rename/{name}")
 }
 
 // Python's cache, among others, takes a file for unchanged if its size and its time in whole

@@ -17,6 +17,11 @@ fn project_with(paths: [Str]) -> io.Folder {
   io.Folder.open_to_edit(".")
 }
 
+fn try_replace(root: io.Folder, path: Str, expected: [u8], bytes: [u8]) -> Bool {
+  var rescued = Rescues()
+  replace_if_unchanged(root, path, expected, bytes, edit rescued)
+}
+
 with Fs, Disk, FileInfo, FileControl = FakeDisk.new()
 
 test "a scan finds the helpers' files, and none that are skipped or linked" {
@@ -53,11 +58,11 @@ test "a file that can't be read fails the scan" {
 
 test "only a file that holds what's expected is replaced" {
   root = project_with(["a.py"])
-  expect not replace_if_unchanged(root, "a.py", "other", "new")
-  expect not replace_if_unchanged(root, "gone.py", "old", "new")
+  expect not try_replace(root, "a.py", "other", "new")
+  expect not try_replace(root, "gone.py", "old", "new")
   expect root.read("a.py") == "old".bytes and not root.exists("gone.py")
 
-  expect replace_if_unchanged(root, "a.py", "old", "new")
+  expect try_replace(root, "a.py", "old", "new")
   expect root.read("a.py") == "new".bytes and root.list_names(state_folder) == []
 }
 
@@ -72,12 +77,7 @@ test "a replaced file's size or time in whole seconds always shows that it has c
     _ = tasks.sleep(Duration.from_ms(pause))
     earlier = root.stat("a.py") else panic("it's there")
     began = Clock.monotonic()
-    expect replace_if_unchanged(
-      root,
-      "a.py",
-      root.read("a.py"),
-      "v{at}{if is_longer { "++" } else { "+" }}",
-    )
+    expect try_replace(root, "a.py", root.read("a.py"), "v{at}{if is_longer { "++" } else { "+" }}")
     later = root.stat("a.py") else panic("it's there")
     expect (earlier.size, earlier.modified.seconds) != (later.size, later.modified.seconds)
     expect Clock.monotonic() - began < 1100ms
@@ -107,7 +107,7 @@ test "a file that stays open for writing is given up on after two seconds" {
   _saving = io.open_to_write("a.py")
   _ = tasks.sleep(1m)  // So the file isn't from this very second.
   began = Clock.monotonic()
-  expect replace_if_unchanged(root, "a.py", "old", "new") fails io.Error { reason: :busy, .. }
+  expect try_replace(root, "a.py", "old", "new") fails io.Error { reason: :busy, .. }
   expect 2s <= Clock.monotonic() - began < 3s and root.read_text("a.py") == "old"
 }
 
@@ -121,5 +121,5 @@ test "a file that's removed just before the swap stays removed" {
 test "a disk that can't swap files still replaces them" {
   root = project_with(["a.py"])
   Fs.supports_swaps = false
-  expect replace_if_unchanged(root, "a.py", "old", "new") and root.read_text("a.py") == "new"
+  expect try_replace(root, "a.py", "old", "new") and root.read_text("a.py") == "new"
 }

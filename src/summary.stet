@@ -5,6 +5,7 @@ import ./collisions { Collision }
 import ./dictation { Rename }
 import ./journal { Stuck, Undone }
 import ./plan { Block, Blocks }
+import ./rescues { Rescue }
 
 // A longer list is hard to follow by ear.
 const max_listed = 3
@@ -150,6 +151,13 @@ fn not_restored(stuck: Stuck) -> Text {
   claim not tells_success(result.bytes) and result != try_again
 
   "I couldn't restore {file(stuck.path)}: {stuck.reason}."
+}
+
+pub fn of_rescue(rescue: Rescue) -> Text {
+  claim not tells_success(result.bytes)
+
+  owner = rescue.owner.map(path => file(path)) else "its file"
+  "A save of yours may be missing from {owner}. It's in {file(rescue.path())}."
 }
 
 pub const nothing_changed = "Nothing was changed."
