@@ -52,8 +52,9 @@
 - If a rename may be an escape and is blocked for another reason too, the escape is the one given.
 - Where a helper has kebab case, a hyphen joins two words into one name.
 - Helpers and the check have no time limit, and a file is asked about again for as long as it keeps
-  changing. "Cancel" ends the wait. A helper's answer ends when its output is closed, so a server
-  that it leaves running must not hold that open.
+  changing. "Cancel" ends the wait.
+- A helper's answer is read just after it exits, or once another's answer has been taken in. What a
+  server of its own has printed by then counts as part of it.
 - A helper that fails while the project changes gets another try.
 - A file that changes during the check isn't asked about again. The summary names it.
 - A run has written a file even if it then takes it back, as after a failed check, or if a failing

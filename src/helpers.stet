@@ -1,4 +1,5 @@
 // Asks the language helpers for edits, all at once, and checks what they answer.
+import cores
 import json { Json }
 import tasks
 import ./config { Helper }
@@ -123,8 +124,13 @@ fn ask(at: Size, helper: Helper, renames: [Rename], sources: Sources) -> Reply {
   question = question_for(at, helper, renames, sources)
   if question.files.is_empty() { return Reply { edits: [] } }
 
-  command = helper.command else return match_names(question, helper, sources)
-  output = programs.run_helper(command, at + 1, json.encode(question)) catch e {
+  command = helper.command else {
+    // On a thread of its own, so that another helper's answer is taken as soon as that one exits.
+    return cores.compute(() => match_names(question, helper, sources))
+      else fail HelperFailed { helper: at, trouble: :failed }
+  }
+
+  output = programs.run_helper(command, at + 1, json.encode(question)) catch programs.Failure(e) {
     fail HelperFailed {
       helper: at,
       trouble: if e is :not_started { :not_started } else { :failed },

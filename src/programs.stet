@@ -1,6 +1,7 @@
 // Runs the commands that the project's settings name. No other module starts a program.
 // What they print goes to a log in the state folder, since nobody wants it read aloud.
 import exec
+import io
 import ./config { CommandLine }
 
 pub type Failure = not_started | failed
@@ -14,7 +15,7 @@ pub spec fn has_passed(command: CommandLine) -> Bool {
 
 // Stopping one of these also stops all that it started, so nothing writes after a cancel. If it has
 // already exited, what it left running goes on.
-fn run(command: CommandLine, options: exec.Start, input: [u8]?) -> List<u8> {
+fn run(command: CommandLine, options: exec.Start, input: [u8]?) {
   claim if succeeds { has_passed(command) }
 
   start = exec.Start { ..options, group: :tree_until_exit }
@@ -26,13 +27,24 @@ fn run(command: CommandLine, options: exec.Start, input: [u8]?) -> List<u8> {
     }
   }
 
-  copy ended.output_if_ok() else fail Failure.failed
+  if ended.status is not :exited(0) { fail Failure.failed }
 }
 
-// `number` is the helper's place in the settings, from 1.
+// Returns what the helper had printed when it exited. `number` is its place in the settings,
+// from 1.
 pub fn run_helper(command: CommandLine, number: Int, question: Str) -> List<u8> {
   log: Path = ".spoken-rename/helper-{number}.log"
-  run(command, exec.Start { error: :file(log, :truncate) }, question.bytes)
+
+  // A server that the helper leaves running would keep a pipe open, and be killed if we closed it.
+  // The file is a new one each time, since an earlier server may still write to the old one.
+  output: Path = ".spoken-rename/helper-{number}.out"
+  root = io.Folder.open_to_edit(".")
+  root.remove(".spoken-rename/helper-{number}.out", durable: false)
+  options = exec.Start { output: :file(output, :append), error: :file(log, :truncate) }
+  run(command, options, question.bytes)
+
+  printed = io.open(output)
+  printed.read_exact(0, printed.size()) else fail printed.error(:changed)
 }
 
 pub fn run_check(command: CommandLine) {
@@ -40,5 +52,5 @@ pub fn run_check(command: CommandLine) {
   claim exec.run.calls.size == 1
 
   log: Path = ".spoken-rename/check.log"
-  _ = run(command, exec.Start { output: :file(log, :truncate), error: :same_as_output }, none)
+  run(command, exec.Start { output: :file(log, :truncate), error: :same_as_output }, none)
 }
