@@ -545,12 +545,15 @@ test "a list is dictated line by line, up to go or the end of the input" with sc
   })
 }
 
+const still_in_place = "The last rename is still in place.\n"
+
 test "cancel after go stops the run, and before go it leaves the earlier run alone" with scenarios {
   in_project(() => {
     expect run_command("", input: "{cart}\ngo\ncancel\n").exit_code == 3 and texts() == originals
     expect says(cart) == (0, success)
-    expect run_command("", input: "f to g\ncancel\n").stdout == "Canceled.\nNothing was changed.\n"
-    expect texts() == renamed
+    result = run_command("", input: "{each("", "f to g\n")}cancel\n")
+    expect result.stdout == "Canceled.\nNothing was changed.\n{still_in_place}"
+    expect result.exit_code == 3 and texts() == renamed
     expect says("cancel") == (0, "Restored 3 files.\n")
   })
 }
