@@ -558,6 +558,23 @@ test "cancel after go stops the run, and before go it leaves the earlier run alo
   })
 }
 
+test "giving up the list says that a rename is in place, even if it was interrupted"
+    with scenarios {
+  in_project(() => {
+    first = start_command(cart)
+    wait(15s)
+    if each(false, true) { first.signal(:kill) }
+    expect first.wait_for_exit(1m) is not none
+    if each(false, true) { write_file(".spoken-rename/unfinished", "nonsense") }
+
+    process = start_command("")
+    wait(1s)
+    if each(false, true) { process.signal(:int) } else { process.type_text("cancel\n") }
+    expect process.wait_for_exit(1s) is not none and texts() == renamed
+    expect process.stdout() == "Canceled.\nNothing was changed.\n{still_in_place}"
+  })
+}
+
 test "whatever fails during a cancel, a changed file is named once the others are restored"
     with scenarios {
   in_project(() => {
@@ -656,6 +673,8 @@ test "renames, edits and cancels agree with a plain model" (steps: Steps) with s
         }
       }
 
+      expect run_command("", input: "cancel\n").stdout
+        == "Canceled.\nNothing was changed.\n{if written.is_empty() { "" } else { still_in_place }}"
       for at in 0..3 { expect read_file(paths[at]) == files[at].text(at) }
     }
   })
