@@ -11,9 +11,6 @@
 - **Should a failing disk be able to cost the undo?** A run that's killed has to replace the undo,
   so a run that writes nothing has to give it back on the disk as it ends. If the disk refuses just
   then, rule 8 is broken, and the summary says "Cancel may no longer undo the last rename."
-- **What does "cancel" mean as the first line of a list?** Here it only gives up that list, so
-  `echo cancel | spoken-rename` says "Canceled." and undoes nothing, even after a crash. It could
-  undo the latest run, but that would surprise someone who only wanted to leave the prompt.
 - **Should helpers' edits be compared as a whole?** Here they're compared one by one. So two helpers
   that would each make the same file block the rename if one replaces the whole file, or if they add
   the same word from different sides.
@@ -60,6 +57,8 @@
 - A run has written a file even if it then takes it back, as after a failed check, or if a failing
   disk hides whether it did.
 - A file that a cancel left alone is restored by a later cancel, if it's been changed back by then.
+- The prompt also says that the last rename is still in place while a file that a cancel left alone
+  is waiting to be restored, or if the record can't be read.
 - If a command is killed after setting a save aside, the next cancel, keep or run speaks of it.
 - "Keep" sets aside whatever a crash left half-swapped, even if it's only a version that the run had.
 - A cancel that can't update its record still names its files, and has to be said again.

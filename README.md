@@ -32,7 +32,8 @@ Then `spoken-rename cancel` says `Restored 2 files.`
 
 ## What to say
 Run it in the project's top folder. With no words, it reads the list from standard input, up to a
-line that says "go". There, "cancel" before "go" only gives up the list.
+line that says "go". There, "cancel" before "go" only gives up the list, and says if the last
+rename is still in place.
 
 | Say | To |
 |-|-|

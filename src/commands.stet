@@ -254,6 +254,16 @@ fn keep() -> Report {
   with_rescues(edit journal, Report { ending: :done, sentences: ["Kept the files as they are."] })
 }
 
+// "Cancel" at the prompt undoes nothing, which mustn't sound as if it had.
+fn give_up_list(root: io.Folder) -> Report {
+  var report = Report { ..canceled(), sentences: ["Canceled.", summary.nothing_changed] }
+  if tasks.uncanceled(forever, () => journal.has_run_to_undo(root)) {
+    report.sentences.push("The last rename is still in place.")
+  }
+
+  report
+}
+
 pub fn obey(said: Str) -> Report {
   claim before keep { dictation.control_word(said) is some(:keep) }
   claim if succeeds and dictation.control_word(said) is some(:cancel) { Journal.undo called }
@@ -264,10 +274,10 @@ pub fn obey(said: Str) -> Report {
 
   var input = io.stdin()
   if said.is_empty() {
-    _ = read_settings(open_project())  // Nobody should dictate a long list in vain.
+    root = open_project()
+    _ = read_settings(root)  // Nobody should dictate a long list in vain.
     Log.line("Say each rename, and then go.")
-    list = listening.take_dictation(edit input)
-      else return Report { ..canceled(), sentences: ["Canceled.", summary.nothing_changed] }
+    list = listening.take_dictation(edit input) else return give_up_list(root)
     return rename(list, edit input)
   }
 

@@ -81,6 +81,12 @@ fn latest_changes(root: io.Folder) -> List<Change> {
   []
 }
 
+// Whether a cancel would have a run to undo. A record that can't be read may be of one.
+pub fn has_run_to_undo(root: io.Folder) -> Bool {
+  changes = latest_changes(root) catch _ { return true }
+  not changes.is_empty()
+}
+
 // Without the record, a draft can't be told from a save, and a later run mustn't put it back.
 fn Journal.rescue_drafts(edit self) {
   for draft in project.list_drafts(@root) {
