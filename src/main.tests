@@ -138,6 +138,19 @@ test "a file that changes during the check is named" with scenarios {
   })
 }
 
+test "many files that change during the check are counted, and listed on standard error"
+    with scenarios {
+  in_project(() => {
+    process = start_command(cart)
+    wait(15s)
+    for n in reverse 1..=5 { write_file("dist/b{n}.js", "basketId") }
+    expect process.wait_for_exit(1m) == 1
+    expect process.stdout()
+      == "{success}Look at 5 files that changed during the check, starting with b1 dot js in dist.\n"
+    for n in 1..=5 { expect process.stderr().contains("dist/b{n}.js") }
+  })
+}
+
 test "the built-in helper leaves a file that isn't text alone, and says so" with scenarios {
   in_project(() => {
     write_file(".spoken-rename.json", settings.replace(`"*.css"`, `"*.css", "docs/**"`))
