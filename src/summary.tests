@@ -25,6 +25,23 @@ test "each skipped rename has its reason" {
   ]
 }
 
+test "however many files a run has to mention, its summary stays short" (
+  unsettled: Set<Text>,
+  not_text: List<Text>,
+) {
+  paths = unsettled.keys()
+  sentences = of_run(samples.renames("a to b"), Blocks(), 1, paths, not_text)
+  expect sentences.size <= 5
+
+  expected: List<Text> = if paths.size > 3 and paths.min() is some(first) {
+    ["Look at {paths.size} files that changed during the check, starting with {file(first)}."]
+  } else {
+    paths.map(path => "Look at {file(path)}, which changed during the check.")
+  }
+
+  expect sentences.filter(sentence => sentence.starts_with("Look at")) == expected
+}
+
 test "every other reason names its file" {
   expect why_blocked(:disputed("x.py")) == "overlapping edits disagree in x dot py"
   expect why_blocked(:garbled("x.py")) == "its edits would garble the name in x dot py"
