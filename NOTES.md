@@ -14,8 +14,6 @@
 - **Should helpers' edits be compared as a whole?** Here they're compared one by one. So two helpers
   that would each make the same file block the rename if one replaces the whole file, or if they add
   the same word from different sides.
-- **How long may the summary be?** Here each file that changes during the check gets a sentence,
-  even if the check itself writes hundreds that aren't skipped. They could be counted instead.
 - **Should it refuse a disk that can't swap files, such as NFS?** Here it goes ahead, though a save
   in the instant before a file is replaced is then lost, against rule 2.
 
@@ -53,7 +51,8 @@
 - A helper's answer is read just after it exits, or once another's answer has been taken in. What a
   server of its own has printed by then counts as part of it.
 - A helper that fails while the project changes gets another try.
-- A file that changes during the check isn't asked about again. The summary names it.
+- A file that changes during the check isn't asked about again. The summary names it, or if there
+  are more than three, counts them and names the first. Standard error then lists them all.
 - A run has written a file even if it then takes it back, as after a failed check, or if a failing
   disk hides whether it did.
 - A file that a cancel left alone is restored by a later cancel, if it's been changed back by then.

@@ -198,5 +198,11 @@ pub fn attempt(edit journal: Journal, settings: Config, renames: [Rename]) -> Do
   unsettled = find_unsettled(journal.root, settings, answers, made)
   if not tasks.yield_now() { fail Canceled {} }
   journal.finish()
+  if unsettled.size > summary.max_listed {
+    for path in unsettled {
+      Log.line("Changed during the check: {system.unquoted_line(path)}")
+    }
+  }
+
   Done { plan: made, not_text, unsettled }
 }

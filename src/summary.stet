@@ -8,7 +8,7 @@ import ./plan { Block, Blocks }
 import ./rescues { Rescue }
 
 // A longer list is hard to follow by ear.
-const max_listed = 3
+pub const max_listed = 3
 
 // The file's own name comes first, as in "cart dot py in src slash shop".
 pub fn file(path: Str) -> Text {
@@ -109,8 +109,11 @@ pub fn of_run(
     sentences.push("I only rename in text, so I left {files(not_text)} alone.")
   }
 
-  for path in unsettled {
-    sentences.push("Look at {file(path)}, which changed during the check.")
+  if unsettled.size > max_listed and unsettled.min() is some(first) {
+    count = count_files(unsettled.size)
+    sentences.push("Look at {count} that changed during the check, starting with {file(first)}.")
+  } else {
+    sentences += unsettled.map(path => "Look at {file(path)}, which changed during the check.")
   }
 
   sentences
