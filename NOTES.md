@@ -1,26 +1,15 @@
 # Notes
 
 ## Open questions
-- **What is a helper?** The spec doesn't say. Here it's any program that answers one JSON question,
-  or the built-in matcher of whole names. A language server needs a small adapter.
-- **What is the check?** Here it's a command that the project names, such as its tests. If it fails,
-  the whole list is undone, since nothing says which rename broke it.
-- **How near must a name be to collide?** Here it's anywhere in the helpers' files, even in a
-  comment, since a needless block costs less than two names that silently become one. "Anyway"
-  overrides it.
 - **Should a failing disk be able to cost the undo?** A run that's killed has to replace the undo,
   so a run that writes nothing has to give it back on the disk as it ends. If the disk refuses just
   then, rule 8 is broken, and the summary says "Cancel may no longer undo the last rename."
-- **Should helpers' edits be compared as a whole?** Here they're compared one by one. So two helpers
-  that would each make the same file block the rename if one replaces the whole file, or if they add
-  the same word from different sides.
-- **Should it refuse a disk that can't swap files, such as NFS?** Here it goes ahead, though a save
-  in the instant before a file is replaced is then lost, against rule 2.
 
 ## Rules that must always hold
 1. Canceling gives me back every touched file byte for byte, even after a crash.
 2. My own changes are never overwritten, by a rename or by a cancel. A file that a cancel leaves
-   alone is named.
+   alone is named. The one exception is a disk that can't swap files, where a run goes ahead all the
+   same, as README.md's limits say.
 3. A rename happens everywhere that the helpers said, or nowhere.
 4. Identical edits are applied once, and overlapping edits that disagree block their rename.
 5. Nothing outside the helpers' edits changes, and an edit only lands on the text it was made for.
@@ -31,12 +20,18 @@
 10. If a save of mine is set aside, the summary tells me.
 
 ## Other rules
+- A helper is any program that answers one JSON question, or the built-in matcher of whole names. A
+  language server needs a small adapter.
+- If the check fails, the whole list is undone, since nothing says which rename broke it.
+- A name collides anywhere in the helpers' files, even in a comment.
 - An unclear list is refused whole, as is one that gives a name two new names.
 - A number is a word of its own, so "sha 256" is `sha_256` and "sha256" is `sha256`.
 - The renames of a list are made together. "A to b and b to a" swaps them, and "a to b and b to c"
   doesn't turn a into c.
 - Overlapping edits agree if either one alone gives the same file. If two renames' edits disagree,
   both are blocked.
+- Helpers' edits are compared one by one. So two helpers that would each make the same file block
+  the rename if one replaces the whole file, or if they add the same word from different sides.
 - Edits that don't overlap are all made. But if several are in or right beside one old name, and
   together leave no spelling of the rename there, as in `cart_id_id`, the rename is blocked.
 - Only the spellings that a rename really writes can collide, which are those with one of its edits
@@ -59,7 +54,7 @@
 - The prompt also says that the last rename is still in place while a file that a cancel left alone
   is waiting to be restored, or if the record can't be read.
 - If a command is killed after setting a save aside, the next cancel, keep or run speaks of it.
-- "Keep" sets aside whatever a crash left half-swapped, even if it's only a version that the run had.
+- "Keep" sets aside whatever a crash left half-swapped, even if that's no save of mine.
 - A cancel that can't update its record still names its files, and has to be said again.
 - If a file changes during the writing, the run takes back the others and asks again. If one of
   those has changed too, the run stops, and leaves that one alone.

@@ -126,7 +126,7 @@ up isn't checked at all.
 - No file is replaced until the undo record has been saved with all the changes.
 - A file is only swapped for its new version after a last look has found the expected bytes.
 - Apart from those files, it only writes in `.spoken-rename/`. That leaves out the helpers and the
-  check, and where their logs go.
+  check, and where their output goes.
 
 A question is proved to list the helper's files and every rename, but sending it is only tested. So
 are the rest of the built-in helper's reply, and that a scan finds every file.
@@ -142,9 +142,18 @@ are the rest of the built-in helper's reply, and that a scan finds every file.
 That a cancel interrupts a run that's going, that a run with nothing wrong gets to its end, and how
 a file's name is spoken, are only tested.
 
+**Which run is undone.** It's proved that:
+- A run that ends by itself, with no file replaced and no failure to replace one, takes the step
+  that gives the earlier undo back. A run that's canceled or has replaced a file never takes it.
+- The command "cancel" makes one undo at most. If it finds a run going, it never takes the step that
+  reaches back to an earlier one.
+
+What those steps do with the records on the disk is only tested.
+
 **The check.** It's proved that the sentence "Renamed …. The check passed." is only printed after
 the command in the settings has exited with 0, and that no rename is written once that has begun.
-The rest of the summary is only tested, as is understanding the list.
+The rest of the summary is only tested, including that it speaks of every save that was set aside.
+So is understanding the list.
 
 **Checked on every run:** each edit fits its file. A file that was swapped out held what was
 expected, and isn't known to be open for writing, or else it's put back or set aside.
@@ -152,8 +161,15 @@ expected, and isn't known to be open for writing, or else it's put back or set a
 **Tested:** all that happens on the disk and between processes. Those tests try a kill, a power cut,
 a failing disk, an edit and a cancel at each step of a run, and compare runs, edits and cancels with
 a plain model. They also remove `.spoken-rename/` at each step, and follow a save just before a swap
-with a kill, a failing disk or a second save.
+with a kill, a failing disk or a second save. The files that .gitignore rules skip are compared with
+what git skips.
 
-**Known gaps.** A save of yours that lands in the instant between the last look and the swap is lost
-if the disk can't swap files, as on NFS, or if `.spoken-rename/` is removed just then. A save that's
-still under way is only noticed on Linux, for your own files on a local disk.
+## Limits
+- On a disk that can't swap files, such as NFS, a run goes ahead all the same. A save of yours that
+  lands in the instant between the last look at a file and its replacement is then lost.
+- Such a save is also lost if `.spoken-rename/` is removed just then, or after it was set aside
+  there. A save that's still under way is only noticed on Linux, for your own files on a local disk.
+- The built-in helper knows no syntax but the escapes above, so only your check would notice these:
+  - It renames keywords like any other name, so "pass to ticket" changes Python's `pass`.
+  - It misses the names in UTF-16 files, usually without saying so.
+  - Where it has kebab case, it misses the `count` in `count-1`, which it takes for one name.
