@@ -181,7 +181,12 @@ fn rename(said: Str, edit input: io.Reader) -> Report {
     )
   }
 
-  journal.begin() catch e { fail with_rescues(edit journal, disk_refusal(e)) }
+  journal.begin() catch e {
+    refused = disk_refusal(e)
+    sentences = refused.sentences + [summary.undo_in_doubt]
+    fail with_rescues(edit journal, Report { ..refused, sentences })
+  }
+
   var is_canceled = false
   var report = tasks.cancel_when_with(
     edit input,

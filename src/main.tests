@@ -747,11 +747,15 @@ test "wherever the disk fails, a run that writes nothing leaves the undo or says
     with scenarios {
   after_a_rename(() => {
     call = each(0..=150)
-    main_host().edit_disk(disk => { disk.failing_calls = [call] })
-    said = says("x to y").1
+    failures = [call] + List.filled(each(0, 1000), 0)
+    main_host().edit_disk(disk => { disk.failing_calls = failures })
+    (exit_code, said) = says("x to y")
     if call == 150 { expect said.starts_with("Nothing was changed.") }  // So none was left out.
     main_host().edit_disk(disk => { disk.failing_calls = [] })
-    if said.contains("Cancel may no longer undo the last rename.") { return }
+
+    // One failure before the run has started is always made good.
+    may_be_lost = failures.size > 1 or exit_code != 2
+    if may_be_lost and said.contains("Cancel may no longer undo the last rename.") { return }
     expect says("cancel") == (0, "Restored 3 files.\n") and texts() == originals
   })
 }
