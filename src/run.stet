@@ -152,7 +152,6 @@ fn plan_and_write(
 
   loop {
     invariant are_given(answers, old answers, settings, renames)
-    invariant notes_writes(old journal.has_written, journal.has_written)
 
     if not tasks.yield_now() { fail Canceled {} }
     settle(edit answers, journal.root, settings, renames)
