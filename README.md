@@ -88,8 +88,8 @@ file, have each edit replace one whole name, since edits that are cut differentl
 rename. So does a collision, such as `{"rename": 0, "file": "shop.py"}`. helpers/python_names.py is
 a sample.
 
-Its answer is what it had printed when it exited, so it may leave a server running. Its output is a
-file, such as `.spoken-rename/helper-1.out`, and the server can go on writing to that.
+A helper's answer is what it had printed when it exited, so it may leave a server running. Its output
+is a file, such as `.spoken-rename/helper-1.out`, and the server can go on writing to that.
 
 ## What's proved, and what's tested
 The proofs cover every input. They're about what the program works out, and what it asks of the disk
