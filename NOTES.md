@@ -1,9 +1,11 @@
 # Notes
 
 ## Open questions
-- **Should a failing disk be able to cost the undo?** A run that's killed has to replace the undo,
-  so a run that writes nothing has to give it back on the disk as it ends. If the disk refuses just
-  then, rule 8 is broken, and the summary says "Cancel may no longer undo the last rename."
+- **Is a relative "left" if it changes, but keeps the old words?** "Cart to basket everywhere" turns
+  `cart_of_carts` into `basket_of_carts`, and another rename may turn `user_cart` into `client_cart`.
+  Neither "stays unchanged", but silence would break rule 11. So both are counted, by their old names.
+- **Is the new name's plural a relative?** I took it for the new name, so "user to user id
+  everywhere" neither makes `user_id_ids` of `user_ids`, nor mentions it.
 
 ## Rules that must always hold
 1. Canceling gives me back every touched file byte for byte, even after a crash.
@@ -15,9 +17,14 @@
 5. Nothing outside the helpers' edits changes, and an edit only lands on the text it was made for.
 6. Two different names never become one, unless I say "anyway".
 7. I'm only told that a rename is done after the check has passed.
-8. A run that ends by itself without writing a file never costs me my undo.
+8. A run that ends by itself without writing a file never costs me my undo. A failing disk may, so
+   long as the summary says so.
 9. One cancel undoes one run at most. Said while a run is going, it never undoes an earlier one.
 10. If a save of mine is set aside, the summary tells me.
+11. If a rename is made and leaves a relative that I didn't except, the summary tells me.
+12. The new spelling of a relative differs only in the old words, and `cartoon` is never taken for
+    cart.
+13. A relative that I except is never among that rename's spellings.
 
 ## Other rules
 - A helper is any program that answers one JSON question, or the built-in matcher of whole names. A
@@ -25,6 +32,8 @@
 - If the check fails, the whole list is undone, since nothing says which rename broke it.
 - A name collides anywhere in the helpers' files, even in a comment.
 - An unclear list is refused whole, as is one that gives a name two new names.
+- "Anyway" is only a keyword last or just before "everywhere", so a comma before any other "anyway"
+  ends the rename. A period or a new line always does. In an exception, every keyword needs "literal".
 - A number is a word of its own, so "sha 256" is `sha_256` and "sha256" is `sha256`.
 - The renames of a list are made together. "A to b and b to a" swaps them, and "a to b and b to c"
   doesn't turn a into c.
@@ -39,7 +48,16 @@
   helper's to check. "Anyway" doesn't override a helper's collision.
 - Two renames to one new name block each other. A rename is also blocked if two of its spellings
   would become one in the same helper's files.
-- If a rename may be an escape and is blocked for another reason too, the escape is the one given.
+- If a rename may be an escape and is blocked for another reason too, the escape is the one given,
+  unless an exception wasn't found.
+- Two renames that change a relative in the same way both go ahead. Two that would change it
+  differently block each other if a helper edits it for either, however the edits are cut.
+- Old words only count as part of the new name if all of them are, so `get_shopping_cart` is a
+  relative for "shopping cart to cart".
+- No style joins words with two underscores, so `cart__item` takes the first style that fits.
+- A relative that isn't UTF-8 can't be put in a question, so it stays, and is counted as left.
+- If one edit spans several names, and adds, drops or moves some, a relative that's anywhere in its
+  new text counts as left at its first place in that edit.
 - Where a helper has kebab case, a hyphen joins two words into one name.
 - Helpers and the check have no time limit, and a file is asked about again for as long as it keeps
   changing. "Cancel" ends the wait.
