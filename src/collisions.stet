@@ -6,7 +6,7 @@ import ./config { Helper }
 import ./dictation { Rename }
 import ./edits { Edit }
 import ./helpers { Answer, Answers }
-import ./styles { Spelling }
+import ./styles { Names, Spelling }
 
 pub type Collision =
   | name_in_use(file: Text, line: Int)
@@ -48,18 +48,31 @@ fn replaced_in(id: Size, rename: Rename, helpers: [Helper], answer: Answer) -> L
       }
     }
 
-    replaced += styles.spellings(rename, helpers[at].styles)
-      .filter(spelling => edits_name(own, spelling.from, helpers[at], answer))
+    spellings = styles.spellings(rename, helpers[at].styles)
+    replaced += edited_spellings(own, spellings, helpers[at], answer)
   }
 
   replaced
 }
 
-fn edits_name(own: [Edit], name: Str, helper: Helper, answer: Answer) -> Bool {
-  claim result == any change in own { is_at(change, name, helper, answer) }
+fn edited_spellings(
+  own: [Edit],
+  spellings: [Spelling],
+  helper: Helper,
+  answer: Answer,
+) -> List<Spelling> {
+  claim every spelling: Spelling {
+    result.has(spelling)
+      == (spellings.has(spelling)
+        and any change in own { is_at(change, spelling.from, helper, answer) })
+  }
 
-  places = styles.find_name(answer.source.bytes, name, helper.styles)
-  own.any(change => reaches_any(change, places, name.size))
+  old_names = styles.names_of(spellings.map(spelling => spelling.from))
+  places = styles.find_names(answer.source.bytes, old_names, helper.styles)
+  spellings.filter(spelling => {
+    places.get(spelling.from.bytes) is some(starts)
+      and own.any(change => reaches_any(change, starts, spelling.from.size))
+  })
 }
 
 // An edit can't be empty, so one that only adds to a name may replace the byte beside it. `places`
@@ -102,7 +115,7 @@ fn find_merging_spellings(uses: [Use], answers: Answers) -> Collision? {
   none
 }
 
-fn first_place(name: Str, text: [u8], answer: Answer, helpers: [Helper]) -> Size? {
+fn first_place(name: [u8], text: [u8], answer: Answer, helpers: [Helper]) -> Size? {
   claim (result is not none) == is_in(name, text, answer, helpers)
 
   answer.source.helpers
@@ -135,9 +148,9 @@ pub fn find(
   uses = find_uses(id, rename, helpers, answers)
   if find_merging_spellings(uses, answers) is some(collision) { return collision }
 
-  new_names = Set.of(uses.map(use => use.spelling.to))
+  new_names = styles.names_of(uses.map(use => use.spelling.to))
   prove every name in new_names {
-    any use in uses { use.spelling.to == name }
+    any use in uses { use.spelling.to.bytes == name }
   }
 
   for file, answer in answers {
@@ -156,7 +169,7 @@ pub fn find(
 }
 
 fn find_taken(
-  names: Set<Text>,
+  names: Names,
   id: Size,
   going: Set<Size>,
   helpers: [Helper],
@@ -167,8 +180,9 @@ fn find_taken(
 
   before = answer.source.bytes
   after = after_others(id, going, answer)
+  found = answer.source.helpers.map(at => styles.find_names(after, names, helpers[at].styles))
   for name in names {
-    if first_place(name, after, answer, helpers) is none { continue }
+    if not found.any(places => places.has(name)) { continue }
     start = first_place(name, before, answer, helpers) else return :same_new_name(file)
     return :name_in_use(file, before[..start].count(byte => byte == '\n') + 1)
   }

@@ -5,7 +5,7 @@ import ./config { Helper }
 import ./dictation { Rename }
 import ./edits { Edit }
 import ./helpers { Answer }
-import ./styles { Style }
+import ./styles { Names, Style }
 
 // Whether these edits, which are in order and apart, leave fewer of the names than they find in the
 // text from `start` to `end` and in what they replace around it.
@@ -14,7 +14,7 @@ fn loses_a_name(
   start: Int,
   end: Int,
   near: [Edit],
-  names: Set<Text>,
+  names: Names,
   naming: [Style],
 ) -> Bool {
   from = min(start, near[0].start)
@@ -23,8 +23,8 @@ fn loses_a_name(
   count_names(after, names, naming) < count_names(before, names, naming)
 }
 
-fn count_names(text: [u8], names: Set<Text>, naming: [Style]) -> Int {
-  names.map(name => styles.find_name(text, name, naming).size).sum()
+fn count_names(text: [u8], names: Names, naming: [Style]) -> Int {
+  styles.find_names(text, names, naming).map((_, starts) => starts.size).sum()
 }
 
 // Where several edits are in or beside one old name, they have to leave a spelling of the rename.
@@ -34,11 +34,11 @@ fn garbles(id: Size, rename: Rename, helpers: [Helper], answer: Answer) -> Bool 
 
   text = answer.source.bytes
   spellings = answer.source.helpers.flat_map(at => styles.spellings(rename, helpers[at].styles))
-  old_names = Set.of(spellings.map(spelling => spelling.from))
-  names = old_names.union(Set.of(spellings.map(spelling => spelling.to)))
+  old_names = styles.names_of(spellings.map(spelling => spelling.from))
+  names = old_names.union(styles.names_of(spellings.map(spelling => spelling.to)))
   for at in answer.source.helpers {
-    for name in old_names {
-      for start in styles.find_name(text, name, helpers[at].styles) {
+    for name, starts in styles.find_names(text, old_names, helpers[at].styles) {
+      for start in starts {
         end = start + name.size
         first = own.partition_point(change => change.end() < start)
         near = own[first..own.partition_point(change => change.start <= end)]

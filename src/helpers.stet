@@ -40,13 +40,21 @@ pub fn match_names(question: Question, helper: Helper, sources: Sources) -> Repl
     sources.get(each.file) is some(source) and not source.bytes.has(0)
   }
 
+  var wanted = Map<List<u8>, List<(Size, Spelling)>>()
+  for rename in question.renames {
+    for spelling in rename.spellings {
+      wanted.get_or_insert(spelling.from.bytes, []).push((rename.id, spelling))
+    }
+  }
+
+  names = Set.of(wanted.keys())
   var reply = Reply { edits: [] }
   for file in question.files {
     if not sources[file].is_text() { continue }
-    for rename in question.renames {
-      for Spelling { from, to, .. } in rename.spellings {
-        for start in styles.find_name(sources[file].bytes, from, helper.styles) {
-          reply.edits.push(RepliedEdit { rename: rename.id, file, start, from, to })
+    for name, starts in styles.find_names(sources[file].bytes, names, helper.styles) {
+      for (rename, Spelling { from, to, .. }) in wanted[name] {
+        for start in starts {
+          reply.edits.push(RepliedEdit { rename, file, start, from, to })
         }
       }
     }

@@ -85,14 +85,14 @@ fn is_whole_name(text: [u8], start: Int, end: Int, hyphens_join: Bool) -> Bool {
   not is_name_char_before(text, from) and not is_name_char_at(text, to)
 }
 
-pub spec fn stands_at(text: [u8], name: Str, start: Size, styles: [Style]) -> Bool {
-  appears_at(text, name.bytes, start)
+pub spec fn stands_at(text: [u8], name: [u8], start: Size, styles: [Style]) -> Bool {
+  appears_at(text, name, start)
     and is_whole_name(text, start, start + name.size, styles.has(:kebab))
 }
 
 // Returns each place where `name` stands whole, and not as a part of a longer name. In a language
 // that has kebab case, a hyphen between two words makes them one name.
-pub fn find_name(text: [u8], name: Str, styles: [Style]) -> List<Size> {
+pub fn find_name(text: [u8], name: [u8], styles: [Style]) -> List<Size> {
   require not name.is_empty()
   claim every start: Size { result.has(start) == stands_at(text, name, start, styles) }
   claim result.is_sorted()
@@ -107,6 +107,52 @@ pub fn find_name(text: [u8], name: Str, styles: [Style]) -> List<Size> {
     start = from + offset
     if is_whole_name(text, start, start + name.size, hyphens_join) { found.push(start) }
     from = start + 1
+  }
+
+  found
+}
+
+// These are bytes, since a name in a file needn't be UTF-8.
+pub type Names = Set<List<u8>>
+
+pub fn names_of(texts: [Text]) -> Names { Set.of(texts.map(text => copy text.bytes)) }
+
+// Where each name starts, in order. A name that's nowhere has no entry.
+pub type Places = Map<List<u8>, List<Size>>
+
+// Up to about this many names, a search for each is quicker than one pass for them all.
+const few_names = 8
+
+// Does what `find_name` does for each of the names, in a time that hardly depends on how many.
+pub fn find_names(text: [u8], names: Names, styles: [Style]) -> Places {
+  if names.size > few_names { return find_in_one_pass(text, names, styles) }
+
+  var found = Places()
+  for name in names {
+    starts = find_name(text, name, styles)
+    if not starts.is_empty() { found[name] = starts }
+  }
+
+  found
+}
+
+fn sizes_by_first_byte(names: Names) -> List<List<Size>> {
+  var sizes = List.filled(256, List<Size>())
+  for name in names { sizes[name[0]].push_unique(name.size) }
+  sizes
+}
+
+fn find_in_one_pass(text: [u8], names: Names, styles: [Style]) -> Places {
+  hyphens_join = styles.has(:kebab)
+  sizes = sizes_by_first_byte(names)
+  var found = Places()
+  for start, byte in text {
+    for size in sizes[byte] {
+      name = text.slice(start, start + size) else continue
+      if names.has(name) and is_whole_name(text, start, start + size, hyphens_join) {
+        found.get_or_insert(name, []).push(start)
+      }
+    }
   }
 
   found

@@ -56,3 +56,13 @@ test "it finds what splitting the text into words finds" (pieces: List<Piece>) {
 
   expect find_name(text, "a_a", [:snake]) == expected
 }
+
+test "a search for many names finds what a search for each does" (pieces: List<Piece>) {
+  text = pieces.map(piece => piece.text).join("").replace(".", each("-", "é"))
+  naming = [each(Style.snake, Style.kebab)]
+  wanted: List<Text> = ["a", "_", "aa", "a_", "_a", "a_a", "a-a", "é", "aé", "éa", "aaa"]
+  names = names_of(wanted[..each(0, few_names, wanted.size)])
+
+  expected: Places = Map.of(names.keys(), name => (name, find_name(text, name, naming)))
+  expect find_names(text, names, naming) == expected.filter((_, starts) => not starts.is_empty())
+}

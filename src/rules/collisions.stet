@@ -43,7 +43,7 @@ spec fn replaces(
 }
 
 // The name stands whole in this version of the answer's file, for one of its helpers.
-spec fn is_in(name: Str, text: [u8], answer: Answer, helpers: [Helper]) -> Bool {
+spec fn is_in(name: [u8], text: [u8], answer: Answer, helpers: [Helper]) -> Bool {
   any at in answer.source.helpers {
     helpers.get(at) is some(helper)
       and any start: Size { styles.stands_at(text, name, start, helper.styles) }
@@ -86,7 +86,13 @@ spec fn is_use(use: Use, id: Size, rename: Rename, helpers: [Helper], answers: A
 }
 
 // The name would be in the answer's file even without this rename.
-spec fn is_taken(name: Str, id: Size, going: Set<Size>, helpers: [Helper], answer: Answer) -> Bool {
+spec fn is_taken(
+  name: [u8],
+  id: Size,
+  going: Set<Size>,
+  helpers: [Helper],
+  answer: Answer,
+) -> Bool {
   opaque
 
   after_others(id, going, answer) returns _
