@@ -59,14 +59,13 @@ pub fn spellings(rename: Rename, styles: [Style]) -> List<Spelling> {
   found.filter(spelling => spelling.from != spelling.to)
 }
 
+pub fn is_accent(c: Char) -> Bool { unicode.category(c) is :nonspacing_mark | :spacing_mark }
+
 // A byte that isn't UTF-8 counts as a letter, which is what it usually is in an older encoding.
 fn is_name_char_at(text: [u8], at: Int) -> Bool {
   if not (0 <= at < text.size) { return false }
   (c, _) = text.decode_char(at) else return true
-  c == '_'
-    or unicode.is_letter(c)
-    or unicode.is_digit(c)
-    or unicode.category(c) is :nonspacing_mark | :spacing_mark
+  c == '_' or unicode.is_letter(c) or unicode.is_digit(c) or is_accent(c)
 }
 
 fn is_name_char_before(text: [u8], end: Int) -> Bool {
@@ -153,6 +152,28 @@ fn find_in_one_pass(text: [u8], names: Names, styles: [Style]) -> Places {
         found.get_or_insert(name, []).push(start)
       }
     }
+  }
+
+  found
+}
+
+// The bytes from `start` up to `end`.
+pub data Span { start: Int, end: Int }
+
+// Every whole name in the text, in order.
+pub fn list_names(text: [u8], styles: [Style]) -> List<Span> {
+  hyphens_join = styles.has(:kebab)
+  var found = List<Span>(), start = 0, at = 0
+  while at <= text.size {
+    next = at + (text.decode_char(at)?.1 else 1)
+    is_joint =
+      hyphens_join and start < at and text.get(at) is some('-') and is_name_char_at(text, next)
+    if not (is_joint or is_name_char_at(text, at)) {
+      if start < at { found.push(Span { start, end: at }) }
+      start = next
+    }
+
+    at = next
   }
 
   found

@@ -66,3 +66,31 @@ test "a search for many names finds what a search for each does" (pieces: List<P
   expected: Places = Map.of(names.keys(), name => (name, find_name(text, name, naming)))
   expect find_names(text, names, naming) == expected.filter((_, starts) => not starts.is_empty())
 }
+
+const fragments: List<List<u8>> = [
+  ['a'],
+  ['_'],
+  ['-'],
+  [' '],
+  [0xc3],
+  [0xa9],
+  [0xcc, 0x81],
+  [0xe2, 0x80, 0x9c],
+]
+
+type Fragments = List<u8> where it.size <= 12
+
+test "the names that are listed are those that a search finds whole" (drawn: Fragments) {
+  text = drawn.flat_map(number => fragments[number % 8])
+  naming = [each(Style.snake, Style.kebab)]
+  listed = list_names(text, naming)
+  for span in listed {
+    name = text[span.start..span.end]
+    same = listed.filter(other => text[other.start..other.end] == name)
+    expect find_name(text, name, naming) == same.map(other => Size(other.start))
+  }
+
+  for at, byte in text {
+    if byte is 'a' | '_' { expect listed.any(span => span.start <= at < span.end) }
+  }
+}
