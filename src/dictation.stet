@@ -5,7 +5,8 @@ import unicode
 pub type Name = List<Text> where it.size > 0
 
 // `is_forced` is set by "anyway", which accepts a new name that the project already uses.
-pub data Rename { from: Name, to: Name, is_forced: Bool = false }
+// `is_everywhere` carries the rename into longer names.
+pub data Rename { from: Name, to: Name, is_forced: Bool = false, is_everywhere: Bool = false }
 
 pub fn Rename.spoken(self) -> Text { "{@from.join(" ")} to {@to.join(" ")}" }
 
@@ -37,30 +38,50 @@ data Word { text: Text, is_literal: Bool }
 fn Word.means(self, keyword: Str) -> Bool { not @is_literal and @text == keyword }
 
 const sentence_breaks = ascii_set(",.;!?\n")
+const rename_ends = ascii_set(".;!?\n")
+
+fn read_words(phrase: Str) -> List<Word> {
+  var words = List<Word>()
+
+  // Dictation software hyphenates some phrases by itself.
+  for text in phrase.replace("-", " ").words() {
+    if not text.chars.all(c => unicode.is_letter(c) or c.is_digit()) {
+      fail Misheard.not_a_word(text)
+    }
+
+    is_literal = words.last() is some(last) and last.means("literal")
+    if is_literal { _ = words.pop() }
+    words.push(Word { text, is_literal })
+  }
+
+  words
+}
+
+// Whether the words after a comma begin with a keyword of the rename before it.
+fn continues(earlier: [Word], words: [Word]) -> Bool {
+  first = words.first() else return false
+  first.means("everywhere")
+    or (first.means("anyway") and (words.size == 1 or words[1].means("everywhere")))
+    or (first.means("except") and earlier.any(word => word.means("everywhere")))
+}
 
 // Splits the dictation into the words of each rename.
 fn clauses(dictation: Str) -> List<List<Word>> {
   var found = List<List<Word>>()
-  for sentence in unicode.lower(dictation).split_in(sentence_breaks) {
-    var words = List<Word>()
-
-    // Dictation software hyphenates some phrases by itself.
-    for text in sentence.replace("-", " ").words() {
-      if not text.chars.all(c => unicode.is_letter(c) or c.is_digit()) {
-        fail Misheard.not_a_word(text)
+  for sentence in unicode.lower(dictation).split_in(rename_ends) {
+    for commas, phrase in sentence.split(',').list() {
+      words = read_words(phrase)
+      for at, clause in words.split_where(word => word.means("and") or word.means("then")).list() {
+        if commas > 0 and at == 0 and continues(found[found.size - 1], clause) {
+          found[found.size - 1].extend(clause)
+        } else {
+          found.push(copy clause)
+        }
       }
-
-      is_literal = words.last() is some(last) and last.means("literal")
-      if is_literal { _ = words.pop() }
-      words.push(Word { text, is_literal })
-    }
-
-    for clause in words.split_where(word => word.means("and") or word.means("then")) {
-      if not clause.is_empty() { found.push(copy clause) }
     }
   }
 
-  found
+  found.filter(clause => not clause.is_empty())
 }
 
 fn joined(words: [Word]) -> Text { words.map(word => word.text).join(" ") }
@@ -71,23 +92,36 @@ fn parse_name(words: [Word], clause: [Word]) -> Name {
   name
 }
 
+fn without_anyway(words: [Word]) -> [Word] {
+  if words.last() is some(last) and last.means("anyway") { words[..words.size - 1] } else { words }
+}
+
 fn parse_rename(clause: [Word]) -> Rename {
-  // Only "anyway" lets a name collide.
+  // Only "anyway" lets a name collide, and only "everywhere" reaches into longer names.
   claim if succeeds {
-    result.is_forced == (clause.last() == Word { text: "anyway", is_literal: false })
+    result.is_forced == any at, word in clause {
+      word.means("anyway")
+        and (at == clause.size - 1 or clause.find_where(next => next.means("everywhere")) == at + 1)
+    }
   }
 
-  var words = clause
-  if words.first() is some(first) and first.means("rename") { words = words[1..] }
-  is_forced = words.last() is some(last) and last.means("anyway")
-  if is_forced { words = words[..words.size - 1] }
+  claim if succeeds {
+    result.is_everywhere == clause.any(word => word.means("everywhere"))
+  }
 
-  if words.count(word => word.means("to")) > 1 { fail Misheard.ambiguous(joined(clause)) }
+  if clause.count(word => word.means("to")) > 1 { fail Misheard.ambiguous(joined(clause)) }
+  end = clause.find_where(word => word.means("everywhere")) else clause.size
+  var words = without_anyway(clause[..end])
+  scope = without_anyway(clause[end..])
+  is_forced = words.size + scope.size < clause.size
+  if scope.size > 1 { fail Misheard.not_a_rename(joined(clause)) }
+
+  if words.first() is some(first) and first.means("rename") { words = words[1..] }
   at = words.find_where(word => word.means("to")) else fail Misheard.not_a_rename(joined(clause))
   from = parse_name(words[..at], clause)
   to = parse_name(words[at + 1..], clause)
   if from == to { fail Misheard.same_name(from.join(" ")) }
-  Rename { from, to, is_forced }
+  Rename { from, to, is_forced, is_everywhere: end < clause.size }
 }
 
 // Fails if any part is unclear, so that a misheard list changes nothing.

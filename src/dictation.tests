@@ -17,6 +17,36 @@ test "anyway forces only its own rename" {
   expect parse("a to b anyway and c to d").map(rename => rename.is_forced) == [true, false]
 }
 
+test "everywhere goes with its own rename, and a comma before a keyword doesn't end that" {
+  (ending, is_forced, is_everywhere) = each(
+    (", everywhere", false, true),
+    (", anyway", true, false),
+    (", anyway, everywhere", true, true),
+    (", anyway everywhere", true, true),
+    (" everywhere, anyway", true, true),
+  )
+  expect parse("a to b{ending.replace(",", each(",", ""))}{each(", ", " and ")}c to d") == [
+    Rename { from: ["a"], to: ["b"], is_forced, is_everywhere },
+    Rename { from: ["c"], to: ["d"] },
+  ]
+}
+
+test "a comma still ends a rename before a word that's no keyword there" {
+  expect heard("a to b, anyway c to d, except e to f, literal everywhere to g")
+    == ["a to b", "anyway c to d", "except e to f", "everywhere to g"]
+  expect parse("a to string literal, everywhere")
+    == [Rename { from: ["a"], to: ["string", "literal"], is_everywhere: true }]
+}
+
+test "everywhere is unclear unless it ends a rename" {
+  expect parse("a to b everywhere please") fails :not_a_rename("a to b everywhere please")
+  expect parse("search everywhere to find") fails :not_a_rename("search everywhere to find")
+  expect parse("a to everywhere") fails :not_a_rename("a to everywhere")
+  expect parse("a to b{each(". ", "\n", " and ", " and, ")}everywhere") fails :not_a_rename(
+    "everywhere"
+  )
+}
+
 test "a rename that's said twice counts once" { expect heard("a to b, a to b") == ["a to b"] }
 
 test "an unclear list is refused whole" {
@@ -31,15 +61,17 @@ test "an unclear list is refused whole" {
   expect parse("a to b, a to c") fails :renamed_twice("a")
 }
 
-table Token | text: Str {
-  a         | "a"
-  umlaut    | "Ü"
-  digit     | "2"
-  to        | "to"
-  joint     | "and"
-  literal   | "literal"
-  rename    | "rename"
-  anyway    | "anyway"
+table Token  | text: Str {
+  a          | "a"
+  umlaut     | "Ü"
+  digit      | "2"
+  to         | "to"
+  joint      | "and"
+  literal    | "literal"
+  rename     | "rename"
+  anyway     | "anyway"
+  everywhere | "everywhere"
+  exception  | "except"
 }
 
 test "any two names can be said, with literal before each word" (

@@ -1,12 +1,17 @@
 // Finds a rename's relatives: the other names that have its old words, as `get_cart` has "cart".
+// With "everywhere", it works out their new spellings too.
 import ./config { Helper }
 import ./dictation { Name, Rename }
+import ./edits { Edit }
 import ./project { Sources }
-import ./styles { Names, Style }
+import ./styles { Names, Spelling, Style }
 import ./words { Words }
 
+// What the rename would do with a relative.
+pub type Fate = changes(Spelling) | stays
+
 // `rename` and `helper` are positions in the dictated list and in the settings.
-pub data Relative { rename: Size, helper: Size, name: List<u8> }
+pub data Relative { rename: Size, helper: Size, name: List<u8>, fate: Fate }
 
 // Whether the old words at `first` are part of the new name, as "cart" is of "shopping cart".
 fn is_part_of(new_name: Name, words: Words, first: Int, old_name: Name) -> Bool {
@@ -37,6 +42,38 @@ fn is_relative(words: Words, rename: Rename, naming: [Style]) -> Bool {
     and not naming.any(style => style.spell(rename.from) == words.name)
 }
 
+// The style that spells the old words as they stand, where `joint` is what joins them to the rest.
+fn style_of(written: Str, joint: Str?, old_name: Name, naming: [Style]) -> Style? {
+  fitting = (naming + Style.all).filter(style => style.spell(old_name) == written)
+  fitting.first_where(style => style.separator == joint) else fitting.first()
+}
+
+// Returns none if no word changes. The spelling's style is that of the first words that do.
+fn respell(words: Words, rename: Rename, naming: [Style]) -> Spelling? {
+  var changes = List<Edit>(), used = List<Style>()
+  for first in find_old_words(words, rename.from, [rename.to]) {
+    last = first + rename.from.size - 1
+    start = words.spans[first].start
+    written = words.name[start..words.spans[last].end]
+    joint = words.joint_after(last) else words.joint_after(first - 1)
+    style = style_of(written, joint, rename.from, naming) else continue
+    changes.push(Edit { rename: 0, start, from: written, to: style.spell(rename.to) })
+    used.push(style)
+  }
+
+  // The old words can overlap, as "a a" does in a_a_a, and then the first of them change.
+  to = edits.apply(words.name, edits.merge(changes)).into_text()
+    else panic("words are whole characters")
+  if to == words.name { return none }
+  Spelling { style: used[0], from: words.name, to }
+}
+
+fn fate_of(name: [u8], words: Words, rename: Rename, naming: [Style]) -> Fate {
+  // No question could hold a name that isn't UTF-8.
+  if not rename.is_everywhere or name != words.name.bytes { return :stays }
+  if respell(words, rename, naming) is some(spelling) { :changes(spelling) } else { :stays }
+}
+
 fn names_in(at: Size, helper: Helper, sources: Sources) -> Names {
   var names = Names()
   for _, source in sources {
@@ -57,7 +94,8 @@ pub fn find(helpers: [Helper], renames: [Rename], sources: Sources) -> List<Rela
       words = Words(text)
       for id, rename in renames {
         if is_relative(words, rename, helper.styles) {
-          found.push(Relative { rename: id, helper: at, name })
+          fate = fate_of(name, words, rename, helper.styles)
+          found.push(Relative { rename: id, helper: at, name, fate })
         }
       }
     }

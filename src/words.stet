@@ -55,6 +55,11 @@ pub fn Words.new(name: Str) -> Words {
 
 fn Words.get(self, at: Int) -> Str { @name[@spans[at].start..@spans[at].end] }
 
+// What's between this word and the next, if there are both.
+pub fn Words.joint_after(self, at: Int) -> Str? {
+  @name[(try @spans.get(at)).end..(try @spans.get(at + 1)).start]
+}
+
 pub fn Words.spoken(self) -> Text {
   @spans.map(span => unicode.lower(@name[span.start..span.end])).join(" ")
 }
