@@ -44,11 +44,11 @@ fn replaced_in(id: Size, rename: Rename, helpers: [Helper], answer: Answer) -> L
   for done, at in answer.source.helpers {
     invariant every spelling: Spelling {
       replaced.has(spelling) == any earlier in answer.source.helpers[..done] {
-        replaces_for(id, rename, spelling, helpers.get(earlier), answer)
+        replaces_for(id, rename, spelling, earlier, helpers, answer)
       }
     }
 
-    spellings = styles.spellings(rename, helpers[at].styles)
+    spellings = answer.spellings(id, rename, at, helpers[at])
     replaced += edited_spellings(own, spellings, helpers[at], answer)
   }
 

@@ -2,30 +2,37 @@
 // syntax, so it would rename that too.
 import ./config { Helper }
 import ./dictation { Rename }
-import ./helpers { Answers }
-import ./project { Source }
+import ./helpers { Answer, Answers }
 import ./styles
+import ./words { Words }
 
 pub data Place { file: Text, line: Int }
 
-fn first_line(source: Source, letter: Str, helper: Helper) -> Int? {
-  text = source.bytes
-  start = try styles.find_name(text, letter, helper.styles)
-    .first_where(start => text.get(start - 1) is some('\\' | '%'))
-  text[..start].count(byte => byte == '\n') + 1
+// Where the helper at `at` would change the letter, alone or at the start of a relative.
+fn letter_starts(id: Size, rename: Rename, at: Size, helper: Helper, answer: Answer) -> List<Size> {
+  led = answer.spellings(id, rename, at, helper)
+    .map(spelling => spelling.from)
+    .filter(name => Words(name).begins_with_letter(rename.from[0]))
+  styles.find_names(answer.source.bytes, styles.names_of(led), helper.styles)
+    .values()
+    .flat_map(starts => starts)
 }
 
 // Returns the first place, by path and then line, where the built-in helper finds one.
-pub fn find(rename: Rename, helpers: [Helper], answers: Answers) -> Place? {
+pub fn find(id: Size, rename: Rename, helpers: [Helper], answers: Answers) -> Place? {
+  if rename.from.join("").char_count() != 1 { return none }
+
   var places = List<Place>()
-  for at, helper in helpers {
-    for spelling in styles.spellings(rename, helper.styles) {
-      if helper.command is not none or spelling.from.char_count() != 1 { continue }
-      for file, answer in answers {
-        if not (answer.source.helpers.has(at) and answer.source.is_text()) { continue }
-        line = first_line(answer.source, spelling.from, helper) else continue
-        places.push(Place { file, line })
-      }
+  for file, answer in answers {
+    if not answer.source.is_text() { continue }
+    text = answer.source.bytes
+    for at in answer.source.helpers {
+      if helpers[at].command is not none { continue }
+      first = letter_starts(id, rename, at, helpers[at], answer)
+          .filter(start => text.get(start - 1) is some('\\' | '%'))
+          .min()
+        else continue
+      places.push(Place { file, line: text[..first].count(byte => byte == '\n') + 1 })
     }
   }
 

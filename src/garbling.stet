@@ -33,7 +33,7 @@ fn garbles(id: Size, rename: Rename, helpers: [Helper], answer: Answer) -> Bool 
   if own.size < 2 { return false }
 
   text = answer.source.bytes
-  spellings = answer.source.helpers.flat_map(at => styles.spellings(rename, helpers[at].styles))
+  spellings = answer.source.helpers.flat_map(at => answer.spellings(id, rename, at, helpers[at]))
   old_names = styles.names_of(spellings.map(spelling => spelling.from))
   names = old_names.union(styles.names_of(spellings.map(spelling => spelling.to)))
   for at in answer.source.helpers {

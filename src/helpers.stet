@@ -7,6 +7,7 @@ import ./dictation { Rename }
 import ./edits { Edit, Excerpt }
 import ./programs
 import ./project { Source, Sources }
+import ./relatives { Relative, Sightings }
 import ./styles { Spelling }
 
 // README.md describes these for the people who write helpers.
@@ -18,7 +19,24 @@ pub data RepliedCollision is Json { rename: Size, file: Text }
 
 // What the helpers said about one version of a file. `collisions` are the renames that one of them
 // refused there.
-pub data Answer { source: Source, edits: List<Edit> = [], collisions: List<Size> = [] }
+pub data Answer {
+  source: Source,
+  edits: List<Edit> = [],
+  collisions: List<Size> = [],
+  sightings: Sightings = Map(),
+}
+
+// The spellings that the helper at `at` was asked about, less the relatives that aren't in the
+// file.
+pub fn Answer.spellings(
+  self,
+  id: Size,
+  rename: Rename,
+  at: Size,
+  helper: Helper,
+) -> List<Spelling> {
+  relatives.spellings(id, rename, at, helper, @sightings.keys())
+}
 
 pub type Answers = Map<Text, Answer>
 
@@ -65,15 +83,17 @@ pub fn match_names(question: Question, helper: Helper, sources: Sources) -> Repl
 
 // Whether the built-in helper would have edited the file, if it had been text.
 pub fn Answer.is_passed_over(self, helpers: [Helper], renames: [Rename]) -> Bool {
-  not @source.is_text() and @edits.is_empty() and @source.helpers.any(at => {
+  if @source.is_text() or not @edits.is_empty() { return false }
+  for at in @source.helpers {
     helper = helpers[at]
-    helper.command is none
-      and renames
-        .flat_map(rename => styles.spellings(rename, helper.styles))
-        .any(
-          spelling => not styles.find_name(@source.bytes, spelling.from, helper.styles).is_empty()
-        )
-  })
+    if helper.command is not none { continue }
+    for id, rename in renames {
+      names = styles.names_of(@spellings(id, rename, at, helper).map(spelling => spelling.from))
+      if not styles.find_names(@source.bytes, names, helper.styles).is_empty() { return true }
+    }
+  }
+
+  false
 }
 
 fn RepliedEdit.in_file(self) -> Edit {
@@ -99,14 +119,20 @@ fn find_trouble(reply: Reply, question: Question, sources: Sources) -> Trouble? 
   }
 }
 
-fn question_for(at: Size, helper: Helper, renames: [Rename], sources: Sources) -> Question {
+fn question_for(
+  at: Size,
+  helper: Helper,
+  renames: [Rename],
+  related: [Relative],
+  sources: Sources,
+) -> Question {
   // A helper is asked about every one of its files, and every rename.
   claim every path: Text {
     result.files.has(path) == (sources.get(path) is some(source) and source.helpers.has(at))
   }
 
   claim result.renames.size == renames.size and every id, asked in result.renames {
-    asked.id == id and asked.spellings == styles.spellings(renames[id], helper.styles)
+    asked.id == id and asked.spellings == relatives.spellings(id, renames[id], at, helper, related)
   }
 
   var question = Question {
@@ -115,13 +141,20 @@ fn question_for(at: Size, helper: Helper, renames: [Rename], sources: Sources) -
   }
 
   for id, rename in renames {
-    question.renames.push(AskedRename { id, spellings: styles.spellings(rename, helper.styles) })
+    spellings = relatives.spellings(id, rename, at, helper, related)
+    question.renames.push(AskedRename { id, spellings })
   }
 
   question
 }
 
-fn ask(at: Size, helper: Helper, renames: [Rename], sources: Sources) -> Reply {
+fn ask(
+  at: Size,
+  helper: Helper,
+  renames: [Rename],
+  related: [Relative],
+  sources: Sources,
+) -> Reply {
   // A helper that has files is never passed over, and its answer only counts if it exited with 0.
   claim if succeeds
       and helper.command is some(command)
@@ -129,7 +162,7 @@ fn ask(at: Size, helper: Helper, renames: [Rename], sources: Sources) -> Reply {
     programs.has_passed(command) and last json.decode<Reply> returned reply and reply == result
   }
 
-  question = question_for(at, helper, renames, sources)
+  question = question_for(at, helper, renames, related, sources)
   if question.files.is_empty() { return Reply { edits: [] } }
 
   command = helper.command else {
@@ -185,12 +218,15 @@ spec fn are_gathered(answers: Answers, replies: [Reply]) -> Bool {
   }
 }
 
-fn gather(replies: [Reply], take sources: Sources) -> Answers {
+fn gather(replies: [Reply], take sources: Sources, located: Map<Text, Sightings>) -> Answers {
   claim every path: Text { result.get(path)?.source == (old sources).get(path) }
   claim are_gathered(result, replies)
 
   var answers = Answers()
-  for path, source in take sources { answers[path] = Answer { source } }
+  for path, source in take sources {
+    answers[path] = Answer { source, sightings: located.get(path) else Sightings() }
+  }
+
   for reply in replies { add_reply(edit answers, reply) }
 
   answers
@@ -198,7 +234,12 @@ fn gather(replies: [Reply], take sources: Sources) -> Answers {
 
 // Returns an answer for each of the sources. If one helper fails, the others are stopped, since a
 // rename that misses a language is half-finished.
-pub fn ask_all(helpers: [Helper], renames: [Rename], take sources: Sources) -> Answers {
+pub fn ask_all(
+  helpers: [Helper],
+  renames: [Rename],
+  related: [Relative],
+  take sources: Sources,
+) -> Answers {
   claim if succeeds {
     every path: Text { result.get(path)?.source == (old sources).get(path) }
   }
@@ -216,6 +257,7 @@ pub fn ask_all(helpers: [Helper], renames: [Rename], take sources: Sources) -> A
     }
   }
 
-  replies = tasks.map_index(helpers.size, at => ask(at, helpers[at], renames, sources))
-  gather(replies, sources)
+  replies = tasks.map_index(helpers.size, at => ask(at, helpers[at], renames, related, sources))
+  located = relatives.locate(related, helpers, sources)
+  gather(replies, sources, located)
 }

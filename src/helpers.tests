@@ -30,7 +30,7 @@ fn ask_about_cart(helpers: [Helper]) -> Answers {
     ("a.py", samples.source("cart_id", [0])),
     ("a.js", samples.source("f(cartId)", [1])),
   ])
-  ask_all(helpers, samples.renames("cart id to basket id"), sources)
+  ask_all(helpers, samples.renames("cart id to basket id"), [], sources)
 }
 
 test "slow helpers work at the same time, each on its own files and styles" with scenarios {

@@ -994,3 +994,79 @@ test "what a folder's own .gitignore ignores is neither renamed nor a collision"
     expect read_file("web/node_modules/lib/i.js") == "cart, basket\n"
   })
 }
+
+const three_languages = `
+  {
+    "helpers": [
+      {"name": "python", "files": ["*.py"], "styles": ["snake", "pascal", "screaming"]},
+      {"name": "web", "files": ["*.js"], "styles": ["camel", "pascal", "screaming"]},
+      {"name": "css", "files": ["*.css"], "styles": ["kebab"]}
+    ],
+    "check": ["check"]
+  }
+  `
+
+// Each file has a path, its text, and what that has to become.
+fn expect_run(said: Str, files: [(Str, Str, Str)], exit_code: Int, sentences: [Str]) {
+  scenarios.run(main, autostart: false, other_programs: other_program, () => {
+    write_file(".spoken-rename.json", three_languages)
+    for (path, before, _) in files { write_file(path, before) }
+    expect says(said) == (exit_code, "{sentences.join("\n")}\n")
+    for (path, _, after) in files { expect read_file(path) == after }
+    expect says("cancel").0 == 0
+    for (path, before, _) in files { expect read_file(path) == before }
+  })
+}
+
+test "relatives can trade places, or take a used name after anyway" with scenarios {
+  expect_run(
+    "cart to basket anyway everywhere and left to right everywhere and right to left everywhere",
+    [
+      (
+        "a.py",
+        "basket = get_cart() or get_basket()\nleft_edge = right_edge - padLeft\n",
+        "basket = get_basket() or get_basket()\nright_edge = left_edge - padRight\n",
+      ),
+    ],
+    0,
+    ["Renamed cart to basket, left to right, and right to left, in 1 file. The check passed."],
+  )
+}
+
+test "everywhere and except can be words of a name" with scenarios {
+  expect_run(
+    "search all to search literal everywhere and on error to on except",
+    [("a.py", "search_all(on_error)\n", "search_everywhere(on_except)\n")],
+    0,
+    [
+      "Renamed search all to search everywhere, and on error to on except, in 1 file. The check passed.",
+    ],
+  )
+}
+
+test "a helper is asked about relatives, including one that's typed meanwhile" with scenarios {
+  in_project(() => {
+    write_file("web/c.js", "getCartId()")
+    process = start_command("{cart} everywhere")
+    wait(3s)
+    write_file("b.py", "old_cart_id = cart_id")
+    expect process.wait_for_exit(1m) == 0 and process.stdout() == success
+    expect texts() == [renamed[0], "old_basket_id = basket_id", "getBasketId()"]
+  })
+}
+
+test "a file that isn't text is mentioned if it has a relative that changes" with scenarios {
+  expect_run(
+    "cart to bag everywhere",
+    [
+      ("a.py", "get_cart", "get_bag"),
+      ("b.py", "\u{0}get_cart", "\u{0}get_cart"),
+      ("c.py", "\u{0}my_cart", "\u{0}my_cart"),
+    ],
+    1,
+    [
+      "Renamed cart to bag, in 1 file. The check passed.",
+      "I only rename in text, so I left b dot py alone.",
+    ],
+  )
+}

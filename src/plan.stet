@@ -63,7 +63,9 @@ fn find_escapes(renames: [Rename], helpers: [Helper], answers: Answers) -> Block
 
   var blocks = Blocks()
   for id, rename in renames {
-    if escapes.find(rename, helpers, answers) is some(place) { blocks[id] = :may_be_escape(place) }
+    if escapes.find(id, rename, helpers, answers) is some(place) {
+      blocks[id] = :may_be_escape(place)
+    }
   }
 
   blocks

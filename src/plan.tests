@@ -1,4 +1,6 @@
 import ./helpers { AskedRename, Question }
+import ./project { Sources }
+import ./relatives
 import ./samples
 import ./styles
 import ./summary
@@ -25,10 +27,13 @@ fn answers_for(said: Str, files: [(Str, Str)]) -> Answers {
     }
 
     var answer = Answer { source: samples.source(text, handlers) }
+    sources: Sources = Map.of_pairs([(path, answer.source)])
+    related = relatives.find([python, web], samples.renames(said), sources)
+    answer.sightings = relatives.locate(related, [python, web], sources).get(path) else Map()
     for at in handlers {
       helper = [python, web][at]
       for id, rename in samples.renames(said) {
-        for spelling in styles.spellings(rename, helper.styles) {
+        for spelling in relatives.spellings(id, rename, at, helper, related) {
           for start in styles.find_name(text, spelling.from, helper.styles) {
             answer.edits.push(Edit { rename: id, start, from: spelling.from, to: spelling.to })
           }
@@ -347,4 +352,22 @@ test "only what the built-in helper finds may be an escape" {
   answers["b.js"].edits = []
   expect make(samples.renames(said), [Helper { ..python, command: ["own"] }, web], answers).texts()
     == ["a.py: count '%count'", "c.js: %N %n1 % count"]
+}
+
+test "a letter may be an escape if it begins a relative that changes" {
+  said = "n to count everywhere"
+  expect planned(said, [("a.py", "n\n{each(`\nTotal`, "%n_items", `\N_MAX`)}")]).blocks
+    == Map.of_pairs([(0, :may_be_escape(escapes.Place { file: "a.py", line: 2 }))])
+  expect planned(said, [("a.py", `%max_n %_n \ns_n \ns nTotal`)]).texts()
+    == [`a.py: %max_count %_count \ns_count \ns countTotal`]
+  expect planned("n to count", [("a.py", `n \nTotal`)]).texts() == [`a.py: count \nTotal`]
+}
+
+test "one relative's collision blocks the whole rename" {
+  files: [(Str, Str)] = [("a.py", "cart get_cart"), ("b.js", "\nget_basket")]
+  expect collided("cart to basket everywhere", files) == [(0, :name_in_use("b.js", 2))]
+  expect planned("cart to basket everywhere", files).changes == []
+  expect planned("cart to basket", files).texts() == ["a.py: basket get_cart"]
+  expect collided("user id to owner everywhere", [("a.js", "byUserId byUserID")])
+    == [(0, :spellings_merge("a.js"))]
 }

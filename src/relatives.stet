@@ -13,6 +13,10 @@ pub type Fate = changes(Spelling) | stays
 // `rename` and `helper` are positions in the dictated list and in the settings.
 pub data Relative { rename: Size, helper: Size, name: List<u8>, fate: Fate }
 
+pub fn Relative.spelling(self) -> Spelling? {
+  if @fate is :changes(spelling) { spelling } else { none }
+}
+
 // Whether the old words at `first` are part of the new name, as "cart" is of "shopping cart".
 fn is_part_of(new_name: Name, words: Words, first: Int, old_name: Name) -> Bool {
   spoken = new_name.join("_")
@@ -97,6 +101,40 @@ pub fn find(helpers: [Helper], renames: [Rename], sources: Sources) -> List<Rela
           fate = fate_of(name, words, rename, helper.styles)
           found.push(Relative { rename: id, helper: at, name, fate })
         }
+      }
+    }
+  }
+
+  found
+}
+
+// All of a rename's spellings for the helper at `at`: the usual ones, and these relatives'.
+pub fn spellings(
+  id: Size,
+  rename: Rename,
+  at: Size,
+  helper: Helper,
+  relatives: [Relative],
+) -> List<Spelling> {
+  styles.spellings(rename, helper.styles) + relatives.filter_map(relative => {
+    if relative.rename == id and relative.helper == at { relative.spelling() } else { none }
+  })
+}
+
+// The relatives that stand in one file, and where each of them starts.
+pub type Sightings = Map<Relative, List<Size>>
+
+// A file that isn't text makes no name a relative, but may hold one like any other spelling.
+pub fn locate(relatives: [Relative], helpers: [Helper], sources: Sources) -> Map<Text, Sightings> {
+  var found = Map<Text, Sightings>()
+  for at, helper in helpers {
+    by_name =
+      relatives.filter(relative => relative.helper == at).group_by(relative => relative.name)
+    names = Set.of(by_name.keys())
+    for path, source in sources {
+      if not source.helpers.has(at) { continue }
+      for name, starts in styles.find_names(source.bytes, names, helper.styles) {
+        for relative in by_name[name] { found.get_or_insert(path, Sightings())[relative] = starts }
       }
     }
   }

@@ -9,6 +9,7 @@ import ./journal { Journal, notes_writes }
 import ./plan { Change, Plan }
 import ./programs
 import ./project { Sources }
+import ./relatives
 import ./summary
 
 // Lets an editor finish saving.
@@ -41,7 +42,7 @@ spec fn is_current(answers: Answers, sources: Sources) -> Bool {
 
 // The project's helpers gave this answer when they were asked about these renames.
 spec fn was_given(path: Str, answer: Answer, settings: Config, renames: [Rename]) -> Bool {
-  any helpers.ask_all(asked, about, _) returned given {
+  any helpers.ask_all(asked, about, _, _) returned given {
     asked == settings.helpers and about == renames and given.get(path) == answer
   }
 }
@@ -95,7 +96,8 @@ fn ask(edit answers: Answers, root: io.Folder, settings: Config, renames: [Renam
 
   sources = project.scan(root, settings)
   stale = unanswered(edit answers, sources)
-  fresh = helpers.ask_all(settings.helpers, renames, stale) catch HelperFailed(failure) {
+  related = relatives.find(settings.helpers, renames, sources)
+  fresh = helpers.ask_all(settings.helpers, renames, related, stale) catch HelperFailed(failure) {
     // A file that changed under a helper may explain its failure, so that earns it another try.
     if project.scan(root, settings) == sources { fail failure }
     return

@@ -74,6 +74,11 @@ fn is_plural(written: Str, said: Str) -> Bool {
   (written.strip_suffix("s") else written.strip_suffix("S")) is some(stem) and is_word(stem, said)
 }
 
+// Whether the name begins with this letter, in either case, as a word of its own.
+pub fn Words.begins_with_letter(self, letter: Str) -> Bool {
+  @spans.first()?.start == 0 and @get(0).char_count() == 1 and is_word(@get(0), letter)
+}
+
 // Whether these are just the words that were said, in any case.
 pub fn Words.are(self, said: Name) -> Bool {
   if @spans.size != said.size { return false }

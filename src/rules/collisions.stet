@@ -18,12 +18,13 @@ spec fn replaces_for(
   id: Size,
   rename: Rename,
   spelling: Spelling,
-  found: Helper?,
+  at: Size,
+  helpers: [Helper],
   answer: Answer,
 ) -> Bool {
-  found is some(helper)
-    and styles.spellings(rename, helper.styles) returns _
-    and styles.spellings(rename, helper.styles).has(spelling)
+  helpers.get(at) is some(helper)
+    and answer.spellings(id, rename, at, helper) returns _
+    and answer.spellings(id, rename, at, helper).has(spelling)
     and any change in answer.edits {
       change.rename == id and is_at(change, spelling.from, helper, answer)
     }
@@ -39,7 +40,7 @@ spec fn replaces(
 ) -> Bool {
   opaque
 
-  any at in answer.source.helpers { replaces_for(id, rename, spelling, helpers.get(at), answer) }
+  any at in answer.source.helpers { replaces_for(id, rename, spelling, at, helpers, answer) }
 }
 
 // The name stands whole in this version of the answer's file, for one of its helpers.

@@ -21,7 +21,7 @@ spec fn blocks_every_escape(
   answers: Answers,
 ) -> Bool {
   every id, rename in renames {
-    blocks.has(id) or escapes.find(rename, helpers, answers) is none
+    blocks.has(id) or escapes.find(id, rename, helpers, answers) is none
   }
 }
 
@@ -36,7 +36,7 @@ spec fn is_shown_by(
   match block {
     :not_found => not changes_something(id, answers)
     :may_be_escape(place) =>
-      renames.get(id) is some(rename) and escapes.find(rename, helpers, answers) == place
+      renames.get(id) is some(rename) and escapes.find(id, rename, helpers, answers) == place
     :disputed(path) => answers.get(path) is some(answer) and any a in answer.edits {
       a.rename == id and any b in answer.edits { edits.clash(answer.source.bytes, a, b) }
     }
