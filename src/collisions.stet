@@ -77,7 +77,7 @@ fn edited_spellings(
 
 // An edit can't be empty, so one that only adds to a name may replace the byte beside it. `places`
 // are in order.
-fn reaches_any(change: Edit, places: [Size], size: Size) -> Bool {
+pub fn reaches_any(change: Edit, places: [Size], size: Size) -> Bool {
   claim if places.is_sorted() {
     result == any start in places { reaches(change, start, size) }
   }
@@ -123,15 +123,35 @@ fn first_place(name: [u8], text: [u8], answer: Answer, helpers: [Helper]) -> Siz
     .min()
 }
 
+fn is_at_changing_relative(change: Edit, answer: Answer) -> Bool {
+  answer.sightings.any((relative, starts) => {
+    relative.fate is :changes(_) and reaches_any(change, starts, relative.name.size)
+  })
+}
+
+// An edit of a relative that the rename makes too only gives one name one new name.
+fn unshared(take others: List<Edit>, id: Size, answer: Answer) -> List<Edit> {
+  claim result == (old others).filter(change => not is_shared(change, id, answer))
+
+  if others.is_empty() or not answer.sightings.any((relative, _) => relative.fate is :changes(_)) {
+    return others
+  }
+
+  own = Set.of(answer.edits.filter(change => change.rename == id))
+  others.filter(change => {
+    not (own.has(Edit { ..change, rename: id }) and is_at_changing_relative(change, answer))
+  })
+}
+
 // The answer's file as all the other renames that are going would leave it.
 fn after_others(id: Size, going: Set<Size>, answer: Answer) -> List<u8> {
   claim result == edits.apply(
     answer.source.bytes,
-    answer.edits.filter(change => is_other(change.rename, id, going)),
+    unshared(answer.edits.filter(change => is_other(change.rename, id, going)), id, answer),
   )
 
   others = answer.edits.filter(change => change.rename != id and going.has(change.rename))
-  edits.apply(answer.source.bytes, others)
+  edits.apply(answer.source.bytes, unshared(others, id, answer))
 }
 
 // `going` are the renames that aren't blocked, which include this one, `id`. A new name is free if

@@ -9,6 +9,7 @@ import ./edits { Edit }
 import ./escapes
 import ./garbling
 import ./helpers { Answer, Answers }
+import ./rivals
 
 // Why a rename can't go ahead.
 pub type Block =
@@ -96,6 +97,7 @@ fn find_blocks(renames: [Rename], helpers: [Helper], answers: Answers) -> Blocks
       edits.disputed_renames(answer.source.bytes, answer.edits),
       :disputed(path),
     )
+    block_each(edit blocks, rivals.find(renames, helpers, answer), :disputed(path))
     block_each(edit blocks, garbling.find(renames, helpers, answer), :garbled(path))
     block_each(edit blocks, Set.of(answer.collisions), :refused(path))
   }

@@ -371,3 +371,27 @@ test "one relative's collision blocks the whole rename" {
   expect collided("user id to owner everywhere", [("a.js", "byUserId byUserID")])
     == [(0, :spellings_merge("a.js"))]
 }
+
+test "two renames that change one name differently block each other, however it's edited" {
+  said = "user to client everywhere, {each("order to sale everywhere", "user order to user sale")}"
+  user = Edit { rename: 0, start: 0, from: "user", to: "client" }
+  order = Edit { rename: 1, start: 5, from: "order", to: "sale" }
+  both: Blocks = Map.of_pairs([(0, :disputed("a.py")), (1, :disputed("a.py"))])
+  expect planned(said, [("a.py", "user_order")]).blocks == both
+  expect planned_from(said, "user_order", [user, order]).blocks == both
+  expect planned_from(said, "user_order", [each(user, order)]).blocks == both
+}
+
+test "a name that no helper edits, as in a comment, is no dispute" {
+  expect planned_from("a to x everywhere, b to y everywhere", "a b # a_b", [
+    Edit { rename: 0, start: 0, from: "a", to: "x" },
+    Edit { rename: 1, start: 2, from: "b", to: "y" },
+  ]).texts() == ["a.py: x y # a_b"]
+}
+
+test "two renames that change a relative alike both go ahead, unless two names would become one" {
+  said = "user to client everywhere, user id to client id{each("", " everywhere")}"
+  expect planned(said, [("a.py", "user user_id")]).texts() == ["a.py: client client_id"]
+  expect planned(said, [("a.py", "user user_id client_id")]).changes == []
+  expect planned("{said}, key to client id", [("a.py", "user user_id key")]).changes == []
+}

@@ -82,6 +82,11 @@ spec fn is_other(other: Size, id: Size, going: Set<Size>) -> Bool {
   going.has(other) and other != id
 }
 
+// The rename makes this very edit too, at a relative that changes.
+spec fn is_shared(change: Edit, id: Size, answer: Answer) -> Bool {
+  answer.edits.has(Edit { ..change, rename: id }) and is_at_changing_relative(change, answer)
+}
+
 spec fn is_use(use: Use, id: Size, rename: Rename, helpers: [Helper], answers: Answers) -> Bool {
   answers.get(use.file) is some(answer) and replaces(id, rename, use.spelling, helpers, answer)
 }

@@ -25,6 +25,12 @@ spec fn blocks_every_escape(
   }
 }
 
+spec fn has_clash(id: Size, answer: Answer) -> Bool {
+  any a in answer.edits {
+    a.rename == id and any b in answer.edits { edits.clash(answer.source.bytes, a, b) }
+  }
+}
+
 // The helpers' answers give this reason to block the rename.
 spec fn is_shown_by(
   answers: Answers,
@@ -37,9 +43,8 @@ spec fn is_shown_by(
     :not_found => not changes_something(id, answers)
     :may_be_escape(place) =>
       renames.get(id) is some(rename) and escapes.find(id, rename, helpers, answers) == place
-    :disputed(path) => answers.get(path) is some(answer) and any a in answer.edits {
-      a.rename == id and any b in answer.edits { edits.clash(answer.source.bytes, a, b) }
-    }
+    :disputed(path) => answers.get(path) is some(answer)
+      and (has_clash(id, answer) or rivals.find(renames, helpers, answer).has(id))
     :garbled(path) =>
       answers.get(path) is some(answer) and garbling.find(renames, helpers, answer).has(id)
     :refused(path) => answers.get(path) is some(answer) and answer.collisions.has(id)
