@@ -5,8 +5,14 @@ import unicode
 pub type Name = List<Text> where it.size > 0
 
 // `is_forced` is set by "anyway", which accepts a new name that the project already uses.
-// `is_everywhere` carries the rename into longer names.
-pub data Rename { from: Name, to: Name, is_forced: Bool = false, is_everywhere: Bool = false }
+// `is_everywhere` carries the rename into longer names, apart from its `exceptions`.
+pub data Rename {
+  from: Name,
+  to: Name,
+  is_forced: Bool = false,
+  is_everywhere: Bool = false,
+  exceptions: List<Name> = [],
+}
 
 pub fn Rename.spoken(self) -> Text { "{@from.join(" ")} to {@to.join(" ")}" }
 
@@ -96,6 +102,21 @@ fn without_anyway(words: [Word]) -> [Word] {
   if words.last() is some(last) and last.means("anyway") { words[..words.size - 1] } else { words }
 }
 
+// `scope` is empty, or else it's "everywhere" and what follows.
+fn parse_exceptions(scope: [Word], clause: [Word]) -> List<Name> {
+  var exceptions = List<Name>()
+  for at, words in scope.split_where(word => word.means("except")).list() {
+    if at == 0 and words.size <= 1 { continue }
+    if words.is_empty() or words.any(word => word.means("everywhere") or word.means("anyway")) {
+      fail Misheard.not_a_rename(joined(clause))
+    }
+
+    exceptions.push(words.map(word => word.text))
+  }
+
+  exceptions
+}
+
 fn parse_rename(clause: [Word]) -> Rename {
   // Only "anyway" lets a name collide, and only "everywhere" reaches into longer names.
   claim if succeeds {
@@ -114,14 +135,14 @@ fn parse_rename(clause: [Word]) -> Rename {
   var words = without_anyway(clause[..end])
   scope = without_anyway(clause[end..])
   is_forced = words.size + scope.size < clause.size
-  if scope.size > 1 { fail Misheard.not_a_rename(joined(clause)) }
+  exceptions = parse_exceptions(scope, clause)
 
   if words.first() is some(first) and first.means("rename") { words = words[1..] }
   at = words.find_where(word => word.means("to")) else fail Misheard.not_a_rename(joined(clause))
   from = parse_name(words[..at], clause)
   to = parse_name(words[at + 1..], clause)
   if from == to { fail Misheard.same_name(from.join(" ")) }
-  Rename { from, to, is_forced, is_everywhere: end < clause.size }
+  Rename { from, to, is_forced, is_everywhere: end < clause.size, exceptions }
 }
 
 // Fails if any part is unclear, so that a misheard list changes nothing.

@@ -47,6 +47,25 @@ test "everywhere is unclear unless it ends a rename" {
   )
 }
 
+test "each except after everywhere begins an exception" {
+  said = "a to b everywhere, except a literal except, except 2 literal to a, anyway"
+  expect parse(said.replace(",", each(",", ""))) == [
+    Rename {
+      from: ["a"],
+      to: ["b"],
+      is_forced: true,
+      is_everywhere: true,
+      exceptions: [["a", "except"], ["2", "to", "a"]],
+    },
+  ]
+}
+
+test "an exception is unclear if it's empty or has a keyword" {
+  said = "a to b everywhere {each("except", "except except c", "anyway except c", "except c anyway except d", "except c everywhere", "c except d")}"
+  expect (parse(said).is_empty()) catch e { e == :not_a_rename(said) }
+  expect parse("a to b everywhere, except add to a") fails :ambiguous(_)
+}
+
 test "a rename that's said twice counts once" { expect heard("a to b, a to b") == ["a to b"] }
 
 test "an unclear list is refused whole" {

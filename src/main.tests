@@ -1070,3 +1070,47 @@ test "a file that isn't text is mentioned if it has a relative that changes" wit
     ],
   )
 }
+
+test "an exception spares the relatives with just its words" with scenarios {
+  in_project(() => {
+    write_file(".spoken-rename.json", three_languages)
+    for path in paths { scenarios.remove_file(path) }
+    write_file(
+      "a.py",
+      "cart = new_cart(get_shopping_cart())\nadd_to_cart(cart_horse, CartHorse, cart_horse_id)\n",
+    )
+    write_file("b.js", "addToCart(cartHorse)\n")
+    said = "Cart to shopping cart everywhere, except cart horse, except add literal to cart.\ngo\n"
+    result = run_command("", input: said)
+    expect (result.exit_code, result.stdout)
+      == (0, "Renamed cart to shopping cart, in 1 file. The check passed.\n")
+    expect read_file("a.py")
+      == "shopping_cart = new_shopping_cart(get_shopping_cart())\nadd_to_cart(cart_horse, CartHorse, shopping_cart_horse_id)\n"
+    expect read_file("b.js") == "addToCart(cartHorse)\n"
+  })
+}
+
+test "a relative can skip its rename for each reason" with scenarios {
+  kept = "cart = get_cart()\nget_basket()\nuser = user_order = order\nprint(\"a\\nTotal\")\nprice = net_price\n"
+  expect_run(
+    [
+      "cart to basket everywhere",
+      "user to client everywhere",
+      "order to sale everywhere",
+      "n to count everywhere",
+      "price to cost everywhere except nut price",
+      "width to size everywhere",
+    ].join(" and "),
+    [("a.py", "{kept}max_width = 1\n", "{kept}max_size = 1\n")],
+    1,
+    [
+      "Renamed width to size, in 1 file. The check passed.",
+      "Skipped cart to basket, because the new name is already on line 2 of a dot py.",
+      "Skipped user to client, because overlapping edits disagree in a dot py.",
+      "Skipped order to sale, because overlapping edits disagree in a dot py.",
+      "Skipped n to count, because it may be an escape on line 4 of a dot py.",
+      "Skipped price to cost, because nut price wasn't found.",
+      "To allow a name collision, say anyway after that rename.",
+    ],
+  )
+}

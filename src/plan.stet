@@ -4,7 +4,7 @@ part rules/plan
 import bytes { Bytes }
 import ./collisions { Collision }
 import ./config { Helper }
-import ./dictation { Rename }
+import ./dictation { Name, Rename }
 import ./edits { Edit }
 import ./escapes
 import ./garbling
@@ -14,6 +14,7 @@ import ./rivals
 // Why a rename can't go ahead.
 pub type Block =
   | not_found
+  | exception_not_found(Name)
   | may_be_escape(escapes.Place)
   | disputed(file: Text)
   | garbled(file: Text)
@@ -58,13 +59,26 @@ fn found_renames(answers: Answers) -> Set<Size> {
   found
 }
 
-fn find_escapes(renames: [Rename], helpers: [Helper], answers: Answers) -> Blocks {
+fn is_found(exception: Name, id: Size, answers: Answers) -> Bool {
+  answers.any((_, answer) => {
+    answer.sightings.any((relative, _) => {
+      relative.rename == id and relative.fate is :excepted and relative.has_words(exception)
+    })
+  })
+}
+
+// The reasons that come before any other.
+fn find_first_blocks(renames: [Rename], helpers: [Helper], answers: Answers) -> Blocks {
+  claim blocks_every_unfound_exception(result, renames, answers)
   claim blocks_every_escape(result, renames, helpers, answers)
   claim every id, block in result { is_shown_by(answers, id, block, renames, helpers) }
 
   var blocks = Blocks()
   for id, rename in renames {
-    if escapes.find(id, rename, helpers, answers) is some(place) {
+    if rename.exceptions.first_where(exception => not is_found(exception, id, answers))
+        is some(name) {
+      blocks[id] = :exception_not_found(name)
+    } else if escapes.find(id, rename, helpers, answers) is some(place) {
       blocks[id] = :may_be_escape(place)
     }
   }
@@ -75,6 +89,7 @@ fn find_escapes(renames: [Rename], helpers: [Helper], answers: Answers) -> Block
 // The blocks that follow from the helpers' answers alone.
 fn find_blocks(renames: [Rename], helpers: [Helper], answers: Answers) -> Blocks {
   claim blocks_every_dispute(result, answers)
+  claim blocks_every_unfound_exception(result, renames, answers)
   claim blocks_every_escape(result, renames, helpers, answers)
   claim every _, answer in answers {
     every id in answer.collisions { result.has(id) }
@@ -83,8 +98,9 @@ fn find_blocks(renames: [Rename], helpers: [Helper], answers: Answers) -> Blocks
   claim every id in 0..renames.size { result.has(id) or changes_something(id, answers) }
   claim every id, block in result { is_shown_by(answers, id, block, renames, helpers) }
 
-  var blocks = find_escapes(renames, helpers, answers)
+  var blocks = find_first_blocks(renames, helpers, answers)
   for path, answer in answers {
+    invariant blocks_every_unfound_exception(blocks, renames, answers)
     invariant blocks_every_escape(blocks, renames, helpers, answers)
     invariant every done, earlier in answers {
       if not _rest.has(done) { blocks_disputes_in(blocks, earlier) }
@@ -200,6 +216,7 @@ fn changes_for(answers: Answers, blocks: Blocks) -> List<Change> {
 // All the renames are made together, so two names can trade places.
 pub fn make(renames: [Rename], helpers: [Helper], answers: Answers) -> Plan {
   claim blocks_every_dispute(result.blocks, answers)
+  claim blocks_every_unfound_exception(result.blocks, renames, answers)
   claim blocks_every_escape(result.blocks, renames, helpers, answers)
   claim is_collision_free(result.blocks, renames, helpers, answers)
 

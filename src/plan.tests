@@ -395,3 +395,14 @@ test "two renames that change a relative alike both go ahead, unless two names w
   expect planned(said, [("a.py", "user user_id client_id")]).changes == []
   expect planned("{said}, key to client id", [("a.py", "user user_id key")]).changes == []
 }
+
+test "the first exception that's no relative is given before any other reason" {
+  text = each("n_max", "n_max n count", `n_max \n`, "n_max n_mins my_n_min")
+  expect planned("n to count everywhere except n max except n min except n", [("a.py", text)])
+    == Plan { blocks: Map.of_pairs([(0, :exception_not_found(["n", "min"]))]), changes: [] }
+}
+
+test "an exception only spares a relative from its own rename" {
+  said = "user to client everywhere except user order, order to sale everywhere"
+  expect planned(said, [("a.py", "user user_order")]).texts() == ["a.py: client user_sale"]
+}

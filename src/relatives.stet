@@ -8,13 +8,18 @@ import ./styles { Names, Spelling, Style }
 import ./words { Words }
 
 // What the rename would do with a relative.
-pub type Fate = changes(Spelling) | stays
+pub type Fate = changes(Spelling) | stays | excepted
 
 // `rename` and `helper` are positions in the dictated list and in the settings.
 pub data Relative { rename: Size, helper: Size, name: List<u8>, fate: Fate }
 
 pub fn Relative.spelling(self) -> Spelling? {
   if @fate is :changes(spelling) { spelling } else { none }
+}
+
+pub fn Relative.has_words(self, said: Name) -> Bool {
+  text = @name.utf8_lossy()
+  Words(text).are(said)
 }
 
 // Whether the old words at `first` are part of the new name, as "cart" is of "shopping cart".
@@ -73,6 +78,8 @@ fn respell(words: Words, rename: Rename, naming: [Style]) -> Spelling? {
 }
 
 fn fate_of(name: [u8], words: Words, rename: Rename, naming: [Style]) -> Fate {
+  if rename.exceptions.any(exception => words.are(exception)) { return :excepted }
+
   // No question could hold a name that isn't UTF-8.
   if not rename.is_everywhere or name != words.name.bytes { return :stays }
   if respell(words, rename, naming) is some(spelling) { :changes(spelling) } else { :stays }

@@ -55,6 +55,7 @@ fn why_collides(collision: Collision) -> Text {
 fn why_blocked(block: Block) -> Text {
   match block {
     :not_found => "the old name wasn't found"
+    :exception_not_found(name) => "{name.join(" ")} wasn't found"
     :may_be_escape(place) => "it may be an escape on line {place.line} of {file(place.file)}"
     :disputed(path) => "overlapping edits disagree in {file(path)}"
     :garbled(path) => "its edits would garble the name in {file(path)}"

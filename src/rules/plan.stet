@@ -13,6 +13,16 @@ spec fn blocks_every_dispute(blocks: Blocks, answers: Answers) -> Bool {
   every _, answer in answers { blocks_disputes_in(blocks, answer) }
 }
 
+spec fn blocks_every_unfound_exception(
+  blocks: Blocks,
+  renames: [Rename],
+  answers: Answers,
+) -> Bool {
+  every id, rename in renames {
+    blocks.has(id) or every exception in rename.exceptions { is_found(exception, id, answers) }
+  }
+}
+
 // This holds even for a rename with "anyway".
 spec fn blocks_every_escape(
   blocks: Blocks,
@@ -41,6 +51,9 @@ spec fn is_shown_by(
 ) -> Bool {
   match block {
     :not_found => not changes_something(id, answers)
+    :exception_not_found(name) => renames.get(id) is some(rename)
+      and rename.exceptions.has(name)
+      and not is_found(name, id, answers)
     :may_be_escape(place) =>
       renames.get(id) is some(rename) and escapes.find(id, rename, helpers, answers) == place
     :disputed(path) => answers.get(path) is some(answer)
