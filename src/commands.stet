@@ -1,11 +1,13 @@
 // What the user can ask for, and what's said in reply.
 import io
 import json
+import system
 import tasks
 import ./config { Config }
 import ./dictation { Rename }
 import ./helpers { HelperFailed }
 import ./journal { DamagedRecord, Journal, may_have_written, notes_writes }
+import ./leftovers { Leftover }
 import ./listening
 import ./programs
 import ./run
@@ -110,6 +112,13 @@ fn stopped(reason: Str) -> Report { Report { ending: :needs_a_look, sentences: [
 
 fn canceled() -> Report { Report { ending: :canceled, sentences: ["Canceled."] } }
 
+fn log_leftovers(left: [Leftover], renames: [Rename]) {
+  for Leftover { rename, name, file, line } in left.sorted_by(leftover => leftover.rename) {
+    message = "Left {renames[rename].from.join(" ")} in {name}, first on line {line} of {file}"
+    Log.line("{system.unquoted_line(message)}")
+  }
+}
+
 // If this fails, the caller has to undo it.
 fn attempt(edit journal: Journal, settings: Config, renames: [Rename]) -> Report {
   claim if succeeds and result.tells_success() { programs.has_passed(settings.check) }
@@ -135,8 +144,10 @@ fn attempt(edit journal: Journal, settings: Config, renames: [Rename]) -> Report
     }
   }
 
+  log_leftovers(done.left, renames)
   Report {
     ending: if done.plan.blocks.is_empty()
+        and not done.left.any(leftover => renames[leftover.rename].is_everywhere)
         and done.not_text.is_empty()
         and done.unsettled.is_empty() {
       :done
@@ -144,7 +155,7 @@ fn attempt(edit journal: Journal, settings: Config, renames: [Rename]) -> Report
       :needs_a_look
     },
     sentences: summary.of_run(
-      renames, done.plan.blocks, done.plan.changes.size, done.unsettled, done.not_text,
+      renames, done.plan.blocks, done.plan.changes.size, done.unsettled, done.not_text, done.left,
     ),
   }
 }

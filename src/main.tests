@@ -62,9 +62,13 @@ fn other_program(name: Str) -> u8 {
   0
 }
 
+fn in_empty_project(scene: fn()) {
+  scenarios.run(main, autostart: false, other_programs: other_program, scene)
+}
+
 // A run that nothing disturbs asks for 10 seconds, and then checks for 10 more.
 fn in_project(scene: fn()) {
-  scenarios.run(main, autostart: false, other_programs: other_program, () => {
+  in_empty_project(() => {
     write_file(".spoken-rename.json", settings)
     for at, path in paths { write_file(path, originals[at] else "") }
     scene()
@@ -979,7 +983,7 @@ test "a one-letter name that may be an escape is skipped, even after anyway" wit
 }
 
 test "what a folder's own .gitignore ignores is neither renamed nor a collision" with scenarios {
-  in_project(() => {
+  in_empty_project(() => {
     use_built_in_helper()
     write_file(".gitignore", "*.gen.js\n")
     write_file("web/.gitignore", "node_modules/\n/out.js\n!keep.gen.js\n")
@@ -1008,7 +1012,7 @@ const three_languages = `
 
 // Each file has a path, its text, and what that has to become.
 fn expect_run(said: Str, files: [(Str, Str, Str)], exit_code: Int, sentences: [Str]) {
-  scenarios.run(main, autostart: false, other_programs: other_program, () => {
+  in_empty_project(() => {
     write_file(".spoken-rename.json", three_languages)
     for (path, before, _) in files { write_file(path, before) }
     expect says(said) == (exit_code, "{sentences.join("\n")}\n")
@@ -1072,9 +1076,8 @@ test "a file that isn't text is mentioned if it has a relative that changes" wit
 }
 
 test "an exception spares the relatives with just its words" with scenarios {
-  in_project(() => {
+  in_empty_project(() => {
     write_file(".spoken-rename.json", three_languages)
-    for path in paths { scenarios.remove_file(path) }
     write_file(
       "a.py",
       "cart = new_cart(get_shopping_cart())\nadd_to_cart(cart_horse, CartHorse, cart_horse_id)\n",
@@ -1113,4 +1116,159 @@ test "a relative can skip its rename for each reason" with scenarios {
       "To allow a name collision, say anyway after that rename.",
     ],
   )
+}
+
+test "the relatives that a plain rename leaves are counted" with scenarios {
+  expect_run(
+    "customer id to client id",
+    [
+      (
+        "shop.py",
+        "customer_id = 7\ndef get_customer_id(): return \{\"customerId\": _customer_id\}\nget_customer_id()\n",
+        "client_id = 7\ndef get_customer_id(): return \{\"customerId\": _customer_id\}\nget_customer_id()\n",
+      ),
+      (
+        "shop.js",
+        "setCustomerId(customerId, MAX_CUSTOMER_ID, byCustomerID)\nnew SafeWatcher()\n",
+        "setCustomerId(clientId, MAX_CUSTOMER_ID, byCustomerID)\nnew SafeWatcher()\n",
+      ),
+      ("shop.css", ".customer-id-label \{\}\n", ".customer-id-label \{\}\n"),
+    ],
+    0,
+    [
+      "Renamed customer id to client id, in 2 files. The check passed.",
+      "I left customer id in 7 other names, first in customer id label on line 1 of shop dot css.",
+      "To include longer names, say everywhere after that rename.",
+    ],
+  )
+}
+
+test "relatives are counted even if the old name itself isn't found" with scenarios {
+  expect_run(
+    "customer id to client id everywhere and watcher to monitor",
+    [
+      (
+        "shop.py",
+        "customer_id = 7\ndef get_customer_id(): return \{\"customerId\": _customer_id\}\nget_customer_id()\n",
+        "client_id = 7\ndef get_client_id(): return \{\"clientId\": _client_id\}\nget_client_id()\n",
+      ),
+      (
+        "shop.js",
+        "setCustomerId(customerId, MAX_CUSTOMER_ID, byCustomerID)\nnew SafeWatcher()\n",
+        "setClientId(clientId, MAX_CLIENT_ID, byClientID)\nnew SafeWatcher()\n",
+      ),
+      ("shop.css", ".customer-id-label \{\}\n", ".client-id-label \{\}\n"),
+    ],
+    1,
+    [
+      "Renamed customer id to client id, in 3 files. The check passed.",
+      "Skipped watcher to monitor, because the old name wasn't found.",
+      "I left watcher in 1 other name, first in safe watcher on line 2 of shop dot js.",
+      "To include longer names, say everywhere after that rename.",
+    ],
+  )
+}
+
+test "everywhere renames relatives in their own styles, and says that it left the plurals"
+    with scenarios {
+  expect_run(
+    "cart to shopping bag everywhere",
+    [
+      (
+        "a.py",
+        "get_cart(_cart, cartTotal, MAX_CART)\nHTTPCart(cart_to_cart, Test_Cart)\ncartoon(cart2, all_carts, carts)\n",
+        "get_shopping_bag(_shopping_bag, shoppingBagTotal, MAX_SHOPPING_BAG)\nHTTPShoppingBag(shopping_bag_to_shopping_bag, Test_ShoppingBag)\ncartoon(cart2, all_carts, carts)\n",
+      ),
+      (
+        "b.js",
+        "getCart(_cart, cart_total)\n",
+        "getShoppingBag(_shoppingBag, shopping_bag_total)\n",
+      ),
+      ("c.css", ".cart-label \{\}\n", ".shopping-bag-label \{\}\n"),
+    ],
+    1,
+    [
+      "Renamed cart to shopping bag, in 3 files. The check passed.",
+      "I left cart in 2 other names, first in all carts on line 3 of a dot py.",
+    ],
+  )
+}
+
+test "a relative that a helper leaves in a comment is spoken of, however its edits are cut"
+    with scenarios {
+  in_empty_project(() => {
+    write_file(".spoken-rename.json", settings.replace(`["snake"]`, `["snake", "pascal"]`))
+    before = "cart = get_cart(CartView)\n# see get_cart\n"
+    after = "basket = get_basket(BasketView)\n# see get_cart\n"
+    write_file("a.py", before)
+    cuts: List<(Size, Text, Text)> = match each("names", "words", "file") {
+      "names" => [
+        (0, "cart", "basket"),
+        (7, "get_cart", "get_basket"),
+        (16, "CartView", "BasketView"),
+      ]
+      "words" => [(0, "cart", "basket"), (11, "cart", "basket"), (16, "Cart", "Basket")]
+      else => [(0, before, after)]
+    }
+
+    reply = helpers.Reply {
+      edits: cuts.map(((start, from, to)) => helpers.RepliedEdit {
+        rename: 0,
+        file: "a.py",
+        start,
+        from,
+        to,
+      }),
+    }
+
+    Exec.register("python-helper", Script { steps: [:read_to_end, :stdout(json.encode(reply))] })
+    expect run_command("cart to basket everywhere") == CommandResult {
+      exit_code: 1,
+      stdout: """
+        Renamed cart to basket, in 1 file. The check passed.
+        I left cart in 1 other name, first in get cart on line 2 of a dot py.
+
+        """,
+      stderr: "Asking.\nChecking.\nLeft cart in get_cart, first on line 2 of a.py\n",
+    }
+
+    expect read_file("a.py") == after
+  })
+}
+
+test "a relative that changes is only left if it keeps the old words" with scenarios {
+  expect_run(
+    "order to sale, cart to bag everywhere, my order to mine",
+    [("a.py", "my_order cart_of_carts\ncart_order", "mine bag_of_carts\nbag_order")],
+    1,
+    [
+      "Renamed cart to bag, and my order to mine, in 1 file. The check passed.",
+      "Skipped order to sale, because the old name wasn't found.",
+      "I left order in 1 other name, first in cart order on line 2 of a dot py.",
+      "I left cart in 1 other name, first in cart of carts on line 1 of a dot py.",
+      "To include longer names, say everywhere after that rename.",
+    ],
+  )
+}
+
+test "a plural that has its own rename isn't left" with scenarios {
+  expect_run(
+    "cart to bag everywhere, carts to bags everywhere",
+    [("a.py", "carts = all_carts(my_cart)", "bags = all_bags(my_bag)")],
+    0,
+    ["Renamed cart to bag, and carts to bags, in 1 file. The check passed."],
+  )
+}
+
+test "relatives that aren't UTF-8 stay, and are counted" with scenarios {
+  in_project(() => {
+    text = concat(["caf", [0xe9], "-cart-id caf", [0xe8], "-cart-id"])
+    write_file("d.css", text)
+    expect says("{cart} everywhere")
+      == (
+        1,
+        "{success}I left cart id in 2 other names, first in caf\u{fffd} cart id on line 1 of d dot css.\n",
+      )
+    expect scenarios.read_file_bytes("d.css") == text
+  })
 }

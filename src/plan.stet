@@ -182,7 +182,7 @@ fn block_round(
   }
 }
 
-fn unblocked(proposed: [Edit], blocks: Blocks) -> List<Edit> {
+pub fn unblocked(proposed: [Edit], blocks: Blocks) -> List<Edit> {
   claim every change: Edit {
     result.has(change) == (proposed.has(change) and not blocks.has(change.rename))
   }

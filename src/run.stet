@@ -6,6 +6,7 @@ import ./config { Config }
 import ./dictation { Rename }
 import ./helpers { Answer, Answers, HelperFailed }
 import ./journal { Journal, notes_writes }
+import ./leftovers { Leftover }
 import ./plan { Change, Plan }
 import ./programs
 import ./project { Sources }
@@ -17,7 +18,7 @@ const pause_before_asking_again = 1s
 
 // `not_text` are the files that keep an old name because they aren't text. `unsettled` are those
 // that changed during the check, so they may have an old name again.
-pub data Done { plan: Plan, not_text: List<Text>, unsettled: List<Text> = [] }
+pub data Done { plan: Plan, left: List<Leftover>, not_text: List<Text>, unsettled: List<Text> = [] }
 
 pub data ChangedWhileWriting {}
 pub data Canceled {}
@@ -192,7 +193,8 @@ pub fn attempt(edit journal: Journal, settings: Config, renames: [Rename]) -> Do
   ask(edit answers, journal.root, settings, renames)
   made = plan_and_write(edit answers, edit journal, settings, renames)
   not_text = answers.filter((_, answer) => answer.is_passed_over(settings.helpers, renames)).keys()
-  if made.changes.is_empty() { return Done { plan: made, not_text } }
+  left = leftovers.find(renames, settings.helpers, answers, made.blocks)
+  if made.changes.is_empty() { return Done { plan: made, left, not_text } }
 
   Log.line("Checking.")
   programs.run_check(settings.check)
@@ -205,5 +207,5 @@ pub fn attempt(edit journal: Journal, settings: Config, renames: [Rename]) -> Do
     }
   }
 
-  Done { plan: made, not_text, unsettled }
+  Done { plan: made, left, not_text, unsettled }
 }

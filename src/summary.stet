@@ -4,8 +4,10 @@ import system
 import ./collisions { Collision }
 import ./dictation { Rename }
 import ./journal { Stuck, Undone }
+import ./leftovers { Leftover }
 import ./plan { Block, Blocks }
 import ./rescues { Rescue }
+import ./words { Words }
 
 // A longer list is hard to follow by ear.
 pub const max_listed = 3
@@ -73,6 +75,30 @@ pub spec fn any_tells_success(sentences: [Text]) -> Bool {
   any sentence in sentences { tells_success(sentence.bytes) }
 }
 
+fn left_in_names(rename: Rename, count: Int, first: Leftover) -> Text {
+  claim not tells_success(result.bytes)
+
+  names = count.with_noun("other name", "other names")
+  place = "{Words(first.name).spoken()} on line {first.line} of {file(first.file)}"
+  "I left {rename.from.join(" ")} in {names}, first in {place}."
+}
+
+fn of_leftovers(renames: [Rename], left: [Leftover]) -> List<Text> {
+  claim not any_tells_success(result)
+
+  var sentences = List<Text>()
+  for id, rename in renames {
+    own = left.filter(leftover => leftover.rename == id)
+    if own.first() is some(first) { sentences.push(left_in_names(rename, own.size, first)) }
+  }
+
+  if left.any(leftover => not renames[leftover.rename].is_everywhere) {
+    sentences.push("To include longer names, say everywhere after that rename.")
+  }
+
+  sentences
+}
+
 // For a run whose check has passed, if it changed any file. `unsettled` changed during the check.
 pub fn of_run(
   renames: [Rename],
@@ -80,6 +106,7 @@ pub fn of_run(
   file_count: Int,
   unsettled: [Text],
   not_text: [Text] = [],
+  left: [Leftover] = [],
 ) -> List<Text> {
   claim any_tells_success(result) == (file_count != 0)
   claim result.size > 0 and result[0].ends_with("The check passed.") == (file_count != 0)
@@ -106,6 +133,7 @@ pub fn of_run(
     sentences.push("To allow a name collision, say anyway after that rename.")
   }
 
+  sentences += of_leftovers(renames, left)
   if not not_text.is_empty() {
     sentences.push("I only rename in text, so I left {files(not_text)} alone.")
   }
