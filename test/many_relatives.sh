@@ -1,0 +1,31 @@
+#!/bin/sh
+# Counts 900 relatives in 5,000 files and one of 8 MB, and then renames them.
+set -eu
+
+mkdir project
+cd project
+python3 - <<'END_OF_PYTHON'
+import os
+filler = "def total(items): return sum(item.price for item in items)\n" * 80
+for n in range(5000):
+    os.makedirs(f"part{n % 50}", exist_ok=True)
+    with open(f"part{n % 50}/file{n}.py", "w") as file:
+        file.write(filler + (f"cart = get_cart_{n % 900}()\n" if n % 5 == 0 else ""))
+with open("huge.py", "w") as file:
+    file.writelines(f"value = get_cart_{n // 250}() + 1  # filler\n" for n in range(225000))
+END_OF_PYTHON
+sed s/cart/basket/ huge.py > ../wanted.py
+
+helper='{"name": "python", "files": ["*.py"], "styles": ["snake", "pascal", "screaming"]}'
+echo "{\"helpers\": [$helper], \"check\": [\"true\"]}" > .spoken-rename.json
+
+said=$(timeout -s KILL 60 "$PROGRAM" cart to basket < /dev/null 2> ../log)
+[ "$said" = "Renamed cart to basket, in 1,000 files. The check passed.
+I left cart in 900 other names, first in get cart 0 on line 1 of huge dot py.
+To include longer names, say everywhere after that rename." ]
+[ "$(grep -c '^Left cart in get_cart_' ../log)" = 900 ]
+
+said=$(timeout -s KILL 60 "$PROGRAM" cart to basket everywhere < /dev/null 2> /dev/null)
+[ "$said" = "Renamed cart to basket, in 1,001 files. The check passed." ]
+cmp ../wanted.py huge.py
+if grep -rq --include '*.py' cart .; then echo "an old name is left"; exit 1; fi
