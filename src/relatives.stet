@@ -1,5 +1,6 @@
 // Finds a rename's relatives: the other names that have its old words, as `get_cart` has "cart".
 // With "everywhere", it works out their new spellings too.
+import unicode
 import ./config { Helper }
 import ./dictation { Name, Rename }
 import ./edits { Edit }
@@ -85,10 +86,18 @@ fn fate_of(name: [u8], words: Words, rename: Rename, naming: [Style]) -> Fate {
   if respell(words, rename, naming) is some(spelling) { :changes(spelling) } else { :stays }
 }
 
-fn names_in(at: Size, helper: Helper, sources: Sources) -> Names {
+// A quick look, which spares most files from being parted into names.
+fn may_have_old_words(text: [u8], renames: [Rename]) -> Bool {
+  if not text.is_ascii() { return true }
+  capitals = text.upper_ascii()
+  renames.any(rename => rename.from.all(word => capitals.contains(unicode.upper(word))))
+}
+
+fn names_in(at: Size, helper: Helper, renames: [Rename], sources: Sources) -> Names {
   var names = Names()
   for _, source in sources {
     if not (source.helpers.has(at) and source.is_text()) { continue }
+    if not may_have_old_words(source.bytes, renames) { continue }
     for span in styles.list_names(source.bytes, helper.styles) {
       names.add(source.bytes[span.start..span.end])
     }
@@ -100,7 +109,7 @@ fn names_in(at: Size, helper: Helper, sources: Sources) -> Names {
 pub fn find(helpers: [Helper], renames: [Rename], sources: Sources) -> List<Relative> {
   var found = List<Relative>()
   for at, helper in helpers {
-    for name in names_in(at, helper, sources) {
+    for name in names_in(at, helper, renames, sources) {
       text = name.utf8_lossy()
       words = Words(text)
       for id, rename in renames {

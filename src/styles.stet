@@ -61,11 +61,14 @@ pub fn spellings(rename: Rename, styles: [Style]) -> List<Spelling> {
 
 pub fn is_accent(c: Char) -> Bool { unicode.category(c) is :nonspacing_mark | :spacing_mark }
 
+const ascii_name_chars = ascii_set_where(c => c is 'a'..='z' | 'A'..='Z' | '0'..='9' | '_')
+
 // A byte that isn't UTF-8 counts as a letter, which is what it usually is in an older encoding.
 fn is_name_char_at(text: [u8], at: Int) -> Bool {
   if not (0 <= at < text.size) { return false }
+  if text[at] < 0x80 { return ascii_name_chars.has(text[at]) }
   (c, _) = text.decode_char(at) else return true
-  c == '_' or unicode.is_letter(c) or unicode.is_digit(c) or is_accent(c)
+  unicode.is_letter(c) or unicode.is_digit(c) or is_accent(c)
 }
 
 fn is_name_char_before(text: [u8], end: Int) -> Bool {
@@ -165,6 +168,7 @@ pub fn list_names(text: [u8], styles: [Style]) -> List<Span> {
   hyphens_join = styles.has(:kebab)
   var found = List<Span>(), start = 0, at = 0
   while at <= text.size {
+    at = text.skip(at, ascii_name_chars)
     next = at + (text.decode_char(at)?.1 else 1)
     is_joint =
       hyphens_join and start < at and text.get(at) is some('-') and is_name_char_at(text, next)
