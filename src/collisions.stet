@@ -124,7 +124,7 @@ fn first_place(name: [u8], text: [u8], answer: Answer, helpers: [Helper]) -> Siz
 }
 
 fn is_at_changing_relative(change: Edit, answer: Answer) -> Bool {
-  answer.sightings.any((relative, starts) => {
+  answer.sightings.any(((relative, starts)) => {
     relative.fate is :changes(_) and reaches_any(change, starts, relative.name.size)
   })
 }
@@ -133,7 +133,8 @@ fn is_at_changing_relative(change: Edit, answer: Answer) -> Bool {
 fn unshared(take others: List<Edit>, id: Size, answer: Answer) -> List<Edit> {
   claim result == (old others).filter(change => not is_shared(change, id, answer))
 
-  if others.is_empty() or not answer.sightings.any((relative, _) => relative.fate is :changes(_)) {
+  if others.is_empty()
+      or not answer.sightings.any(((relative, _)) => relative.fate is :changes(_)) {
     return others
   }
 

@@ -126,6 +126,11 @@ fn attempt(edit journal: Journal, settings: Config, renames: [Rename]) -> Report
     run.undoes_writes(result.tells_success()) and run.undos_were_complete()
   }
 
+  claim if succeeds {
+    last run.attempt returned ended
+      and summary.tells_leftovers(result.sentences, renames, ended.left)
+  }
+
   claim if fails Report(stop) { not stop.tells_success() }
   claim notes_writes(old journal.has_written, journal.has_written)
 

@@ -23,7 +23,7 @@ pub data Answer {
   source: Source,
   edits: List<Edit> = [],
   collisions: List<Size> = [],
-  sightings: Sightings = Map(),
+  sightings: Sightings = [],
 }
 
 // The spellings that the helper at `at` was asked about, less the relatives that aren't in the
@@ -35,7 +35,7 @@ pub fn Answer.spellings(
   at: Size,
   helper: Helper,
 ) -> List<Spelling> {
-  relatives.spellings(id, rename, at, helper, @sightings.keys())
+  relatives.spellings(id, rename, at, helper, @sightings.map(((relative, _)) => relative))
 }
 
 pub type Answers = Map<Text, Answer>
@@ -126,6 +126,8 @@ fn question_for(
   related: [Relative],
   sources: Sources,
 ) -> Question {
+  proved require relatives.are_allowed(related, renames)
+
   // A helper is asked about every one of its files, and every rename.
   claim every path: Text {
     result.files.has(path) == (sources.get(path) is some(source) and source.helpers.has(at))
@@ -133,6 +135,14 @@ fn question_for(
 
   claim result.renames.size == renames.size and every id, asked in result.renames {
     asked.id == id and asked.spellings == relatives.spellings(id, renames[id], at, helper, related)
+  }
+
+  // Any spelling beyond the usual ones is one that the user asked for.
+  claim every id, asked in result.renames {
+    every spelling in asked.spellings {
+      styles.spellings(renames[id], helper.styles).has(spelling)
+        or relatives.is_allowed(spelling, renames[id])
+    }
   }
 
   var question = Question {
@@ -155,6 +165,8 @@ fn ask(
   related: [Relative],
   sources: Sources,
 ) -> Reply {
+  proved require relatives.are_allowed(related, renames)
+
   // A helper that has files is never passed over, and its answer only counts if it exited with 0.
   claim if succeeds
       and helper.command is some(command)
@@ -224,7 +236,7 @@ fn gather(replies: [Reply], take sources: Sources, located: Map<Text, Sightings>
 
   var answers = Answers()
   for path, source in take sources {
-    answers[path] = Answer { source, sightings: located.get(path) else Sightings() }
+    answers[path] = Answer { source, sightings: located.get(path) else [] }
   }
 
   for reply in replies { add_reply(edit answers, reply) }
@@ -240,6 +252,8 @@ pub fn ask_all(
   related: [Relative],
   take sources: Sources,
 ) -> Answers {
+  proved require relatives.are_allowed(related, renames)
+
   claim if succeeds {
     every path: Text { result.get(path)?.source == (old sources).get(path) }
   }

@@ -51,19 +51,19 @@ fn left_in(
   var left = List<(Size, Relative)>()
   for at in answer.source.helpers {
     watched = answer.sightings.filter(
-      (relative, _) => relative.helper == at and is_watched(relative, blocks)
+      ((relative, _)) => relative.helper == at and is_watched(relative, blocks)
     )
     if watched.is_empty() or not answer.source.is_text() { continue }
 
     var spans = List<Span>()
-    for relative, starts in watched {
+    for (relative, starts) in watched {
       spans += starts.map(start => Span { start, end: start + relative.name.size })
     }
 
     made = edits.merge(plan.unblocked(answer.edits, blocks))
     new_names = new_names_in(answer, blocks, renames, helpers)
     became = outcomes.find(answer.source.bytes, spans, made, new_names, helpers[at].styles)
-    for relative, starts in watched {
+    for (relative, starts) in watched {
       first = starts.first_where(start => {
         became.get(start) is some(outcome) and keeps_old_words(relative, outcome, renames)
       })

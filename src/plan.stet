@@ -61,7 +61,7 @@ fn found_renames(answers: Answers) -> Set<Size> {
 
 fn is_found(exception: Name, id: Size, answers: Answers) -> Bool {
   answers.any((_, answer) => {
-    answer.sightings.any((relative, _) => {
+    answer.sightings.any(((relative, _)) => {
       relative.rename == id and relative.fate is :excepted and relative.has_words(exception)
     })
   })
@@ -86,6 +86,19 @@ fn find_first_blocks(renames: [Rename], helpers: [Helper], answers: Answers) -> 
   blocks
 }
 
+fn disputed_in(answer: Answer, renames: [Rename], helpers: [Helper]) -> Set<Size> {
+  claim every a in answer.edits {
+    every b in answer.edits {
+      if edits.clash(answer.source.bytes, a, b) { result.has(a.rename) }
+    }
+  }
+
+  claim every id in result { is_disputed(id, answer, renames, helpers) }
+
+  edits.disputed_renames(answer.source.bytes, answer.edits)
+    .union(rivals.find(renames, helpers, answer))
+}
+
 // The blocks that follow from the helpers' answers alone.
 fn find_blocks(renames: [Rename], helpers: [Helper], answers: Answers) -> Blocks {
   claim blocks_every_dispute(result, answers)
@@ -108,12 +121,7 @@ fn find_blocks(renames: [Rename], helpers: [Helper], answers: Answers) -> Blocks
 
     invariant every id, block in blocks { is_shown_by(answers, id, block, renames, helpers) }
 
-    block_each(
-      edit blocks,
-      edits.disputed_renames(answer.source.bytes, answer.edits),
-      :disputed(path),
-    )
-    block_each(edit blocks, rivals.find(renames, helpers, answer), :disputed(path))
+    block_each(edit blocks, disputed_in(answer, renames, helpers), :disputed(path))
     block_each(edit blocks, garbling.find(renames, helpers, answer), :garbled(path))
     block_each(edit blocks, Set.of(answer.collisions), :refused(path))
   }

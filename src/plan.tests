@@ -29,7 +29,7 @@ fn answers_for(said: Str, files: [(Str, Str)]) -> Answers {
     var answer = Answer { source: samples.source(text, handlers) }
     sources: Sources = Map.of_pairs([(path, answer.source)])
     related = relatives.find([python, web], samples.renames(said), sources)
-    answer.sightings = relatives.locate(related, [python, web], sources).get(path) else Map()
+    answer.sightings = relatives.locate(related, [python, web], sources).get(path) else []
     for at in handlers {
       helper = [python, web][at]
       for id, rename in samples.renames(said) {

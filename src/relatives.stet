@@ -1,5 +1,7 @@
 // Finds a rename's relatives: the other names that have its old words, as `get_cart` has "cart".
 // With "everywhere", it works out their new spellings too.
+part rules/relatives
+
 import unicode
 import ./config { Helper }
 import ./dictation { Name, Rename }
@@ -54,14 +56,22 @@ fn is_relative(words: Words, rename: Rename, naming: [Style]) -> Bool {
 
 // The style that spells the old words as they stand, where `joint` is what joins them to the rest.
 fn style_of(written: Str, joint: Str?, old_name: Name, naming: [Style]) -> Style? {
+  claim if result is some(style) { style.spell(old_name) == written }
+
   fitting = (naming + Style.all).filter(style => style.spell(old_name) == written)
   fitting.first_where(style => style.separator == joint) else fitting.first()
 }
 
 // Returns none if no word changes. The spelling's style is that of the first words that do.
 fn respell(words: Words, rename: Rename, naming: [Style]) -> Spelling? {
+  claim if result is some(spelling) {
+    spelling.from == words.name and differs_only_in_old_words(spelling.to, words, rename)
+  }
+
   var changes = List<Edit>(), used = List<Style>()
   for first in find_old_words(words, rename.from, [rename.to]) {
+    invariant every change in changes { replaces_old_words(change, words, rename) }
+
     last = first + rename.from.size - 1
     start = words.spans[first].start
     written = words.name[start..words.spans[last].end]
@@ -78,11 +88,15 @@ fn respell(words: Words, rename: Rename, naming: [Style]) -> Spelling? {
   Spelling { style: used[0], from: words.name, to }
 }
 
-fn fate_of(name: [u8], words: Words, rename: Rename, naming: [Style]) -> Fate {
+fn fate_of(name: [u8], rename: Rename, naming: [Style]) -> Fate {
+  claim if result is :changes(spelling) { is_allowed(spelling, rename) }
+
+  text = name.utf8_lossy()
+  words = Words(text)
   if rename.exceptions.any(exception => words.are(exception)) { return :excepted }
 
   // No question could hold a name that isn't UTF-8.
-  if not rename.is_everywhere or name != words.name.bytes { return :stays }
+  if not rename.is_everywhere or name != text.bytes { return :stays }
   if respell(words, rename, naming) is some(spelling) { :changes(spelling) } else { :stays }
 }
 
@@ -107,6 +121,8 @@ fn names_in(at: Size, helper: Helper, renames: [Rename], sources: Sources) -> Na
 }
 
 pub fn find(helpers: [Helper], renames: [Rename], sources: Sources) -> List<Relative> {
+  claim are_allowed(result, renames)
+
   var found = List<Relative>()
   for at, helper in helpers {
     for name in names_in(at, helper, renames, sources) {
@@ -114,7 +130,7 @@ pub fn find(helpers: [Helper], renames: [Rename], sources: Sources) -> List<Rela
       words = Words(text)
       for id, rename in renames {
         if is_relative(words, rename, helper.styles) {
-          fate = fate_of(name, words, rename, helper.styles)
+          fate = fate_of(name, rename, helper.styles)
           found.push(Relative { rename: id, helper: at, name, fate })
         }
       }
@@ -132,13 +148,20 @@ pub fn spellings(
   helper: Helper,
   relatives: [Relative],
 ) -> List<Spelling> {
+  claim every spelling: Spelling {
+    result.has(spelling)
+      == (styles.spellings(rename, helper.styles).has(spelling) or any relative in relatives {
+        relative.rename == id and relative.helper == at and relative.fate == :changes(spelling)
+      })
+  }
+
   styles.spellings(rename, helper.styles) + relatives.filter_map(relative => {
     if relative.rename == id and relative.helper == at { relative.spelling() } else { none }
   })
 }
 
 // The relatives that stand in one file, and where each of them starts.
-pub type Sightings = Map<Relative, List<Size>>
+pub type Sightings = List<(Relative, List<Size>)>
 
 // A file that isn't text makes no name a relative, but may hold one like any other spelling.
 pub fn locate(relatives: [Relative], helpers: [Helper], sources: Sources) -> Map<Text, Sightings> {
@@ -150,7 +173,7 @@ pub fn locate(relatives: [Relative], helpers: [Helper], sources: Sources) -> Map
     for path, source in sources {
       if not source.helpers.has(at) { continue }
       for name, starts in styles.find_names(source.bytes, names, helper.styles) {
-        for relative in by_name[name] { found.get_or_insert(path, Sightings())[relative] = starts }
+        for relative in by_name[name] { found.get_or_insert(path, []).push((relative, starts)) }
       }
     }
   }

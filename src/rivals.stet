@@ -18,7 +18,7 @@ pub fn find(renames: [Rename], helpers: [Helper], answer: Answer) -> Set<Size> {
     }
   }
 
-  for relative, starts in answer.sightings {
+  for (relative, starts) in answer.sightings {
     spelling = relative.spelling() else continue
     wanted = new_names[(relative.helper, spelling.from)]
     if wanted.all((_, to) => to == spelling.to) { continue }

@@ -117,16 +117,47 @@ pub fn find_name(text: [u8], name: [u8], styles: [Style]) -> List<Size> {
 // These are bytes, since a name in a file needn't be UTF-8.
 pub type Names = Set<List<u8>>
 
-pub fn names_of(texts: [Text]) -> Names { Set.of(texts.map(text => copy text.bytes)) }
+pub fn names_of(texts: [Text]) -> Names {
+  claim every text in texts { result.has(text.bytes) }
+  claim every name in result {
+    any text in texts { text.bytes == name }
+  }
+
+  Set.of(texts.map(text => copy text.bytes))
+}
 
 // Where each name starts, in order. A name that's nowhere has no entry.
 pub type Places = Map<List<u8>, List<Size>>
+
+// These are just the places before `end` where one of the names stands whole.
+pub spec fn are_places(found: Places, text: [u8], names: Names, styles: [Style], end: Int) -> Bool {
+  are_true(found, text, names, styles) and every name in names {
+    every start: Size {
+      if start < end and stands_at(text, name, start, styles) { has_place(found, name, start) }
+    }
+  }
+}
+
+pub spec fn has_place(found: Places, name: [u8], start: Size) -> Bool {
+  found.get(name) is some(starts) and starts.has(start)
+}
+
+pub spec fn are_true(found: Places, text: [u8], names: Names, styles: [Style]) -> Bool {
+  every name, starts in found {
+    names.has(name)
+      and starts.size > 0
+      and starts.is_sorted()
+      and every start in starts { stands_at(text, name, start, styles) }
+  }
+}
 
 // Up to about this many names, a search for each is quicker than one pass for them all.
 const few_names = 8
 
 // Does what `find_name` does for each of the names, in a time that hardly depends on how many.
 pub fn find_names(text: [u8], names: Names, styles: [Style]) -> Places {
+  claim are_places(result, text, names, styles, text.size + 1)
+
   if names.size > few_names { return find_in_one_pass(text, names, styles) }
 
   var found = Places()
@@ -139,17 +170,38 @@ pub fn find_names(text: [u8], names: Names, styles: [Style]) -> Places {
 }
 
 fn sizes_by_first_byte(names: Names) -> List<List<Size>> {
+  claim result.size == 256
+    and every name in names { name.size > 0 and result[name[0]].has(name.size) }
+
   var sizes = List.filled(256, List<Size>())
   for name in names { sizes[name[0]].push_unique(name.size) }
   sizes
 }
 
 fn find_in_one_pass(text: [u8], names: Names, styles: [Style]) -> Places {
+  claim are_places(result, text, names, styles, text.size + 1)
+
   hyphens_join = styles.has(:kebab)
   sizes = sizes_by_first_byte(names)
   var found = Places()
   for start, byte in text {
-    for size in sizes[byte] {
+    invariant are_places(found, text, names, styles, start)
+    invariant every _, starts in found {
+      every earlier in starts { earlier <= start }
+    }
+
+    for tried, size in sizes[byte] {
+      invariant are_places(found, text, names, styles, start)
+      invariant every _, starts in found {
+        every earlier in starts { earlier <= start }
+      }
+
+      invariant every other in names {
+        if sizes[byte][..tried].has(other.size) and stands_at(text, other, start, styles) {
+          has_place(found, other, start)
+        }
+      }
+
       name = text.slice(start, start + size) else continue
       if names.has(name) and is_whole_name(text, start, start + size, hyphens_join) {
         found.get_or_insert(name, []).push(start)

@@ -83,7 +83,16 @@ fn left_in_names(rename: Rename, count: Int, first: Leftover) -> Text {
   "I left {rename.from.join(" ")} in {names}, first in {place}."
 }
 
+// Each rename that left a relative has a sentence that counts them, and names the first.
+pub spec fn tells_leftovers(sentences: [Text], renames: [Rename], left: [Leftover]) -> Bool {
+  every id, rename in renames {
+    own = left.filter(leftover => leftover.rename == id)
+    if own.first() is some(first) { sentences.has(left_in_names(rename, own.size, first)) }
+  }
+}
+
 fn of_leftovers(renames: [Rename], left: [Leftover]) -> List<Text> {
+  claim tells_leftovers(result, renames, left)
   claim not any_tells_success(result)
 
   var sentences = List<Text>()
@@ -109,6 +118,7 @@ pub fn of_run(
   left: [Leftover] = [],
 ) -> List<Text> {
   claim any_tells_success(result) == (file_count != 0)
+  claim tells_leftovers(result, renames, left)
   claim result.size > 0 and result[0].ends_with("The check passed.") == (file_count != 0)
 
   var made = List<Text>(), skipped = List<Text>()

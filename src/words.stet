@@ -39,6 +39,8 @@ pub data Words { name: Str, spans: List<Span> }
 
 // A name only has hyphens if its helper has kebab case, so they always part it.
 pub fn Words.new(name: Str) -> Words {
+  claim result.name == name
+
   all = characters(name)
   var spans = List<Span>()
   for at, (kind, span) in all {

@@ -35,8 +35,10 @@ spec fn blocks_every_escape(
   }
 }
 
-spec fn has_clash(id: Size, answer: Answer) -> Bool {
-  any a in answer.edits {
+spec fn is_disputed(id: Size, answer: Answer, renames: [Rename], helpers: [Helper]) -> Bool {
+  opaque
+
+  rivals.find(renames, helpers, answer).has(id) or any a in answer.edits {
     a.rename == id and any b in answer.edits { edits.clash(answer.source.bytes, a, b) }
   }
 }
@@ -56,8 +58,8 @@ spec fn is_shown_by(
       and not is_found(name, id, answers)
     :may_be_escape(place) =>
       renames.get(id) is some(rename) and escapes.find(id, rename, helpers, answers) == place
-    :disputed(path) => answers.get(path) is some(answer)
-      and (has_clash(id, answer) or rivals.find(renames, helpers, answer).has(id))
+    :disputed(path) =>
+      answers.get(path) is some(answer) and is_disputed(id, answer, renames, helpers)
     :garbled(path) =>
       answers.get(path) is some(answer) and garbling.find(renames, helpers, answer).has(id)
     :refused(path) => answers.get(path) is some(answer) and answer.collisions.has(id)
