@@ -38,10 +38,15 @@ rename is still in place.
 | Say | To |
 |-|-|
 | `cart to basket and order to sale` | make several renames. "Then", a comma, a period or a new line also parts them |
-| `time literal to live to lifetime` | use "to", "and", "then", "rename", "anyway" or "literal" in a name |
+| `time literal to live to lifetime` | use "to", "and", "then", "rename", "anyway", "everywhere", "except" or "literal" in a name |
 | `cart to basket anyway` | allow a new name that's already used, as when you repair a half-finished rename |
+| `cart to basket everywhere` | rename longer names too, such as `get_cart` and `MAX_CART` |
+| `cart to basket everywhere except cart horse` | spare the longer names that have just those words. Say "except" again for each |
 | `cancel`, `undo` or `stop` | undo the latest run, even after a crash. While one is going, say it on that run's input or in another terminal, or press Ctrl-C |
 | `keep` | keep the files as they are after an interrupted run, and give up undoing it |
+
+"Anyway" comes just before "everywhere", or last. "Except" is only a keyword after "everywhere". A
+comma before one of these three keywords doesn't end the rename.
 
 A run that ends by itself without writing a file, such as a rename that's heard twice, leaves the
 undo as it was. Any other run replaces it, even one that's canceled or killed before it writes.
@@ -57,6 +62,29 @@ The summary goes to standard output, and progress to standard error. The exit co
 done, 1 if something was skipped, failed or needs a look, 2 if nothing could start, and 3 for a run
 that was canceled. To run it as a shell's background job, add `< /dev/null`.
 
+## Longer names
+A name's words part at underscores, at hyphens if its helper has kebab case, and at capitals, as in
+`getCart` and `HTTPCart`. A *relative* is a name in a helper's text files that has the old words in a
+row, in any case and perhaps with an added s, and isn't one of that helper's usual spellings.
+`cartoon` is no relative of cart, nor is `get_shopping_cart` for "cart to shopping cart".
+
+With "everywhere", only the old words of a relative change, in the style that they stand in. The
+helper's styles are tried, and then the rest in the order below. Of several that fit, the first wins
+that joins words as the name does there, or else the first. So "cart to shopping bag everywhere"
+makes `shoppingBagTotal` of `cartTotal`, even in Python.
+
+Each relative that changes is one more spelling of the rename, so one collision skips all of it, and
+two renames that change one name differently block each other. An exception that matches no relative
+skips its rename too, since you were probably misheard.
+
+If a rename is made, or its old name isn't found, the summary counts the relatives that keep the old
+words, apart from those that you excepted. Standard error lists them all.
+
+    I left cart in 2 other names, first in get cart on line 3 of a dot py.
+    To include longer names, say everywhere after that rename.
+
+That only makes the exit code 1 if you had said "everywhere".
+
 ## Settings
 `.spoken-rename.json` names programs to run, so trust it as you would a Makefile.
 
@@ -64,7 +92,8 @@ that was canceled. To run it as a shell's background job, add `< /dev/null`.
   helper, a `command`. The built-in one renames every whole name, even in strings and comments.
   It leaves alone a file that has a zero byte, such as a database, and says if it has an old name.
   If it finds a one-letter name right after a backslash or a percent sign, as in `"%s\n"`, that
-  rename is skipped, even with "anyway".
+  rename is skipped, even with "anyway". So it is if the letter begins a relative that would change
+  there, as in `"\nTotal"`.
 - `styles`: any of `snake`, `screaming`, `kebab`, `camel`, `pascal`, `go_camel` and `go_pascal`. The
   last two write `customerID`. Where a one-word name fits several, the first decides.
 - `check`: a program and its arguments. It passes if it exits with 0.
@@ -78,7 +107,10 @@ A helper starts in the project's folder, and gets one question on standard input
     {"renames": [{"id": 0, "spellings": [{"style": "snake", "from": "cart", "to": "basket"}]}],
      "files": ["shop.py"]}
 
-It changes no file itself. It prints its answer about just those files, and exits with 0:
+With "everywhere", each relative that changes is one more of the `spellings`, whole, so several can
+have one style.
+
+A helper changes no file itself. It prints its answer about just those files, and exits with 0:
 
     {"edits": [{"rename": 0, "file": "shop.py", "start": 17, "from": "cart", "to": "basket"}],
      "collisions": []}
@@ -102,14 +134,16 @@ and of other programs. They don't cover a crash, or what the system then really 
   is only dropped for one that overlaps it, and every byte outside the applied edits is kept.
 
 Edits that don't overlap can still garble a name, as in `cart_id_id`. Finding and blocking those is
-only tested.
+only tested, as it is for two renames that change one relative by edits that don't overlap.
 
 **Collisions.** It's proved that:
 - Without "anyway", no rename goes ahead if a new spelling of a name that it edits would be in the
-  helpers' files even without it, or if two such names would become one in one helper's files.
-- A rename that a helper refuses, or that's found to be a possible escape, is always blocked.
-- A rename is only blocked if it has no edit that changes anything, is disputed, garbled, refused or
-  a possible escape, or collides when it's made with the unblocked renames and perhaps some of the
+  helpers' files even without it, or if two such names would become one in one helper's files. An
+  edit of a relative that two renames both make isn't a collision between them.
+- A rename is always blocked if a helper refuses it, if it's found to be a possible escape, or if
+  one of its exceptions matches none of the relatives that were found.
+- A rename is only blocked for one of those reasons, or if it has no edit that changes anything, is
+  disputed or garbled, or collides when it's made with the unblocked renames and perhaps some of the
   blocked ones. If none is blocked for another reason, and the list has no collision as a whole, all
   of it goes ahead.
 
@@ -130,6 +164,17 @@ up isn't checked at all.
 
 A question is proved to list the helper's files and every rename, but sending it is only tested. So
 are the rest of the built-in helper's reply, and that a scan finds every file.
+
+**Longer names.** It's proved that:
+- A question only has spellings beyond a helper's usual ones if the rename has "everywhere", and
+  none of those has the words of one of its exceptions.
+- In each of those, the new name is the old one with only whole words replaced. They spell the old
+  name in some style, and become the new name in that style.
+- If a run gets to its end, each rename that was found to leave relatives gets its sentence.
+
+Where words part and when two are the same, which style is chosen, finding the relatives and which
+of them are left, and that sentence's words are only tested. Random names are compared with a plain
+model of those rules.
 
 **Undoing.** It's proved that:
 - A run that has begun to write ends with an undo, unless it's reported as done. Then it has none
@@ -165,6 +210,12 @@ with a kill, a failing disk or a second save. The files that .gitignore rules sk
 what git skips.
 
 ## Limits
+- A library's names are relatives too, so "everywhere" renames them unless you except them.
+- Plurals need their own rename, as in "carts to baskets everywhere".
+- `cart2` isn't seen, and nor is `customer-id` if its helper has no kebab case.
+- An exception never spares a usual spelling, such as the `cart` that a helper without kebab case
+  sees in `cart-horse`.
+- A failing disk can cost you the undo, even in a run that writes nothing. The summary then says so.
 - On a disk that can't swap files, such as NFS, a run goes ahead all the same. A save of yours that
   lands in the instant between the last look at a file and its replacement is then lost.
 - Such a save is also lost if `.spoken-rename/` is removed just then, or after it was set aside
