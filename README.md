@@ -168,8 +168,8 @@ are the rest of the built-in helper's reply, and that a scan finds every file.
 **Longer names.** It's proved that:
 - A question only has spellings beyond a helper's usual ones if the rename has "everywhere", and
   none of those has the words of one of its exceptions.
-- In each of those, the new name is the old one with only whole words replaced. They spell the old
-  name in some style, and become the new name in that style.
+- Those spellings only replace whole words. They're the old name in some style, and they become the
+  new name in that style.
 - If a run gets to its end, each rename that was found to leave relatives gets its sentence.
 
 Where words part and when two are the same, which style is chosen, finding the relatives and which

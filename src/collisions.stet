@@ -97,7 +97,6 @@ fn find_merging_spellings(uses: [Use], answers: Answers) -> Collision? {
 
   var old_names = Map<(Size, Text), Text>()
   for done, use in uses {
-    invariant every earlier in uses[..done] { is_noted(old_names, earlier, answers) }
     invariant are_from(old_names, uses, answers)
 
     for seen, at in answers[use.file].source.helpers {

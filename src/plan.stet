@@ -122,6 +122,9 @@ fn find_blocks(renames: [Rename], helpers: [Helper], answers: Answers) -> Blocks
     invariant every id, block in blocks { is_shown_by(answers, id, block, renames, helpers) }
 
     block_each(edit blocks, disputed_in(answer, renames, helpers), :disputed(path))
+
+    // The proof is much quicker if it takes the disputes apart from the other reasons.
+    prove every id, block in blocks { is_shown_by(answers, id, block, renames, helpers) }
     block_each(edit blocks, garbling.find(renames, helpers, answer), :garbled(path))
     block_each(edit blocks, Set.of(answer.collisions), :refused(path))
   }

@@ -185,6 +185,7 @@ fn find_in_one_pass(text: [u8], names: Names, styles: [Style]) -> Places {
   sizes = sizes_by_first_byte(names)
   var found = Places()
   for start, byte in text {
+    // Every name that begins before here has been found.
     invariant are_places(found, text, names, styles, start)
     invariant every _, starts in found {
       every earlier in starts { earlier <= start }
