@@ -122,24 +122,31 @@ fn first_place(name: [u8], text: [u8], answer: Answer, helpers: [Helper]) -> Siz
     .min()
 }
 
-fn is_at_changing_relative(change: Edit, answer: Answer) -> Bool {
-  answer.sightings.any(((relative, starts)) => {
-    relative.fate is :changes(_) and reaches_any(change, starts, relative.name.size)
-  })
+// Where the relatives that change start, in order. Those of one size are listed together, since a
+// file may have hundreds of relatives, but only a few sizes.
+fn changing_relatives(answer: Answer) -> List<(Size, List<Size>)> {
+  var by_size = Map<Size, List<Size>>()
+  for (relative, starts) in answer.sightings {
+    if relative.fate is :changes(_) { by_size.get_or_insert(relative.name.size, []).extend(starts) }
+  }
+
+  by_size.map((size, starts) => (size, starts.sorted()))
+}
+
+fn reaches_one_of(change: Edit, changing: [(Size, List<Size>)]) -> Bool {
+  changing.any(((size, starts)) => reaches_any(change, starts, size))
 }
 
 // An edit of a relative that the rename makes too only gives one name one new name.
 fn unshared(take others: List<Edit>, id: Size, answer: Answer) -> List<Edit> {
   claim result == (old others).filter(change => not is_shared(change, id, answer))
 
-  if others.is_empty()
-      or not answer.sightings.any(((relative, _)) => relative.fate is :changes(_)) {
-    return others
-  }
+  changing = changing_relatives(answer)
+  if others.is_empty() or changing.is_empty() { return others }
 
   own = Set.of(answer.edits.filter(change => change.rename == id))
   others.filter(change => {
-    not (own.has(Edit { ..change, rename: id }) and is_at_changing_relative(change, answer))
+    not (own.has(Edit { ..change, rename: id }) and reaches_one_of(change, changing))
   })
 }
 

@@ -84,7 +84,8 @@ spec fn is_other(other: Size, id: Size, going: Set<Size>) -> Bool {
 
 // The rename makes this very edit too, at a relative that changes.
 spec fn is_shared(change: Edit, id: Size, answer: Answer) -> Bool {
-  answer.edits.has(Edit { ..change, rename: id }) and is_at_changing_relative(change, answer)
+  answer.edits.has(Edit { ..change, rename: id })
+    and reaches_one_of(change, changing_relatives(answer))
 }
 
 spec fn is_use(use: Use, id: Size, rename: Rename, helpers: [Helper], answers: Answers) -> Bool {
