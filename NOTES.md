@@ -1,11 +1,13 @@
 # Notes
 
 ## Open questions
-- **Is a relative "left" if it changes, but keeps the old words?** "Cart to basket everywhere" turns
-  `cart_of_carts` into `basket_of_carts`, and another rename may turn `user_cart` into `client_cart`.
-  Neither "stays unchanged", but silence would break rule 11. So both are counted, by their old names.
-- **Is the new name's plural a relative?** I took it for the new name, so "user to user id
-  everywhere" neither makes `user_id_ids` of `user_ids`, nor mentions it.
+- **What if a file of the rename has changed since the cancel?** The ticket gives it the rename's
+  bytes, which would break rule 2, and skipping just that file would break rule 3. So the whole redo
+  is skipped. So it is if a file that the cancel left alone has gained an old name.
+- **What if the new name has come into use since the cancel?** Putting the rename back would break
+  rule 6, so the redo is skipped, unless that rename had "anyway".
+- **Does a redo repeat which relatives are left?** I took it that the rename's own summary met rule
+  11. So a redo only counts those in files that you've saved since the rename began.
 
 ## Rules that must always hold
 1. Canceling gives me back every touched file byte for byte, even after a crash.
@@ -25,6 +27,8 @@
 12. The new spelling of a relative differs only in the old words, and `cartoon` is never taken for
     cart.
 13. A relative that I except is never among that rename's spellings.
+14. Rename, cancel and redo, in a row, leave every file byte for byte as the rename alone did.
+15. A redo never brings back a rename that hasn't once passed its check.
 
 ## Other rules
 - A helper is any program that answers one JSON question, or the built-in matcher of whole names. A
@@ -55,6 +59,10 @@
 - Old words only count as part of the new name if all of them are, so `get_shopping_cart` is a
   relative for "shopping cart to cart".
 - No style joins words with two underscores, so `cart__item` takes the first style that fits.
+- A relative that changes but keeps the old words, as `cart_of_carts` does in `basket_of_carts`,
+  counts as left, by its old name.
+- The new name's plural counts as the new name, so "user to user id everywhere" neither changes nor
+  mentions `user_ids`.
 - A relative that isn't UTF-8 can't be put in a question, so it stays, and is counted as left.
 - If one edit spans several names, and adds, drops or moves some, a relative that's anywhere in its
   new text counts as left at its first place in that edit.
@@ -75,9 +83,18 @@
 - "Keep" sets aside whatever a crash left half-swapped, even if that's no save of mine.
 - A cancel that can't update its record still names its files, and has to be said again.
 - If a file changes during the writing, the run takes back the others and asks again. If one of
-  those has changed too, the run stops, and leaves that one alone.
-- After a crash, no rename starts until "cancel" or "keep". Only one run goes at a time, and it
-  locks the project's top folder, as `flock .` would.
+  those has changed too, the run stops, and leaves that one alone. A redo always stops.
+- After a crash, no rename or redo starts until "cancel" or "keep". Only one run goes at a time, and
+  it locks the project's top folder, as `flock .` would.
+- A redo runs the check that the settings name now. One that's skipped, fails or is canceled can be
+  said again.
+- A redo also writes a file of the rename that you gave its old bytes yourself, and passes over one
+  that you gave its new bytes.
+- A file that a cancel left alone goes on waiting through a redo, so the next cancel tries it again.
+- For a redo, the new name in a file that was last saved while the rename was in place is the renamed
+  name, and no collision. The file's time says when it was saved.
+- A rename that was made before there was "redo" can be canceled but not redone, since its record
+  doesn't say that it passed.
 - If `.spoken-rename/` is removed while a run is going, as by `git clean -x`, the run can still be
   undone. Removing it after the run, or a crash then, gives up the undo.
 - Git's other lists, such as .git/info/exclude, aren't read. An ignored file is skipped even if git
