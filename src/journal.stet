@@ -24,20 +24,27 @@ const earlier = ".spoken-rename/earlier"
 // cancel a later run.
 const request = ".spoken-rename/cancel"
 
-data Record { changes: List<Change> }
+// What it takes to put a rename back. `restored` are the changes that a cancel has undone.
+pub data Redo is Bytes { restored: List<Change> = [] }
 
-Record is Bytes { is_saved = true }
+// `changes` are what a cancel would undo. Only a rename that has passed its check has a `redo`, and
+// since that's in the record, it lasts just as long as the undo does.
+pub data Record { changes: List<Change>, redo: Redo? = none }
+
+pub Record is Bytes { is_saved = true }
 
 spec fn is_record_of(saved: [u8], changes: [Change]) -> Bool {
   bytes.try_decode<Record>(saved) is some(record) and record.changes == changes
 }
 
 // Only one process at a time has the project's Journal. `held` is the record of an unfinished run,
-// if this process has saved one. `has_written` stays set even if the file is restored.
+// if this process has saved one, and `redo` goes into each that it saves. `has_written` stays set
+// even if the file is restored.
 pub type Journal {
   pub readonly root: io.Folder,
   lock: io.Lock,
   held: List<u8>? = none,
+  redo: Redo? = none,
   rescued: Rescues,
   pub readonly has_written: Bool = false,
 }
@@ -154,7 +161,7 @@ fn Journal.record(edit self, changes: [Change]) {
     }
   }
 
-  encoded = bytes.encode(Record { changes })
+  encoded = bytes.encode(Record { changes, redo: @redo })
   @root.save(unfinished, encoded)
   @held = encoded
 }
@@ -168,16 +175,16 @@ fn Journal.renew(self) {
 }
 
 // Returns none if there's no record of an unfinished run.
-fn Journal.recorded(self) -> List<Change>? {
+fn Journal.recorded(self) -> Record? {
   claim if succeeds and @held is some(saved) {
-    result is some(changes) and is_record_of(saved, changes)
+    result is some(record) and is_record_of(saved, record.changes)
   }
 
   claim if succeeds and @held is none {
     last project.contents(_, path) returned found
       and path == unfinished
       and if found is some(saved) {
-        result is some(changes) and is_record_of(saved, changes)
+        result is some(record) and is_record_of(saved, record.changes)
       } else {
         result is none
       }
@@ -185,7 +192,7 @@ fn Journal.recorded(self) -> List<Change>? {
 
   saved = @held else project.contents(@root, unfinished) else return none
   record = bytes.try_decode<Record>(saved) else fail DamagedRecord {}
-  record.changes
+  record
 }
 
 pub spec fn is_written(change: Change) -> Bool {
@@ -205,7 +212,7 @@ pub spec fn notes_writes(was_set: Bool, is_set: Bool) -> Bool {
 }
 
 // Returns false if it stopped early, because it was canceled or a file had changed. Either way, the
-// run is unfinished until `finish` or `undo`.
+// run is unfinished until `finish_checked` or `undo`.
 pub fn Journal.write(edit self, changes: [Change]) -> Bool {
   // No file is touched until all of them are in the record, and each gets just what's recorded.
   claim before project.replace_if_unchanged(_, path, expected, bytes) {
@@ -266,10 +273,18 @@ fn Journal.replace(edit self, change: Change) -> Bool {
   is_replaced
 }
 
-pub fn Journal.finish(edit self) {
+fn Journal.finish(edit self) {
   @renew()
   @root.rename(unfinished, finished)
   @held = none
+}
+
+// Finishes a run that has written these changes, and whose check has passed.
+pub fn Journal.finish_checked(edit self, changes: [Change]) {
+  @renew()
+  @redo = Redo {}
+  @record(changes)
+  @finish()
 }
 
 pub data Stuck { path: Text, reason: system.FsError }
@@ -301,6 +316,13 @@ spec fn Undone.accounts_for(self, changes: [Change]) -> Bool {
       or @left_alone.has(change.path)
       or @stuck.any(stuck => stuck.path == change.path)
   }
+}
+
+// A file that already had its old bytes counts too, since an undo that was killed may have done
+// that.
+fn Redo.after_undo(self, changes: [Change], undone: Undone) -> Redo {
+  left_alone = Set.of(undone.left_alone)
+  Redo { restored: @restored + changes.filter(change => not left_alone.has(change.path)) }
 }
 
 pub data DamagedRecord {}
@@ -338,9 +360,9 @@ pub fn Journal.undo(edit self) -> Undone {
   // Every file in the record is tried, and each gets its old bytes back or else is listed.
   claim if succeeds {
     last Journal.recorded returned found
-      and if found is some(changes) {
-        result.accounts_for(changes)
-          and every change in changes { Journal.restore(_, change) called }
+      and if found is some(record) {
+        result.accounts_for(record.changes)
+          and every change in record.changes { Journal.restore(_, change) called }
       }
   }
 
@@ -353,15 +375,15 @@ pub fn Journal.undo(edit self) -> Undone {
 
   // No other file is touched, and a failure never hides what happened to one.
   claim before Journal.restore(_, change) {
-    last Journal.recorded returned some(changes) and changes.has(change)
+    last Journal.recorded returned some(record) and record.changes.has(change)
   }
 
   claim if fails { Journal.restore never called }
 
   // A file only leaves the record once it's back.
   claim before Journal.record(_, kept) {
-    last Journal.recorded returned some(changes)
-      and every change in changes { is_back(change) or kept.has(change) }
+    last Journal.recorded returned some(record)
+      and every change in record.changes { is_back(change) or kept.has(change) }
   }
 
   tasks.uncanceled(forever, () => @restore_all())
@@ -370,7 +392,7 @@ pub fn Journal.undo(edit self) -> Undone {
 fn Journal.restore_all(edit self) -> Undone {
   @renew()
   if not @is_unfinished() and @root.exists(finished) { @root.rename(finished, unfinished) }
-  changes = @recorded() else return Undone {}
+  Record { changes, redo } = @recorded() else return Undone {}
 
   var undone = Undone {}, remaining = List<Change>()
   for change in changes {
@@ -393,6 +415,7 @@ fn Journal.restore_all(edit self) -> Undone {
   {
     @renew()
     if undone.stuck.is_empty() {
+      @redo = redo.map(before => before.after_undo(changes, undone))
       @record(remaining)
       @finish()
     }

@@ -17,7 +17,7 @@ test "a run is undone byte for byte, whether or not it finished" {
   var journal = new_journal()
   expect journal.write(changes) and journal.is_unfinished()
   expect changes.all(change => Fs.files[change.path] == change.after)
-  if each(false, true) { journal.finish() }
+  if each(false, true) { journal.finish_checked(changes) }
 
   expect journal.undo() == Undone { restored: ["a", "src/b", "src/c"] }
   expect changes.all(change => Fs.files[change.path] == change.before)
@@ -86,4 +86,34 @@ test "an undo that can't update its record still says what it left alone" {
   undone = journal.undo()
   expect undone.left_alone == ["a", "src/b", "src/c"] and undone.stuck_record?.reason == :full
   expect journal.is_unfinished()
+}
+
+fn saved_redo() -> Redo? { bytes.try_decode<Record>(io.read(finished))?.redo }
+
+test "an undo only remembers what it restored if the rename had passed its check" {
+  var journal = new_journal()
+  expect journal.write(changes)
+  has_passed = each(false, true)
+  if has_passed { journal.finish_checked(changes) }
+
+  io.save("src/c", "mine")
+  expect journal.undo().left_alone == ["src/c"]
+  expect saved_redo()?.restored == if has_passed { some(copy changes[..2]) } else { none }
+
+  io.save("src/c", "new")
+  for _ in 0..2 {
+    _ = journal.undo()
+    expect saved_redo()?.restored == if has_passed { some(changes) } else { none }
+  }
+}
+
+// The record as it was saved before there was "redo".
+data OldRecord is Bytes { changes: List<Change> }
+
+test "an older record can be undone, but isn't taken to have passed" {
+  var journal = new_journal()
+  for change in changes { Fs.files[change.path] = change.after }
+  io.save(finished, bytes.encode(OldRecord { changes }))
+  expect journal.undo() == Undone { restored: ["a", "src/b", "src/c"] }
+  expect saved_redo() is none
 }

@@ -18,7 +18,7 @@ claim never uses run.attempt except [commands.rename]
 claim never uses Journal.restore except [Journal.undo]
 
 // Nothing else can shorten the undo record, or give it up.
-claim never uses Journal.record except [Journal.write, Journal.undo]
+claim never uses Journal.record except [Journal.write, Journal.finish_checked, Journal.undo]
 claim never uses Journal.forget except [commands.keep]
 claim never uses Journal.begin except [commands.rename]
 claim never uses Journal.withdraw except [commands.rename]

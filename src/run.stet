@@ -200,7 +200,7 @@ pub fn attempt(edit journal: Journal, settings: Config, renames: [Rename]) -> Do
   programs.run_check(settings.check)
   unsettled = find_unsettled(journal.root, settings, answers, made)
   if not tasks.yield_now() { fail Canceled {} }
-  journal.finish()
+  journal.finish_checked(made.changes)
   if unsettled.size > summary.max_listed {
     for path in unsettled {
       Log.line("Changed during the check: {system.unquoted_line(path)}")
