@@ -88,8 +88,8 @@
   it locks the project's top folder, as `flock .` would.
 - A redo runs the check that the settings name now. One that's skipped, fails or is canceled can be
   said again.
-- A redo also writes a file of the rename that you gave its old bytes yourself, and passes over one
-  that you gave its new bytes.
+- A redo also writes a file of the rename that you gave its old bytes yourself, and takes one that
+  you gave its new bytes for part of the rename.
 - A file that a cancel left alone goes on waiting through a redo, so the next cancel tries it again.
 - For a redo, the new name in a file that was last saved while the rename was in place is the renamed
   name, and no collision. The file's time says when it was saved.

@@ -6,10 +6,12 @@ import tasks
 import ./config { Config }
 import ./dictation { Rename }
 import ./helpers { HelperFailed }
-import ./journal { DamagedRecord, Journal, may_have_written, notes_writes }
+import ./journal { DamagedRecord, Journal, Redo, may_have_written, notes_writes }
 import ./leftovers { Leftover }
 import ./listening
+import ./plan { Change }
 import ./programs
+import ./redoing { Obstacle }
 import ./run
 import ./summary
 
@@ -68,6 +70,17 @@ fn open_idle_journal(take root: io.Folder) -> Journal {
   }
 }
 
+fn open_for_run() -> Journal {
+  journal = open_idle_journal(open_project())
+  if journal.is_unfinished() {
+    fail refusal(
+      "The last rename was interrupted. Say cancel to undo it, or keep to leave things as they are."
+    )
+  }
+
+  journal
+}
+
 // `if_nothing` is what to say if there's nothing to undo.
 fn undo(edit journal: Journal, if_nothing: Str) -> Report {
   claim Journal.undo.calls.size == 1 and result.owns_up()
@@ -119,6 +132,37 @@ fn log_leftovers(left: [Leftover], renames: [Rename]) {
   }
 }
 
+// Puts a run's failure into words.
+inline fn or_stop<T>(
+  settings: Config,
+  work: fn() -> T fails io.Error | HelperFailed | programs.Failure | run.ChangedWhileWriting | run.Canceled | DamagedRecord | Obstacle,
+) -> T {
+  work() catch e {
+    // A cancel makes whatever was under way fail, in its own way.
+    if tasks.is_canceled() { fail canceled() }
+    fail match e {
+      io.Error(error) => stopped(summary.file_error(error.path, error.reason))
+      HelperFailed(failure) =>
+        stopped("The {settings.helpers[failure.helper].name} helper {failure.trouble.spoken}.")
+      programs.Failure(:not_started) => stopped("The check couldn't be started.")
+      programs.Failure(:failed) => stopped("The check failed.")
+      run.ChangedWhileWriting(_) => stopped("A file changed while I was writing.")
+      run.Canceled(_) => canceled()
+      DamagedRecord(_) => stopped(damaged_record)
+      Obstacle(obstacle) => stopped(summary.of_obstacle(obstacle))
+    }
+  }
+}
+
+// Undoes a run that has stopped.
+fn take_back(edit journal: Journal, stop: Report) -> Report {
+  undone = undo(edit journal, summary.nothing_changed)
+  Report {
+    ending: if undone.ending is :done { stop.ending } else { undone.ending },
+    sentences: stop.sentences + undone.sentences,
+  }
+}
+
 // If this fails, the caller has to undo it.
 fn attempt(edit journal: Journal, settings: Config, renames: [Rename]) -> Report {
   claim if succeeds and result.tells_success() { programs.has_passed(settings.check) }
@@ -134,21 +178,7 @@ fn attempt(edit journal: Journal, settings: Config, renames: [Rename]) -> Report
   claim if fails Report(stop) { not stop.tells_success() }
   claim notes_writes(old journal.has_written, journal.has_written)
 
-  done = run.attempt(edit journal, settings, renames) catch e {
-    // A cancel makes whatever was under way fail, in its own way.
-    if tasks.is_canceled() { fail canceled() }
-    fail match e {
-      io.Error(error) => stopped(summary.file_error(error.path, error.reason))
-      HelperFailed(failure) =>
-        stopped("The {settings.helpers[failure.helper].name} helper {failure.trouble.spoken}.")
-      programs.Failure(:not_started) => stopped("The check couldn't be started.")
-      programs.Failure(:failed) => stopped("The check failed.")
-      run.ChangedWhileWriting(_) => stopped("A file changed while I was writing.")
-      run.Canceled(_) => canceled()
-      DamagedRecord(_) => stopped(damaged_record)
-    }
-  }
-
+  done = or_stop(settings, () => run.attempt(edit journal, settings, renames))
   log_leftovers(done.left, renames)
   Report {
     ending: if done.plan.blocks.is_empty()
@@ -190,13 +220,7 @@ fn rename(said: Str, edit input: io.Reader) -> Report {
   renames = dictation.parse(said) catch e { fail refusal(e.spoken()) }
   root = open_project()
   settings = read_settings(root)
-  var journal = open_idle_journal(open_project())
-  if journal.is_unfinished() {
-    fail refusal(
-      "The last rename was interrupted. Say cancel to undo it, or keep to leave things as they are."
-    )
-  }
-
+  var journal = open_for_run()
   journal.begin() catch e {
     refused = disk_refusal(e)
     sentences = refused.sentences + [summary.undo_in_doubt]
@@ -210,11 +234,7 @@ fn rename(said: Str, edit input: io.Reader) -> Report {
     reader => listening.wait_for_cancel(edit reader, root),
   ) catch stop {
     is_canceled = stop.ending is :canceled
-    undone = undo(edit journal, summary.nothing_changed)
-    Report {
-      ending: if undone.ending is :done { stop.ending } else { undone.ending },
-      sentences: stop.sentences + undone.sentences,
-    }
+    take_back(edit journal, stop)
   }
 
   if is_canceled or journal.has_written {
@@ -246,6 +266,44 @@ fn withdraw(edit journal: Journal, report: Report) -> Report {
   }
 
   Report { ..report, sentences }
+}
+
+// If this fails, the caller has to undo it.
+fn put_back(edit journal: Journal, settings: Config, passed: Redo, left_alone: [Change]) -> Report {
+  done = or_stop(settings, () => run.put_back(edit journal, settings, passed, left_alone))
+  Report {
+    ending: if done.unsettled.is_empty() { :done } else { :needs_a_look },
+    sentences: summary.of_redo(done.file_count, done.unsettled),
+  }
+}
+
+fn redo(edit input: io.Reader) -> Report {
+  root = open_project()
+  settings = read_settings(root)
+  var journal = open_for_run()
+  found = journal.begin_redo() catch e {
+    fail with_rescues(edit journal, match e {
+      io.Error(error) => disk_refusal(error)
+      DamagedRecord(_) => refusal(damaged_record)
+    })
+  }
+
+  if found is not some(record) or record.redo is not some(passed) or passed.canceled_at is none {
+    return with_rescues(edit journal, Report {
+      ending: :done,
+      sentences: [summary.nothing_to_redo],
+    })
+  }
+
+  report = tasks.cancel_when_with(
+    edit input,
+    () => put_back(edit journal, settings, passed, record.changes),
+    reader => listening.wait_for_cancel(edit reader, root),
+  ) catch stop {
+    take_back(edit journal, stop)
+  }
+
+  with_rescues(edit journal, report)
 }
 
 fn cancel() -> Report {
@@ -304,6 +362,7 @@ pub fn obey(said: Str) -> Report {
 
   match dictation.control_word(said) {
     some(:cancel) => cancel()
+    some(:redo) => redo(edit input)
     some(:keep) => keep()
     some(:go) | none => rename(said, edit input)
   }

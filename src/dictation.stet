@@ -163,11 +163,12 @@ pub fn parse(dictation: Str) -> List<Rename> {
 }
 
 // The words that are commands when they're said alone.
-pub type Control = cancel | keep | go
+pub type Control = cancel | redo | keep | go
 
 pub fn control_word(said: Str) -> Control? {
   match said.lower_ascii().trim().trim_chars(sentence_breaks) {
     "cancel" | "undo" | "stop" | "cancel that" | "undo that" => :cancel
+    "redo" | "redo that" => :redo
     "keep" => :keep
     "go" => :go
     else => none

@@ -117,5 +117,6 @@ test "any text is understood or refused" (text: Text, tokens: List<Token>) {
 
 test "a word is a command only when it's alone" {
   expect control_word(each("cancel", " Undo.\r", "STOP!", "Cancel that.")) == :cancel
-  expect control_word(each("cancel to abort", "don't cancel", "")) is none
+  expect control_word(each("redo", " Redo.\r", "REDO THAT!")) == :redo
+  expect control_word(each("cancel to abort", "don't cancel", "redo to repeat", "")) is none
 }

@@ -16,16 +16,22 @@ const finished = ".spoken-rename/finished"
 // The record of the run before, while a run is going. No cancel reaches it, even after a kill.
 const suspended = ".spoken-rename/suspended"
 
-// That record again, once the later run has ended by itself and written nothing. It isn't named
-// `finished`, since a cancel that was meant for the later run may be waiting for the lock.
+// That record again, once the later run has ended by itself and written nothing, or if that run is
+// a redo. It isn't named `finished`, since a cancel that was meant for the later run may be waiting
+// for the lock. It only counts while there's no other record.
 const earlier = ".spoken-rename/earlier"
 
 // A process that wants to cancel locks this folder. Unlike a file, a lock can't be left behind to
 // cancel a later run.
 const request = ".spoken-rename/cancel"
 
-// What it takes to put a rename back. `restored` are the changes that a cancel has undone.
-pub data Redo is Bytes { restored: List<Change> = [] }
+// What it takes to put a rename back. `restored` are the changes that a cancel has undone. Those
+// that it left alone are `waiting` here while a redo is going, since that isn't to undo them.
+pub data Redo is Bytes {
+  restored: List<Change> = [],
+  waiting: List<Change> = [],
+  canceled_at: Moment? = none,  // This is none while the rename is in place.
+}
 
 // `changes` are what a cancel would undo. Only a rename that has passed its check has a `redo`, and
 // since that's in the record, it lasts just as long as the undo does.
@@ -124,6 +130,16 @@ pub fn Journal.begin(edit self) {
       fail e
     }
   }
+}
+
+// Starts a redo, and returns the latest record. That's out of the reach of a cancel of this run,
+// but however the run ends, the record stays until a new one has all that it had.
+pub fn Journal.begin_redo(edit self) -> Record? {
+  @rescue_drafts()
+  if @root.exists(finished) { @root.rename(finished, earlier) }
+  saved = project.contents(@root, earlier) else return none
+  record = bytes.try_decode<Record>(saved) else fail DamagedRecord {}
+  record
 }
 
 fn Journal.resume_earlier(self) {
@@ -253,6 +269,12 @@ pub fn Journal.write(edit self, changes: [Change]) -> Bool {
   true
 }
 
+// Writes the `restored` changes, as `write` does.
+pub fn Journal.write_again(edit self, redo: Redo) -> Bool {
+  @redo = redo
+  @write(redo.restored)
+}
+
 fn Journal.replace(edit self, change: Change) -> Bool {
   is_replaced = project.replace_if_unchanged(
     @root,
@@ -279,7 +301,7 @@ fn Journal.finish(edit self) {
   @held = none
 }
 
-// Finishes a run that has written these changes, and whose check has passed.
+// Finishes a run whose check has passed. `changes` are all of the rename that's now in place.
 pub fn Journal.finish_checked(edit self, changes: [Change]) {
   @renew()
   @redo = Redo {}
@@ -320,9 +342,14 @@ spec fn Undone.accounts_for(self, changes: [Change]) -> Bool {
 
 // A file that already had its old bytes counts too, since an undo that was killed may have done
 // that.
-fn Redo.after_undo(self, changes: [Change], undone: Undone) -> Redo {
+fn Redo.after_undo(self, changes: [Change], undone: Undone, now: Moment) -> Redo {
   left_alone = Set.of(undone.left_alone)
-  Redo { restored: @restored + changes.filter(change => not left_alone.has(change.path)) }
+  tried = Set.of(changes.map(change => change.path[..]))
+  Redo {
+    restored: @restored.filter(change => not tried.has(change.path))
+      + changes.filter(change => not left_alone.has(change.path)),
+    canceled_at: @canceled_at else now,
+  }
 }
 
 pub data DamagedRecord {}
@@ -390,6 +417,7 @@ pub fn Journal.undo(edit self) -> Undone {
 }
 
 fn Journal.restore_all(edit self) -> Undone {
+  started = Clock.now()
   @renew()
   if not @is_unfinished() and @root.exists(finished) { @root.rename(finished, unfinished) }
   Record { changes, redo } = @recorded() else return Undone {}
@@ -415,8 +443,8 @@ fn Journal.restore_all(edit self) -> Undone {
   {
     @renew()
     if undone.stuck.is_empty() {
-      @redo = redo.map(before => before.after_undo(changes, undone))
-      @record(remaining)
+      @redo = redo.map(before => before.after_undo(changes, undone, started))
+      @record(remaining + (redo?.waiting else []))
       @finish()
     }
   } catch e {

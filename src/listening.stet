@@ -15,7 +15,7 @@ pub fn take_dictation(edit input: io.Reader) -> Text? {
     match dictation.control_word(line) {
       some(:go) => break
       some(:cancel) => return none
-      some(:keep) | none => said.add("{line}\n")
+      some(:redo | :keep) | none => said.add("{line}\n")
     }
   }
 

@@ -13,14 +13,16 @@ import ./summary
 // So the claims on these functions cover every file that's replaced.
 claim never uses project.replace_if_unchanged except [Journal.replace, Journal.restore]
 claim never uses Journal.replace except [Journal.write]
-claim never uses Journal.write except [run.attempt]
+claim never uses Journal.write except [run.attempt, run.put_back]
 claim never uses run.attempt except [commands.rename]
+claim never uses run.put_back except [commands.redo]
 claim never uses Journal.restore except [Journal.undo]
 
 // Nothing else can shorten the undo record, or give it up.
 claim never uses Journal.record except [Journal.write, Journal.finish_checked, Journal.undo]
 claim never uses Journal.forget except [commands.keep]
 claim never uses Journal.begin except [commands.rename]
+claim never uses Journal.begin_redo except [commands.redo]
 claim never uses Journal.withdraw except [commands.rename]
 claim never uses Journal.drop_earlier except [commands.rename]
 
@@ -65,7 +67,8 @@ claim never uses Stdout except [Console.print, cli.read, cli.report]
 
 // Carries a dictated list of renames through the project in this folder, as in
 // "customer id to client id and cart to basket". With no words, it reads the list from its input.
-// Say "cancel" to stop or undo the latest run, or "keep" to accept one that was interrupted.
+// Say "cancel" to stop or undo the latest run, "redo" to put back the rename that you canceled, or
+// "keep" to accept a run that was interrupted.
 data Options { words: List<Text> }
 
 Options is cli.Cli { words as "WORD" }

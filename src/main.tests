@@ -697,6 +697,156 @@ test "renames, edits and cancels agree with a plain model" (steps: Steps) with s
   })
 }
 
+const put_back = "Put the rename back, in 3 files. The check passed.\n"
+const nothing_to_redo = "Nothing is left to redo.\n"
+
+fn after_a_cancel(scene: fn()) {
+  in_project(() => {
+    expect says(cart) == (0, success)
+    expect says("cancel") == (0, "Restored 3 files.\n")
+    scene()
+  })
+}
+
+test "redo puts a canceled rename back without asking, until a later list is made" with scenarios {
+  after_a_cancel(() => {
+    write_file("broken", "")
+    expect says("redo") == (1, "The check failed.\nRestored 3 files.\n") and texts() == originals
+    scenarios.remove_file("broken")
+
+    expect run_command("Redo that.") == CommandResult { stdout: put_back, stderr: "Checking.\n" }
+    expect texts() == renamed and questions_to("python-helper") == "b.py\n"
+    expect says("redo") == (0, nothing_to_redo)
+    expect says("stop") == (0, "Restored 3 files.\n") and texts() == originals
+
+    write_file("d.js", "redo()")
+    expect says("redo to repeat") == (0, "Renamed redo to repeat, in 1 file. The check passed.\n")
+    expect says("redo") == (0, nothing_to_redo) and texts() == originals
+  })
+}
+
+test "redo is an ordinary word on standard input" with scenarios {
+  after_a_cancel(() => {
+    result = run_command("", input: "redo\ngo\n")
+    expect result.stdout == "I heard redo. Say an old name, then to, then a new name.\n"
+    expect result.exit_code == 2 and texts() == originals
+  })
+}
+
+test "a rename that hasn't passed its check can't be redone" with scenarios {
+  after_a_cancel(() => {
+    process = start_command(cart)
+    wait(15s)
+    match each("fails", "is canceled", "is killed") {
+      "fails" => write_file("broken", "")
+      "is canceled" => process.type_text("cancel\n")
+      else => process.signal(:kill)
+    }
+
+    expect process.wait_for_exit(1m) is not none and says("cancel").0 == 0
+    expect says("redo") == (0, nothing_to_redo) and texts() == originals
+  })
+}
+
+test "a redo can be canceled, and then said again" (way: Way?) with scenarios {
+  after_a_cancel(() => {
+    process = start_command("redo")
+    wait(5s)
+    expect texts() == renamed
+    expect says(each("redo", "f to g"))
+      == (2, "Another rename is running. Say cancel to stop it.\n")
+    match way {
+      some(:word) => process.type_text("cancel\n")
+      some(:signal) => process.signal(:int)
+      some(:other_terminal) =>
+        expect says("cancel") == (0, "Canceled the running rename.\nIts files are as they were.\n")
+      none => process.signal(:kill)
+    }
+
+    exit_code = process.wait_for_exit(2s)
+    if way is none {
+      expect says("redo").1.starts_with("The last rename was interrupted.")
+      expect says("cancel") == (0, "Restored 3 files.\n")
+    } else {
+      expect exit_code == if way is some(:signal) { 130 } else { 3 }
+      expect process.stdout() == "Canceled.\nRestored 3 files.\n"
+    }
+
+    expect texts() == originals
+    expect says("redo") == (0, put_back) and texts() == renamed
+  })
+}
+
+test "a redo is skipped while a file that it would write has changed" with scenarios {
+  after_a_cancel(() => {
+    mine: Text? = if each(false, true) { "cart_id = 2" } else { none }
+    if mine is some(text) { write_file("b.py", text) } else { scenarios.remove_file("b.py") }
+    expect says("redo")
+      == (
+        1,
+        "I can't put the rename back, because b dot py has changed since.\nNothing was changed.\n",
+      )
+    expect texts() == [originals[0], mine, originals[2]]
+
+    write_file("b.py", originals[1] else "")
+    expect says("redo") == (0, put_back) and texts() == renamed
+  })
+}
+
+test "a file that the cancel left alone goes on waiting through a redo" with scenarios {
+  in_project(() => {
+    expect says(cart) == (0, success)
+    write_file("b.py", "basket_id = 2")
+    expect says("cancel").0 == 1
+    if each(false, true) {
+      write_file("broken", "")
+      expect says("redo") == (1, "The check failed.\nRestored 2 files.\n")
+    } else {
+      expect says("redo") == (0, "Put the rename back, in 2 files. The check passed.\n")
+      expect texts() == [renamed[0], "basket_id = 2", renamed[2]]
+    }
+
+    write_file("b.py", renamed[1] else "")
+    expect says("cancel").0 == 0 and texts() == originals
+  })
+}
+
+test "a file that the user took back by hand is only written if the rename was canceled"
+    with scenarios {
+  in_project(() => {
+    expect says(cart) == (0, success)
+    write_file("b.py", originals[1] else "")
+    expect says("redo") == (0, nothing_to_redo) and read_file("b.py") == originals[1]
+    expect says("cancel") == (0, "Restored 2 files.\n")
+    expect says("redo") == (0, put_back) and texts() == renamed
+  })
+}
+
+test "a file that already has its new bytes is part of the redo" with scenarios {
+  after_a_cancel(() => {
+    write_file("b.py", renamed[1] else "")
+    expect says("redo") == (0, "Put the rename back, in 2 files. The check passed.\n")
+    expect says("cancel") == (0, "Restored 3 files.\n") and texts() == originals
+  })
+}
+
+test "a file that changes during a redo's check is named" with scenarios {
+  after_a_cancel(() => {
+    process = start_command("redo")
+    wait(5s)
+    write_file("b.py", "cart_id = 2")
+    expect process.wait_for_exit(1m) == 1
+    expect process.stdout() == "{put_back}Look at b dot py, which changed during the check.\n"
+  })
+}
+
+test "a redo with a damaged record says so, and changes nothing" with scenarios {
+  after_a_cancel(() => {
+    write_file(".spoken-rename/finished", "nonsense")
+    expect says("redo") == (2, "The undo record is damaged.\n") and texts() == originals
+  })
+}
+
 // Starts from a finished rename, with settings under which a run takes few steps.
 fn after_a_rename(scene: fn()) {
   in_project(() => {

@@ -5,11 +5,12 @@ import tasks
 import ./config { Config }
 import ./dictation { Rename }
 import ./helpers { Answer, Answers, HelperFailed }
-import ./journal { Journal, notes_writes }
+import ./journal { Journal, Redo, notes_writes }
 import ./leftovers { Leftover }
 import ./plan { Change, Plan }
 import ./programs
 import ./project { Sources }
+import ./redoing
 import ./relatives
 import ./summary
 
@@ -24,8 +25,13 @@ pub data ChangedWhileWriting {}
 pub data Canceled {}
 
 // Compares the project with what the run left there.
-fn find_unsettled(root: io.Folder, settings: Config, answers: Answers, made: Plan) -> List<Text> {
-  written = Map.of(made.changes, change => (change.path[..], change.after[..]))
+fn find_unsettled(
+  root: io.Folder,
+  settings: Config,
+  answers: Answers,
+  changes: [Change],
+) -> List<Text> {
+  written = Map.of(changes, change => (change.path[..], change.after[..]))
   var unsettled = List<Text>()
   for path, source in project.scan(root, settings) {
     expected = written.get(path) else answers.get(path)?.source.bytes[..]
@@ -165,6 +171,21 @@ fn plan_and_write(
   }
 }
 
+// Returns the files that changed during the check.
+fn check(root: io.Folder, settings: Config, answers: Answers, written: [Change]) -> List<Text> {
+  Log.line("Checking.")
+  programs.run_check(settings.check)
+  unsettled = find_unsettled(root, settings, answers, written)
+  if not tasks.yield_now() { fail Canceled {} }
+  if unsettled.size > summary.max_listed {
+    for path in unsettled {
+      Log.line("Changed during the check: {system.unquoted_line(path)}")
+    }
+  }
+
+  unsettled
+}
+
 // If this fails, the caller has to undo it.
 pub fn attempt(edit journal: Journal, settings: Config, renames: [Rename]) -> Done {
   // A run that changes files is only done once the check has passed.
@@ -196,16 +217,31 @@ pub fn attempt(edit journal: Journal, settings: Config, renames: [Rename]) -> Do
   left = leftovers.find(renames, settings.helpers, answers, made.blocks)
   if made.changes.is_empty() { return Done { plan: made, left, not_text } }
 
-  Log.line("Checking.")
-  programs.run_check(settings.check)
-  unsettled = find_unsettled(journal.root, settings, answers, made)
-  if not tasks.yield_now() { fail Canceled {} }
+  unsettled = check(journal.root, settings, answers, made.changes)
   journal.finish_checked(made.changes)
-  if unsettled.size > summary.max_listed {
-    for path in unsettled {
-      Log.line("Changed during the check: {system.unquoted_line(path)}")
-    }
+  Done { plan: made, left, not_text, unsettled }
+}
+
+pub data Redone { file_count: Size = 0, unsettled: List<Text> = [] }
+
+// If this fails, the caller has to undo it. `left_alone` are the changes that the cancel couldn't
+// undo.
+pub fn put_back(
+  edit journal: Journal,
+  settings: Config,
+  redo: Redo,
+  left_alone: [Change],
+) -> Redone {
+  ready = redoing.prepare(journal.root, redo, left_alone)
+  if ready.restored.is_empty() { return Redone {} }
+
+  var answers = Answers()
+  for path, source in take project.scan(journal.root, settings) {
+    answers[path] = Answer { source }
   }
 
-  Done { plan: made, left, not_text, unsettled }
+  if not journal.write_again(ready) { fail ChangedWhileWriting {} }
+  unsettled = check(journal.root, settings, answers, ready.restored)
+  journal.finish_checked(ready.restored + ready.waiting)
+  Redone { file_count: ready.restored.size, unsettled }
 }

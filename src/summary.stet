@@ -6,6 +6,7 @@ import ./dictation { Rename }
 import ./journal { Stuck, Undone }
 import ./leftovers { Leftover }
 import ./plan { Block, Blocks }
+import ./redoing { Obstacle }
 import ./rescues { Rescue }
 import ./words { Words }
 
@@ -68,7 +69,9 @@ fn why_blocked(block: Block) -> Text {
 
 // Whether the sentence tells the user that a rename is done, or that the check passed.
 pub spec fn tells_success(sentence: [u8]) -> Bool {
-  sentence.starts_with("Renamed") or sentence == "The check passed.".bytes
+  sentence.starts_with("Renamed")
+    or sentence.starts_with("Put")
+    or sentence == "The check passed.".bytes
 }
 
 pub spec fn any_tells_success(sentences: [Text]) -> Bool {
@@ -148,14 +151,38 @@ pub fn of_run(
     sentences.push("I only rename in text, so I left {files(not_text)} alone.")
   }
 
-  if unsettled.size > max_listed and unsettled.min() is some(first) {
-    count = count_files(unsettled.size)
-    sentences.push("Look at {count} that changed during the check, starting with {file(first)}.")
-  } else {
-    sentences += unsettled.map(path => "Look at {file(path)}, which changed during the check.")
+  sentences + of_unsettled(unsettled)
+}
+
+fn of_unsettled(paths: [Text]) -> List<Text> {
+  claim not any_tells_success(result)
+
+  if paths.size > max_listed and paths.min() is some(first) {
+    count = count_files(paths.size)
+    return ["Look at {count} that changed during the check, starting with {file(first)}."]
   }
 
-  sentences
+  paths.map(path => "Look at {file(path)}, which changed during the check.")
+}
+
+// For a redo whose check has passed, if it changed any file.
+pub fn of_redo(file_count: Int, unsettled: [Text]) -> List<Text> {
+  claim any_tells_success(result) == (file_count != 0)
+
+  if file_count == 0 { return [nothing_to_redo] }
+  ["Put the rename back, in {count_files(file_count)}. The check passed."] + of_unsettled(unsettled)
+}
+
+pub fn of_obstacle(obstacle: Obstacle) -> Text {
+  claim not tells_success(result.bytes)
+
+  why: Text = match obstacle {
+    :changed([only]) => "{file(only)} has changed since"
+    :changed(paths) if paths.size <= max_listed => "{files(paths)} have changed since"
+    :changed(paths) => "{files(paths)} have changed since, starting with {file(paths[0])}"
+  }
+
+  "I can't put the rename back, because {why}."
 }
 
 // Each file that the undo didn't restore has a sentence of its own.
@@ -203,5 +230,6 @@ pub fn of_rescue(rescue: Rescue) -> Text {
 }
 
 pub const nothing_changed = "Nothing was changed."
+pub const nothing_to_redo = "Nothing is left to redo."
 pub const undo_in_doubt = "Cancel may no longer undo the last rename."
 pub const try_again = "Say cancel to try again, or keep to leave things as they are."
