@@ -17,7 +17,7 @@ pub type Collision =
 // variable `user` to `account` isn't blocked by a class `Account`.
 pub data Use { file: Text, spelling: Spelling }
 
-fn find_uses(id: Size, rename: Rename, helpers: [Helper], answers: Answers) -> List<Use> {
+pub fn find_uses(id: Size, rename: Rename, helpers: [Helper], answers: Answers) -> List<Use> {
   claim every use: Use { result.has(use) == is_use(use, id, rename, helpers, answers) }
 
   var uses = List<Use>()

@@ -25,9 +25,14 @@ const earlier = ".spoken-rename/earlier"
 // cancel a later run.
 const request = ".spoken-rename/cancel"
 
+// A rename that has passed its check. `old_names` are the spellings that it replaced, and
+// `new_names` are those that it wrote without "anyway".
+pub data Passed is Bytes { began_at: Moment, old_names: List<Text>, new_names: List<Text> }
+
 // What it takes to put a rename back. `restored` are the changes that a cancel has undone. Those
 // that it left alone are `waiting` here while a redo is going, since that isn't to undo them.
 pub data Redo is Bytes {
+  passed: Passed,
   restored: List<Change> = [],
   waiting: List<Change> = [],
   canceled_at: Moment? = none,  // This is none while the rename is in place.
@@ -302,9 +307,9 @@ fn Journal.finish(edit self) {
 }
 
 // Finishes a run whose check has passed. `changes` are all of the rename that's now in place.
-pub fn Journal.finish_checked(edit self, changes: [Change]) {
+pub fn Journal.finish_checked(edit self, changes: [Change], passed: Passed) {
   @renew()
-  @redo = Redo {}
+  @redo = Redo { passed }
   @record(changes)
   @finish()
 }
@@ -346,6 +351,7 @@ fn Redo.after_undo(self, changes: [Change], undone: Undone, now: Moment) -> Redo
   left_alone = Set.of(undone.left_alone)
   tried = Set.of(changes.map(change => change.path[..]))
   Redo {
+    passed: @passed,
     restored: @restored.filter(change => not tried.has(change.path))
       + changes.filter(change => not left_alone.has(change.path)),
     canceled_at: @canceled_at else now,

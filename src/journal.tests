@@ -8,6 +8,10 @@ fn change_of(path: Str) -> Change {
 
 const changes: List<Change> = [change_of("a"), change_of("src/b"), change_of("src/c")]
 
+fn passed() -> Passed {
+  Passed { began_at: Clock.now(), old_names: [], new_names: [] }
+}
+
 fn new_journal() -> Journal {
   for change in changes { Fs.files[change.path] = change.before }
   Journal.open(io.Folder.open_to_edit("."), 0s)
@@ -17,7 +21,7 @@ test "a run is undone byte for byte, whether or not it finished" {
   var journal = new_journal()
   expect journal.write(changes) and journal.is_unfinished()
   expect changes.all(change => Fs.files[change.path] == change.after)
-  if each(false, true) { journal.finish_checked(changes) }
+  if each(false, true) { journal.finish_checked(changes, passed()) }
 
   expect journal.undo() == Undone { restored: ["a", "src/b", "src/c"] }
   expect changes.all(change => Fs.files[change.path] == change.before)
@@ -94,7 +98,7 @@ test "an undo only remembers what it restored if the rename had passed its check
   var journal = new_journal()
   expect journal.write(changes)
   has_passed = each(false, true)
-  if has_passed { journal.finish_checked(changes) }
+  if has_passed { journal.finish_checked(changes, passed()) }
 
   io.save("src/c", "mine")
   expect journal.undo().left_alone == ["src/c"]

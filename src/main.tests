@@ -700,6 +700,10 @@ test "renames, edits and cancels agree with a plain model" (steps: Steps) with s
 const put_back = "Put the rename back, in 3 files. The check passed.\n"
 const nothing_to_redo = "Nothing is left to redo.\n"
 
+fn redo_skipped(why: Str) -> Text {
+  "I can't put the rename back, because {why}.\nNothing was changed.\n"
+}
+
 fn after_a_cancel(scene: fn()) {
   in_project(() => {
     expect says(cart) == (0, success)
@@ -781,11 +785,7 @@ test "a redo is skipped while a file that it would write has changed" with scena
   after_a_cancel(() => {
     mine: Text? = if each(false, true) { "cart_id = 2" } else { none }
     if mine is some(text) { write_file("b.py", text) } else { scenarios.remove_file("b.py") }
-    expect says("redo")
-      == (
-        1,
-        "I can't put the rename back, because b dot py has changed since.\nNothing was changed.\n",
-      )
+    expect says("redo") == (1, redo_skipped("b dot py has changed since"))
     expect texts() == [originals[0], mine, originals[2]]
 
     write_file("b.py", originals[1] else "")
@@ -827,6 +827,91 @@ test "a file that already has its new bytes is part of the redo" with scenarios 
     write_file("b.py", renamed[1] else "")
     expect says("redo") == (0, "Put the rename back, in 2 files. The check passed.\n")
     expect says("cancel") == (0, "Restored 3 files.\n") and texts() == originals
+  })
+}
+
+test "a redo is skipped if a file that the cancel left alone has lost the rename" with scenarios {
+  in_project(() => {
+    expect says(cart) == (0, success)
+    write_file("b.py", "basket_id = 2")
+    expect says("cancel").0 == 1
+    write_file("b.py", "cart_id = 2")
+    expect says("redo") == (1, redo_skipped("b dot py has changed since"))
+    expect texts() == [originals[0], "cart_id = 2", originals[2]]
+
+    write_file("b.py", originals[1] else "")
+    expect says("redo") == (0, put_back) and texts() == renamed
+  })
+}
+
+test "a redo names up to three files that have changed, and counts more" with scenarios {
+  in_project(() => {
+    write_file("d.py", "cart_id")
+    expect says(cart).0 == 0 and says("cancel").0 == 0
+    for path in paths { write_file(path, "mine") }
+    expect says("redo").1
+      == redo_skipped("a dot css, b dot py, and c dot js in web have changed since")
+    write_file("d.py", "mine")
+    expect says("redo").1 == redo_skipped("4 files have changed since, starting with a dot css")
+  })
+}
+
+test "a new name that has come into use since the cancel skips a redo, but for anyway"
+    with scenarios {
+  in_project(() => {
+    is_forced = each(false, true)
+    expect says(if is_forced { "{cart} anyway" } else { cart }) == (0, success)
+    expect says("cancel").0 == 0
+    write_file("d.js", "// mine\nbasketId = 2")
+    wait(1s)
+    expect says("cancel") == (0, "Nothing is left to undo.\n")
+    if not is_forced {
+      expect says("redo") == (1, redo_skipped("the new name is already on line 2 of d dot js"))
+      expect texts() == originals
+      write_file("d.js", "basketIdea = 2")
+    }
+
+    expect says("redo") == (0, put_back) and texts() == renamed
+  })
+}
+
+test "an older file that has the new name, and is brought into the project, skips a redo"
+    with scenarios {
+  in_project(() => {
+    write_file(".gitignore", "d.js")
+    write_file("d.js", "basketId")
+    wait(1m)
+    expect says(cart) == (0, success) and says("cancel").0 == 0
+    write_file(".gitignore", "")
+    expect says("redo") == (1, redo_skipped("the new name is already on line 1 of d dot js"))
+  })
+}
+
+test "a new name that was written while the rename was in place is no collision" with scenarios {
+  in_project(() => {
+    process = start_command(cart)
+    wait(each(15s, 1m))  // During the check, or after it.
+    write_file("d.js", "basketId")
+    expect process.wait_for_exit(1m) is not none
+    wait(1s)
+    for _ in 0..2 {
+      expect says("cancel").0 == 0
+      expect says("redo") == (0, put_back) and texts() == renamed
+    }
+  })
+}
+
+test "a swap is redone, and neither a skipped rename nor an unused spelling collides"
+    with scenarios {
+  in_empty_project(() => {
+    write_file(".spoken-rename.json", three_languages)
+    write_file("a.py", "left = right - user * x")
+    write_file("b.py", "class Account: y")
+    wait(1m)
+    expect says("left to right, right to left, user to account, x to y").0 == 1
+    expect says("cancel") == (0, "Restored 1 file.\n")
+    expect says("redo") == (0, "Put the rename back, in 1 file. The check passed.\n")
+    expect read_file("a.py") == "right = left - account * x"
   })
 }
 
@@ -886,11 +971,11 @@ test "a run that the disk stops before its first write leaves the undo" with sce
   set_time_limit(120s)
   after_a_rename(() => {
     write_file("d.js", "x")
-    room = each(0..=100)
+    room = each(0..=250)
     main_host().edit_disk(disk => { disk.free_bytes = room })
     (exit_code, said) = says("x to a very long new name")
     main_host().edit_disk(disk => { disk.free_bytes = 1_000_000 })
-    if room == 100 { expect exit_code == 0 }  // So none was left out.
+    if room == 250 { expect exit_code == 0 }  // So none was left out.
     if read_file("d.js") != "x" or said.contains("Restored 1 file.") { return }
     expect exit_code == 1 and not said.contains("Say cancel")
     expect says("cancel") == (0, "Restored 3 files.\n") and texts() == originals

@@ -210,6 +210,7 @@ pub fn attempt(edit journal: Journal, settings: Config, renames: [Rename]) -> Do
   claim notes_writes(old journal.has_written, journal.has_written)
 
   Log.line("Asking.")
+  began_at = Clock.now()
   var answers = Answers()
   ask(edit answers, journal.root, settings, renames)
   made = plan_and_write(edit answers, edit journal, settings, renames)
@@ -217,8 +218,9 @@ pub fn attempt(edit journal: Journal, settings: Config, renames: [Rename]) -> Do
   left = leftovers.find(renames, settings.helpers, answers, made.blocks)
   if made.changes.is_empty() { return Done { plan: made, left, not_text } }
 
+  passed = redoing.describe(renames, made.blocks, settings.helpers, answers, began_at)
   unsettled = check(journal.root, settings, answers, made.changes)
-  journal.finish_checked(made.changes)
+  journal.finish_checked(made.changes, passed)
   Done { plan: made, left, not_text, unsettled }
 }
 
@@ -232,16 +234,15 @@ pub fn put_back(
   redo: Redo,
   left_alone: [Change],
 ) -> Redone {
-  ready = redoing.prepare(journal.root, redo, left_alone)
+  sources = project.scan(journal.root, settings)
+  ready = redoing.prepare(journal.root, settings.helpers, redo, left_alone, sources)
   if ready.restored.is_empty() { return Redone {} }
 
   var answers = Answers()
-  for path, source in take project.scan(journal.root, settings) {
-    answers[path] = Answer { source }
-  }
+  for path, source in take sources { answers[path] = Answer { source } }
 
   if not journal.write_again(ready) { fail ChangedWhileWriting {} }
   unsettled = check(journal.root, settings, answers, ready.restored)
-  journal.finish_checked(ready.restored + ready.waiting)
+  journal.finish_checked(ready.restored + ready.waiting, ready.passed)
   Redone { file_count: ready.restored.size, unsettled }
 }

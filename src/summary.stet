@@ -180,6 +180,7 @@ pub fn of_obstacle(obstacle: Obstacle) -> Text {
     :changed([only]) => "{file(only)} has changed since"
     :changed(paths) if paths.size <= max_listed => "{files(paths)} have changed since"
     :changed(paths) => "{files(paths)} have changed since, starting with {file(paths[0])}"
+    :collides(collision) => why_collides(collision)
   }
 
   "I can't put the rename back, because {why}."
