@@ -132,6 +132,11 @@ fn log_leftovers(left: [Leftover], renames: [Rename]) {
   }
 }
 
+// A rename without "everywhere" is meant to leave its relatives.
+fn is_expected(left: [Leftover], renames: [Rename]) -> Bool {
+  not left.any(leftover => renames[leftover.rename].is_everywhere)
+}
+
 // Puts a run's failure into words.
 inline fn or_stop<T>(
   settings: Config,
@@ -182,7 +187,7 @@ fn attempt(edit journal: Journal, settings: Config, renames: [Rename]) -> Report
   log_leftovers(done.left, renames)
   Report {
     ending: if done.plan.blocks.is_empty()
-        and not done.left.any(leftover => renames[leftover.rename].is_everywhere)
+        and is_expected(done.left, renames)
         and done.not_text.is_empty()
         and done.unsettled.is_empty() {
       :done
@@ -269,11 +274,17 @@ fn withdraw(edit journal: Journal, report: Report) -> Report {
 }
 
 // If this fails, the caller has to undo it.
-fn put_back(edit journal: Journal, settings: Config, passed: Redo, left_alone: [Change]) -> Report {
-  done = or_stop(settings, () => run.put_back(edit journal, settings, passed, left_alone))
+fn put_back(edit journal: Journal, settings: Config, undone: Redo, left_alone: [Change]) -> Report {
+  done = or_stop(settings, () => run.put_back(edit journal, settings, undone, left_alone))
+  renames = undone.passed.renames
+  log_leftovers(done.left, renames)
   Report {
-    ending: if done.unsettled.is_empty() { :done } else { :needs_a_look },
-    sentences: summary.of_redo(done.file_count, done.unsettled),
+    ending: if is_expected(done.left, renames) and done.unsettled.is_empty() {
+      :done
+    } else {
+      :needs_a_look
+    },
+    sentences: summary.of_redo(renames, done.file_count, done.unsettled, done.left),
   }
 }
 
@@ -288,7 +299,7 @@ fn redo(edit input: io.Reader) -> Report {
     })
   }
 
-  if found is not some(record) or record.redo is not some(passed) or passed.canceled_at is none {
+  if found is not some(record) or record.redo is not some(undone) or undone.canceled_at is none {
     return with_rescues(edit journal, Report {
       ending: :done,
       sentences: [summary.nothing_to_redo],
@@ -297,7 +308,7 @@ fn redo(edit input: io.Reader) -> Report {
 
   report = tasks.cancel_when_with(
     edit input,
-    () => put_back(edit journal, settings, passed, record.changes),
+    () => put_back(edit journal, settings, undone, record.changes),
     reader => listening.wait_for_cancel(edit reader, root),
   ) catch stop {
     take_back(edit journal, stop)

@@ -1,4 +1,5 @@
 // Reads a dictated list, such as "rename customer id to client id and cart to basket".
+import bytes { Bytes }
 import unicode
 
 // A name as it was spoken, in lower-case words.
@@ -6,7 +7,7 @@ pub type Name = List<Text> where it.size > 0
 
 // `is_forced` is set by "anyway", which accepts a new name that the project already uses.
 // `is_everywhere` carries the rename into longer names, apart from its `exceptions`.
-pub data Rename {
+pub data Rename is Bytes {
   from: Name,
   to: Name,
   is_forced: Bool = false,

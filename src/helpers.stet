@@ -230,7 +230,7 @@ spec fn are_gathered(answers: Answers, replies: [Reply]) -> Bool {
   }
 }
 
-fn gather(replies: [Reply], take sources: Sources, located: Map<Text, Sightings>) -> Answers {
+pub fn gather(replies: [Reply], take sources: Sources, located: Map<Text, Sightings>) -> Answers {
   claim every path: Text { result.get(path)?.source == (old sources).get(path) }
   claim are_gathered(result, replies)
 

@@ -6,6 +6,7 @@ import bytes { Bytes }
 import io
 import system
 import tasks
+import ./dictation { Rename }
 import ./plan { Change }
 import ./project { state_folder }
 import ./rescues { Rescue, Rescues }
@@ -25,9 +26,14 @@ const earlier = ".spoken-rename/earlier"
 // cancel a later run.
 const request = ".spoken-rename/cancel"
 
-// A rename that has passed its check. `old_names` are the spellings that it replaced, and
-// `new_names` are those that it wrote without "anyway".
-pub data Passed is Bytes { began_at: Moment, old_names: List<Text>, new_names: List<Text> }
+// The renames that a run made, and whose check has passed. `old_names` are the spellings that they
+// replaced, and `new_names` are those that they wrote without "anyway".
+pub data Passed is Bytes {
+  renames: List<Rename>,
+  began_at: Moment,
+  old_names: List<Text>,
+  new_names: List<Text>,
+}
 
 // What it takes to put a rename back. `restored` are the changes that a cancel has undone. Those
 // that it left alone are `waiting` here while a redo is going, since that isn't to undo them.

@@ -9,7 +9,7 @@ fn change_of(path: Str) -> Change {
 const changes: List<Change> = [change_of("a"), change_of("src/b"), change_of("src/c")]
 
 fn passed() -> Passed {
-  Passed { began_at: Clock.now(), old_names: [], new_names: [] }
+  Passed { renames: [], began_at: Clock.now(), old_names: [], new_names: [] }
 }
 
 fn new_journal() -> Journal {

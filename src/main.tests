@@ -915,6 +915,24 @@ test "a swap is redone, and neither a skipped rename nor an unused spelling coll
   })
 }
 
+test "a redo only counts the relatives in files that were saved since the rename" with scenarios {
+  in_project(() => {
+    write_file("d.py", "cart_ids")
+    (scope, exit_code, hint) = each(
+      ("", 0, "To include longer names, say everywhere after that rename.\n"),
+      (" everywhere except my cart id", 1, ""),
+    )
+    if exit_code == 1 { write_file("e.py", "my_cart_id") }
+    expect says("x to y, {cart}{scope}").1.contains("I left cart id in 1 other name")
+    expect says("cancel").0 == 0 and says("redo") == (0, put_back)
+
+    expect says("cancel").0 == 0
+    write_file("e.py", "{read_file("e.py") else ""}\nget_cart_id(get_x)")
+    left = "I left cart id in 1 other name, first in get cart id on line 2 of e dot py.\n"
+    expect says("redo") == (exit_code, "{put_back}{left}{hint}") and texts() == renamed
+  })
+}
+
 test "a file that changes during a redo's check is named" with scenarios {
   after_a_cancel(() => {
     process = start_command("redo")

@@ -1,12 +1,14 @@
 // Works out what it takes to put a canceled rename back, in the project as it is now.
 import io
 import ./collisions { Collision }
-import ./config { Helper }
+import ./config { Config, Helper }
 import ./dictation { Rename }
 import ./helpers { Answers }
 import ./journal { Passed, Redo }
+import ./leftovers { Leftover }
 import ./plan { Blocks, Change }
 import ./project { Source, Sources }
+import ./relatives
 import ./styles { Names }
 
 // Some disks round a file's time down by this much.
@@ -23,16 +25,17 @@ pub fn describe(
   answers: Answers,
   began_at: Moment,
 ) -> Passed {
-  var old_names = Set<Text>(), new_names = Set<Text>()
+  var made = List<Rename>(), old_names = Set<Text>(), new_names = Set<Text>()
   for id, rename in renames {
     if blocks.has(id) { continue }
+    made.push(rename)
     for use in collisions.find_uses(id, rename, helpers, answers) {
       old_names.add(use.spelling.from)
       if not rename.is_forced { new_names.add(use.spelling.to) }
     }
   }
 
-  Passed { began_at, old_names: old_names.keys(), new_names: new_names.keys() }
+  Passed { renames: made, began_at, old_names: old_names.keys(), new_names: new_names.keys() }
 }
 
 // Where any of the names stands in this version of the source, for each of its helpers.
@@ -106,4 +109,17 @@ pub fn prepare(
   }
 
   ready
+}
+
+// The relatives that the rename's own summary may not have counted, since their files have been
+// saved since it began.
+pub fn find_leftovers(settings: Config, ready: Redo, sources: Sources) -> List<Leftover> {
+  written = Set.of(ready.restored.map(change => change.path[..]))
+  saved = sources.filter((path, source) => {
+    source.stat.modified.moment() > ready.passed.began_at and not written.has(path)
+  })
+
+  related = relatives.find(settings.helpers, ready.passed.renames, saved)
+  unedited = helpers.gather([], saved, relatives.locate(related, settings.helpers, saved))
+  leftovers.find(ready.passed.renames, settings.helpers, unedited, Blocks())
 }

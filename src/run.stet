@@ -224,7 +224,7 @@ pub fn attempt(edit journal: Journal, settings: Config, renames: [Rename]) -> Do
   Done { plan: made, left, not_text, unsettled }
 }
 
-pub data Redone { file_count: Size = 0, unsettled: List<Text> = [] }
+pub data Redone { file_count: Size = 0, left: List<Leftover> = [], unsettled: List<Text> = [] }
 
 // If this fails, the caller has to undo it. `left_alone` are the changes that the cancel couldn't
 // undo.
@@ -238,11 +238,10 @@ pub fn put_back(
   ready = redoing.prepare(journal.root, settings.helpers, redo, left_alone, sources)
   if ready.restored.is_empty() { return Redone {} }
 
-  var answers = Answers()
-  for path, source in take sources { answers[path] = Answer { source } }
-
+  left = redoing.find_leftovers(settings, ready, sources)
+  answers = helpers.gather([], sources, Map())
   if not journal.write_again(ready) { fail ChangedWhileWriting {} }
   unsettled = check(journal.root, settings, answers, ready.restored)
   journal.finish_checked(ready.restored + ready.waiting, ready.passed)
-  Redone { file_count: ready.restored.size, unsettled }
+  Redone { file_count: ready.restored.size, left, unsettled }
 }

@@ -166,11 +166,19 @@ fn of_unsettled(paths: [Text]) -> List<Text> {
 }
 
 // For a redo whose check has passed, if it changed any file.
-pub fn of_redo(file_count: Int, unsettled: [Text]) -> List<Text> {
+pub fn of_redo(
+  renames: [Rename],
+  file_count: Int,
+  unsettled: [Text],
+  left: [Leftover],
+) -> List<Text> {
   claim any_tells_success(result) == (file_count != 0)
+  claim if file_count != 0 { tells_leftovers(result, renames, left) }
 
   if file_count == 0 { return [nothing_to_redo] }
-  ["Put the rename back, in {count_files(file_count)}. The check passed."] + of_unsettled(unsettled)
+  ["Put the rename back, in {count_files(file_count)}. The check passed."]
+    + of_leftovers(renames, left)
+    + of_unsettled(unsettled)
 }
 
 pub fn of_obstacle(obstacle: Obstacle) -> Text {
