@@ -614,6 +614,8 @@ type Step =
   | add_line(Place)
   | remove_line(Place)
   | cancel
+  | redo
+  | fail_redo
   | keep
 
 type Steps = List<Step> where it.size <= 8
@@ -625,11 +627,15 @@ fn ModelFile.text(self, at: Place) -> Text {
   "{"mine\n".repeat(@added)}{(if @is_renamed { renamed[at] } else { originals[at] }) else ""}"
 }
 
-test "renames, edits and cancels agree with a plain model" (steps: Steps) with scenarios {
+test "renames, edits, cancels and redos agree with a plain model" (steps: Steps, extra: Step)
+    with scenarios {
   set_time_limit(120s)
   in_project(() => {
+    // `written` is what a cancel would undo, and `passed` is all that a checked rename wrote.
     var files = [ModelFile {}; 3], written = Map<Size, ModelFile>()
-    for step in [Step.rename] + steps {
+    var passed = Map<Size, ModelFile>(), is_canceled = false
+    around_a_redo = [extra, :cancel] + steps + [Step.redo, :cancel]
+    for step in [Step.rename] + each(steps, around_a_redo) {
       match step {
         :rename | :fail_check => {
           if step is :fail_check { write_file("broken", "") }
@@ -641,6 +647,11 @@ test "renames, edits and cancels agree with a plain model" (steps: Steps) with s
             if step is :fail_check or file.is_renamed { continue }
             file.is_renamed = true
             written[at] = file
+          }
+
+          if is_writing {
+            passed = written
+            is_canceled = false
           }
 
           expect said.contains("The check passed.") == (is_writing and step is :rename)
@@ -662,6 +673,7 @@ test "renames, edits and cancels agree with a plain model" (steps: Steps) with s
 
           expect process.wait_for_exit(2s) is not none
           written.clear()
+          passed.clear()
         }
         :add_line(at) => {
           files[at].added += 1
@@ -683,10 +695,31 @@ test "renames, edits and cancels agree with a plain model" (steps: Steps) with s
           }
 
           expect exit_code == if written.is_empty() { 0 } else { 1 }
+          is_canceled = true
+        }
+        :redo | :fail_redo => {
+          if step is :fail_redo { write_file("broken", "") }
+          (exit_code, said) = says("redo")
+          if step is :fail_redo { scenarios.remove_file("broken") }
+          restored = passed.filter((at, _) => not written.has(at))
+          count = restored.size.with_noun("file", "files")
+          if not is_canceled or restored.is_empty() {
+            expect (exit_code, said) == (0, nothing_to_redo)
+          } else if restored.any((at, file) => file.added != files[at].added) {
+            expect exit_code == 1 and said.starts_with("I can't put the rename back")
+          } else if step is :fail_redo {
+            expect (exit_code, said) == (1, "The check failed.\nRestored {count}.\n")
+          } else {
+            expect (exit_code, said) == (0, "Put the rename back, in {count}. The check passed.\n")
+            for at, file in restored { files[at] = file }
+            written = passed
+            is_canceled = false
+          }
         }
         :keep => {
           expect says("keep").0 == 0
           written.clear()
+          passed.clear()
         }
       }
 
@@ -947,6 +980,109 @@ test "a redo with a damaged record says so, and changes nothing" with scenarios 
   after_a_cancel(() => {
     write_file(".spoken-rename/finished", "nonsense")
     expect says("redo") == (2, "The undo record is damaged.\n") and texts() == originals
+  })
+}
+
+test "whatever fails during a redo, cancel gives back every byte, and redo still works"
+    with scenarios {
+  set_time_limit(120s)
+  after_a_cancel(() => {
+    result = simulate(() => run_command("redo"))
+    if result.exit_code == 0 { expect texts() == renamed }
+    expect says("cancel").0 == 0 and texts() == originals
+    scenarios.power_loss()
+    expect texts() == originals
+    expect says("redo") == (0, put_back) and texts() == renamed
+  })
+}
+
+test "whatever fails during a cancel, all of the rename can be redone" with scenarios {
+  set_time_limit(120s)
+  in_project(() => {
+    expect says(cart) == (0, success)
+    _ = simulate(() => run_command("cancel"))
+    expect says("cancel").0 == 0
+    expect says("redo") == (0, put_back) and texts() == renamed
+  })
+}
+
+test "whatever fails during a rename that can't pass its check, it isn't redone" with scenarios {
+  set_time_limit(120s)
+  in_project(() => {
+    write_file("broken", "")
+    _ = simulate(() => run_command(cart))
+    expect says("cancel").0 == 0
+    scenarios.remove_file("broken")
+    expect says("redo") == (0, nothing_to_redo) and texts() == originals
+  })
+}
+
+test "whatever fails when there's nothing to redo, the undo is as it was" with scenarios {
+  in_project(() => {
+    expect says(cart) == (0, success)
+    _ = simulate(() => run_command("redo"))
+    expect says("cancel") == (0, "Restored 3 files.\n") and texts() == originals
+  })
+}
+
+test "a save at any moment of a redo is kept, and leaves all of the rename or none" with scenarios {
+  set_time_limit(120s)
+  after_a_cancel(() => {
+    operation = each(1..=most_file_operations)
+    (result, saved) = sim.pause_at_file_operation(
+      operation,
+      1m,
+      () => run_command("redo"),
+      _ => {
+        was_written = read_file("b.py") == renamed[1]
+        write_file("b.py", "mine")
+        was_written
+      },
+    )
+
+    if operation == most_file_operations { expect saved is none }  // So none was left out.
+    was_written = saved else return
+    others = if was_written { renamed } else { originals }
+    expect texts() == [others[0], "mine", others[2]]
+    expect result.stdout.starts_with(put_back) == was_written
+    if not was_written { expect result.exit_code == 1 }
+  })
+}
+
+test "a cancel at any moment of a redo leaves all of the rename or none, and the chance to redo"
+    with scenarios {
+  set_time_limit(120s)
+  after_a_cancel(() => {
+    operation = each(1..=most_file_operations)
+    process = start_command("redo")
+    (exit_code, typed) = sim.pause_at_file_operation(
+      operation,
+      1m,
+      () => process.wait_for_exit(5m),
+      _ => process.type_text("cancel\n"),
+    )
+
+    if operation == most_file_operations { expect typed is none }  // So none was left out.
+    if typed is none { return }
+    expect (exit_code == 3 and texts() == originals) or (exit_code == 0 and texts() == renamed)
+    expect says("redo") == (0, if exit_code == 3 { put_back } else { nothing_to_redo })
+    expect texts() == renamed
+  })
+}
+
+test "two redos and a cancel at once leave all of the rename or none" with scenarios {
+  after_a_cancel(() => {
+    delay = each(0s, 5s, 10s)
+    results = simulate(only: [], () => tasks.map(["redo", "redo", "cancel"], words => {
+      if words == "cancel" { _ = tasks.sleep(delay) }
+      run_command(words)
+    }))
+
+    expect results[2].exit_code == 0
+    expect texts() == originals
+      or (texts() == renamed and results.any(result => result.stdout == put_back))
+    expect says("cancel").0 == 0 and texts() == originals
+    expect says("redo") == (0, put_back)
   })
 }
 

@@ -1,5 +1,5 @@
 #!/bin/sh
-# Carries 20 renames through 5,000 files and one of 8 MB, and takes them back.
+# Carries 20 renames through 5,000 files and one of 8 MB, takes them back, and redoes them.
 set -eu
 
 mkdir project
@@ -25,6 +25,13 @@ said=$(for n in $(seq 0 19); do echo "old name $n to new name $n"; done | "$PROG
 sed s/old_name/new_name/ ../before/huge.py | cmp - huge.py
 if grep -rq --include '*.py' old_name .; then echo "an old name is left"; exit 1; fi
 
+cp -a . ../renamed
+[ "$("$PROGRAM" cancel)" = "Restored 501 files." ]
+diff -r -x '.spoken-rename*' . ../before
+
+said=$("$PROGRAM" redo < /dev/null 2> /dev/null)
+[ "$said" = "Put the rename back, in 501 files. The check passed." ]
+diff -r -x '.spoken-rename*' . ../renamed
 [ "$("$PROGRAM" cancel)" = "Restored 501 files." ]
 diff -r -x '.spoken-rename*' . ../before
 

@@ -48,9 +48,32 @@ settings 'python3 shop.py'
 says 0 'Renamed cart id to basket id, in 2 files. The check passed.' cart id to basket id
 printf '\357\273\277BASKET_ID = "\303\251"; basket_id = BASKET_ID  # cart_id\r\nprint(basket_id)' | cmp - shop.py
 printf 'show(basketId, "\377")\n' | cmp - web/shop.js
+cp -a . ../renamed
 says 0 'Restored 2 files.' cancel
 is_as_before
 [ "$(stat -c %a shop.py)" = 750 ]
+
+# A redo gives the same bytes again, unless the new name has come into use.
+sleep 0.1
+echo basketId > web/new.js
+says 1 "I can't put the rename back, because the new name is already on line 1 of new dot js in web.
+Nothing was changed." redo
+rm web/new.js
+says 0 'Put the rename back, in 2 files. The check passed.' redo
+diff -r -x '.spoken-rename*' . ../renamed
+[ "$(stat -c %a shop.py)" = 750 ]
+says 0 'Restored 2 files.' cancel
+
+# What the check builds has the new name, but doesn't stop a redo.
+settings 'cp web/shop.js built.js'
+says 1 'Renamed cart id to basket id, in 2 files. The check passed.
+Look at built dot js, which changed during the check.' cart id to basket id
+says 0 'Restored 2 files.' cancel
+says 0 'Put the rename back, in 2 files. The check passed.' redo
+says 0 'Restored 2 files.' cancel
+rm built.js
+settings 'python3 shop.py'
+is_as_before
 
 says 1 'Nothing was changed.
 Skipped cart id to class, because a helper found a name collision in shop dot py.' cart id to class
