@@ -275,6 +275,10 @@ fn withdraw(edit journal: Journal, report: Report) -> Report {
 
 // If this fails, the caller has to undo it.
 fn put_back(edit journal: Journal, settings: Config, undone: Redo, left_alone: [Change]) -> Report {
+  claim if succeeds and result.tells_success() { programs.has_passed(settings.check) }
+  claim if succeeds { run.undoes_writes(result.tells_success()) }
+  claim if fails Report(stop) { not stop.tells_success() }
+
   done = or_stop(settings, () => run.put_back(edit journal, settings, undone, left_alone))
   renames = undone.passed.renames
   log_leftovers(done.left, renames)
@@ -289,6 +293,25 @@ fn put_back(edit journal: Journal, settings: Config, undone: Redo, left_alone: [
 }
 
 fn redo(edit input: io.Reader) -> Report {
+  claim never uses helpers.ask_all
+  claim before Journal.begin_redo(_) { last Journal.is_unfinished returned false }
+
+  // It only writes what's in the record of a rename that passed its check, and was canceled.
+  claim before Journal.write(_, changes) {
+    last Journal.begin_redo returned some(record)
+      and record.redo is some(undone)
+      and undone.canceled_at is not none
+      and every change in changes { redoing.is_part(change, undone, record.changes) }
+  }
+
+  claim if succeeds {
+    run.undoes_writes(result.tells_success()) and result.owns_up()
+  }
+
+  claim if fails { Journal.write never called }
+  claim if succeeds and result.tells_success() { has_check_passed() }
+  claim if fails Report(refused) { not refused.tells_success() }
+
   root = open_project()
   settings = read_settings(root)
   var journal = open_for_run()

@@ -282,6 +282,14 @@ pub fn Journal.write(edit self, changes: [Change]) -> Bool {
 
 // Writes the `restored` changes, as `write` does.
 pub fn Journal.write_again(edit self, redo: Redo) -> Bool {
+  claim before Journal.write(_, changes) { changes == redo.restored }
+  claim Journal.write.calls.size == 1
+  claim if succeeds {
+    last Journal.write(_, changes) returned is_whole
+      and is_whole == result
+      and changes == redo.restored
+  }
+
   @redo = redo
   @write(redo.restored)
 }
@@ -418,6 +426,11 @@ pub fn Journal.undo(edit self) -> Undone {
   }
 
   claim if fails { Journal.restore never called }
+
+  // An undo doesn't make a rename one that can be redone.
+  claim before Journal.record(journal, _) {
+    last Journal.recorded returned some(record) and (journal.redo is none) == (record.redo is none)
+  }
 
   // A file only leaves the record once it's back.
   claim before Journal.record(_, kept) {

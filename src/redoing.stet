@@ -69,6 +69,11 @@ fn find_collision(redo: Redo, own: Set<Text>, helpers: [Helper], sources: Source
   none
 }
 
+// The change is one of those that the canceled rename made.
+pub spec fn is_part(change: Change, redo: Redo, left_alone: [Change]) -> Bool {
+  redo.restored.has(change) or left_alone.has(change)
+}
+
 // Returns the changes to write as `restored`, and the files that still have the rename as
 // `waiting`. `left_alone` are the changes that the cancel couldn't undo.
 pub fn prepare(
@@ -78,12 +83,29 @@ pub fn prepare(
   left_alone: [Change],
   sources: Sources,
 ) -> Redo {
+  // Nothing is made up, and no file of the rename is forgotten.
+  claim if succeeds {
+    every change in result.restored { is_part(change, redo, left_alone) }
+  }
+
+  claim if succeeds {
+    every change in redo.restored + left_alone {
+      result.restored.has(change) or result.waiting.has(change)
+    }
+  }
+
+  // A file that the cancel restored is only passed over if it has the rename's bytes already.
+  claim if succeeds {
+    every change in redo.restored {
+      result.restored.has(change) or project.holds(_, change.path, change.after) returned true
+    }
+  }
+
   var ready = Redo { passed: redo.passed }, changed = List<Text>()
   for change in redo.restored {
-    found = project.contents(root, change.path)
-    if found == change.before {
+    if project.holds(root, change.path, change.before) {
       ready.restored.push(change)
-    } else if found == change.after {
+    } else if project.holds(root, change.path, change.after) {
       ready.waiting.push(change)
     } else {
       changed.push(change.path)

@@ -234,6 +234,23 @@ pub fn put_back(
   redo: Redo,
   left_alone: [Change],
 ) -> Redone {
+  claim before Journal.write(_, changes) {
+    not programs.run_check called
+      and every change in changes { redoing.is_part(change, redo, left_alone) }
+  }
+
+  // It's only done once all that was prepared has been written, and the check has passed.
+  claim if succeeds and result.file_count != 0 {
+    programs.has_passed(settings.check)
+      and last redoing.prepare returned ready
+      and last Journal.write(_, written) returned true
+      and written == ready.restored
+      and written.size == result.file_count
+  }
+
+  claim if succeeds { undoes_writes(result.file_count != 0) }
+  claim Journal.undo never called
+
   sources = project.scan(journal.root, settings)
   ready = redoing.prepare(journal.root, settings.helpers, redo, left_alone, sources)
   if ready.restored.is_empty() { return Redone {} }
