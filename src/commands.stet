@@ -277,6 +277,11 @@ fn withdraw(edit journal: Journal, report: Report) -> Report {
 fn put_back(edit journal: Journal, settings: Config, undone: Redo, left_alone: [Change]) -> Report {
   claim if succeeds and result.tells_success() { programs.has_passed(settings.check) }
   claim if succeeds { run.undoes_writes(result.tells_success()) }
+  claim if succeeds and result.tells_success() {
+    last run.put_back returned ended
+      and summary.tells_leftovers(result.sentences, undone.passed.renames, ended.left)
+  }
+
   claim if fails Report(stop) { not stop.tells_success() }
 
   done = or_stop(settings, () => run.put_back(edit journal, settings, undone, left_alone))

@@ -184,7 +184,9 @@ pub fn Journal.reach_earlier(self) {
 fn Journal.record(edit self, changes: [Change]) {
   claim if succeeds {
     any io.Folder.save(_, path, saved, _, is_durable) returned _ {
-      path == unfinished and is_durable and is_record_of(saved, changes)
+      path == unfinished
+        and is_durable
+        and bytes.try_decode<Record>(saved) == Record { changes, redo: @redo }
     }
   }
 
@@ -322,6 +324,8 @@ fn Journal.finish(edit self) {
 
 // Finishes a run whose check has passed. `changes` are all of the rename that's now in place.
 pub fn Journal.finish_checked(edit self, changes: [Change], passed: Passed) {
+  claim before Journal.record(_, kept) { kept == changes }
+
   @renew()
   @redo = Redo { passed }
   @record(changes)

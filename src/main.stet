@@ -26,8 +26,8 @@ claim never uses Journal.begin_redo except [commands.redo]
 claim never uses Journal.withdraw except [commands.rename]
 claim never uses Journal.drop_earlier except [commands.rename]
 
-// A record only says that its rename can be redone once the check has passed, or if it's a redo's.
-claim before Journal.finish_checked(_, _, _) { commands.has_check_passed() }
+// Nothing else can save a record which says that its rename has passed the check.
+claim never uses Journal.finish_checked except [run.attempt, run.put_back]
 claim never uses Journal.write_again except [run.put_back]
 
 // Nothing else can bring an earlier run's record within reach.

@@ -144,6 +144,13 @@ pub spec fn undos_were_complete() -> Bool {
   Journal.undo never failed and every Journal.undo returned undone { undone.is_complete() }
 }
 
+// The check has passed, and all that the run has written stays in the record for a cancel to undo.
+spec fn may_finish(kept: [Change], settings: Config) -> Bool {
+  programs.has_passed(settings.check)
+    and last Journal.write(_, written) returned true
+    and every change in written { kept.has(change) }
+}
+
 // Returns the plan that it wrote. If a file changes just before its turn, this takes back the
 // others, since the new answer may block a rename.
 fn plan_and_write(
@@ -202,6 +209,7 @@ pub fn attempt(edit journal: Journal, settings: Config, renames: [Rename]) -> Do
         or (last Journal.write(_, written) returned true and written == made.changes))
   }
 
+  claim before Journal.finish_checked(_, kept, _) { may_finish(kept, settings) }
   claim before Journal.write(_, _) { not programs.run_check called }
   claim if succeeds {
     undoes_writes(not result.plan.changes.is_empty()) and undos_were_complete()
@@ -249,6 +257,7 @@ pub fn put_back(
   }
 
   claim if succeeds { undoes_writes(result.file_count != 0) }
+  claim before Journal.finish_checked(_, kept, _) { may_finish(kept, settings) }
   claim Journal.undo never called
 
   sources = project.scan(journal.root, settings)

@@ -133,6 +133,7 @@ pub fn of_run(
     }
   }
 
+  prove not any_tells_success(skipped)
   var sentences = List<Text>()
   if file_count == 0 {
     sentences.push(nothing_changed)
