@@ -2,7 +2,8 @@
 
 Carries a dictated list of renames through a mixed-language project. It spells each name in every
 naming style, asks all the language helpers at once, merges their edits and runs your check. Then it
-says what happened in a few sentences that suit a speech synthesizer. "Cancel" undoes all of it.
+says what happened in a few sentences that suit a speech synthesizer. "Cancel" undoes all of it, and
+"redo" puts it back.
 
 Build it with `stet release -o out/spoken-rename`, and put `out` on your PATH.
 
@@ -43,13 +44,14 @@ rename is still in place.
 | `cart to basket everywhere` | rename longer names too, such as `get_cart` and `MAX_CART` |
 | `cart to basket everywhere except cart horse` | spare the longer names that have just those words. Say "except" again for each |
 | `cancel`, `undo` or `stop` | undo the latest run, even after a crash. While one is going, say it on that run's input or in another terminal, or press Ctrl-C |
-| `keep` | keep the files as they are after an interrupted run, and give up undoing it |
+| `redo` or `redo that` | put back the rename that you last canceled, without asking the helpers. In a list, and on standard input, it's an ordinary word |
+| `keep` | keep the files as they are after an interrupted run, and give up undoing or redoing it |
 
 "Anyway" comes just before "everywhere", or last. "Except" is only a keyword after "everywhere". A
 comma before one of these three keywords doesn't end the rename.
 
 A run that ends by itself without writing a file, such as a rename that's heard twice, leaves the
-undo as it was. Any other run replaces it, even one that's canceled or killed before it writes.
+undo as it was. Any other list replaces it, even one that's canceled or killed before it writes.
 
 A cancel leaves alone any file that has changed since it was renamed, and names it. If a helper or
 the check fails, the run undoes itself. What they printed is in the logs in `.spoken-rename/`.
@@ -61,6 +63,25 @@ A save of yours in the very instant that its file is replaced is put back, after
 The summary goes to standard output, and progress to standard error. The exit code is 0 if all was
 done, 1 if something was skipped, failed or needs a look, 2 if nothing could start, and 3 for a run
 that was canceled. To run it as a shell's background job, add `< /dev/null`.
+
+## Redo
+A redo gives each file that the cancel restored the bytes that the rename had given it, and runs the
+check:
+
+    Put the rename back, in 2 files. The check passed.
+
+It's a run like any other, so it undoes itself if the check fails, and you can cancel it. Either way
+you can then say "redo" again. Only a rename that once passed its check can be redone, and only
+until "keep" or a list that replaces the undo. Otherwise you hear "Nothing is left to redo."
+
+It changes nothing, says why and exits with 1 if:
+- a file that the cancel restored has changed since,
+- a file that the cancel left alone has more old names than the rename left there, or
+- another file has the new name, and wasn't last saved while the rename was in place. That's allowed
+  if the rename had "anyway".
+
+Mend that and say "redo" again, or dictate the list. A redo only counts the relatives that it leaves
+in files that you've saved since the rename began.
 
 ## Longer names
 A name's words part at underscores, at hyphens if its helper has kebab case, and at capitals, as in
@@ -154,8 +175,8 @@ up isn't checked at all.
 **Asking and writing.** It's proved that:
 - Every helper is heard, and its reply only counts if it exited with 0. No edit in the replies is
   lost, and none is made up.
-- What's written is the latest plan. That was made from the helpers' answers about just the files,
-  and the versions of them, that the latest scan found.
+- What a list writes is the latest plan. That was made from the helpers' answers about just the
+  files, and the versions of them, that the latest scan found.
 - The built-in helper edits no file that has a zero byte.
 - No file is replaced until the undo record has been saved with all the changes.
 - A file is only swapped for its new version after a last look has found the expected bytes.
@@ -188,26 +209,38 @@ That a cancel interrupts a run that's going, that a run with nothing wrong gets 
 a file's name is spoken, are only tested.
 
 **Which run is undone.** It's proved that:
-- A run that ends by itself, with no file replaced and no failure to replace one, takes the step
-  that gives the earlier undo back. A run that's canceled or has replaced a file never takes it.
+- A list that ends by itself, with no file replaced and no failure to replace one, takes the step
+  that gives the earlier undo back. One that's canceled or has replaced a file never takes it.
 - The command "cancel" makes one undo at most. If it finds a run going, it never takes the step that
   reaches back to an earlier one.
 
 What those steps do with the records on the disk is only tested.
 
-**The check.** It's proved that the sentence "Renamed …. The check passed." is only printed after
-the command in the settings has exited with 0, and that no rename is written once that has begun.
-The rest of the summary is only tested, including that it speaks of every save that was set aside.
-So is understanding the list.
+**Redoing.** It's proved that:
+- The step that marks a rename as passed is only taken after the check has exited with 0, and an
+  undo neither adds that mark nor drops it.
+- A redo asks no helper. It only writes changes from the record that it read, and only if that has
+  the mark and says that the rename was canceled.
+- It's only reported as done once each change that the record calls restored has been written, or
+  its file was seen to have those bytes already.
+
+That the record lists the right changes from one command to the next, and so that a redo gives the
+rename's very bytes, is only tested. So are when the chance to redo ends, a redo's collisions and
+relatives, and whether a file that was left alone still has the rename.
+
+**The check.** It's proved that "Renamed …. The check passed." and "Put the rename back …" are only
+printed after the command in the settings has exited with 0, and that no rename is written once that
+has begun. The rest of the summary is only tested, including that it speaks of every save that was
+set aside. So is understanding the list.
 
 **Checked on every run:** each edit fits its file. A file that was swapped out held what was
 expected, and isn't known to be open for writing, or else it's put back or set aside.
 
 **Tested:** all that happens on the disk and between processes. Those tests try a kill, a power cut,
-a failing disk, an edit and a cancel at each step of a run, and compare runs, edits and cancels with
-a plain model. They also remove `.spoken-rename/` at each step, and follow a save just before a swap
-with a kill, a failing disk or a second save. The files that .gitignore rules skip are compared with
-what git skips.
+a failing disk, an edit and a cancel at each step of a run, and compare runs, edits, cancels and
+redos with a plain model. They also remove `.spoken-rename/` at each step, and follow a save just
+before a swap with a kill, a failing disk or a second save. The files that .gitignore rules skip are
+compared with what git skips.
 
 ## Limits
 - A library's names are relatives too, so "everywhere" renames them unless you except them.
@@ -215,6 +248,12 @@ what git skips.
 - `cart2` isn't seen, and nor is `customer-id` if its helper has no kebab case.
 - An exception never spares a usual spelling, such as the `cart` that a helper without kebab case
   sees in `cart-horse`.
+- A redo asks no helper, so only your check would notice an old name that you've typed in another
+  file since, a swap that you took out of a file that the cancel left alone, or a new collision with
+  a name that a helper made up.
+- For a redo's collisions, a file's time says when it was saved, so a wrong clock can hide one.
+- After a cancel, `.spoken-rename/` keeps both versions of the rename's files for a redo, until
+  "keep" or a list replaces the undo. So finishing or canceling needs room to save them once more.
 - A failing disk can cost you the undo, even in a run that writes nothing. The summary then says so.
 - On a disk that can't swap files, such as NFS, a run goes ahead all the same. A save of yours that
   lands in the instant between the last look at a file and its replacement is then lost.
