@@ -145,8 +145,7 @@ pub fn Journal.begin(edit self) {
 
 // Starts a redo, and returns the latest record. That's out of the reach of a cancel of this run,
 // but however the run ends, the record stays until a new one has all that it had.
-pub fn Journal.begin_redo(edit self) -> Record? {
-  @rescue_drafts()
+pub fn Journal.begin_redo(self) -> Record? {
   if @root.exists(finished) { @root.rename(finished, earlier) }
   saved = project.contents(@root, earlier) else return none
   record = bytes.try_decode<Record>(saved) else fail DamagedRecord {}

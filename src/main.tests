@@ -976,6 +976,16 @@ test "a file that changes during a redo's check is named" with scenarios {
   })
 }
 
+test "a spare draft that a power cut brought back isn't taken by a redo for a save" with scenarios {
+  after_a_cancel(() => {
+    write_file(
+      ".spoken-rename/{project.draft_of("b.py").trim_prefix(".spoken-rename/")}",
+      renamed[1] else "",
+    )
+    expect says("redo") == (0, put_back) and texts() == renamed
+  })
+}
+
 test "a redo with a damaged record says so, and changes nothing" with scenarios {
   after_a_cancel(() => {
     write_file(".spoken-rename/finished", "nonsense")
