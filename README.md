@@ -145,93 +145,92 @@ A helper's answer is what it had printed when it exited, so it may leave a serve
 is a file, such as `.spoken-rename/helper-1.out`, and the server can go on writing to that.
 
 ## What's proved, and what's tested
-The proofs cover every input. They're about what the program works out, and what it asks of the disk
-and of other programs. They don't cover a crash, or what the system then really does.
+The proofs cover every input. They're about what one command works out, and what it asks of the disk
+and of other programs. These are only tested, and the rules below rest on them:
+- Crashes, and what the system really does when it's asked.
+- That the undo record reaches the next command as it should. So it's tested, and not proved, that
+  a later cancel or redo gives back the very bytes.
+- Understanding the list, and finding all of the project's files.
+- Names: how one is spelled, where it begins and ends, and which words it has.
 
-**Merging.** It's proved that:
-- A rename whose edit overlaps another and disagrees with it is blocked.
-- The plan has each file's edits for the renames that aren't blocked, and none for those that are.
-- Of edits that overlap, identical ones included, no more than one is applied to any byte. An edit
-  is only dropped for one that overlaps it, and every byte outside the applied edits is kept.
+**Merging a list's edits.** It's proved that:
+- A rename is blocked if one of its edits overlaps another edit and disagrees with it.
+- The plan, which says what each file becomes, has the edits of the renames that aren't blocked, and
+  no others.
+- No byte is edited twice, even by identical edits. An edit is only dropped for one that overlaps
+  it, and every byte outside the edits is kept.
 
-Edits that don't overlap can still garble a name, as in `cart_id_id`. Finding and blocking those is
-only tested, as it is for two renames that change one relative by edits that don't overlap.
+Edits that don't overlap can still garble a name, as in `cart_id_id`, or change one relative in two
+ways. Finding just those cases is only tested.
 
-**Collisions.** It's proved that:
-- Without "anyway", no rename goes ahead if a new spelling of a name that it edits would be in the
-  helpers' files even without it, or if two such names would become one in one helper's files. An
-  edit of a relative that two renames both make isn't a collision between them.
+**Blocking a list's renames.** It's proved that:
+- Without "anyway", a rename is blocked if a spelling that it writes would be in the helpers' files
+  even without it, or if two of its spellings would become one in one helper's files. Two renames
+  may make the same edit of a relative.
 - A rename is always blocked if a helper refuses it, if it's found to be a possible escape, or if
-  one of its exceptions matches none of the relatives that were found.
-- A rename is only blocked for one of those reasons, or if it has no edit that changes anything, is
-  disputed or garbled, or collides when it's made with the unblocked renames and perhaps some of the
-  blocked ones. If none is blocked for another reason, and the list has no collision as a whole, all
-  of it goes ahead.
+  no relative is found for one of its exceptions.
+- A rename is only blocked for a reason given so far, or because it would change nothing. A collision
+  may be with a rename that ends up blocked too.
+- If the list as a whole has no collision, as in a swap, and nothing else blocks a rename, all of it
+  goes ahead.
 
-Which spellings a name has, and where a name begins and ends, are only tested. So are finding an
-escape, and the file and line that are given for one or for a collision. A name that a helper makes
-up isn't checked at all.
+Finding an escape, matching an exception, and the file and line that you hear are only tested. A name
+that a helper makes up isn't checked at all.
 
 **Asking and writing.** It's proved that:
-- Every helper is heard, and its reply only counts if it exited with 0. No edit in the replies is
-  lost, and none is made up.
-- What a list writes is the latest plan. That was made from the helpers' answers about just the
-  files, and the versions of them, that the latest scan found.
+- A helper's question lists its files and every rename.
+- Every helper is heard, and its reply only counts if it exited with 0. Once the replies are read, no
+  edit in them is lost, and none is made up.
+- A list only writes the latest plan. That was made from answers about the files as they were when
+  the project was last read.
 - The built-in helper edits no file that has a zero byte.
-- No file is replaced until the undo record has been saved with all the changes.
+- A run replaces no file until the undo record has been saved with all of its changes.
 - A file is only swapped for its new version after a last look has found the expected bytes.
-- Apart from those files, it only writes in `.spoken-rename/`. That leaves out the helpers and the
-  check, and where their output goes.
+- Apart from those files, it only writes in `.spoken-rename/`. That doesn't cover the helpers and the
+  check, or where their output goes.
 
-A question is proved to list the helper's files and every rename, but sending it is only tested. So
-are the rest of the built-in helper's reply, and that a scan finds every file.
+Sending a question, reading the reply, and which edits the built-in helper makes are only tested.
 
 **Longer names.** It's proved that:
-- A question only has spellings beyond a helper's usual ones if the rename has "everywhere", and
-  none of those has the words of one of its exceptions.
-- Those spellings only replace whole words. They're the old name in some style, and they become the
-  new name in that style.
-- If a run gets to its end, each rename that was found to leave relatives gets its sentence.
+- Helpers are only asked to change a relative if you said "everywhere", and never one that you
+  excepted.
+- A relative's new spelling only differs in whole words: the old name in some style becomes the new
+  name in that style.
+- When a rename is found to leave relatives, a sentence about them is made for the summary.
 
-Where words part and when two are the same, which style is chosen, finding the relatives and which
-of them are left, and that sentence's words are only tested. Random names are compared with a plain
-model of those rules.
+Finding the relatives, choosing the style, telling which are left, and that the sentence is worded
+well and printed are only tested. Random names are compared with a plain model of those rules.
 
 **Undoing.** It's proved that:
-- A run that has begun to write ends with an undo, unless it's reported as done. Then it has none
-  after its last write.
+- A run that has begun to write ends with an undo, unless you're told that it's done. Then it isn't
+  undone.
 - An undo that can read the record tries every file in it. It only puts a file's old bytes in place
-  of those that the run wrote, and only drops a file from the record once it has its old bytes.
-- For each file that it couldn't give its old bytes, a sentence that names the file is printed, and
-  the command doesn't end as done.
+  of those that the run wrote, and keeps a file in the record until it has its old bytes.
+- Each file that it couldn't restore is named, and the exit code then isn't 0.
+- A list that ends by itself without writing a file tries to give you the earlier undo back, unless
+  it failed while replacing one. A list that's canceled or has written a file never does.
+- The command "cancel" makes one undo at most. If it finds a run going, it doesn't ask for an earlier
+  run's record.
 
 That a cancel interrupts a run that's going, that a run with nothing wrong gets to its end, and how
 a file's name is spoken, are only tested.
 
-**Which run is undone.** It's proved that:
-- A list that ends by itself, with no file replaced and no failure to replace one, takes the step
-  that gives the earlier undo back. One that's canceled or has replaced a file never takes it.
-- The command "cancel" makes one undo at most. If it finds a run going, it never takes the step that
-  reaches back to an earlier one.
-
-What those steps do with the records on the disk is only tested.
-
 **Redoing.** It's proved that:
-- The step that marks a rename as passed is only taken after the check has exited with 0, and an
-  undo neither adds that mark nor drops it.
-- A redo asks no helper. It only writes changes from the record that it read, and only if that has
-  the mark and says that the rename was canceled.
-- It's only reported as done once each change that the record calls restored has been written, or
-  its file was seen to have those bytes already.
+- A redo asks no helper. It only writes changes from the undo record, and only if that marks the
+  rename as passed and canceled.
+- The step that marks a rename as passed only comes after the check has exited with 0. An undo
+  neither adds that mark nor drops it.
 
-That the record lists the right changes from one command to the next, and so that a redo gives the
-rename's very bytes, is only tested. So are when the chance to redo ends, a redo's collisions and
-relatives, and whether a file that was left alone still has the rename.
+It's only tested that nothing else sets the mark, that a redo covers every file that the cancel
+restored, and when the chance to redo ends. So are a redo's searches for collisions, for relatives
+and for a file that has lost the rename. The proof about a list's collisions doesn't cover a redo.
 
-**The check.** It's proved that "Renamed …. The check passed." and "Put the rename back …" are only
-printed after the command in the settings has exited with 0, and that no rename is written once that
-has begun. The rest of the summary is only tested, including that it speaks of every save that was
-set aside. So is understanding the list.
+**The check.** It's proved that:
+- "Renamed …. The check passed." and "Put the rename back …" are only printed after the check in your
+  settings has exited with 0.
+- No rename is written once the check has begun.
+
+The rest of the summary is only tested, including that it speaks of every save that was set aside.
 
 **Checked on every run:** each edit fits its file. A file that was swapped out held what was
 expected, and isn't known to be open for writing, or else it's put back or set aside.
