@@ -1410,9 +1410,15 @@ const three_languages = `
   `
 
 // Each file has a path, its text, and what that has to become.
-fn expect_run(said: Str, files: [(Str, Str, Str)], exit_code: Int, sentences: [Str]) {
+fn expect_run(
+  said: Str,
+  files: [(Str, Str, Str)],
+  exit_code: Int,
+  sentences: [Str],
+  languages: Str = three_languages,
+) {
   in_empty_project(() => {
-    write_file(".spoken-rename.json", three_languages)
+    write_file(".spoken-rename.json", languages)
     for (path, before, _) in files { write_file(path, before) }
     expect says(said) == (exit_code, "{sentences.join("\n")}\n")
     for (path, _, after) in files { expect read_file(path) == after }
@@ -1670,4 +1676,20 @@ test "relatives that aren't UTF-8 stay, and are counted" with scenarios {
       )
     expect scenarios.read_file_bytes("d.css") == text
   })
+}
+
+test "an embedded image keeps its data" with scenarios {
+  image = `show("data:image/png;base64,o9IdQ4+Id/id+x0=",`
+  expect_run(
+    "id to identifier everywhere",
+    [
+      (
+        "a.js",
+        "{image}getId(id))\nshow(`data:image/png;base64,$\{id\}`)\n",
+        "{image}getIdentifier(identifier))\nshow(`data:image/png;base64,$\{identifier\}`)\n",
+      ),
+    ],
+    0,
+    ["Renamed id to identifier, in 1 file. The check passed."],
+  )
 }
