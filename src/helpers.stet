@@ -5,6 +5,7 @@ import tasks
 import ./config { Helper }
 import ./dictation { Rename }
 import ./edits { Edit, Excerpt }
+import ./encoded
 import ./programs
 import ./project { Source, Sources }
 import ./relatives { Relative, Sightings }
@@ -56,6 +57,12 @@ pub fn match_names(question: Question, helper: Helper, sources: Sources) -> Repl
   // It never edits a file that has a zero byte, as databases, archives and pictures do.
   claim every each in result.edits {
     sources.get(each.file) is some(source) and not source.bytes.has(0)
+  }
+
+  // Nor does it edit the data after ";base64,".
+  claim every each in result.edits {
+    sources.get(each.file) is some(source)
+      and encoded.is_outside_data(source.bytes, each.start, each.from.size)
   }
 
   var wanted = Map<List<u8>, List<(Size, Spelling)>>()

@@ -1693,3 +1693,36 @@ test "an embedded image keeps its data" with scenarios {
     ["Renamed id to identifier, in 1 file. The check passed."],
   )
 }
+
+const bits_of_data: List<Text> = ["id", "Id", "ID", "ids", "getId", "x", "9", "+", "/", "="]
+
+type Picks = List<u8> where it.size <= 8
+
+fn picked(picks: Picks, choices: [Text]) -> Text {
+  picks.map(pick => choices[pick % choices.size]).join("")
+}
+
+test "base64 data is kept, and makes no difference to what a run does or says" (
+  first: Picks,
+  second: Picks,
+) with scenarios {
+  set_time_limit(120s)
+  in_empty_project(() => {
+    write_file(".spoken-rename.json", three_languages)
+    said = "id to key{each("", " everywhere", " everywhere except get id")}"
+    path = each("a.js", "a.css")
+    drawn = [first, second].map(picks => ";base64,{picked(picks, bits_of_data)}")
+    var outcomes = List<(Int, Text)>()
+    for images in [drawn, List.filled(2, Text(";base64,"))] {
+      write_file(path, "{images[0]}\n(id, getId)\n{images[1]}")
+      write_file("b.js", "\u{0}{images[0]}")
+      write_file("c.py", images[1])
+      outcomes.push(says(said))
+      code = if said.ends_with("everywhere") { "(key, getKey)" } else { "(key, getId)" }
+      expect read_file(path) == "{images[0]}\n{code}\n{images[1]}"
+      expect read_file("c.py") == images[1]
+    }
+
+    expect outcomes[0] == outcomes[1]
+  })
+}
