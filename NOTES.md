@@ -29,6 +29,7 @@
 13. A relative that I except is never among that rename's spellings.
 14. Rename, cancel and redo, in a row, leave every file byte for byte as the rename alone did.
 15. A redo never brings back a rename that hasn't once passed its check.
+16. The built-in helper never changes the data after `;base64,`.
 
 ## Other rules
 - A helper is any program that answers one JSON question, or the built-in matcher of whole names. A
@@ -66,6 +67,8 @@
 - A relative that isn't UTF-8 can't be put in a question, so it stays, and is counted as left.
 - If one edit spans several names, and adds, drops or moves some, a relative that's anywhere in its
   new text counts as left at its first place in that edit.
+- A name that begins in base64 data is data too, even if it runs on, as `o9_id` would. An outside
+  helper's edits there are made all the same, and a new name there still collides.
 - Where a helper has kebab case, a hyphen joins two words into one name.
 - Helpers and the check have no time limit, and a file is asked about again for as long as it keeps
   changing. "Cancel" ends the wait.

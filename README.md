@@ -87,7 +87,8 @@ in files that you've saved since the rename began.
 A name's words part at underscores, at hyphens if its helper has kebab case, and at capitals, as in
 `getCart` and `HTTPCart`. A *relative* is a name in a helper's text files that has the old words in a
 row, in any case and perhaps with an added s, and isn't one of that helper's usual spellings.
-`cartoon` is no relative of cart, nor is `get_shopping_cart` for "cart to shopping cart".
+`cartoon` is no relative of cart, nor is `get_shopping_cart` for "cart to shopping cart". None is
+found in the data after `;base64,`.
 
 With "everywhere", only the old words of a relative change, in the style that they stand in. The
 helper's styles are tried, and then the rest in the order below. Of several that fit, the first wins
@@ -112,6 +113,7 @@ That only makes the exit code 1 if you had said "everywhere".
 - `helpers`: each has a `name`, patterns for its `files`, its `styles` and, unless it's the built-in
   helper, a `command`. The built-in one renames every whole name, even in strings and comments.
   It leaves alone a file that has a zero byte, such as a database, and says if it has an old name.
+  It also leaves the letters, digits, `+`, `/` and `=` right after `;base64,`, which are data.
   If it finds a one-letter name right after a backslash or a percent sign, as in `"%s\n"`, that
   rename is skipped, even with "anyway". So it is if the letter begins a relative that would change
   there, as in `"\nTotal"`.
@@ -183,7 +185,7 @@ that a helper makes up isn't checked at all.
   edit in them is lost, and none is made up.
 - A list only writes the latest plan. That was made from answers about the files as they were when
   the project was last read.
-- The built-in helper edits no file that has a zero byte.
+- The built-in helper edits no file that has a zero byte, and none of the data after `;base64,`.
 - A run replaces no file until the undo record has been saved with all of its changes.
 - A file is only swapped for its new version after a last look has found the expected bytes.
 - Apart from those files, it only writes in `.spoken-rename/`. That doesn't cover the helpers and the
@@ -258,7 +260,9 @@ compared with what git skips.
   lands in the instant between the last look at a file and its replacement is then lost.
 - Such a save is also lost if `.spoken-rename/` is removed just then, or after it was set aside
   there. A save that's still under way is only noticed on Linux, for your own files on a local disk.
-- The built-in helper knows no syntax but the escapes above, so only your check would notice these:
+- The built-in helper knows no syntax but the escapes and data above, so only your check would notice these:
   - It renames keywords like any other name, so "pass to ticket" changes Python's `pass`.
+  - It recognizes no encoded text but that after `;base64,`, and only up to a line break or any other
+    character that isn't data. So it may rename inside a key, a hash or other base64.
   - It misses the names in UTF-16 files, usually without saying so.
   - Where it has kebab case, it misses the `count` in `count-1`, which it takes for one name.

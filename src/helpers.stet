@@ -72,11 +72,15 @@ pub fn match_names(question: Question, helper: Helper, sources: Sources) -> Repl
     }
   }
 
+  prove every name, asked in wanted {
+    every each in asked { each.1.from.bytes == name }
+  }
+
   names = Set.of(wanted.keys())
   var reply = Reply { edits: [] }
   for file in question.files {
     if not sources[file].is_text() { continue }
-    for name, starts in styles.find_names(sources[file].bytes, names, helper.styles) {
+    for name, starts in encoded.find_names(sources[file].bytes, names, helper.styles) {
       for (rename, Spelling { from, to, .. }) in wanted[name] {
         for start in starts {
           reply.edits.push(RepliedEdit { rename, file, start, from, to })
@@ -96,7 +100,7 @@ pub fn Answer.is_passed_over(self, helpers: [Helper], renames: [Rename]) -> Bool
     if helper.command is not none { continue }
     for id, rename in renames {
       names = styles.names_of(@spellings(id, rename, at, helper).map(spelling => spelling.from))
-      if not styles.find_names(@source.bytes, names, helper.styles).is_empty() { return true }
+      if not encoded.find_names(@source.bytes, names, helper.styles).is_empty() { return true }
     }
   }
 

@@ -2,6 +2,7 @@
 import ./config { Helper }
 import ./dictation { Rename }
 import ./edits
+import ./encoded
 import ./helpers { Answer, Answers }
 import ./outcomes { NewNames, Outcome }
 import ./plan { Blocks }
@@ -63,9 +64,12 @@ fn left_in(
     made = edits.merge(plan.unblocked(answer.edits, blocks))
     new_names = new_names_in(answer, blocks, renames, helpers)
     became = outcomes.find(answer.source.bytes, spans, made, new_names, helpers[at].styles)
+    data = encoded.Data(answer.source.bytes)
     for (relative, starts) in watched {
       first = starts.first_where(start => {
-        became.get(start) is some(outcome) and keeps_old_words(relative, outcome, renames)
+        not data.overlaps(start, relative.name.size)
+          and became.get(start) is some(outcome)
+          and keeps_old_words(relative, outcome, renames)
       })
 
       if first is some(start) { left.push((start, relative)) }

@@ -1726,3 +1726,30 @@ test "base64 data is kept, and makes no difference to what a run does or says" (
     expect outcomes[0] == outcomes[1]
   })
 }
+
+test "base64 data ends where its characters do, and a name that begins in it stays" with scenarios {
+  expect_run(
+    "id to key everywhere",
+    [
+      (
+        "a.js",
+        ";base64,Zg==.id ;base64,o9_id base64,id",
+        ";base64,Zg==.key ;base64,o9_id base64,key",
+      ),
+      ("b.css", ";base64,o9-id\nid ;base64, id", ";base64,o9-id\nkey ;base64, key"),
+    ],
+    0,
+    ["Renamed id to key, in 2 files. The check passed."],
+  )
+}
+
+test "an outside helper may edit base64 data, and a new name there collides" with scenarios {
+  in_project(() => {
+    write_file("web/c.js", ";base64,+cartId+")
+    write_file("d.js", ";base64,+basketId+")
+    reply = `{"edits": [{"rename": 0, "file": "web/c.js", "start": 9, "from": "cartId", "to": "basketId"}]}`
+    Exec.register("web-helper", Script { steps: [:read_to_end, :stdout(reply)] })
+    expect says(cart).1.contains("the new name is already on line 1 of d dot js")
+    expect says("{cart} anyway") == (0, success) and read_file("web/c.js") == ";base64,+basketId+"
+  })
+}

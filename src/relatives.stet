@@ -6,6 +6,7 @@ import unicode
 import ./config { Helper }
 import ./dictation { Name, Rename }
 import ./edits { Edit }
+import ./encoded
 import ./project { Sources }
 import ./styles { Names, Spelling, Style }
 import ./words { Words }
@@ -112,7 +113,7 @@ fn names_in(at: Size, helper: Helper, renames: [Rename], sources: Sources) -> Na
   for _, source in sources {
     if not (source.helpers.has(at) and source.is_text()) { continue }
     if not may_have_old_words(source.bytes, renames) { continue }
-    for span in styles.list_names(source.bytes, helper.styles) {
+    for span in encoded.list_names(source.bytes, helper.styles) {
       names.add(source.bytes[span.start..span.end])
     }
   }
@@ -163,7 +164,8 @@ pub fn spellings(
 // The relatives that stand in one file, and where each of them starts.
 pub type Sightings = List<(Relative, List<Size>)>
 
-// A file that isn't text makes no name a relative, but may hold one like any other spelling.
+// Neither base64 data nor a file that isn't text makes a name a relative, but an outside helper may
+// edit one there like any other spelling.
 pub fn locate(relatives: [Relative], helpers: [Helper], sources: Sources) -> Map<Text, Sightings> {
   var found = Map<Text, Sightings>()
   for at, helper in helpers {
