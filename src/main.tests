@@ -1753,3 +1753,53 @@ test "an outside helper may edit base64 data, and a new name there collides" wit
     expect says("{cart} anyway") == (0, success) and read_file("web/c.js") == ";base64,+basketId+"
   })
 }
+
+const shared_pages = `
+  {
+    "helpers": [
+      {"name": "web", "files": ["*.{js,html}"], "styles": ["camel", "pascal"]},
+      {"name": "css", "files": ["*.{css,html}"], "styles": ["kebab"]}
+    ],
+    "check": ["check"]
+  }
+  `
+
+test "a class name is one name in a page that a kebab-case helper shares" with scenarios {
+  expect_run(
+    "cart to basket",
+    [
+      ("a.js", "total = cart-1\n", "total = basket-1\n"),
+      (
+        "a.html",
+        "<p class=\"cart-item\" onclick=\"show(cart)\">\n",
+        "<p class=\"cart-item\" onclick=\"show(basket)\">\n",
+      ),
+      ("a.css", ".basket-item \{ display: none \}\n", ".basket-item \{ display: none \}\n"),
+    ],
+    0,
+    [
+      "Renamed cart to basket, in 2 files. The check passed.",
+      "I left cart in 1 other name, first in cart item on line 1 of a dot html.",
+      "To include longer names, say everywhere after that rename.",
+    ],
+    shared_pages,
+  )
+}
+
+test "everywhere renames or spares a class name in a shared page as a whole" with scenarios {
+  expect_run(
+    "cart to shopping bag everywhere except cart horse",
+    [
+      ("a.js", "cart = 1\n", "shoppingBag = 1\n"),
+      (
+        "a.html",
+        "<p class=\"cart-item cart-horse\" onclick=\"addCart()\">\n",
+        "<p class=\"shopping-bag-item cart-horse\" onclick=\"addShoppingBag()\">\n",
+      ),
+      ("a.css", ".cart-item, .cart-horse \{\}\n", ".shopping-bag-item, .cart-horse \{\}\n"),
+    ],
+    0,
+    ["Renamed cart to shopping bag, in 3 files. The check passed."],
+    shared_pages,
+  )
+}
