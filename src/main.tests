@@ -6,10 +6,11 @@ import tasks
 import server/scenarios {
   CommandResult, HostProcess, main_host, read_file, run_command, start_command, wait, write_file,
 }
-import ./config { Helper }
+import ./config { Config, Helper }
 import ./helpers { Question }
 import ./project { Sources }
 import ./samples
+import ./styles { Style }
 
 const settings = `
   {
@@ -1802,4 +1803,34 @@ test "everywhere renames or spares a class name in a shared page as a whole" wit
     ["Renamed cart to shopping bag, in 3 files. The check passed."],
     shared_pages,
   )
+}
+
+fn built_in(pattern: Str, naming: config.Styles) -> Helper {
+  Helper { name: "built-in", files: [pattern], styles: naming, command: none }
+}
+
+const bits_of_names: List<Text> = [
+  "cart", "cart", "cart-id", "cartId", "Cart", "get", "-", "-", "_", " ", " cart-id ",
+]
+
+test "a shared page has the names that one helper with all its styles sees, and a script its own" (
+  style: Style,
+  in_page: Picks,
+  in_script: Picks,
+) with scenarios {
+  set_time_limit(120s)
+  in_empty_project(() => {
+    said = "{each("cart to bag", "cart id to bag id")} anyway{each("", " everywhere")}"
+    sharing = [built_in("*.\{js,html\}", [style]), built_in("*.html", [:kebab])]
+    apart = [built_in("*.js", [style]), built_in("*.html", [style, :kebab])]
+    var outcomes = List<((Int, Text), Text?, Text?)>()
+    for languages in [sharing, apart] {
+      write_file(config.file_name, json.encode(Config { helpers: languages, check: ["check"] }))
+      write_file("a.html", picked(in_page, bits_of_names))
+      write_file("b.js", picked(in_script, bits_of_names))
+      outcomes.push((says(said), read_file("a.html"), read_file("b.js")))
+    }
+
+    expect outcomes[0] == outcomes[1]
+  })
 }
