@@ -69,7 +69,8 @@
   new text counts as left at its first place in that edit.
 - A name that begins in base64 data is data too, even if it runs on, as `o9_id` would. An outside
   helper's edits there are made all the same, and a new name there still collides.
-- Where a helper has kebab case, a hyphen joins two words into one name.
+- Where a helper has kebab case, a hyphen joins two words into one name. An outside helper's
+  relatives go by its own styles, whoever shares its files, and so does the search for collisions.
 - Helpers and the check have no time limit, and a file is asked about again for as long as it keeps
   changing. "Cancel" ends the wait.
 - A helper's answer is read just after it exits, or once another's answer has been taken in. What a

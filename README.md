@@ -85,7 +85,10 @@ in files that you've saved since the rename began.
 
 ## Longer names
 A name's words part at underscores, at hyphens if its helper has kebab case, and at capitals, as in
-`getCart` and `HTTPCart`. A *relative* is a name in a helper's text files that has the old words in a
+`getCart` and `HTTPCart`. The built-in helper has kebab case, for this, in any file where one of the
+helpers does. So in a page that it shares with such a helper, `cart-item` is one name.
+
+A *relative* is a name in a helper's text files that has the old words in a
 row, in any case and perhaps with an added s, and isn't one of that helper's usual spellings.
 `cartoon` is no relative of cart, nor is `get_shopping_cart` for "cart to shopping cart". None is
 found in the data after `;base64,`.
@@ -246,9 +249,11 @@ compared with what git skips.
 ## Limits
 - A library's names are relatives too, so "everywhere" renames them unless you except them.
 - Plurals need their own rename, as in "carts to baskets everywhere".
-- `cart2` isn't seen, and nor is `customer-id` if its helper has no kebab case.
-- An exception never spares a usual spelling, such as the `cart` that a helper without kebab case
-  sees in `cart-horse`.
+- `cart2` isn't seen, and nor is `customer-id` if none of its file's helpers has kebab case.
+- An exception never spares a usual spelling, such as the `cart` that's seen in `cart-horse` in such
+  a file.
+- If an outside helper changes the `cart` in `cart-item`, a `basket-item` that's in use is only
+  found with "everywhere".
 - A redo asks no helper, so only your check would notice an old name that you've typed in another
   file since, a swap that you took out of a file that the cancel left alone, or a new collision with
   a name that a helper made up.
@@ -265,4 +270,6 @@ compared with what git skips.
   - It recognizes no encoded text but that after `;base64,`, and only up to a line break or any other
     character that isn't data. So it may rename inside a key, a hash or other base64.
   - It misses the names in UTF-16 files, usually without saying so.
-  - Where it has kebab case, it misses the `count` in `count-1`, which it takes for one name.
+  - If any of a file's helpers has kebab case, it takes the subtraction `count-1` there for one name,
+    even in a page's script. It leaves that, and counts it as a longer name. "Everywhere" renames
+    it, but in kebab case, so "count to item total" writes `item-total-1`. Write `count - 1`.

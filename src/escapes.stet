@@ -9,11 +9,17 @@ import ./words { Words }
 pub data Place { file: Text, line: Int }
 
 // Where the helper at `at` would change the letter, alone or at the start of a relative.
-fn letter_starts(id: Size, rename: Rename, at: Size, helper: Helper, answer: Answer) -> List<Size> {
-  led = answer.spellings(id, rename, at, helper)
+fn letter_starts(
+  id: Size,
+  rename: Rename,
+  at: Size,
+  helpers: [Helper],
+  answer: Answer,
+) -> List<Size> {
+  led = answer.spellings(id, rename, at, helpers[at])
     .map(spelling => spelling.from)
     .filter(name => Words(name).begins_with_letter(rename.from[0]))
-  styles.find_names(answer.source.bytes, styles.names_of(led), helper.styles)
+  styles.find_names(answer.source.bytes, styles.names_of(led), answer.source.naming(at, helpers))
     .values()
     .flat_map(starts => starts)
 }
@@ -28,7 +34,7 @@ pub fn find(id: Size, rename: Rename, helpers: [Helper], answers: Answers) -> Pl
     text = answer.source.bytes
     for at in answer.source.helpers {
       if helpers[at].command is not none { continue }
-      first = letter_starts(id, rename, at, helpers[at], answer)
+      first = letter_starts(id, rename, at, helpers, answer)
           .filter(start => text.get(start - 1) is some('\\' | '%'))
           .min()
         else continue

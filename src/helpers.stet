@@ -53,7 +53,7 @@ pub table Trouble | spoken: Str {
 pub data HelperFailed { helper: Size, trouble: Trouble }
 
 // The built-in helper, which renames every whole name, in code, strings and comments alike.
-pub fn match_names(question: Question, helper: Helper, sources: Sources) -> Reply {
+pub fn match_names(question: Question, at: Size, helpers: [Helper], sources: Sources) -> Reply {
   // It never edits a file that has a zero byte, as databases, archives and pictures do.
   claim every each in result.edits {
     sources.get(each.file) is some(source) and not source.bytes.has(0)
@@ -80,7 +80,9 @@ pub fn match_names(question: Question, helper: Helper, sources: Sources) -> Repl
   var reply = Reply { edits: [] }
   for file in question.files {
     if not sources[file].is_text() { continue }
-    for name, starts in encoded.find_names(sources[file].bytes, names, helper.styles) {
+    naming = sources[file].naming(at, helpers)
+    for name, starts in encoded.find_names(sources[file].bytes, names, naming) {
+      if not styles.is_one_name(name, naming) { continue }
       for (rename, Spelling { from, to, .. }) in wanted[name] {
         for start in starts {
           reply.edits.push(RepliedEdit { rename, file, start, from, to })
@@ -98,9 +100,10 @@ pub fn Answer.is_passed_over(self, helpers: [Helper], renames: [Rename]) -> Bool
   for at in @source.helpers {
     helper = helpers[at]
     if helper.command is not none { continue }
+    naming = @source.naming(at, helpers)
     for id, rename in renames {
       names = styles.names_of(@spellings(id, rename, at, helper).map(spelling => spelling.from))
-      if not encoded.find_names(@source.bytes, names, helper.styles).is_empty() { return true }
+      if not encoded.find_names(@source.bytes, names, naming).is_empty() { return true }
     }
   }
 
@@ -171,7 +174,7 @@ fn question_for(
 
 fn ask(
   at: Size,
-  helper: Helper,
+  helpers: [Helper],
   renames: [Rename],
   related: [Relative],
   sources: Sources,
@@ -180,17 +183,17 @@ fn ask(
 
   // A helper that has files is never passed over, and its answer only counts if it exited with 0.
   claim if succeeds
-      and helper.command is some(command)
+      and helpers.get(at)?.command is some(command)
       and (any _, source in sources { source.helpers.has(at) }) {
     programs.has_passed(command) and last json.decode<Reply> returned reply and reply == result
   }
 
-  question = question_for(at, helper, renames, related, sources)
+  question = question_for(at, helpers[at], renames, related, sources)
   if question.files.is_empty() { return Reply { edits: [] } }
 
-  command = helper.command else {
+  command = helpers[at].command else {
     // On a thread of its own, so that another helper's answer is taken as soon as that one exits.
-    return cores.compute(() => match_names(question, helper, sources))
+    return cores.compute(() => match_names(question, at, helpers, sources))
       else fail HelperFailed { helper: at, trouble: :failed }
   }
 
@@ -276,13 +279,13 @@ pub fn ask_all(
 
   claim before gather(replies, _) {
     replies.size == helpers.size and every at, reply in replies {
-      any ask(asked, helper, about) returned given {
-        asked == at and helper == helpers[at] and about == renames and given == reply
+      any ask(asked, among, about) returned given {
+        asked == at and among == helpers and about == renames and given == reply
       }
     }
   }
 
-  replies = tasks.map_index(helpers.size, at => ask(at, helpers[at], renames, related, sources))
+  replies = tasks.map_index(helpers.size, at => ask(at, helpers, renames, related, sources))
   located = relatives.locate(related, helpers, sources)
   gather(replies, sources, located)
 }

@@ -63,7 +63,8 @@ fn left_in(
 
     made = edits.merge(plan.unblocked(answer.edits, blocks))
     new_names = new_names_in(answer, blocks, renames, helpers)
-    became = outcomes.find(answer.source.bytes, spans, made, new_names, helpers[at].styles)
+    naming = answer.source.naming(at, helpers)
+    became = outcomes.find(answer.source.bytes, spans, made, new_names, naming)
     data = encoded.Data(answer.source.bytes)
     for (relative, starts) in watched {
       first = starts.first_where(start => {

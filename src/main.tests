@@ -39,11 +39,11 @@ fn slow_helper(name: Str, delay: Duration) {
   _ = tasks.sleep(1s)
   root = io.Folder.open_to_read(".")
   var sources = Sources()
-  for path in question.files { sources[path] = samples.source(root.read_text(path), []) }
+  for path in question.files { sources[path] = samples.source(root.read_text(path), [0]) }
   _ = tasks.sleep(delay - 1s)
 
   helper = Helper { name, files: ["*"], styles: [:snake], command: none }
-  Console.print(json.encode(helpers.match_names(question, helper, sources)))
+  Console.print(json.encode(helpers.match_names(question, 0, [helper], sources)))
 }
 
 fn other_program(name: Str) -> u8 {
@@ -1832,5 +1832,37 @@ test "a shared page has the names that one helper with all its styles sees, and 
     }
 
     expect outcomes[0] == outcomes[1]
+  })
+}
+
+test "in a shared page, part of a name is no escape, and no reason to name a file" with scenarios {
+  expect_run(
+    "n to count",
+    [("a.html", "n 5%n-th", "count 5%n-th"), ("b.html", "\u{0}n-1", "\u{0}n-1")],
+    0,
+    [
+      "Renamed n to count, in 1 file. The check passed.",
+      "I left n in 1 other name, first in n th on line 1 of a dot html.",
+      "To include longer names, say everywhere after that rename.",
+    ],
+    shared_pages,
+  )
+}
+
+test "an outside helper's kebab case joins names too, and its own edits are made as given"
+    with scenarios {
+  in_empty_project(() => {
+    (outside, edits, after) = each(
+      (`["kebab"]`, "", "cart-item basket"),
+      (
+        `["camel", "pascal"]`,
+        `{"rename": 0, "file": "a.html", "start": 0, "from": "cart", "to": "basket"}`,
+        "basket-item basket",
+      ),
+    )
+    write_file(config.file_name, shared_pages.replace(outside, "{outside}, \"command\": [\"own\"]"))
+    Exec.register("own", Script { steps: [:read_to_end, :stdout("\{\"edits\": [{edits}]\}")] })
+    write_file("a.html", "cart-item cart")
+    expect says("cart to basket").0 == 0 and read_file("a.html") == after
   })
 }

@@ -4,9 +4,10 @@ import io
 import sha256
 import system
 import tasks
-import ./config { Config }
+import ./config { Config, Helper }
 import ./rescues { Rescues }
 import ./skipping
+import ./styles { Style }
 
 // Where this program keeps its own files.
 pub const state_folder = ".spoken-rename"
@@ -37,6 +38,13 @@ const disk_clock_lag = 20ms
 pub data Source { bytes: List<u8>, stat: io.Stat, helpers: List<Size> }
 
 pub fn Source.is_text(self) -> Bool { not @bytes.has(0) }
+
+// The styles that say where a name begins and ends in this file, for the helper at `at`. The
+// built-in one goes by all of the file's helpers, so that it changes no part of another's name.
+pub fn Source.naming(self, at: Size, helpers: [Helper]) -> List<Style> {
+  if helpers[at].command is not none { return helpers[at].styles }
+  @helpers.flat_map(each => helpers[each].styles)
+}
 
 // Every file that some helper handles, by its path.
 pub type Sources = Map<Text, Source>

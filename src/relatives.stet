@@ -108,12 +108,12 @@ fn may_have_old_words(text: [u8], renames: [Rename]) -> Bool {
   renames.any(rename => rename.from.all(word => capitals.contains(unicode.upper(word))))
 }
 
-fn names_in(at: Size, helper: Helper, renames: [Rename], sources: Sources) -> Names {
+fn names_in(at: Size, helpers: [Helper], renames: [Rename], sources: Sources) -> Names {
   var names = Names()
   for _, source in sources {
     if not (source.helpers.has(at) and source.is_text()) { continue }
     if not may_have_old_words(source.bytes, renames) { continue }
-    for span in encoded.list_names(source.bytes, helper.styles) {
+    for span in encoded.list_names(source.bytes, source.naming(at, helpers)) {
       names.add(source.bytes[span.start..span.end])
     }
   }
@@ -126,7 +126,7 @@ pub fn find(helpers: [Helper], renames: [Rename], sources: Sources) -> List<Rela
 
   var found = List<Relative>()
   for at, helper in helpers {
-    for name in names_in(at, helper, renames, sources) {
+    for name in names_in(at, helpers, renames, sources) {
       text = name.utf8_lossy()
       words = Words(text)
       for id, rename in renames {
@@ -168,13 +168,15 @@ pub type Sightings = List<(Relative, List<Size>)>
 // edit one there like any other spelling.
 pub fn locate(relatives: [Relative], helpers: [Helper], sources: Sources) -> Map<Text, Sightings> {
   var found = Map<Text, Sightings>()
-  for at, helper in helpers {
+  for at in 0..helpers.size {
     by_name =
       relatives.filter(relative => relative.helper == at).group_by(relative => relative.name)
     names = Set.of(by_name.keys())
     for path, source in sources {
       if not source.helpers.has(at) { continue }
-      for name, starts in styles.find_names(source.bytes, names, helper.styles) {
+      naming = source.naming(at, helpers)
+      for name, starts in styles.find_names(source.bytes, names, naming) {
+        if not styles.is_one_name(name, naming) { continue }
         for relative in by_name[name] { found.get_or_insert(path, []).push((relative, starts)) }
       }
     }

@@ -114,6 +114,9 @@ pub fn find_name(text: [u8], name: [u8], styles: [Style]) -> List<Size> {
   found
 }
 
+// A helper's names may have hyphens in one file and not in the next, where `cart-item` subtracts.
+pub fn is_one_name(name: [u8], styles: [Style]) -> Bool { styles.has(:kebab) or not name.has('-') }
+
 // These are bytes, since a name in a file needn't be UTF-8.
 pub type Names = Set<List<u8>>
 
