@@ -878,6 +878,37 @@ test "a redo is skipped if a file that the cancel left alone has lost the rename
   })
 }
 
+test "a redo is skipped if an old name is on a new line of a file that the cancel left alone"
+    with scenarios {
+  in_empty_project(() => {
+    write_file(".spoken-rename.json", three_languages)
+    (to, first, second, mine) = each(
+      ("bag", "cart = 1\n", "print(cart); basket = 2\n", "cart = 1\n\n"),
+      ("cart", "cart = basket + 1\n", "print(cart)\n", "cart = basket + 2\n"),
+    )
+    write_file("a.py", first)
+    write_file("b.py", second)
+    anyway = each("", " anyway")
+    expect says("cart to basket{anyway} and basket to {to}{anyway}").0 == 0
+    write_file("a.py", mine)
+    expect says("cancel")
+      == (1, "Restored 1 file.\nI left a dot py alone, because it has changed since.\n")
+    expect says("redo") == (1, redo_skipped("a dot py has changed since"))
+    expect read_file("a.py") == mine and read_file("b.py") == second
+  })
+}
+
+test "an old name that's typed in another file after the cancel skips a redo" with scenarios {
+  in_project(() => {
+    expect says("{cart}{each("", " anyway")}") == (0, success) and says("cancel").0 == 0
+    write_file("d.py", "print(cart_id)")
+    expect says("redo") == (1, redo_skipped("d dot py has changed since")) and texts() == originals
+
+    write_file("d.py", "print(cart_idea)")
+    expect says("redo") == (0, put_back) and texts() == renamed
+  })
+}
+
 test "a redo names up to three files that have changed, and counts more" with scenarios {
   in_project(() => {
     write_file("d.py", "cart_id")
