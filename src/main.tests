@@ -898,6 +898,45 @@ test "a redo is skipped if an old name is on a new line of a file that the cance
   })
 }
 
+const lines_of_code: List<Text> = ["cart = 1", "basket = 1", "bag = 1", "f(Cart)", "cartoon", ""]
+
+fn has_any_name(line: Str, names: [Text]) -> Bool {
+  line.lower_ascii().split_in(ascii_set(" ()")).any(word => names.has(word))
+}
+
+test "a file that the cancel left alone skips a redo just if it has an old name that's new to it" (
+  picks: Picks,
+) with scenarios {
+  set_time_limit(120s)
+  in_empty_project(() => {
+    write_file(".spoken-rename.json", three_languages)
+    write_file("a.py", "cart = 1\nbasket = 1")
+    write_file("b.py", "cart")
+    said = each(
+      "cart to bag",
+      "cart to basket anyway",
+      "cart to basket, basket to bag",
+      "cart to basket, basket to cart",
+    )
+    old_names = samples.renames(said).map(rename => rename.from[0])
+    expect says(said).0 == 0
+    written = read_file("a.py") else ""
+
+    lines = picks.map(pick => lines_of_code[pick % lines_of_code.size]) + ["# mine"]
+    write_file("a.py", lines.join(each("\n", "\r\n")))
+    expect says("cancel").0 == 1
+
+    mine = lines.filter(line => has_any_name(line, old_names))
+    theirs = written.lines().filter(line => has_any_name(line, old_names))
+    expect says("redo")
+      == if mine.size > theirs.size or mine.any(line => not theirs.has(line)) {
+        (1, redo_skipped("a dot py has changed since"))
+      } else {
+        (0, "Put the rename back, in 1 file. The check passed.\n")
+      }
+  })
+}
+
 test "an old name that's typed in another file after the cancel skips a redo" with scenarios {
   in_project(() => {
     expect says("{cart}{each("", " anyway")}") == (0, success) and says("cancel").0 == 0

@@ -1,8 +1,11 @@
 // Works out what it takes to put a canceled rename back, in the project as it is now.
+part rules/redoing
+
 import io
 import ./collisions { Collision }
 import ./config { Config, Helper }
 import ./dictation { Rename }
+import ./encoded
 import ./helpers { Answers }
 import ./journal { Passed, Redo }
 import ./leftovers { Leftover }
@@ -100,6 +103,8 @@ pub fn prepare(
       result.restored.has(change) or project.holds(_, change.path, change.after) returned true
     }
   }
+
+  claim if succeeds { leaves_no_old_name(helpers, redo, left_alone, sources) }
 
   var ready = Redo { passed: redo.passed }, changed = List<Text>()
   for change in redo.restored {

@@ -247,6 +247,13 @@ pub fn put_back(
       and every change in changes { redoing.is_part(change, redo, left_alone) }
   }
 
+  // It doesn't go ahead past an old name that was saved after the cancel.
+  claim before Journal.write(_, _) {
+    last project.scan(_, rules) returned sources
+      and rules == settings
+      and redoing.leaves_no_old_name(settings.helpers, redo, left_alone, sources)
+  }
+
   // It's only done once all that was prepared has been written, and the check has passed.
   claim if succeeds and result.file_count != 0 {
     programs.has_passed(settings.check)
