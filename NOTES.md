@@ -1,13 +1,11 @@
 # Notes
 
 ## Open questions
-- **What if a file of the rename has changed since the cancel?** The ticket gives it the rename's
-  bytes, which would break rule 2, and skipping just that file would break rule 3. So the whole redo
-  is skipped. So it is if a file that the cancel left alone has gained an old name.
-- **What if the new name has come into use since the cancel?** Putting the rename back would break
-  rule 6, so the redo is skipped, unless that rename had "anyway".
-- **Does a redo repeat which relatives are left?** I took it that the rename's own summary met rule
-  11. So a redo only counts those in files that you've saved since the rename began.
+- **Is a spelling that the rename never met an old name, for a redo?** I took it that every usual
+  spelling is, since dictating the list would change it. So a `Cart` that's typed after the cancel
+  skips the redo, even if the rename only found `cart`.
+- **Should "base64 to b64" change the `;base64,` itself?** Only what follows it is data, so it does,
+  and that breaks the image.
 
 ## Rules that must always hold
 1. Canceling gives me back every touched file byte for byte, even after a crash.
@@ -23,13 +21,16 @@
    long as the summary says so.
 9. One cancel undoes one run at most. Said while a run is going, it never undoes an earlier one.
 10. If a save of mine is set aside, the summary tells me.
-11. If a rename is made and leaves a relative that I didn't except, the summary tells me.
+11. If a rename is made and leaves a relative that I didn't except, the summary tells me. A redo
+    needn't repeat what the rename's own summary said.
 12. The new spelling of a relative differs only in the old words, and `cartoon` is never taken for
     cart.
 13. A relative that I except is never among that rename's spellings.
 14. Rename, cancel and redo, in a row, leave every file byte for byte as the rename alone did.
 15. A redo never brings back a rename that hasn't once passed its check.
 16. The built-in helper never changes the data after `;base64,`.
+17. A redo never goes ahead while an old name stands in a file that I last saved after the cancel and
+    that isn't the rename's.
 
 ## Other rules
 - A helper is any program that answers one JSON question, or the built-in matcher of whole names. A
@@ -94,6 +95,9 @@
   said again.
 - A redo also writes a file of the rename that you gave its old bytes yourself, and takes one that
   you gave its new bytes for part of the rename.
+- For a redo, an old name is a usual spelling, or a relative that the rename replaced. It counts in a
+  comment too, but not in base64 data. Lines that differ only in their line ends are the same.
+- If a redo finds both an old name and a collision, the old name is the reason given.
 - A file that a cancel left alone goes on waiting through a redo, so the next cancel tries it again.
 - For a redo, the new name in a file that was last saved while the rename was in place is the renamed
   name, and no collision. The file's time says when it was saved.

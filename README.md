@@ -76,9 +76,11 @@ until "keep" or a list that replaces the undo. Otherwise you hear "Nothing is le
 
 It changes nothing, says why and exits with 1 if:
 - a file that the cancel restored has changed since,
-- a file that the cancel left alone has more old names than the rename left there, or
-- another file has the new name, and wasn't last saved while the rename was in place. That's allowed
-  if the rename had "anyway".
+- a file that the cancel left alone, and that hasn't got its old bytes back, has more old names than
+  the rename left there, or has one on a line that the rename's version of it doesn't have,
+- another file was saved since the cancel, and has an old name, or
+- another file has the new name, and wasn't last saved while the rename was in place. Only this one
+  is allowed if the rename had "anyway".
 
 Mend that and say "redo" again, or dictate the list. A redo only counts the relatives that it leaves
 in files that you've saved since the rename began.
@@ -223,11 +225,14 @@ a file's name is spoken, are only tested.
 **Redoing.** It's proved that:
 - A redo asks no helper. It only writes changes from the undo record, and only if that marks the
   rename as passed and canceled.
+- It writes nothing if, when it reads the project, an old name stands in a helper's file that isn't
+  the rename's, and whose time is that of the cancel or later.
 - The step that marks a rename as passed only comes after the check has exited with 0. An undo
   neither adds that mark nor drops it.
 
 It's only tested that nothing else sets the mark, that a redo covers every file that the cancel
-restored, and when the chance to redo ends. So are a redo's searches for collisions, for relatives
+restored, and when the chance to redo ends. So is that the record has the right time for the cancel,
+and the relatives that were replaced. So are a redo's searches for collisions, for relatives
 and for a file that has lost the rename. The proof about a list's collisions doesn't cover a redo.
 
 **The check.** It's proved that:
@@ -254,10 +259,11 @@ compared with what git skips.
   a file.
 - If an outside helper changes the `cart` in `cart-item`, a `basket-item` that's in use is only
   found with "everywhere".
-- A redo asks no helper, so only your check would notice an old name that you've typed in another
-  file since, a swap that you took out of a file that the cancel left alone, or a new collision with
-  a name that a helper made up.
-- For a redo's collisions, a file's time says when it was saved, so a wrong clock can hide one.
+- A redo asks no helper, so only your check would notice an old name that you typed in another file
+  before the cancel, or a new collision with a name that a helper made up. Nor can it tell the old
+  names of a swap from its new ones, so editing a line that has one can skip it.
+- For a redo, a file's time says when it was saved, so a wrong clock can hide an old name or a
+  collision.
 - After a cancel, `.spoken-rename/` keeps both versions of the rename's files for a redo, until
   "keep" or a list replaces the undo. So finishing or canceling needs room to save them once more.
 - A failing disk can cost you the undo, even in a run that writes nothing. The summary then says so.

@@ -53,12 +53,28 @@ pub fn find_names(text: [u8], names: Names, naming: [Style]) -> Places {
     every start in starts { is_outside_data(text, start, name.size) }
   }
 
+  claim every name in names {
+    every start: Size {
+      if styles.stands_at(text, name, start, naming) and is_outside_data(text, start, name.size) {
+        styles.has_place(result, name, start)
+      }
+    }
+  }
+
   places = styles.find_names(text, names, naming)
   if places.is_empty() { return places }
 
   data = Data(text)
   var found = Places()
   for name, starts in places {
+    invariant every done, earlier in places {
+      every start in earlier {
+        if not _rest.has(done) and is_outside_data(text, start, done.size) {
+          styles.has_place(found, done, start)
+        }
+      }
+    }
+
     outside = starts.filter(start => not data.overlaps(start, name.size))
     if not outside.is_empty() { found[name] = outside }
   }

@@ -948,6 +948,21 @@ test "an old name that's typed in another file after the cancel skips a redo" wi
   })
 }
 
+test "a redo looks for each usual spelling and replaced relative, but in no longer name or data"
+    with scenarios {
+  in_empty_project(() => {
+    write_file(config.file_name, shared_pages)
+    write_file("a.js", "cart = getCart()")
+    expect says("cart to basket everywhere").0 == 0 and says("cancel").0 == 0
+    write_file("b.html", each("Cart", "getCart"))
+    expect says("redo") == (1, redo_skipped("b dot html has changed since"))
+
+    write_file("b.html", "cart-item ;base64,+cart+")
+    left = "I left cart in 1 other name, first in cart item on line 1 of b dot html.\n"
+    expect says("redo") == (1, "Put the rename back, in 1 file. The check passed.\n{left}")
+  })
+}
+
 test "a redo names up to three files that have changed, and counts more" with scenarios {
   in_project(() => {
     write_file("d.py", "cart_id")

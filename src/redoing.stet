@@ -12,7 +12,7 @@ import ./leftovers { Leftover }
 import ./plan { Blocks, Change }
 import ./project { Source, Sources }
 import ./relatives
-import ./styles { Names }
+import ./styles { Names, Places }
 
 // Some disks round a file's time down by this much.
 const coarsest_disk_clock = 2s
@@ -41,17 +41,59 @@ pub fn describe(
   Passed { renames: made, began_at, old_names: old_names.keys(), new_names: new_names.keys() }
 }
 
-// Where any of the names stands in this version of the source, for each of its helpers.
-fn places(names: Names, text: [u8], source: Source, helpers: [Helper]) -> List<Size> {
-  source.helpers.flat_map(at => {
-    styles.find_names(text, names, helpers[at].styles).values().flat_map(starts => starts)
+// For each helper, the spellings that the rename replaced, and those that it would have.
+fn list_old_names(passed: Passed, helpers: [Helper]) -> List<Names> {
+  claim are_listed(result, passed, helpers)
+
+  helpers.map(helper => {
+    usual = passed.renames.flat_map(rename => styles.spellings(rename, helper.styles))
+    styles.names_of(usual.map(spelling => spelling.from) + copy passed.old_names)
   })
 }
 
+// Where the old names stand in this version of the source, for each of its helpers that finds any.
+fn find_old_names(
+  old_names: [Names],
+  text: [u8],
+  source: Source,
+  helpers: [Helper],
+) -> List<Places> {
+  claim every at in source.helpers {
+    every name in old_names[at] {
+      every start: Size {
+        if styles.stands_at(text, name, start, source.naming(at, helpers))
+            and encoded.is_outside_data(text, start, name.size) {
+          not result.is_empty()
+        }
+      }
+    }
+  }
+
+  source.helpers
+    .map(at => encoded.find_names(text, old_names[at], source.naming(at, helpers)))
+    .filter(places => not places.is_empty())
+}
+
+fn count_places(found: [Places]) -> Int {
+  found.sum(places => places.values().sum(starts => starts.size))
+}
+
+fn lines_of(text: [u8]) -> List<[u8]> {
+  text.split('\n').map(line => line.strip_suffix("\r") else line)
+}
+
 // A file that the cancel left alone may have lost the rename, as when the user took it out by hand.
-fn has_gained(old_names: Names, change: Change, source: Source, helpers: [Helper]) -> Bool {
-  places(old_names, source.bytes, source, helpers).size
-    > places(old_names, change.after, source, helpers).size
+// A count alone would miss that in a swap or a chain, where a new name is an old one too.
+fn has_gained(old_names: [Names], change: Change, source: Source, helpers: [Helper]) -> Bool {
+  written = Set.of(lines_of(change.after))
+  new_lines = lines_of(source.bytes).filter(line => not written.has(line)).join("\n")
+  not find_old_names(old_names, new_lines, source, helpers).is_empty()
+    or count_places(find_old_names(old_names, source.bytes, source, helpers))
+      > count_places(find_old_names(old_names, change.after, source, helpers))
+}
+
+fn was_saved_since_cancel(source: Source, redo: Redo) -> Bool {
+  redo.canceled_at is some(canceled_at) and source.stat.modified.moment() >= canceled_at
 }
 
 // If so, a new name in the file means what was renamed, as it does in what the check builds.
@@ -60,12 +102,40 @@ fn was_saved_while_in_place(source: Source, redo: Redo) -> Bool {
   redo.canceled_at is some(end) and redo.passed.began_at - coarsest_disk_clock <= saved_at < end
 }
 
-// `own` are the paths of the rename's files.
+// The other files in which a redo would leave an old name that's been saved since the cancel. `own`
+// are the paths of the rename's files.
+fn find_strays(
+  redo: Redo,
+  own: Set<Text>,
+  old_names: [Names],
+  helpers: [Helper],
+  sources: Sources,
+) -> List<Text> {
+  proved require are_listed(old_names, redo.passed, helpers)
+  claim every path, source in sources {
+    if was_saved_since_cancel(source, redo) and has_old_name(source, redo.passed, helpers) {
+      own.has(path) or result.has(path)
+    }
+  }
+
+  var strays = List<Text>()
+  for path, source in sources {
+    if own.has(path) or not was_saved_since_cancel(source, redo) { continue }
+    if not find_old_names(old_names, source.bytes, source, helpers).is_empty() { strays.push(path) }
+  }
+
+  strays
+}
+
 fn find_collision(redo: Redo, own: Set<Text>, helpers: [Helper], sources: Sources) -> Collision? {
   new_names = styles.names_of(redo.passed.new_names)
   for path, source in sources {
     if own.has(path) or was_saved_while_in_place(source, redo) { continue }
-    start = places(new_names, source.bytes, source, helpers).min() else continue
+    firsts = source.helpers.flat_map(at => {
+      styles.find_names(source.bytes, new_names, helpers[at].styles).map((_, starts) => starts[0])
+    })
+
+    start = firsts.min() else continue
     return :name_in_use(path, source.bytes[..start].count(byte => byte == '\n') + 1)
   }
 
@@ -117,7 +187,7 @@ pub fn prepare(
     }
   }
 
-  old_names = styles.names_of(redo.passed.old_names)
+  old_names = list_old_names(redo.passed, helpers)
   for change in left_alone {
     if project.holds(root, change.path, change.before) {
       ready.restored.push(change)
@@ -129,8 +199,9 @@ pub fn prepare(
     }
   }
 
-  if not changed.is_empty() { fail Obstacle.changed(changed) }
-  own = Set.of(ready.restored.map(change => change.path) + ready.waiting.map(change => change.path))
+  own = Set.of(redo.restored.map(change => change.path) + left_alone.map(change => change.path))
+  strays = find_strays(redo, own, old_names, helpers, sources)
+  if not (changed.is_empty() and strays.is_empty()) { fail Obstacle.changed(changed + strays) }
   if find_collision(redo, own, helpers, sources) is some(collision) {
     fail Obstacle.collides(collision)
   }

@@ -8,6 +8,14 @@ spec fn is_old_name(name: Text, passed: Passed, helper: Helper) -> Bool {
   }
 }
 
+spec fn are_listed(old_names: [Names], passed: Passed, helpers: [Helper]) -> Bool {
+  old_names.size == helpers.size and every at, helper in helpers {
+    every name: Text {
+      if is_old_name(name, passed, helper) { old_names[at].has(name.bytes) }
+    }
+  }
+}
+
 spec fn has_old_name(source: Source, passed: Passed, helpers: [Helper]) -> Bool {
   any at in source.helpers {
     helpers.get(at) is some(helper) and any name: Text {
@@ -26,6 +34,8 @@ pub spec fn leaves_no_old_name(
   left_alone: [Change],
   sources: Sources,
 ) -> Bool {
+  opaque
+
   every path, source in sources {
     if redo.canceled_at is some(canceled_at)
         and source.stat.modified.moment() >= canceled_at
