@@ -1006,6 +1006,37 @@ test "an older file that has the new name, and is brought into the project, skip
   })
 }
 
+// The file keeps its time.
+fn move_file(from: Str, to: Str) {
+  main_host().run_function(() => {
+    io.rename("./{from}", "./{to}") catch _ { panic("it can be moved") }
+  })
+}
+
+test "a file that skipped a redo skips it again, though it was away for one" with scenarios {
+  after_a_cancel(() => {
+    (text, why) = each(
+      ("basket_id = 2", "the new name is already on line 1 of d dot py"),
+      ("print(cart_id)", "d dot py has changed since"),
+    )
+    write_file("d.py", text)
+    wait(1s)
+    expect says("redo") == (1, redo_skipped(why))
+
+    move_file("d.py", "d.txt")
+    if each(false, true) {
+      write_file("broken", "")
+      expect says("redo") == (1, "The check failed.\nRestored 3 files.\n")
+      scenarios.remove_file("broken")
+    } else {
+      expect says("redo") == (0, put_back) and says("cancel").0 == 0
+    }
+
+    move_file("d.txt", "d.py")
+    expect says("redo") == (1, redo_skipped(why)) and texts() == originals
+  })
+}
+
 test "a new name that was written while the rename was in place is no collision" with scenarios {
   in_project(() => {
     process = start_command(cart)
