@@ -1037,6 +1037,75 @@ test "a file that skipped a redo skips it again, though it was away for one" wit
   })
 }
 
+type Round = passes | fails_check | is_killed | passes_and_cancel_sticks
+type Rounds = List<Round> where it.size <= 3
+type SavedWhile = in_place | in_a_redo_that_stopped | canceled
+
+// Saves a file that no helper has, and notes when.
+fn save_outside(text: Str, edit saves: List<SavedWhile>, when: SavedWhile) {
+  wait(1s)
+  write_file("{saves.size}.txt", text)
+  saves.push(when)
+  wait(1s)
+}
+
+test "however often a rename came and went, a redo knows when each file was saved" (rounds: Rounds)
+    with scenarios {
+  set_time_limit(120s)
+  in_project(() => {
+    text = each("basket_id", "cart_id")
+    var saves = List<SavedWhile>()
+    expect says(cart) == (0, success)
+    save_outside(text, edit saves, :in_place)
+    expect says("cancel").0 == 0
+    save_outside(text, edit saves, :canceled)
+    for round in rounds {
+      stops = round is :fails_check | :is_killed
+      process = start_command("redo")
+      save_outside(text, edit saves, if stops { :in_a_redo_that_stopped } else { :in_place })
+      if round is :fails_check { write_file("broken", "") }
+      if round is :is_killed { process.signal(:kill) }
+      expect (process.wait_for_exit(1m) == 0) != stops
+      if round is :fails_check { scenarios.remove_file("broken") }
+      if round is :passes_and_cancel_sticks {
+        main_host().edit_disk(disk => { disk.denied = ["b.py"] })
+        expect says("cancel").1.contains("I couldn't restore b dot py")
+        save_outside(text, edit saves, :canceled)
+        main_host().edit_disk(disk => { disk.denied = [] })
+      }
+
+      expect says("cancel").0 == 0 and texts() == originals
+      save_outside(text, edit saves, :canceled)
+    }
+
+    write_file("broken", "")
+    for at, when in saves {
+      move_file("{at}.txt", "d.py")
+      expect says("redo").1 == match (text, when) {
+        ("basket_id", :canceled) => redo_skipped("the new name is already on line 1 of d dot py")
+        ("cart_id", :canceled | :in_a_redo_that_stopped) =>
+          redo_skipped("d dot py has changed since")
+        else => "The check failed.\nRestored 3 files.\n"
+      }
+    }
+  })
+}
+
+test "whatever fails during a cancel, an old name that's typed after it skips a redo"
+    with scenarios {
+  set_time_limit(120s)
+  in_project(() => {
+    expect says(cart) == (0, success)
+    _ = simulate(() => run_command("cancel"))
+    if texts() == renamed { return }
+    wait(1s)
+    write_file("d.py", "cart_id")
+    wait(1s)
+    expect says("cancel").0 == 0
+    expect says("redo") == (1, redo_skipped("d dot py has changed since"))
+  })
+}
+
 test "a new name that was written while the rename was in place is no collision" with scenarios {
   in_project(() => {
     process = start_command(cart)
