@@ -100,7 +100,9 @@
 - If a redo finds both an old name and a collision, the old name is the reason given.
 - A file that a cancel left alone goes on waiting through a redo, so the next cancel tries it again.
 - For a redo, the new name in a file that was last saved while the rename was in place is the renamed
-  name, and no collision. The file's time says when it was saved.
+  name, and no collision. The file's time says when it was saved. Each redo puts the rename in place
+  until it's undone, but one that never passes its check doesn't excuse an old name saved meanwhile.
+- If a cancel has to be said again, it counts from the first file that it restored.
 - A rename that was made before there was "redo" can be canceled but not redone, since its record
   doesn't say that it passed.
 - If `.spoken-rename/` is removed while a run is going, as by `git clean -x`, the run can still be

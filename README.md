@@ -78,7 +78,8 @@ It changes nothing, says why and exits with 1 if:
 - a file that the cancel restored has changed since,
 - a file that the cancel left alone, and that hasn't got its old bytes back, has more old names than
   the rename left there, or has one on a line that the rename's version of it doesn't have,
-- another file was saved since the cancel, and has an old name, or
+- another file has an old name, and was last saved since the cancel, or between an earlier cancel
+  and the next redo that passed its check, or
 - another file has the new name, and wasn't last saved while the rename was in place. Only this one
   is allowed if the rename had "anyway".
 
@@ -226,7 +227,7 @@ a file's name is spoken, are only tested.
 - A redo asks no helper. It only writes changes from the undo record, and only if that marks the
   rename as passed and canceled.
 - It writes nothing if, when it reads the project, an old name stands in a helper's file that isn't
-  the rename's, and whose time is that of the cancel or later.
+  the rename's, and whose time is that of the latest cancel or later.
 - The step that marks a rename as passed only comes after the check has exited with 0. An undo
   neither adds that mark nor drops it.
 

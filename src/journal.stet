@@ -26,6 +26,9 @@ const earlier = ".spoken-rename/earlier"
 // cancel a later run.
 const request = ".spoken-rename/cancel"
 
+// A redo, and the undo before it. The rename was out of place from the one to the other.
+pub data Comeback is Bytes { canceled_at: Moment, redone_at: Moment, has_passed: Bool = false }
+
 // The renames that a run made, and whose check has passed. `old_names` are the spellings that they
 // replaced, and `new_names` are those that they wrote without "anyway".
 pub data Passed is Bytes {
@@ -33,6 +36,13 @@ pub data Passed is Bytes {
   began_at: Moment,
   old_names: List<Text>,
   new_names: List<Text>,
+  comebacks: List<Comeback> = [],
+}
+
+// For a redo whose check has passed.
+pub fn Passed.checked_again(take self) -> Passed {
+  if edit @comebacks.last() is some(latest) { latest.has_passed = true }
+  self
 }
 
 // What it takes to put a rename back. `restored` are the changes that a cancel has undone. Those
@@ -363,21 +373,30 @@ spec fn Undone.accounts_for(self, changes: [Change]) -> Bool {
 }
 
 // A file that already had its old bytes counts too, since an undo that was killed may have done
-// that.
-fn Redo.after_undo(self, changes: [Change], undone: Undone, now: Moment) -> Redo {
+// that. `restored_at` has the times of those files, since the rename hasn't been in place since
+// then.
+fn Redo.after_undo(
+  self,
+  changes: [Change],
+  undone: Undone,
+  now: Moment,
+  restored_at: [Moment],
+) -> Redo {
   left_alone = Set.of(undone.left_alone)
   tried = Set.of(changes.map(change => change.path[..]))
   Redo {
     passed: @passed,
     restored: @restored.filter(change => not tried.has(change.path))
       + changes.filter(change => not left_alone.has(change.path)),
-    canceled_at: @canceled_at else now,
+    canceled_at: @canceled_at
+      else restored_at.filter(time => @passed.began_at <= time < now).min()
+      else now,
   }
 }
 
 pub data DamagedRecord {}
 
-type Restoring = restored | as_it_was | changed_since
+type Restoring = restored | as_it_was(since: Moment?) | changed_since
 
 fn Journal.restore(edit self, change: Change) -> Restoring {
   // An undo puts back the recorded bytes, and only over those that the run wrote.
@@ -401,7 +420,7 @@ fn Journal.restore(edit self, change: Change) -> Restoring {
 
   // An undo that was killed may have put it back, but not yet for good.
   @root.with_parent(change.path, (folder, _) => folder.sync())
-  :as_it_was
+  :as_it_was(@root.stat(change.path)?.modified.moment())
 }
 
 // Undoes the latest run, whether or not it finished. The files that aren't restored stay in the
@@ -447,10 +466,11 @@ pub fn Journal.undo(edit self) -> Undone {
 fn Journal.restore_all(edit self) -> Undone {
   started = Clock.now()
   @renew()
-  if not @is_unfinished() and @root.exists(finished) { @root.rename(finished, unfinished) }
+  was_interrupted = @is_unfinished()
+  if not was_interrupted and @root.exists(finished) { @root.rename(finished, unfinished) }
   Record { changes, redo } = @recorded() else return Undone {}
 
-  var undone = Undone {}, remaining = List<Change>()
+  var undone = Undone {}, remaining = List<Change>(), restored_at = List<Moment>()
   for change in changes {
     outcome = @restore(change) catch e {
       undone.stuck.push(Stuck { path: change.path, reason: e.reason })
@@ -459,7 +479,7 @@ fn Journal.restore_all(edit self) -> Undone {
 
     match outcome {
       :restored => undone.restored.push(change.path)
-      :as_it_was => {}
+      :as_it_was(since) => if was_interrupted and since is some(time) { restored_at.push(time) }
       :changed_since => {
         undone.left_alone.push(change.path)
         remaining.push(change)
@@ -471,7 +491,7 @@ fn Journal.restore_all(edit self) -> Undone {
   {
     @renew()
     if undone.stuck.is_empty() {
-      @redo = redo.map(before => before.after_undo(changes, undone, started))
+      @redo = redo.map(before => before.after_undo(changes, undone, started, restored_at))
       @record(remaining + (redo?.waiting else []))
       @finish()
     }

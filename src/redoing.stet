@@ -7,7 +7,7 @@ import ./config { Config, Helper }
 import ./dictation { Rename }
 import ./encoded
 import ./helpers { Answers }
-import ./journal { Passed, Redo }
+import ./journal { Comeback, Passed, Redo }
 import ./leftovers { Leftover }
 import ./plan { Blocks, Change }
 import ./project { Source, Sources }
@@ -92,14 +92,29 @@ fn has_gained(old_names: [Names], change: Change, source: Source, helpers: [Help
       > count_places(find_old_names(old_names, change.after, source, helpers))
 }
 
+// How the rename stood when a file was saved. It's `unchecked` in a redo that never passed its
+// check.
+type Stage = not_made | in_place | unchecked | canceled
+
+fn stage_of(source: Source, redo: Redo) -> Stage {
+  saved_at = source.stat.modified.moment()
+  if redo.canceled_at is some(canceled_at) and saved_at >= canceled_at { return :canceled }
+  if redo.passed.comebacks.last_where(each => each.canceled_at <= saved_at) is some(comeback) {
+    if saved_at < comeback.redone_at { return :canceled }
+    return if comeback.has_passed { :in_place } else { :unchecked }
+  }
+
+  if saved_at < redo.passed.began_at - coarsest_disk_clock { :not_made } else { :in_place }
+}
+
+// A redo that didn't pass its check hasn't taken the cancel back.
 fn was_saved_since_cancel(source: Source, redo: Redo) -> Bool {
-  redo.canceled_at is some(canceled_at) and source.stat.modified.moment() >= canceled_at
+  stage_of(source, redo) is :canceled | :unchecked
 }
 
 // If so, a new name in the file means what was renamed, as it does in what the check builds.
 fn was_saved_while_in_place(source: Source, redo: Redo) -> Bool {
-  saved_at = source.stat.modified.moment()
-  redo.canceled_at is some(end) and redo.passed.began_at - coarsest_disk_clock <= saved_at < end
+  stage_of(source, redo) is :in_place | :unchecked
 }
 
 // The other files in which a redo would leave an old name that's been saved since the cancel. `own`
@@ -206,6 +221,8 @@ pub fn prepare(
     fail Obstacle.collides(collision)
   }
 
+  canceled_at = redo.canceled_at else panic("only a canceled rename is redone")
+  ready.passed.comebacks.push(Comeback { canceled_at, redone_at: Clock.now() })
   ready
 }
 

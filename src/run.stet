@@ -275,6 +275,6 @@ pub fn put_back(
   answers = helpers.gather([], sources, Map())
   if not journal.write_again(ready) { fail ChangedWhileWriting {} }
   unsettled = check(journal.root, settings, answers, ready.restored)
-  journal.finish_checked(ready.restored + ready.waiting, ready.passed)
+  journal.finish_checked(ready.restored + ready.waiting, ready.passed.checked_again())
   Redone { file_count: ready.restored.size, left, unsettled }
 }
