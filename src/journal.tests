@@ -1,3 +1,4 @@
+import file_details
 import system { FakeDisk }
 
 with Fs, Disk, FileInfo, FileControl = FakeDisk.new()
@@ -109,6 +110,36 @@ test "an undo only remembers what it restored if the rename had passed its check
     _ = journal.undo()
     expect saved_redo()?.restored == if has_passed { some(changes) } else { none }
   }
+}
+
+// The fake disk has exact times, so this rounds the record's down until it's canceled.
+fn keep_rounding() {
+  while tasks.sleep(100us) is :woke {
+    time = system.FileTime.from_seconds(Clock.now().seconds() / 2 * 2)
+    file_details.set_times(".spoken-rename/unfinished", time, time) catch _ {}
+  }
+}
+
+test "if the disk rounds times down, no save after a cancel or a redo is dated before it" {
+  var journal = new_journal()
+  is_redo = each(false, true)
+  if not is_redo {
+    expect journal.write(changes)
+    journal.finish_checked(changes, passed())
+  }
+
+  _ = tasks.sleep(1ms)
+  began = Clock.now()
+  expect tasks.cancel_when(
+    () => if is_redo {
+      journal.write_again(Redo { passed: passed(), restored: changes })
+    } else {
+      journal.undo().is_complete()
+    },
+    keep_rounding,
+  )
+
+  expect Clock.now().seconds() / 2 * 2 > began.seconds()
 }
 
 // The record as it was saved before there was "redo".
