@@ -113,6 +113,8 @@
 - A changed file keeps its permissions, even if it's read-only, but not its hard links.
 - A file that keeps its size isn't replaced in the second that it was last written in, since caches
   such as Python's wouldn't notice. So a run or a cancel may wait for a second.
+- On a disk that rounds files' times to seconds, a cancel or a redo may wait for two more, so that no
+  later save is dated before it.
 - A run fails and is undone if a file that it needs is unreadable, is on another disk than the
   project's top, or stays open for writing for two seconds.
 - In a file name that isn't UTF-8, helpers get U+10FE00 plus the byte for each bad byte.

@@ -301,8 +301,11 @@ pub fn Journal.write_again(edit self, redo: Redo) -> Bool {
       and changes == redo.restored
   }
 
+  started = Clock.now()
   @redo = redo
-  @write(redo.restored)
+  is_whole = @write(redo.restored)
+  project.wait_for_disk_clock(@root, unfinished, started)
+  is_whole
 }
 
 fn Journal.replace(edit self, change: Change) -> Bool {
@@ -493,6 +496,10 @@ fn Journal.restore_all(edit self) -> Undone {
     if undone.stuck.is_empty() {
       @redo = redo.map(before => before.after_undo(changes, undone, started, restored_at))
       @record(remaining + (redo?.waiting else []))
+      if @redo?.canceled_at is some(moment) {
+        project.wait_for_disk_clock(@root, unfinished, moment)
+      }
+
       @finish()
     }
   } catch e {

@@ -33,6 +33,9 @@ const patience = 2s
 // The clock that gives files their times only ticks every few milliseconds.
 const disk_clock_lag = 20ms
 
+// Some disks round a file's time down by this much.
+pub const coarsest_disk_clock = 2s
+
 // A file as it was read. `helpers` are the positions of those that handle it. `stat` shows a file
 // that was rewritten with the same bytes, of which a helper may have seen only a part.
 pub data Source { bytes: List<u8>, stat: io.Stat, helpers: List<Size> }
@@ -264,6 +267,14 @@ fn wait_for_later_second(root: io.Folder, path: Str) {
   stat = root.stat(path) else return
   age = Clock.now() - system.FileTime.from_seconds(stat.modified.seconds).moment()
   if 0s <= age < 1s + disk_clock_lag { _ = tasks.sleep(1s + disk_clock_lag - age) }
+}
+
+// Waits until no new save would be dated before `moment`. The file at `path` has been saved since
+// then, so it shows how far behind the disk's clock is.
+pub fn wait_for_disk_clock(root: io.Folder, path: Str, moment: Moment) {
+  modified = root.stat(path)?.modified else return
+  if modified.moment() >= moment { return }
+  _ = tasks.sleep(if modified.subsecond_nanos == 0 { coarsest_disk_clock } else { disk_clock_lag })
 }
 
 fn wait_until_closed(root: io.Folder, path: Str) {

@@ -10,12 +10,9 @@ import ./helpers { Answers }
 import ./journal { Comeback, Passed, Redo }
 import ./leftovers { Leftover }
 import ./plan { Blocks, Change }
-import ./project { Source, Sources }
+import ./project { Source, Sources, coarsest_disk_clock }
 import ./relatives
 import ./styles { Names, Places }
-
-// Some disks round a file's time down by this much.
-const coarsest_disk_clock = 2s
 
 // Why the rename can't be put back.
 pub type Obstacle = changed(paths: List<Text>) | collides(Collision)
