@@ -2051,3 +2051,43 @@ test "an outside helper's kebab case joins names too, and its own edits are made
     expect says("cart to basket").0 == 0 and read_file("a.html") == after
   })
 }
+
+const go_only = `{"helpers": [{"name": "go", "files": ["*.go"], "styles": ["go_camel", "go_pascal"]}], "check": ["check"]}`
+
+test "an initialism's plural is left and counted, and has no word I in it" with scenarios {
+  expect_run(
+    "user id to account id everywhere and i to index everywhere",
+    [
+      (
+        "a.go",
+        "for i := range userIDs \{ getUserIDs(userID) \}\n",
+        "for index := range userIDs \{ getUserIDs(accountID) \}\n",
+      ),
+    ],
+    1,
+    [
+      "Renamed user id to account id, and i to index, in 1 file. The check passed.",
+      "I left user id in 2 other names, first in user ids on line 1 of a dot go.",
+    ],
+    go_only,
+  )
+}
+
+test "an initialism's plural has its own rename, as Go writes it" with scenarios {
+  expect_run(
+    "user ids to account ids everywhere and url to link everywhere",
+    [
+      (
+        "a.go",
+        "userIDs = getUserIDs(userID, URLIsValid, imageURLs)\nUserIDsByName(userIds)\n",
+        "accountIDs = getAccountIDs(userID, LinkIsValid, imageURLs)\nAccountIDsByName(accountIds)\n",
+      ),
+    ],
+    1,
+    [
+      "Renamed user ids to account ids, and url to link, in 1 file. The check passed.",
+      "I left url in 1 other name, first in image urls on line 1 of a dot go.",
+    ],
+    go_only,
+  )
+}
