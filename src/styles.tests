@@ -1,3 +1,5 @@
+import ./words { Words }
+
 fn pairs(said: Str, styles: [Style]) -> List<Text> {
   spellings(dictation.parse(said)[0], styles).map(spelling => "{spelling.from} {spelling.to}")
 }
@@ -13,6 +15,19 @@ test "a name is spelled in each style" {
     "HTTPCustomerID",
   ]
   expect Style.pascal.spell(["größe", "über", "2"]) == "GrößeÜber2"
+}
+
+test "Go writes each initialism's plural with a small s, and it parts as one word" {
+  initialism = go_initialisms[each(0..go_initialisms.size)]
+  plural = "{initialism}s"
+  written: Text = if plural == "https" { "HTTPS" } else { "{initialism.upper_ascii()}s" }
+  (before, first) = each(("", ""), ("get", "get"), ("x_", "x"), ("v2", "v2"), ("MAX_", "max"))
+  (after, last) = each(("", ""), ("ByName", "by name"), ("_x", "x"), ("URL", "url"), ("X", "x"))
+
+  expect Style.go_pascal.spell([plural]) == written
+  expect Style.go_camel.spell([plural, "of", plural]) == "{plural}Of{written}"
+  expect Words("{before}{initialism.upper_ascii()}s{after}").spoken()
+    == "{first} {plural} {last}".trim()
 }
 
 test "the first style decides how a one-word name grows" {

@@ -8,8 +8,11 @@ import re
 import subprocess
 
 
+INITIALISMS = ("id", "http", "https")
+
+
 def go_title(word):
-    return word.upper() if word in ("id", "http") else word.title()
+    return word.upper() if word in INITIALISMS else "IDs" if word == "ids" else word.title()
 
 
 STYLES = {
@@ -25,6 +28,7 @@ WORDS = ["cart", "cart", "cart", "carts", "cartoon", "id", "id", "ids", "big", "
 RENAMES = [
     ("cart", "new bag"), ("cart", "big cart"), ("cart", "cart id"), ("cart id", "bag id"),
     ("big cart", "cart"), ("id", "http key"), ("carts", "cart"), ("cart cart", "pair"),
+    ("ids", "keys"), ("carts", "cart ids"),
 ]
 
 
@@ -35,7 +39,11 @@ def spell(style, words):
 
 def split(name):
     """Returns the words at the even positions, and what's between them at the odd ones."""
-    return re.split(r"([_-]+|(?<=[a-z0-9])(?=[A-Z])|(?<=[A-Z])(?=[A-Z][a-z]))", name.strip("_-"))
+    in_plural = "|".join(
+        f"(?<=(?<![A-Z]){word[:-1].upper()}){word[-1].upper()}s(?![a-z])" for word in INITIALISMS
+    )
+    joint = rf"([_-]+|(?<=[a-z0-9])(?=[A-Z])|(?<=[A-Z])(?=[A-Z][a-z])(?!{in_plural}))"
+    return re.split(joint, name.strip("_-"))
 
 
 def words_of(name):
