@@ -88,13 +88,14 @@ in files that you've saved since the rename began.
 
 ## Longer names
 A name's words part at underscores, at hyphens if its helper has kebab case, and at capitals, as in
-`getCart` and `HTTPCart`. The built-in helper has kebab case, for this, in any file where one of the
-helpers does. So in a page that it shares with such a helper, `cart-item` is one name.
+`getCart` and `HTTPCart`. A whole run of capitals that's one of Go's initialisms, with a lone small s
+after it, is one word, as in `userIDs`. If any of a file's helpers has kebab case, the built-in one
+takes `cart-item` there for one name, whatever its own styles.
 
-A *relative* is a name in a helper's text files that has the old words in a
-row, in any case and perhaps with an added s, and isn't one of that helper's usual spellings.
-`cartoon` is no relative of cart, nor is `get_shopping_cart` for "cart to shopping cart". None is
-found in the data after `;base64,`.
+A *relative* is a name in a helper's text files that has the old words in a row, in any case and
+perhaps with an added s, and isn't one of that helper's usual spellings. `cartoon` is no relative of
+cart, nor is `get_shopping_cart` for "cart to shopping cart". None is found in the data after
+`;base64,`.
 
 With "everywhere", only the old words of a relative change, in the style that they stand in. The
 helper's styles are tried, and then the rest in the order below. Of several that fit, the first wins
@@ -124,7 +125,8 @@ That only makes the exit code 1 if you had said "everywhere".
   rename is skipped, even with "anyway". So it is if the letter begins a relative that would change
   there, as in `"\nTotal"`.
 - `styles`: any of `snake`, `screaming`, `kebab`, `camel`, `pascal`, `go_camel` and `go_pascal`. The
-  last two write `customerID`. Where a one-word name fits several, the first decides.
+  last two write `customerID` and `customerIDs`. Where a one-word name fits several, the first
+  decides.
 - `check`: a program and its arguments. It passes if it exits with 0.
 - `skip`: optional rules like those of .gitignore. Hidden files are skipped already, and so is what
   the project's .gitignore files ignore, in any folder, as git reads them. These rules have the last
@@ -254,7 +256,8 @@ compared with what git skips.
 
 ## Limits
 - A library's names are relatives too, so "everywhere" renames them unless you except them.
-- Plurals need their own rename, as in "carts to baskets everywhere".
+- Plurals need their own rename, as in "carts to baskets everywhere" or "user ids to account ids".
+- Other capitals with a small s, as in `PIDs` or `userURLIDs`, part before the last capital.
 - `cart2` isn't seen, and nor is `customer-id` if none of its file's helpers has kebab case.
 - An exception never spares a usual spelling, such as the `cart` that's seen in `cart-horse` in such
   a file.

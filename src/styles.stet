@@ -3,7 +3,7 @@ import json { Json }
 import unicode
 import ./dictation { Name, Rename }
 
-// How a word is written. `:go_title` writes an initialism, such as ID, in capitals.
+// How a word is written. `:go_title` writes an initialism in capitals, as in ID and IDs.
 pub type Casing = lower | upper | title | go_title
 
 pub table Style | separator: Str | first: Casing | rest: Casing {
@@ -23,6 +23,8 @@ const go_initialisms: List<Text> = [
   "rpc", "sql", "ssh", "tcp", "tls", "ttl", "udp", "ui", "uri", "url", "utf8", "uuid", "xml",
 ]
 
+pub fn is_initialism(word: Str) -> Bool { go_initialisms.has(word) }
+
 fn capitalized(word: Str) -> Text {
   var text = ""
   for c in word.chars {
@@ -32,12 +34,21 @@ fn capitalized(word: Str) -> Text {
   text
 }
 
+fn go_capitalized(word: Str) -> Text {
+  if is_initialism(word) { return unicode.upper(word) }
+  if word.strip_suffix("s") is some(stem) and is_initialism(stem) {
+    return "{unicode.upper(stem)}s"
+  }
+
+  capitalized(word)
+}
+
 fn Casing.write(self, word: Str) -> Text {
   match self {
     :lower => word
     :upper => unicode.upper(word)
     :title => capitalized(word)
-    :go_title => if go_initialisms.has(word) { unicode.upper(word) } else { capitalized(word) }
+    :go_title => go_capitalized(word)
   }
 }
 

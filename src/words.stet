@@ -34,10 +34,19 @@ fn characters(name: Str) -> List<(Kind, Span)> {
   found
 }
 
+// Whether the character at `at` is the last capital of an initialism with a lone small s, as in
+// IDs.
+fn ends_plural_initialism(name: Str, all: [(Kind, Span)], at: Size) -> Bool {
+  (_, next) = all.get(at + 1) else return false
+  if name[next.start..next.end] != "s" or all.get(at + 2)?.0 is some(:small) { return false }
+  start = all[..at + 1].last_where(((kind, _)) => kind is not :capital)?.1.end else 0
+  styles.is_initialism(name[start..next.start].lower_ascii())
+}
+
 // `spans` say where each word is in the name.
 pub data Words { name: Str, spans: List<Span> }
 
-// A name only has hyphens if its helper has kebab case, so they always part it.
+// A name only has hyphens where there's kebab case, so they always part it.
 pub fn Words.new(name: Str) -> Words {
   claim result.name == name
 
@@ -45,7 +54,8 @@ pub fn Words.new(name: Str) -> Words {
   var spans = List<Span>()
   for at, (kind, span) in all {
     if kind is :separator { continue }
-    if begins_word(all.get(at - 1)?.0 else :separator, kind, all.get(at + 1)?.0 else :separator) {
+    if begins_word(all.get(at - 1)?.0 else :separator, kind, all.get(at + 1)?.0 else :separator)
+        and not ends_plural_initialism(name, all, at) {
       spans.push(span)
     } else {
       spans[spans.size - 1].end = span.end

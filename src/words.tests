@@ -5,6 +5,11 @@ test "a name parts at underscores, hyphens and capitals" {
     ("MAX_CART", "max cart"),
     ("byCustomerID", "by customer id"),
     ("HTTPCart", "http cart"),
+    ("getUserIDs", "get user ids"),
+    ("URLIsValid", "url is valid"),
+    ("IDsafe", "i dsafe"),
+    ("PIDs", "pi ds"),
+    ("HTTPAs", "http as"),
     ("utf8Cart2", "utf8 cart2"),
     ("getX2Y", "get x2 y"),
     ("größeÜber", "größe über"),
