@@ -31,6 +31,7 @@ pub fn Data.new(text: [u8]) -> Data {
 
   var marks = List<Bool>()
   for at, byte in text {
+    // Each byte so far is marked just if it's data.
     invariant are_marks(marks, text, at)
 
     marks.push(alphabet.has(byte) and (marks.last() is some(true) or text[..at].ends_with(marker)))
