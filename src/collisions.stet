@@ -69,9 +69,13 @@ fn edited_spellings(
 
   old_names = styles.names_of(spellings.map(spelling => spelling.from))
   places = styles.find_names(answer.source.bytes, old_names, helper.styles)
+
+  // Most edits begin where their name does, which spares a search of them all for each spelling.
+  edited = Set.of(own.map(change => change.start))
   spellings.filter(spelling => {
     places.get(spelling.from.bytes) is some(starts)
-      and own.any(change => reaches_any(change, starts, spelling.from.size))
+      and (starts.any(start => edited.has(start))
+        or own.any(change => reaches_any(change, starts, spelling.from.size)))
   })
 }
 

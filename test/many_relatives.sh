@@ -29,3 +29,21 @@ said=$(timeout -s KILL 60 "$PROGRAM" cart to basket everywhere < /dev/null 2> /d
 [ "$said" = "Renamed cart to basket, in 1,001 files. The check passed." ]
 cmp ../wanted.py huge.py
 if grep -rq --include '*.py' cart .; then echo "an old name is left"; exit 1; fi
+
+# A page of 25 MB that two helpers share, with 900 class names, beside a 10 MB embedded image.
+mkdir ../site
+cd ../site
+python3 - <<'END_OF_PYTHON'
+with open("a.html", "w") as file:
+    file.writelines(f'<p class="cart-item-{n % 900}" onclick="show(cart)">\n' for n in range(500000))
+END_OF_PYTHON
+sed s/cart/basket/g a.html > ../wanted.html
+python3 -c 'print(";base64," + "9Cart+cart/" * 900000)' | tee -a ../wanted.html >> a.html
+
+web='{"name": "web", "files": ["*.html"], "styles": ["camel", "pascal"]}'
+css='{"name": "css", "files": ["*.html"], "styles": ["kebab"]}'
+echo "{\"helpers\": [$web, $css], \"check\": [\"true\"]}" > .spoken-rename.json
+
+said=$(timeout -s KILL 60 "$PROGRAM" cart to basket everywhere < /dev/null 2> /dev/null)
+[ "$said" = "Renamed cart to basket, in 1 file. The check passed." ]
+cmp ../wanted.html a.html
