@@ -6,6 +6,9 @@
   skips the redo, even if the rename only found `cart`.
 - **Should "base64 to b64" change the `;base64,` itself?** Only what follows it is data, so it does,
   and that breaks the image.
+- **Should an outside helper's `cart-item` to `basket-item` collide?** The ticket has its edits made
+  as given, and collisions searched for as before. So I took it for a name that the helper made up,
+  and rule 6 rests on that helper there.
 
 ## Rules that must always hold
 1. Canceling gives me back every touched file byte for byte, even after a crash.

@@ -80,8 +80,8 @@ It changes nothing, says why and exits with 1 if:
   the rename left there, or has one on a line that the rename's version of it doesn't have,
 - another file has an old name, and was last saved since the cancel, or between an earlier cancel
   and the next redo that passed its check, or
-- another file has the new name, and wasn't last saved while the rename was in place. Only this one
-  is allowed if the rename had "anyway".
+- another file has the new name, and wasn't last saved while the rename was in place. That's allowed
+  if the rename had "anyway", which overrides none of the others.
 
 Mend that and say "redo" again, or dictate the list. A redo only counts the relatives that it leaves
 in files that you've saved since the rename began.
@@ -229,14 +229,14 @@ a file's name is spoken, are only tested.
 - A redo asks no helper. It only writes changes from the undo record, and only if that marks the
   rename as passed and canceled.
 - It writes nothing if, when it reads the project, an old name stands in a helper's file that isn't
-  the rename's, and whose time is that of the latest cancel or later.
+  the rename's, and is dated at or after the time that the record gives for the latest undo.
 - The step that marks a rename as passed only comes after the check has exited with 0. An undo
   neither adds that mark nor drops it.
 
 It's only tested that nothing else sets the mark, that a redo covers every file that the cancel
-restored, and when the chance to redo ends. So is that the record has the right time for the cancel,
-and the relatives that were replaced. So are a redo's searches for collisions, for relatives
-and for a file that has lost the rename. The proof about a list's collisions doesn't cover a redo.
+restored, and when the chance to redo ends. So is that the record has the right times and old names.
+So are a redo's searches for collisions, for relatives, for a file that has lost the rename, and for
+an old name from before the latest undo. The proof about a list's collisions doesn't cover a redo.
 
 **The check.** It's proved that:
 - "Renamed …. The check passed." and "Put the rename back …" are only printed after the check in your
@@ -261,8 +261,8 @@ compared with what git skips.
 - `cart2` isn't seen, and nor is `customer-id` if none of its file's helpers has kebab case.
 - An exception never spares a usual spelling, such as the `cart` that's seen in `cart-horse` in such
   a file.
-- If an outside helper changes the `cart` in `cart-item`, a `basket-item` that's in use is only
-  found with "everywhere".
+- If an outside helper changes the `cart` in `cart-item`, its edit is made. A `basket-item` that's in
+  use only blocks that if you said "everywhere", and a helper of that file has kebab case.
 - A redo asks no helper, so only your check would notice an old name that you typed in another file
   before the cancel, or a new collision with a name that a helper made up. Nor can it tell the old
   names of a swap from its new ones, so editing a line that has one can skip it.
@@ -275,7 +275,8 @@ compared with what git skips.
   lands in the instant between the last look at a file and its replacement is then lost.
 - Such a save is also lost if `.spoken-rename/` is removed just then, or after it was set aside
   there. A save that's still under way is only noticed on Linux, for your own files on a local disk.
-- The built-in helper knows no syntax but the escapes and data above, so only your check would notice these:
+- The built-in helper knows no syntax but the escapes and the data above, so only your check would
+  notice these:
   - It renames keywords like any other name, so "pass to ticket" changes Python's `pass`.
   - It recognizes no encoded text but that after `;base64,`, and only up to a line break or any other
     character that isn't data. So it may rename inside a key, a hash or other base64.

@@ -159,8 +159,8 @@ pub spec fn is_part(change: Change, redo: Redo, left_alone: [Change]) -> Bool {
   redo.restored.has(change) or left_alone.has(change)
 }
 
-// Returns the changes to write as `restored`, and the files that still have the rename as
-// `waiting`. `left_alone` are the changes that the cancel couldn't undo.
+// Returns the changes to write as `restored`, the files that still have the rename as `waiting`,
+// and this redo as the last comeback. `left_alone` are the changes that the cancel couldn't undo.
 pub fn prepare(
   root: io.Folder,
   helpers: [Helper],
