@@ -54,7 +54,7 @@ A run that ends by itself without writing a file, such as a rename that's heard 
 undo as it was. Any other list replaces it, even one that's canceled or killed before it writes.
 
 A cancel leaves alone any file that has changed since it was renamed, and names it. If a helper or
-the check fails, the run undoes itself. What they printed is in the logs in `.spoken-rename/`.
+the check fails, the whole list is undone. What they printed is in the logs in `.spoken-rename/`.
 
 A save of yours in the very instant that its file is replaced is put back, after a crash by
 "cancel". If you've saved again by then, or say "keep", it's set aside as
@@ -90,7 +90,8 @@ in files that you've saved since the rename began.
 A name's words part at underscores, at hyphens if its helper has kebab case, and at capitals, as in
 `getCart` and `HTTPCart`. A whole run of capitals that's one of Go's initialisms, with a lone small s
 after it, is one word, as in `userIDs`. If any of a file's helpers has kebab case, the built-in one
-takes `cart-item` there for one name, whatever its own styles.
+takes `cart-item` there for one name, whatever its own styles. An outside helper's relatives go by its
+own styles alone.
 
 A *relative* is a name in a helper's text files that has the old words in a row, in any case and
 perhaps with an added s, and isn't one of that helper's usual spellings. `cartoon` is no relative of
@@ -149,7 +150,7 @@ A helper changes no file itself. It prints its answer about just those files, an
 `start` counts bytes, and `from` is the text that's there, which can't be empty. If helpers share a
 file, have each edit replace one whole name, since edits that are cut differently may block their
 rename. So does a collision, such as `{"rename": 0, "file": "shop.py"}`. helpers/python_names.py is
-a sample.
+a sample. A language server needs a small adapter.
 
 A helper's answer is what it had printed when it exited, so it may leave a server running. Its output
 is a file, such as `.spoken-rename/helper-1.out`, and the server can go on writing to that.
@@ -261,8 +262,9 @@ compared with what git skips.
 - `cart2` isn't seen, and nor is `customer-id` if none of its file's helpers has kebab case.
 - An exception never spares a usual spelling, such as the `cart` that's seen in `cart-horse` in such
   a file.
-- If an outside helper changes the `cart` in `cart-item`, its edit is made. A `basket-item` that's in
-  use only blocks that if you said "everywhere", and a helper of that file has kebab case.
+- An outside helper can make `cart-item` into a `basket-item` that's in use. That's only blocked if
+  you said "everywhere", and a helper of that file has kebab case.
+- "Base64 to b64" changes the `;base64,` itself, which breaks the image.
 - A redo asks no helper, so only your check would notice an old name that you typed in another file
   before the cancel, or a new collision with a name that a helper made up. Nor can it tell the old
   names of a swap from its new ones, so editing a line that has one can skip it.
