@@ -80,10 +80,10 @@
 
 ### Writing files
 - Only one run goes at a time, and it locks the project's top folder, as `flock .` would.
-- File names aren't renamed, and symbolic links aren't followed.
-- Git's other lists, such as .git/info/exclude, aren't read. An ignored file is skipped even if git
-  tracks it, and a .gitignore also reaches into a submodule below it.
-- A changed file keeps its permissions, even if it's read-only, but not its hard links.
+- File names aren't renamed.
+- Git's other lists, such as .git/info/exclude, aren't read, and a .gitignore also reaches into a
+  submodule below it.
+- A read-only file is changed too. A file keeps its mode, except as README.md's limits say.
 - If a file changes during the writing, the run takes back the others and asks again. If one of
   those has changed too, the run stops, and leaves that one alone. A redo always stops.
 - A run fails and is undone if a file that it needs is unreadable, is on another disk than the

@@ -131,7 +131,8 @@ That only makes the exit code 1 if you had said "everywhere".
 - `check`: a program and its arguments. It passes if it exits with 0.
 - `skip`: optional rules like those of .gitignore. Hidden files are skipped already, and so is what
   the project's .gitignore files ignore, in any folder, as git reads them. These rules have the last
-  word, and one that begins with `!` brings a file back.
+  word, and one that begins with `!` brings a file back, unless its folder is skipped. As in git,
+  bring the folder back first: `"!dist/", "dist/*", "!dist/config.js"`.
 
 ## Writing a helper
 A helper starts in the project's folder, and gets one question on standard input:
@@ -256,33 +257,82 @@ before a swap with a kill, a failing disk or a second save. The files that .giti
 compared with what git skips.
 
 ## Limits
-- A library's names are relatives too, so "everywhere" renames them unless you except them.
-- Plurals need their own rename, as in "carts to baskets everywhere" or "user ids to account ids".
-- Other capitals with a small s, as in `PIDs` or `userURLIDs`, part before the last capital.
-- `cart2` isn't seen, and nor is `customer-id` if none of its file's helpers has kebab case.
-- An exception never spares a usual spelling, such as the `cart` that's seen in `cart-horse` in such
-  a file.
+### What can hurt without a warning
+A good check is your only guard against most of these.
+
+**Text that shouldn't change.** The built-in helper knows almost no syntax.
+- It renames keywords, so "pass to ticket" changes Python's `pass`. The sample helper spares those,
+  but renames `match` and `case` even where they're keywords.
+- It can corrupt strings. "N items to item count" makes `"\itemCount"` of `"\nItems"`, "s to label"
+  changes `"%(a)s"` and `"%-s"`, and "t to total" changes `"Don't"`.
+- It may rename inside a key, a hash or other encoded text, and in `;base64,` data that goes on after
+  a line break. "Base64 to b64" changes the `;base64,` itself, which breaks the image.
+- If any of a file's helpers has kebab case, it takes the subtraction `count-1` there for a longer
+  name, so "count to item total everywhere" writes `item-total-1`. Write `count - 1`.
+- A new name is always written in UTF-8, even into a Latin-1 file.
+
+**Names that change or merge.**
+- "Everywhere" renames a library's names too, unless you except them.
 - An outside helper can make `cart-item` into a `basket-item` that's in use. That's only blocked if
   you said "everywhere", and a helper of that file has kebab case.
-- "Base64 to b64" changes the `;base64,` itself, which breaks the image.
-- A redo asks no helper, so only your check would notice an old name that you typed in another file
-  before the cancel, or a new collision with a name that a helper made up. Nor can it tell the old
-  names of a swap from its new ones, so editing a line that has one can skip it.
-- For a redo, a file's time says when it was saved, so a wrong clock can hide an old name or a
-  collision.
-- After a cancel, `.spoken-rename/` keeps both versions of the rename's files for a redo, until
-  "keep" or a list replaces the undo. So finishing or canceling needs room to save them once more.
-- A failing disk can cost you the undo, even in a run that writes nothing. The summary then says so.
+- A CSS class can part from a script whose helpers have no kebab case. There, `"customer-id"` isn't
+  seen, and "except cart horse" doesn't spare the `cart` in `"cart-horse"`.
+- A .gitignore above the project's folder isn't read, so a `node_modules` that only it ignores is
+  renamed, where git shows no change.
+
+**Old names that stay.**
+- Files that are hidden, reached by a symbolic link, or ignored but tracked by git keep the old name.
+  So do UTF-16 files, and a whole language whose `files` match nothing, as `src` or `.js` would.
+- Names with a number are missed. "Cart" doesn't find `cart2`, and "address line 1" finds
+  `addressLine1`, but not `setAddressLine1` or `address_line1`.
+- The built-in helper misses the cart in `"x=1\ncart"`, and a `café` whose accent is a separate
+  character.
+- If an outside helper leaves the old name itself, as the sample does in `__all__ = ["cart"]`, that
+  isn't mentioned.
+
+**Permissions.** A cancel doesn't give these back.
+- A changed file loses its setuid and setgid bits, and its hard links.
+- If you aren't in its group, it gets yours, and can lose the group's permissions, so that 640
+  becomes 600. A teammate's file becomes yours.
+
+**Dictation.**
+- During a run, other words for a cancel, such as "stop that" or "cancel it", are ignored.
+- "Cancel" and "go" need a line of their own, so "cart to basket go" writes `basket_go`.
+- Input that's cut short, such as `basket to sho` with no "go", is run as it is.
+
+**Redo.** It asks no helper, so it can miss:
+- an old name that you typed in another file before the cancel, or a collision with a name that a
+  helper made up,
+- a new name that you typed in a file that the cancel left alone, or after a cancel that got stuck
+  before it had restored any file,
+- a swap that you took out of a file that the cancel left alone, if that only reorders its lines, or
+- an old name or a collision in a file whose time misleads, as after `cp -p` or with a wrong clock.
+
+**Lost saves and files.**
 - On a disk that can't swap files, such as NFS, a run goes ahead all the same. A save of yours that
   lands in the instant between the last look at a file and its replacement is then lost.
 - Such a save is also lost if `.spoken-rename/` is removed just then, or after it was set aside
   there. A save that's still under way is only noticed on Linux, for your own files on a local disk.
-- The built-in helper knows no syntax but the escapes and the data above, so only your check would
-  notice these:
-  - It renames keywords like any other name, so "pass to ticket" changes Python's `pass`.
-  - It recognizes no encoded text but that after `;base64,`, and only up to a line break or any other
-    character that isn't data. So it may rename inside a key, a hash or other base64.
-  - It misses the names in UTF-16 files, usually without saying so.
-  - If any of a file's helpers has kebab case, it takes the subtraction `count-1` there for one name,
-    even in a page's script. It leaves that, and counts it as a longer name. "Everywhere" renames
-    it, but in kebab case, so "count to item total" writes `item-total-1`. Write `count - 1`.
+- A file that the check deletes isn't named, even if it's one of the rename's.
+
+### What you'll notice
+**Undoing.**
+- A check that formats files defeats the undo. A file that it rewrites is named as changed and keeps
+  the rename, and no command gives its old bytes back.
+- "Cancel" needs the settings file, so it can't start if the check has removed that.
+- A failing disk can cost you the undo, even in a run that writes nothing. The summary then says so.
+- `.spoken-rename/` keeps both versions of the rename's files until "keep" or a list replaces the
+  undo, and finishing or canceling needs room to save them once more.
+
+**Redoing a swap.** A redo can't tell a swap's old names from its new ones. So editing a line that
+has one can skip it, and it may say that it left relatives that were renamed. Don't mend those.
+
+**Names.**
+- Plurals need their own rename, as in "carts to baskets everywhere" or "user ids to account ids".
+- Capitals with a small s that aren't one of Go's initialisms, as in `PIDs` or `userURLIDs`, part
+  before the last capital.
+- Hindi and Thai words with vowel marks are refused as not being letters.
+
+**Messages.**
+- If a rename or a redo can't write in a folder, it names a draft by 64 hex digits, and not the file.
+- More than three files with a zero byte are counted, but never named.

@@ -1,5 +1,8 @@
 #!/usr/bin/env python3
-"""A sample helper. It renames Python's names, and leaves its keywords, text and comments alone."""
+"""A sample helper. It renames Python's names, and leaves its text, comments and reserved words alone.
+
+It takes the soft keywords, such as `match` and `case`, for names wherever they stand.
+"""
 import io
 import json
 import keyword

@@ -43,7 +43,7 @@ printf 'show(cartId, "\377")\n' > web/shop.js
 chmod 750 shop.py
 cp -a . ../before
 
-# A rename keeps every other byte and the mode, and a cancel gives it all back.
+# A rename keeps every other byte and an ordinary mode, and a cancel gives it all back.
 settings 'python3 shop.py'
 says 0 'Renamed cart id to basket id, in 2 files. The check passed.' cart id to basket id
 printf '\357\273\277BASKET_ID = "\303\251"; basket_id = BASKET_ID  # cart_id\r\nprint(basket_id)' | cmp - shop.py
@@ -137,7 +137,7 @@ for way in word signal terminal kill; do
   is_as_before
 done
 
-# The sample helper renames the names in an f-string, and neither its text nor a keyword.
+# The sample helper renames the names in an f-string, and neither its text nor a reserved word.
 settings true
 echo 'if PASS: pass; f"tax {tax}"' > sample.py
 says 0 'Renamed tax to duty, and pass to ticket, in 1 file. The check passed.' tax to duty, pass to ticket
