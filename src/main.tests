@@ -76,6 +76,15 @@ fn in_project(scene: fn()) {
   })
 }
 
+// Settings whose only helper is the built-in one.
+fn one_helper(files: config.Patterns, styles: config.Styles) -> Text {
+  json.encode(Config { helpers: [built_in(files, styles)], check: ["check"] })
+}
+
+fn built_in(files: config.Patterns, styles: config.Styles) -> Helper {
+  Helper { name: "built-in", files, styles, command: none }
+}
+
 fn says(arguments: Str) -> (Int, Text) {
   result = run_command(arguments)
   (result.exit_code, result.stdout)
@@ -251,20 +260,25 @@ test "a collision that's typed meanwhile blocks the rename" with scenarios {
 
 const most_file_operations = 600
 
+// Runs the test once for each of the program's file operations during `work`, and pauses it there
+// for `act`. The second result is none if `work` ended before that operation.
+fn at_each_file_operation<A, B>(work: concurrent fn() -> A, act: concurrent fn() -> B) -> (A, B?) {
+  operation = each(1..=most_file_operations)
+  (result, acted) = sim.pause_at_file_operation(operation, 1m, () => work(), _ => act())
+  if operation == most_file_operations { expect acted is none }  // So none was left out.
+  (result, acted)
+}
+
 test "a line that's added at any moment is kept, and no rename is left half-done" with scenarios {
   set_time_limit(120s)
   in_project(() => {
-    operation = each(1..=most_file_operations)
-    (result, added) = sim.pause_at_file_operation(
-      operation,
-      1m,
+    (result, added) = at_each_file_operation(
       () => run_command(cart),
-      _ => {
+      () => {
         write_file("web/c.js", "// mine\n{read_file("web/c.js") else ""}")
       },
     )
 
-    if operation == most_file_operations { expect added is none }  // So none was left out.
     if added is none { return }
     expect result.stdout.starts_with(success)
     expect texts() == [renamed[0], renamed[1], "// mine\nf(basketId)\n"]
@@ -275,19 +289,15 @@ test "if a run has to stop for the user's changes, each file that keeps the new 
     with scenarios {
   set_time_limit(120s)
   in_project(() => {
-    operation = each(1..=most_file_operations)
-    (result, saved) = sim.pause_at_file_operation(
-      operation,
-      1m,
+    (result, saved) = at_each_file_operation(
       () => run_command(cart),
-      _ => {
+      () => {
         found = texts()
         for at in [0, 2] { write_file(paths[at], "mine {found[at] else ""}") }
         found
       },
     )
 
-    if operation == most_file_operations { expect saved is none }  // So none was left out.
     found = saved else return
     if found[0] == renamed[0] and found[2] == originals[2] {
       expect result.exit_code == 1
@@ -416,15 +426,8 @@ test "whenever its own files are removed, a run says truly what became of the us
   in_project(() => {
     is_broken = each(false, true)
     if is_broken { write_file("broken", "") }
-    operation = each(1..=most_file_operations)
-    (result, removed) = sim.pause_at_file_operation(
-      operation,
-      1m,
-      () => run_command(cart),
-      _ => remove_state_folder(),
-    )
+    (result, removed) = at_each_file_operation(() => run_command(cart), () => remove_state_folder())
 
-    if operation == most_file_operations { expect removed is none }  // So none was left out.
     if result.stdout == success {
       expect texts() == renamed and not is_broken
       return
@@ -465,19 +468,15 @@ test "a save at any moment of a cancel is kept" with scenarios {
   set_time_limit(120s)
   in_project(() => {
     expect says(cart) == (0, success)
-    operation = each(1..=most_file_operations)
-    (result, saved) = sim.pause_at_file_operation(
-      operation,
-      1m,
+    (result, saved) = at_each_file_operation(
       () => run_command("cancel"),
-      _ => {
+      () => {
         was_restored = read_file("b.py") == originals[1]
         write_file("b.py", "mine")
         was_restored
       },
     )
 
-    if operation == most_file_operations { expect saved is none }  // So none was left out.
     was_restored = saved else return
     expect texts() == [originals[0], "mine", originals[2]]
     expect result.stdout.contains("I left b dot py alone") == not was_restored
@@ -522,20 +521,15 @@ test "a file that's changed during the check is left alone, and named in both te
 test "a cancel at any moment leaves all of a rename or none, and says which" with scenarios {
   set_time_limit(120s)
   in_project(() => {
-    operation = each(1..=most_file_operations)
     process = start_command(cart)
-    (exit_code, is_before_check) = sim.pause_at_file_operation(
-      operation,
-      1m,
+    (exit_code, is_before_check) = at_each_file_operation(
       () => process.wait_for_exit(5m),
-      _ => {
+      () => {
         process.type_text("cancel\n")
         not process.stderr().contains("Checking.")
       },
     )
 
-    // So none was left out.
-    if operation == most_file_operations { expect is_before_check is none }
     if is_before_check is some(true) { expect exit_code == 3 }
     expect (exit_code == 3 and texts() == originals) or (exit_code == 0 and texts() == renamed)
   })
@@ -731,7 +725,7 @@ test "renames, edits, cancels and redos agree with a plain model" (steps: Steps,
   })
 }
 
-const put_back = "Put the rename back, in 3 files. The check passed.\n"
+const redo_success = "Put the rename back, in 3 files. The check passed.\n"
 const nothing_to_redo = "Nothing is left to redo.\n"
 
 fn redo_skipped(why: Str) -> Text {
@@ -752,7 +746,8 @@ test "redo puts a canceled rename back without asking, until a later list is mad
     expect says("redo") == (1, "The check failed.\nRestored 3 files.\n") and texts() == originals
     scenarios.remove_file("broken")
 
-    expect run_command("Redo that.") == CommandResult { stdout: put_back, stderr: "Checking.\n" }
+    expect run_command("Redo that.")
+      == CommandResult { stdout: redo_success, stderr: "Checking.\n" }
     expect texts() == renamed and questions_to("python-helper") == "b.py\n"
     expect says("redo") == (0, nothing_to_redo)
     expect says("stop") == (0, "Restored 3 files.\n") and texts() == originals
@@ -811,7 +806,7 @@ test "a redo can be canceled, and then said again" (way: Way?) with scenarios {
     }
 
     expect texts() == originals
-    expect says("redo") == (0, put_back) and texts() == renamed
+    expect says("redo") == (0, redo_success) and texts() == renamed
   })
 }
 
@@ -823,7 +818,7 @@ test "a redo is skipped while a file that it would write has changed" with scena
     expect texts() == [originals[0], mine, originals[2]]
 
     write_file("b.py", originals[1] else "")
-    expect says("redo") == (0, put_back) and texts() == renamed
+    expect says("redo") == (0, redo_success) and texts() == renamed
   })
 }
 
@@ -852,7 +847,7 @@ test "a file that the user took back by hand is only written if the rename was c
     write_file("b.py", originals[1] else "")
     expect says("redo") == (0, nothing_to_redo) and read_file("b.py") == originals[1]
     expect says("cancel") == (0, "Restored 2 files.\n")
-    expect says("redo") == (0, put_back) and texts() == renamed
+    expect says("redo") == (0, redo_success) and texts() == renamed
   })
 }
 
@@ -874,7 +869,7 @@ test "a redo is skipped if a file that the cancel left alone has lost the rename
     expect texts() == [originals[0], "cart_id = 2", originals[2]]
 
     write_file("b.py", originals[1] else "")
-    expect says("redo") == (0, put_back) and texts() == renamed
+    expect says("redo") == (0, redo_success) and texts() == renamed
   })
 }
 
@@ -944,7 +939,7 @@ test "an old name that's typed in another file after the cancel skips a redo" wi
     expect says("redo") == (1, redo_skipped("d dot py has changed since")) and texts() == originals
 
     write_file("d.py", "print(cart_idea)")
-    expect says("redo") == (0, put_back) and texts() == renamed
+    expect says("redo") == (0, redo_success) and texts() == renamed
   })
 }
 
@@ -990,7 +985,7 @@ test "a new name that has come into use since the cancel skips a redo, but for a
       write_file("d.js", "basketIdea = 2")
     }
 
-    expect says("redo") == (0, put_back) and texts() == renamed
+    expect says("redo") == (0, redo_success) and texts() == renamed
   })
 }
 
@@ -1029,7 +1024,7 @@ test "a file that skipped a redo skips it again, though it was away for one" wit
       expect says("redo") == (1, "The check failed.\nRestored 3 files.\n")
       scenarios.remove_file("broken")
     } else {
-      expect says("redo") == (0, put_back) and says("cancel").0 == 0
+      expect says("redo") == (0, redo_success) and says("cancel").0 == 0
     }
 
     move_file("d.txt", "d.py")
@@ -1115,7 +1110,7 @@ test "a new name that was written while the rename was in place is no collision"
     wait(1s)
     for _ in 0..2 {
       expect says("cancel").0 == 0
-      expect says("redo") == (0, put_back) and texts() == renamed
+      expect says("redo") == (0, redo_success) and texts() == renamed
     }
   })
 }
@@ -1143,12 +1138,12 @@ test "a redo only counts the relatives in files that were saved since the rename
     )
     if exit_code == 1 { write_file("e.py", "my_cart_id") }
     expect says("x to y, {cart}{scope}").1.contains("I left cart id in 1 other name")
-    expect says("cancel").0 == 0 and says("redo") == (0, put_back)
+    expect says("cancel").0 == 0 and says("redo") == (0, redo_success)
 
     expect says("cancel").0 == 0
     write_file("e.py", "{read_file("e.py") else ""}\nget_cart_id(get_x)")
     left = "I left cart id in 1 other name, first in get cart id on line 2 of e dot py.\n"
-    expect says("redo") == (exit_code, "{put_back}{left}{hint}") and texts() == renamed
+    expect says("redo") == (exit_code, "{redo_success}{left}{hint}") and texts() == renamed
   })
 }
 
@@ -1158,7 +1153,7 @@ test "a file that changes during a redo's check is named" with scenarios {
     wait(5s)
     write_file("b.py", "cart_id = 2")
     expect process.wait_for_exit(1m) == 1
-    expect process.stdout() == "{put_back}Look at b dot py, which changed during the check.\n"
+    expect process.stdout() == "{redo_success}Look at b dot py, which changed during the check.\n"
   })
 }
 
@@ -1168,7 +1163,7 @@ test "a spare draft that a power cut brought back isn't taken by a redo for a sa
       ".spoken-rename/{project.draft_of("b.py").trim_prefix(".spoken-rename/")}",
       renamed[1] else "",
     )
-    expect says("redo") == (0, put_back) and texts() == renamed
+    expect says("redo") == (0, redo_success) and texts() == renamed
   })
 }
 
@@ -1188,7 +1183,7 @@ test "whatever fails during a redo, cancel gives back every byte, and redo still
     expect says("cancel").0 == 0 and texts() == originals
     scenarios.power_loss()
     expect texts() == originals
-    expect says("redo") == (0, put_back) and texts() == renamed
+    expect says("redo") == (0, redo_success) and texts() == renamed
   })
 }
 
@@ -1198,7 +1193,7 @@ test "whatever fails during a cancel, all of the rename can be redone" with scen
     expect says(cart) == (0, success)
     _ = simulate(() => run_command("cancel"))
     expect says("cancel").0 == 0
-    expect says("redo") == (0, put_back) and texts() == renamed
+    expect says("redo") == (0, redo_success) and texts() == renamed
   })
 }
 
@@ -1224,23 +1219,19 @@ test "whatever fails when there's nothing to redo, the undo is as it was" with s
 test "a save at any moment of a redo is kept, and leaves all of the rename or none" with scenarios {
   set_time_limit(120s)
   after_a_cancel(() => {
-    operation = each(1..=most_file_operations)
-    (result, saved) = sim.pause_at_file_operation(
-      operation,
-      1m,
+    (result, saved) = at_each_file_operation(
       () => run_command("redo"),
-      _ => {
+      () => {
         was_written = read_file("b.py") == renamed[1]
         write_file("b.py", "mine")
         was_written
       },
     )
 
-    if operation == most_file_operations { expect saved is none }  // So none was left out.
     was_written = saved else return
     others = if was_written { renamed } else { originals }
     expect texts() == [others[0], "mine", others[2]]
-    expect result.stdout.starts_with(put_back) == was_written
+    expect result.stdout.starts_with(redo_success) == was_written
     if not was_written { expect result.exit_code == 1 }
   })
 }
@@ -1249,19 +1240,13 @@ test "a cancel at any moment of a redo leaves all of the rename or none, and the
     with scenarios {
   set_time_limit(120s)
   after_a_cancel(() => {
-    operation = each(1..=most_file_operations)
     process = start_command("redo")
-    (exit_code, typed) = sim.pause_at_file_operation(
-      operation,
-      1m,
-      () => process.wait_for_exit(5m),
-      _ => process.type_text("cancel\n"),
-    )
+    (exit_code, typed) =
+      at_each_file_operation(() => process.wait_for_exit(5m), () => process.type_text("cancel\n"))
 
-    if operation == most_file_operations { expect typed is none }  // So none was left out.
     if typed is none { return }
     expect (exit_code == 3 and texts() == originals) or (exit_code == 0 and texts() == renamed)
-    expect says("redo") == (0, if exit_code == 3 { put_back } else { nothing_to_redo })
+    expect says("redo") == (0, if exit_code == 3 { redo_success } else { nothing_to_redo })
     expect texts() == renamed
   })
 }
@@ -1276,9 +1261,9 @@ test "two redos and a cancel at once leave all of the rename or none" with scena
 
     expect results[2].exit_code == 0
     expect texts() == originals
-      or (texts() == renamed and results.any(result => result.stdout == put_back))
+      or (texts() == renamed and results.any(result => result.stdout == redo_success))
     expect says("cancel").0 == 0 and texts() == originals
-    expect says("redo") == (0, put_back)
+    expect says("redo") == (0, redo_success)
   })
 }
 
@@ -1286,10 +1271,7 @@ test "two redos and a cancel at once leave all of the rename or none" with scena
 fn after_a_rename(scene: fn()) {
   in_project(() => {
     expect says(cart) == (0, success)
-    write_file(
-      ".spoken-rename.json",
-      `{"helpers": [{"name": "web", "files": ["*.js"], "styles": ["camel"]}], "check": ["check"]}`,
-    )
+    write_file(config.file_name, one_helper(["*.js"], [:camel]))
     scene()
   })
 }
@@ -1298,19 +1280,15 @@ test "a run whose plan is dropped just before its first write leaves the undo" w
   set_time_limit(120s)
   after_a_rename(() => {
     write_file("d.js", "x")
-    operation = each(1..=most_file_operations)
-    (_, is_dropped) = sim.pause_at_file_operation(
-      operation,
-      1m,
+    (_, is_dropped) = at_each_file_operation(
       () => run_command("x to y"),
-      _ => {
+      () => {
         if read_file("d.js") != "x" { return false }
         write_file("d.js", "mine")
         true
       },
     )
 
-    if operation == most_file_operations { expect is_dropped is none }  // So none was left out.
     if is_dropped is some(true) {
       expect says("cancel") == (0, "Restored 3 files.\n") and texts() == originals
     }
@@ -1354,15 +1332,11 @@ test "a cancel from another terminal, at any moment of a run, never undoes an ea
   set_time_limit(120s)
   after_a_rename(() => {
     process = start_command(each("x to y", "f to g"))
-    operation = each(1..=most_file_operations)
-    (exit_code, started) = sim.pause_at_file_operation(
-      operation,
-      1m,
+    (exit_code, started) = at_each_file_operation(
       () => process.wait_for_exit(5m),
-      _ => if process.stderr().contains("Asking.") { start_command("cancel") } else { none },
+      () => if process.stderr().contains("Asking.") { start_command("cancel") } else { none },
     )
 
-    if operation == most_file_operations { expect started is none }  // So none was left out.
     some(some(other)) = started else return
     expect other.wait_for_exit(1m) == 0
 
@@ -1393,10 +1367,7 @@ fn act_after(count: Int, act: concurrent fn(Int) -> Bool) -> Bool? {
 // Starts a rename of just b.py, or its cancel, and tries each moment at which the file's new
 // version is ready but not yet in place. There the user saves "mine", and `then` is called.
 fn save_just_before_swap(then: concurrent fn()) -> HostProcess? {
-  write_file(
-    ".spoken-rename.json",
-    `{"helpers": [{"name": "python", "files": ["*.py"], "styles": ["snake"]}], "check": ["check"]}`,
-  )
+  write_file(config.file_name, one_helper(["*.py"], [:snake]))
   (words, next) = each((cart, "basket_id = 1"), ("cancel", "cart_id = 1"))
   if words == "cancel" { expect says(cart).0 == 0 }
 
@@ -1516,7 +1487,7 @@ test "a save that's set aside is spoken of once, however its run ends" with scen
 test "wherever the disk fails, a command that sets a save aside says so" with scenarios {
   set_time_limit(120s)
   in_project(() => {
-    use_built_in_helper()
+    write_file(config.file_name, one_helper(["*.py", "*.js"], [:snake, :camel]))
     write_file(".spoken-rename/rescued-1", "spoken of long ago")
     for name in ["a", "b"] { write_file(".spoken-rename/draft-{name}", "mine") }
 
@@ -1538,17 +1509,9 @@ test "wherever the disk fails, a command that sets a save aside says so" with sc
   })
 }
 
-// One built-in helper for Python and JavaScript, as in most projects.
-fn use_built_in_helper() {
-  write_file(
-    ".spoken-rename.json",
-    `{"helpers": [{"name": "code", "files": ["*.py", "*.js"], "styles": ["snake", "camel"]}], "check": ["check"]}`,
-  )
-}
-
 test "a one-letter name that may be an escape is skipped, even after anyway" with scenarios {
   in_project(() => {
-    use_built_in_helper()
+    write_file(config.file_name, one_helper(["*.py", "*.js"], [:snake, :camel]))
     write_file("a.py", "n = x = 3\ns = \"a\"\nprint(\"%s\\n\" % s, n % x)\n")
     write_file("b.py", `print("\n")`)
     said = says("n to count and s to label anyway and x to width")
@@ -1569,7 +1532,7 @@ test "a one-letter name that may be an escape is skipped, even after anyway" wit
 
 test "what a folder's own .gitignore ignores is neither renamed nor a collision" with scenarios {
   in_empty_project(() => {
-    use_built_in_helper()
+    write_file(config.file_name, one_helper(["*.py", "*.js"], [:snake, :camel]))
     write_file(".gitignore", "*.gen.js\n")
     write_file("web/.gitignore", "node_modules/\n/out.js\n!keep.gen.js\n")
     write_file("web/node_modules/lib/i.js", "cart, basket\n")
@@ -1990,10 +1953,6 @@ test "everywhere renames or spares a class name in a shared page as a whole" wit
   )
 }
 
-fn built_in(pattern: Str, naming: config.Styles) -> Helper {
-  Helper { name: "built-in", files: [pattern], styles: naming, command: none }
-}
-
 const bits_of_names: List<Text> = [
   "cart", "cart", "cart-id", "cartId", "Cart", "get", "-", "-", "_", " ", " cart-id ",
 ]
@@ -2006,8 +1965,8 @@ test "a shared page has the names that one helper with all its styles sees, and 
   set_time_limit(120s)
   in_empty_project(() => {
     said = "{each("cart to bag", "cart id to bag id")} anyway{each("", " everywhere")}"
-    sharing = [built_in("*.\{js,html\}", [style]), built_in("*.html", [:kebab])]
-    apart = [built_in("*.js", [style]), built_in("*.html", [style, :kebab])]
+    sharing = [built_in(["*.\{js,html\}"], [style]), built_in(["*.html"], [:kebab])]
+    apart = [built_in(["*.js"], [style]), built_in(["*.html"], [style, :kebab])]
     var outcomes = List<((Int, Text), Text?, Text?)>()
     for languages in [sharing, apart] {
       write_file(config.file_name, json.encode(Config { helpers: languages, check: ["check"] }))
@@ -2052,7 +2011,7 @@ test "an outside helper's kebab case joins names too, and its own edits are made
   })
 }
 
-const go_only = `{"helpers": [{"name": "go", "files": ["*.go"], "styles": ["go_camel", "go_pascal"]}], "check": ["check"]}`
+fn go_only() -> Text { one_helper(["*.go"], [:go_camel, :go_pascal]) }
 
 test "an initialism's plural is left and counted, and has no word I in it" with scenarios {
   expect_run(
@@ -2069,7 +2028,7 @@ test "an initialism's plural is left and counted, and has no word I in it" with 
       "Renamed user id to account id, and i to index, in 1 file. The check passed.",
       "I left user id in 2 other names, first in user ids on line 1 of a dot go.",
     ],
-    go_only,
+    go_only(),
   )
 }
 
@@ -2088,6 +2047,6 @@ test "an initialism's plural has its own rename, as Go writes it" with scenarios
       "Renamed user ids to account ids, and url to link, in 1 file. The check passed.",
       "I left url in 1 other name, first in image urls on line 1 of a dot go.",
     ],
-    go_only,
+    go_only(),
   )
 }
