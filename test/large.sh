@@ -1,19 +1,11 @@
 #!/bin/sh
 # Carries 20 renames through 5,000 files and one of 8 MB, takes them back, and redoes them.
 set -eu
+. "$(dirname "$0")/common.sh"
 
 mkdir project
 cd project
-python3 - <<'END'
-import os
-filler = "def total(items): return sum(item.price for item in items)\n" * 80
-for n in range(5000):
-    os.makedirs(f"part{n % 50}", exist_ok=True)
-    with open(f"part{n % 50}/file{n}.py", "w") as file:
-        file.write(filler + (f"old_name_{n // 10 % 20} = 1\n" if n % 10 == 0 else ""))
-with open("huge.py", "w") as file:
-    file.writelines(f"value = old_name_{n % 20} + 1  # filler\n" for n in range(250000))
-END
+make_large_project 10 'old_name_{n // 10 % 20} = 1' 250000 'value = old_name_{n % 20} + 1'
 cp -a . ../before
 
 # Two helpers give every edit, so each has to be merged.

@@ -1,19 +1,11 @@
 #!/bin/sh
 # Counts 900 relatives in 5,000 files and one of 8 MB, and then renames them.
 set -eu
+. "$(dirname "$0")/common.sh"
 
 mkdir project
 cd project
-python3 - <<'END_OF_PYTHON'
-import os
-filler = "def total(items): return sum(item.price for item in items)\n" * 80
-for n in range(5000):
-    os.makedirs(f"part{n % 50}", exist_ok=True)
-    with open(f"part{n % 50}/file{n}.py", "w") as file:
-        file.write(filler + (f"cart = get_cart_{n % 900}()\n" if n % 5 == 0 else ""))
-with open("huge.py", "w") as file:
-    file.writelines(f"value = get_cart_{n // 250}() + 1  # filler\n" for n in range(225000))
-END_OF_PYTHON
+make_large_project 5 'cart = get_cart_{n % 900}()' 225000 'value = get_cart_{n // 250}() + 1'
 sed s/cart/basket/ huge.py > ../wanted.py
 
 helper='{"name": "python", "files": ["*.py"], "styles": ["snake", "pascal", "screaming"]}'

@@ -1,6 +1,7 @@
 #!/bin/sh
 # Cancels and redoes a rename whose helper can only be asked once, and whose second check fails.
 set -eu
+. "$(dirname "$0")/common.sh"
 
 mkdir project
 cd project
@@ -29,15 +30,6 @@ printf 'cart = 1\r\n' > a.py
 printf 'basket = 1\r\n' > a.py.want
 printf 'redo(cart, CART)' > b.js
 printf 'redo(basket, BASKET)' > b.js.want
-
-# says CODE TEXT WORD... runs the program, and compares its exit code and output.
-says() {
-  expected="$1 $2"
-  shift 2
-  code=0
-  out=$("$PROGRAM" "$@" < /dev/null 2> ../err) || code=$?
-  [ "$code $out" = "$expected" ] || { echo "$*: expected '$expected', got '$code $out'"; exit 1; }
-}
 
 says 0 'Renamed cart to basket, in 2 files. The check passed.' cart to basket
 says 0 'Nothing is left to redo.' redo

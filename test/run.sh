@@ -1,6 +1,7 @@
 #!/bin/sh
 # Tries the built program, $PROGRAM, with real helpers, signals and files, in an empty folder.
 set -eu
+. "$(dirname "$0")/common.sh"
 
 helper=$(cd "$(dirname "$0")/../helpers" && pwd)/python_names.py
 mkdir -p project/web
@@ -16,15 +17,6 @@ settings() {
   "check": ["sh", "-c", "$1"]
 }
 END
-}
-
-# says CODE TEXT WORD... runs the program, and compares its exit code and output.
-says() {
-  expected="$1 $2"
-  shift 2
-  code=0
-  out=$("$PROGRAM" "$@" < /dev/null 2> ../err) || code=$?
-  [ "$code $out" = "$expected" ] || { echo "$*: expected '$expected', got '$code $out'"; exit 1; }
 }
 
 is_as_before() { diff -r -x '.spoken-rename*' . ../before; }
