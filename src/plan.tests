@@ -14,7 +14,9 @@ const python = Helper {
 
 const web = Helper { name: "web", files: ["*.js"], styles: [:camel], command: none }
 
-// What the built-in helpers answer. A .vue file belongs to both.
+// The answers of two plain helpers, which edit each spelling wherever it stands whole in their own
+// styles. Unlike the built-in one, they'd edit base64 data, and a file that isn't text. A .vue file
+// belongs to both.
 fn answers_for(said: Str, files: [(Str, Str)]) -> Answers {
   var answers = Answers()
   for (path, text) in files {
