@@ -279,3 +279,16 @@ test "whatever fails during a cancel, an old name that's typed after it skips a 
     expect says("redo") == (1, redo_skipped("d dot py has changed since"))
   })
 }
+
+test "a redo looks for the old and new names that one language has in every other too"
+    with scenarios {
+  after_a_cancel(() => {
+    (text, why) = each(
+      ("cart-id", "d dot py has changed since"),
+      ("basket-id", "the new name is already on line 1 of d dot py"),
+      (";base64,+basketId+", "the new name is already on line 1 of d dot py"),
+    )
+    write_file("d.py", text)
+    expect says("redo") == (1, redo_skipped(why))
+  })
+}

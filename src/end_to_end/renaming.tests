@@ -1,10 +1,11 @@
 // A list that goes through, and the helpers, checks and settings that stop one.
 import exec { Script }
+import json
 import server/scenarios { CommandResult, read_file, run_command, start_command, wait, write_file }
-import /src/config
+import /src/config { Config, Helper }
 import /src/main {
-  cart, in_empty_project, in_project, one_helper, originals, renamed, says, settings, success,
-  texts,
+  built_in, cart, in_empty_project, in_project, one_helper, originals, renamed, says, settings,
+  success, texts,
 }
 
 test "a rename goes through every language, and is checked" with scenarios {
@@ -93,5 +94,58 @@ test "what a folder's own .gitignore ignores is neither renamed nor a collision"
     for path in seen { expect read_file(path) == "basket\n" }
     for path in ignored { expect read_file(path) == "cart\n" }
     expect read_file("web/node_modules/lib/i.js") == "cart, basket\n"
+  })
+}
+
+// The built-in helper has every Python file, and shares `path` with the program "second".
+fn use_second_helper(path: Str) {
+  second = Helper { name: "second", files: [path], styles: [:snake], command: ["second"] }
+  helpers: config.Helpers = [built_in(["*.py"], [:snake]), second]
+  write_file(config.file_name, json.encode(Config { helpers, check: ["check"] }))
+}
+
+fn answering(edits: [Str]) -> Script {
+  Script { steps: [:read_to_end, :stdout("\{\"edits\": [{edits.join(", ")}]\}")] }
+}
+
+test "identical edits are made once, and those that disagree skip their rename" with scenarios {
+  in_empty_project(() => {
+    use_second_helper("a.py")
+    Exec.register("second", answering([
+      `{"rename": 0, "file": "a.py", "start": 0, "from": "cart", "to": "basket"}`,
+      `{"rename": 1, "file": "a.py", "start": 7, "from": "order", "to": "sales"}`,
+    ]))
+    write_file("a.py", "cart = order\n")
+    write_file("b.py", "print(order)\n")
+    done = "Renamed cart to basket, in 1 file. The check passed.\n"
+    expect says("cart to basket and order to sale")
+      == (1, "{done}Skipped order to sale, because overlapping edits disagree in a dot py.\n")
+    expect says("keep") == (0, "Kept the files as they are.\n")
+    expect says("cancel") == (0, "Nothing is left to undo.\n")
+    expect read_file("a.py") == "basket = order\n" and read_file("b.py") == "print(order)\n"
+  })
+}
+
+test "an edit that doesn't fit its file stops the run" with scenarios {
+  in_empty_project(() => {
+    use_second_helper("b.py")
+    Exec.register("second", answering([
+      `{"rename": 0, "file": "b.py", "start": 5, "from": "cart", "to": "basket"}`,
+    ]))
+    write_file("a.py", "cart = 1\n")
+    write_file("b.py", "print(cart)\n")
+    expect says("cart to basket")
+      == (1, "The second helper gave an edit that doesn't fit its file.\nNothing was changed.\n")
+    expect read_file("a.py") == "cart = 1\n" and read_file("b.py") == "print(cart)\n"
+  })
+}
+
+test "a second to in one rename refuses the whole list" with scenarios {
+  in_empty_project(() => {
+    write_file(config.file_name, one_helper(["*.py"], [:snake]))
+    write_file("a.py", "cart = time_to_live\n")
+    expect says("cart to basket and time to live to lifetime")
+      == (2, "I heard time to live to lifetime. Say literal to where to is part of a name.\n")
+    expect read_file("a.py") == "cart = time_to_live\n"
   })
 }

@@ -210,3 +210,34 @@ test "an outside helper's kebab case joins names too, and its own edits are made
     expect says("cart to basket").0 == 0 and read_file("a.html") == after
   })
 }
+
+test "a new name collides in a class name and in data, and a redo looks for an unmet spelling"
+    with scenarios {
+  in_empty_project(() => {
+    write_file(config.file_name, shared_pages)
+    page = "<p class=\"basket-item\">\n<img src=\"data:image/png;base64,AA+sale/AA==\">\n"
+    write_file("a.js", "cart = order + price\n")
+    write_file("a.html", page)
+    expect says("cart to basket and order to sale and price to cost")
+      == (
+        1,
+        """
+          Renamed price to cost, in 1 file. The check passed.
+          Skipped cart to basket, because the new name is already on line 1 of a dot html.
+          Skipped order to sale, because the new name is already on line 2 of a dot html.
+          To allow a name collision, say anyway after that rename.
+
+          """,
+      )
+    expect read_file("a.js") == "cart = order + cost\n" and read_file("a.html") == page
+    expect says("undo") == (0, "Restored 1 file.\n")
+
+    write_file("b.js", "new Price()\n")
+    expect says("redo")
+      == (
+        1,
+        "I can't put the rename back, because b dot js has changed since.\nNothing was changed.\n",
+      )
+    expect read_file("a.js") == "cart = order + price\n" and read_file("b.js") == "new Price()\n"
+  })
+}
