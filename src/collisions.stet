@@ -2,10 +2,10 @@
 // since it knows one language, and may not know what the other renames do.
 part rules/collisions
 
+import ./answers { Answer, Answers }
 import ./config { Helper }
 import ./dictation { Rename }
 import ./edits { Edit }
-import ./helpers { Answer, Answers }
 import ./styles { Names, Spelling }
 
 pub type Collision =

@@ -1,8 +1,8 @@
 // Finds a one-letter name that may be an escape, as in "\n" or "%s". The built-in helper knows no
 // syntax, so it would rename that too.
+import ./answers { Answer, Answers }
 import ./config { Helper }
 import ./dictation { Rename }
-import ./helpers { Answer, Answers }
 import ./styles
 import ./words { Words }
 

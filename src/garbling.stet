@@ -1,10 +1,10 @@
 // Finds out whether a rename's edits would garble a name between them, although they don't overlap.
 // If one helper replaces "cart" with "cart_id", and another the ")" after it with "_id)", each is
 // right alone, but together they make "cart_id_id".
+import ./answers { Answer }
 import ./config { Helper }
 import ./dictation { Rename }
 import ./edits { Edit }
-import ./helpers { Answer }
 import ./styles { Names, Style }
 
 // Whether these edits, which are in order and apart, leave fewer of the names than they find in the

@@ -1,6 +1,7 @@
 import exec { Script }
 import io
 import server/scenarios
+import ./edits { Edit }
 import ./samples
 
 const python = Helper {

@@ -1,9 +1,9 @@
 // Finds the relatives in which a plan leaves the old words.
+import ./answers { Answer, Answers }
 import ./config { Helper }
 import ./dictation { Rename }
 import ./edits
 import ./encoded
-import ./helpers { Answer, Answers }
 import ./outcomes { NewNames, Outcome }
 import ./plan { Blocks }
 import ./relatives { Relative }

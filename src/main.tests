@@ -4,9 +4,10 @@ import json
 import sim
 import tasks
 import server/scenarios { read_file, run_command, write_file }
+import ./built_in
 import ./config { Config, Helper }
-import ./helpers { Question }
 import ./project { Sources }
+import ./protocol { Question }
 import ./samples
 
 pub const settings = `
@@ -41,13 +42,13 @@ pub const shared_pages = `
   }
   `
 
-pub fn built_in(files: config.Patterns, styles: config.Styles) -> Helper {
+pub fn built_in_helper(files: config.Patterns, styles: config.Styles) -> Helper {
   Helper { name: "built-in", files, styles, command: none }
 }
 
 // Settings whose only helper is the built-in one.
 pub fn one_helper(files: config.Patterns, styles: config.Styles) -> Text {
-  json.encode(Config { helpers: [built_in(files, styles)], check: ["check"] })
+  json.encode(Config { helpers: [built_in_helper(files, styles)], check: ["check"] })
 }
 
 pub const cart = "cart id to basket id"
@@ -78,7 +79,7 @@ fn slow_helper(name: Str, delay: Duration) {
   _ = tasks.sleep(delay - 1s)
 
   helper = Helper { name, files: ["*"], styles: [:snake], command: none }
-  Console.print(json.encode(helpers.match_names(question, 0, [helper], sources)))
+  Console.print(json.encode(built_in.match_names(question, 0, [helper], sources)))
 }
 
 pub fn questions_to(program: Str) -> Text? { read_file("{program}.log") }

@@ -2,13 +2,13 @@
 part rules/plan
 
 import bytes { Bytes }
+import ./answers { Answer, Answers }
 import ./collisions { Collision }
 import ./config { Helper }
 import ./dictation { Name, Rename }
 import ./edits { Edit }
 import ./escapes
 import ./garbling
-import ./helpers { Answer, Answers }
 import ./rivals
 
 // Why a rename can't go ahead.

@@ -1,4 +1,3 @@
-import ./helpers { AskedRename, Question }
 import ./project { Sources }
 import ./relatives
 import ./samples

@@ -2,11 +2,11 @@
 part rules/redoing
 
 import io
+import ./answers { Answers }
 import ./collisions { Collision }
 import ./config { Config, Helper }
 import ./dictation { Rename }
 import ./encoded
-import ./helpers { Answers }
 import ./journal { Comeback, Passed, Redo }
 import ./leftovers { Leftover }
 import ./plan { Blocks, Change }
@@ -232,6 +232,6 @@ pub fn find_leftovers(settings: Config, ready: Redo, sources: Sources) -> List<L
   })
 
   related = relatives.find(settings.helpers, ready.passed.renames, saved)
-  unedited = helpers.gather([], saved, relatives.locate(related, settings.helpers, saved))
+  unedited = answers.gather([], saved, relatives.locate(related, settings.helpers, saved))
   leftovers.find(ready.passed.renames, settings.helpers, unedited, Blocks())
 }

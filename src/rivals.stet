@@ -1,9 +1,9 @@
 // Finds the renames that would give one relative different new names. Their edits needn't overlap:
 // a helper may replace just "user" in `user_order` for one, and just "order" for the other.
+import ./answers { Answer }
 import ./collisions
 import ./config { Helper }
 import ./dictation { Rename }
-import ./helpers { Answer }
 
 pub fn find(renames: [Rename], helpers: [Helper], answer: Answer) -> Set<Size> {
   var found = Set<Size>()

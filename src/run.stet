@@ -2,9 +2,11 @@
 import io
 import system
 import tasks
+import ./answers { Answer, Answers }
+import ./built_in
 import ./config { Config }
 import ./dictation { Rename }
-import ./helpers { Answer, Answers, HelperFailed }
+import ./helpers { HelperFailed }
 import ./journal { Journal, Redo, notes_writes }
 import ./leftovers { Leftover }
 import ./plan { Change, Plan }
@@ -69,14 +71,14 @@ spec fn is_fresh_plan(
   settings: Config,
   renames: [Rename],
 ) -> Bool {
-  last plan.make(about, asked, answers) returned made
+  last plan.make(about, asked, given) returned made
     and made.changes == changes
     and about == renames
     and asked == settings.helpers
-    and are_given(answers, earlier, settings, renames)
+    and are_given(given, earlier, settings, renames)
     and last project.scan(_, rules) returned sources
     and rules == settings
-    and is_current(answers, sources)
+    and is_current(given, sources)
 }
 
 // Forgets each answer whose file has changed or gone, and returns the files that now have none.
@@ -222,7 +224,8 @@ pub fn attempt(edit journal: Journal, settings: Config, renames: [Rename]) -> Do
   var answers = Answers()
   ask(edit answers, journal.root, settings, renames)
   made = plan_and_write(edit answers, edit journal, settings, renames)
-  not_text = answers.filter((_, answer) => answer.is_passed_over(settings.helpers, renames)).keys()
+  not_text =
+    answers.filter((_, answer) => built_in.passes_over(answer, settings.helpers, renames)).keys()
   left = leftovers.find(renames, settings.helpers, answers, made.blocks)
   if made.changes.is_empty() { return Done { plan: made, left, not_text } }
 
@@ -272,9 +275,9 @@ pub fn put_back(
   if ready.restored.is_empty() { return Redone {} }
 
   left = redoing.find_leftovers(settings, ready, sources)
-  answers = helpers.gather([], sources, Map())
+  unedited = answers.gather([], sources, Map())
   if not journal.write_again(ready) { fail ChangedWhileWriting {} }
-  unsettled = check(journal.root, settings, answers, ready.restored)
+  unsettled = check(journal.root, settings, unedited, ready.restored)
   journal.finish_checked(ready.restored + ready.waiting, ready.passed.checked_again())
   Redone { file_count: ready.restored.size, left, unsettled }
 }

@@ -2,11 +2,11 @@
 import exec { Script }
 import json
 import server/scenarios { CommandResult, read_file, run_command, start_command, wait, write_file }
-import /src/helpers
 import /src/main {
   cart, expect_run, in_empty_project, in_project, one_helper, renamed, says, settings, success,
   texts, three_languages,
 }
+import /src/protocol { RepliedEdit, Reply }
 
 test "the relatives that a plain rename leaves are counted" with scenarios {
   expect_run(
@@ -197,8 +197,8 @@ test "a relative that a helper leaves in a comment is spoken of, however its edi
       else => [(0, before, after)]
     }
 
-    reply = helpers.Reply {
-      edits: cuts.map(((start, from, to)) => helpers.RepliedEdit {
+    reply = Reply {
+      edits: cuts.map(((start, from, to)) => RepliedEdit {
         rename: 0,
         file: "a.py",
         start,

@@ -4,8 +4,8 @@ import json
 import server/scenarios { CommandResult, read_file, run_command, start_command, wait, write_file }
 import /src/config { Config, Helper }
 import /src/main {
-  built_in, cart, in_empty_project, in_project, one_helper, originals, renamed, says, settings,
-  success, texts,
+  built_in_helper, cart, in_empty_project, in_project, one_helper, originals, renamed, says,
+  settings, success, texts,
 }
 
 test "a rename goes through every language, and is checked" with scenarios {
@@ -100,7 +100,7 @@ test "what a folder's own .gitignore ignores is neither renamed nor a collision"
 // The built-in helper has every Python file, and shares `path` with the program "second".
 fn use_second_helper(path: Str) {
   second = Helper { name: "second", files: [path], styles: [:snake], command: ["second"] }
-  helpers: config.Helpers = [built_in(["*.py"], [:snake]), second]
+  helpers: config.Helpers = [built_in_helper(["*.py"], [:snake]), second]
   write_file(config.file_name, json.encode(Config { helpers, check: ["check"] }))
 }
 

@@ -5,8 +5,8 @@ import json
 import server/scenarios { read_file, write_file }
 import /src/config { Config }
 import /src/main {
-  Picks, built_in, cart, expect_run, in_empty_project, in_project, one_helper, picked, renamed,
-  says, settings, shared_pages, success, texts, three_languages,
+  Picks, built_in_helper, cart, expect_run, in_empty_project, in_project, one_helper, picked,
+  renamed, says, settings, shared_pages, success, texts, three_languages,
 }
 import /src/styles { Style }
 
@@ -165,8 +165,8 @@ test "a shared page has the names that one helper with all its styles sees, and 
   set_time_limit(120s)
   in_empty_project(() => {
     said = "{each("cart to bag", "cart id to bag id")} anyway{each("", " everywhere")}"
-    sharing = [built_in(["*.\{js,html\}"], [style]), built_in(["*.html"], [:kebab])]
-    apart = [built_in(["*.js"], [style]), built_in(["*.html"], [style, :kebab])]
+    sharing = [built_in_helper(["*.\{js,html\}"], [style]), built_in_helper(["*.html"], [:kebab])]
+    apart = [built_in_helper(["*.js"], [style]), built_in_helper(["*.html"], [style, :kebab])]
     var outcomes = List<((Int, Text), Text?, Text?)>()
     for languages in [sharing, apart] {
       write_file(config.file_name, json.encode(Config { helpers: languages, check: ["check"] }))
