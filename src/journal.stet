@@ -7,9 +7,11 @@ import io
 import system
 import tasks
 import ./dictation { Rename }
+import ./disk_clock
 import ./plan { Change }
 import ./project { state_folder }
 import ./rescues { Rescue, Rescues }
+import ./swapping
 
 const unfinished = ".spoken-rename/unfinished"
 const finished = ".spoken-rename/finished"
@@ -123,9 +125,9 @@ pub fn has_run_to_undo(root: io.Folder) -> Bool {
 
 // Without the record, a draft can't be told from a save, and a later run mustn't put it back.
 fn Journal.rescue_drafts(edit self) {
-  for draft in project.list_drafts(@root) {
+  for draft in swapping.list_drafts(@root) {
     changes = latest_changes(@root) catch _ { [] }
-    owner = changes.first_where(change => project.draft_of(change.path) == draft)?.path
+    owner = changes.first_where(change => swapping.draft_of(change.path) == draft)?.path
     @rescued.set_aside(@root, draft, owner)
   }
 }
@@ -234,7 +236,7 @@ fn Journal.recorded(self) -> Record? {
 }
 
 pub spec fn is_written(change: Change) -> Bool {
-  project.replace_if_unchanged(_, change.path, change.before, change.after) returned true
+  swapping.replace_if_unchanged(_, change.path, change.before, change.after) returned true
 }
 
 pub spec fn may_have_written() -> Bool { Journal.replace returned true or Journal.replace failed _ }
@@ -253,15 +255,15 @@ pub spec fn notes_writes(was_set: Bool, is_set: Bool) -> Bool {
 // run is unfinished until `finish_checked` or `undo`.
 pub fn Journal.write(edit self, changes: [Change]) -> Bool {
   // No file is touched until all of them are in the record, and each gets just what's recorded.
-  claim before project.replace_if_unchanged(_, path, expected, bytes) {
+  claim before swapping.replace_if_unchanged(_, path, expected, bytes) {
     changes.has(Change { path, before: expected, after: bytes })
       and last Journal.record(_, recorded) returned _
       and recorded == changes
   }
 
   claim if succeeds and result {
-    project.replace_if_unchanged.calls.size == changes.size
-      and not project.replace_if_unchanged returned false
+    swapping.replace_if_unchanged.calls.size == changes.size
+      and not swapping.replace_if_unchanged returned false
   }
 
   claim if succeeds and result {
@@ -270,7 +272,7 @@ pub fn Journal.write(edit self, changes: [Change]) -> Bool {
 
   // A file that has been written is never dropped from the record.
   claim before Journal.record(_, kept) {
-    every project.replace_if_unchanged(_, path, expected, bytes) returned is_replaced {
+    every swapping.replace_if_unchanged(_, path, expected, bytes) returned is_replaced {
       if is_replaced { kept.has(Change { path, before: expected, after: bytes }) }
     }
   }
@@ -304,12 +306,12 @@ pub fn Journal.write_again(edit self, redo: Redo) -> Bool {
   started = Clock.now()
   @redo = redo
   is_whole = @write(redo.restored)
-  project.wait_for_disk_clock(@root, unfinished, started)
+  disk_clock.catch_up(@root, unfinished, started)
   is_whole
 }
 
 fn Journal.replace(edit self, change: Change) -> Bool {
-  is_replaced = project.replace_if_unchanged(
+  is_replaced = swapping.replace_if_unchanged(
     @root,
     change.path,
     change.before,
@@ -363,7 +365,7 @@ pub fn Undone.is_complete(self) -> Bool {
 
 // The file has been given its old bytes, or has been seen to have them.
 spec fn is_back(change: Change) -> Bool {
-  project.replace_if_unchanged(_, change.path, change.after, change.before) returned true
+  swapping.replace_if_unchanged(_, change.path, change.after, change.before) returned true
     or project.holds(_, change.path, change.before) returned true
 }
 
@@ -403,7 +405,7 @@ type Restoring = restored | as_it_was(since: Moment?) | changed_since
 
 fn Journal.restore(edit self, change: Change) -> Restoring {
   // An undo puts back the recorded bytes, and only over those that the run wrote.
-  claim before project.replace_if_unchanged(_, path, expected, bytes) {
+  claim before swapping.replace_if_unchanged(_, path, expected, bytes) {
     path == change.path and expected == change.after and bytes == change.before
   }
 
@@ -411,11 +413,11 @@ fn Journal.restore(edit self, change: Change) -> Restoring {
 
   // A file is only left alone if it couldn't be replaced, and doesn't have its old bytes either.
   claim if succeeds and result is :changed_since {
-    project.replace_if_unchanged(_, change.path, change.after, change.before) returned false
+    swapping.replace_if_unchanged(_, change.path, change.after, change.before) returned false
       and project.holds(_, change.path, change.before) returned false
   }
 
-  if project.replace_if_unchanged(@root, change.path, change.after, change.before, edit @rescued) {
+  if swapping.replace_if_unchanged(@root, change.path, change.after, change.before, edit @rescued) {
     return :restored
   }
 
@@ -496,9 +498,7 @@ fn Journal.restore_all(edit self) -> Undone {
     if undone.stuck.is_empty() {
       @redo = redo.map(before => before.after_undo(changes, undone, started, restored_at))
       @record(remaining + (redo?.waiting else []))
-      if @redo?.canceled_at is some(moment) {
-        project.wait_for_disk_clock(@root, unfinished, moment)
-      }
+      if @redo?.canceled_at is some(moment) { disk_clock.catch_up(@root, unfinished, moment) }
 
       @finish()
     }

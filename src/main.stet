@@ -9,9 +9,10 @@ import ./journal { Journal }
 import ./project
 import ./run
 import ./summary
+import ./swapping
 
 // So the claims on these functions cover every file that's replaced.
-claim never uses project.replace_if_unchanged except [Journal.replace, Journal.restore]
+claim never uses swapping.replace_if_unchanged except [Journal.replace, Journal.restore]
 claim never uses Journal.replace except [Journal.write]
 claim never uses Journal.write except [run.attempt, run.put_back]
 claim never uses run.attempt except [commands.rename]
@@ -50,9 +51,9 @@ claim never uses files except [
   exec.run,
 ]
 
-claim never uses io.Folder.swap except [project.swap_in_draft, project.put_back]
-claim never uses project.swap_in_draft except [project.replace_if_unchanged]
-claim never uses project.put_back except [project.replace_if_unchanged]
+claim never uses io.Folder.swap except [swapping.swap_in_draft, swapping.return_save]
+claim never uses swapping.swap_in_draft except [swapping.replace_if_unchanged]
+claim never uses swapping.return_save except [swapping.replace_if_unchanged]
 claim before io.Folder.make_folders(_, path) { project.is_own(path) }
 claim before io.Folder.save(_, path) { project.is_own(path) }
 claim before io.Folder.stage(_, _, _, at) { project.is_own(at) }

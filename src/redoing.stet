@@ -6,11 +6,12 @@ import ./answers { Answers }
 import ./collisions { Collision }
 import ./config { Config, Helper }
 import ./dictation { Rename }
+import ./disk_clock
 import ./encoded
 import ./journal { Comeback, Passed, Redo }
 import ./leftovers { Leftover }
 import ./plan { Blocks, Change }
-import ./project { Source, Sources, coarsest_disk_clock }
+import ./project { Source, Sources }
 import ./relatives
 import ./styles { Names, Places }
 
@@ -101,7 +102,7 @@ fn stage_of(source: Source, redo: Redo) -> Stage {
     return if comeback.has_passed { :in_place } else { :unchecked }
   }
 
-  if saved_at < redo.passed.began_at - coarsest_disk_clock { :not_made } else { :in_place }
+  if saved_at < redo.passed.began_at - disk_clock.coarsest_tick { :not_made } else { :in_place }
 }
 
 // A redo that didn't pass its check hasn't taken the cancel back.

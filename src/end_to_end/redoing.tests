@@ -5,7 +5,7 @@ import /src/main {
   Way, after_a_cancel, at_each_file_operation, cart, in_empty_project, in_project, nothing_to_redo,
   originals, questions_to, redo_success, renamed, says, success, texts, three_languages,
 }
-import /src/project
+import /src/swapping
 
 test "redo puts a canceled rename back without asking, until a later list is made" with scenarios {
   after_a_cancel(() => {
@@ -151,7 +151,7 @@ test "a file that changes during a redo's check is named" with scenarios {
 test "a spare draft that a power cut brought back isn't taken by a redo for a save" with scenarios {
   after_a_cancel(() => {
     write_file(
-      ".spoken-rename/{project.draft_of("b.py").trim_prefix(".spoken-rename/")}",
+      ".spoken-rename/{swapping.draft_of("b.py").trim_prefix(".spoken-rename/")}",
       renamed[1] else "",
     )
     expect says("redo") == (0, redo_success) and texts() == renamed
