@@ -6,6 +6,7 @@ import ./answers { Answer, Answers }
 import ./config { Helper }
 import ./dictation { Rename }
 import ./edits { Edit }
+import ./lines
 import ./styles { Names, Spelling }
 
 pub type Collision =
@@ -215,7 +216,7 @@ fn find_taken(
   for name in names {
     if not found.any(places => places.has(name)) { continue }
     start = first_place(name, before, answer, helpers) else return :same_new_name(file)
-    return :name_in_use(file, before[..start].count(byte => byte == '\n') + 1)
+    return :name_in_use(file, lines.number_at(before, start))
   }
 
   none

@@ -3,6 +3,7 @@
 import ./answers { Answer, Answers }
 import ./config { Helper }
 import ./dictation { Rename }
+import ./lines
 import ./styles
 import ./words { Words }
 
@@ -38,7 +39,7 @@ pub fn find(id: Size, rename: Rename, helpers: [Helper], answers: Answers) -> Pl
           .filter(start => text.get(start - 1) is some('\\' | '%'))
           .min()
         else continue
-      places.push(Place { file, line: text[..first].count(byte => byte == '\n') + 1 })
+      places.push(Place { file, line: lines.number_at(text, first) })
     }
   }
 

@@ -20,11 +20,8 @@ fn loses_a_name(
   from = min(start, near[0].start)
   before = text[from..max(end, near[near.size - 1].end())]
   after = edits.apply(before, near.map(change => Edit { ..change, start: change.start - from }))
-  count_names(after, names, naming) < count_names(before, names, naming)
-}
-
-fn count_names(text: [u8], names: Names, naming: [Style]) -> Int {
-  styles.find_names(text, names, naming).map((_, starts) => starts.size).sum()
+  styles.count_places(styles.find_names(after, names, naming))
+    < styles.count_places(styles.find_names(before, names, naming))
 }
 
 // Where several edits are in or beside one old name, they have to leave a spelling of the rename.

@@ -62,6 +62,12 @@ pub data Record { changes: List<Change>, redo: Redo? = none }
 
 pub Record is Bytes { is_saved = true }
 
+pub data DamagedRecord {}
+
+fn Record.decode(saved: [u8]) -> Record {
+  bytes.try_decode<Record>(saved) else fail DamagedRecord {}
+}
+
 spec fn is_record_of(saved: [u8], changes: [Change]) -> Bool {
   bytes.try_decode<Record>(saved) is some(record) and record.changes == changes
 }
@@ -110,8 +116,7 @@ pub fn Journal.is_unfinished(self) -> Bool { @root.exists(unfinished) }
 fn latest_changes(root: io.Folder) -> List<Change> {
   for path in [unfinished, finished, earlier] {
     saved = project.contents(root, path) else continue
-    record = bytes.try_decode<Record>(saved) else fail DamagedRecord {}
-    return record.changes
+    return Record.decode(saved).changes
   }
 
   []
@@ -160,8 +165,7 @@ pub fn Journal.begin(edit self) {
 pub fn Journal.begin_redo(self) -> Record? {
   if @root.exists(finished) { @root.rename(finished, earlier) }
   saved = project.contents(@root, earlier) else return none
-  record = bytes.try_decode<Record>(saved) else fail DamagedRecord {}
-  record
+  Record.decode(saved)
 }
 
 fn Journal.resume_earlier(self) {
@@ -231,8 +235,7 @@ fn Journal.recorded(self) -> Record? {
   }
 
   saved = @held else project.contents(@root, unfinished) else return none
-  record = bytes.try_decode<Record>(saved) else fail DamagedRecord {}
-  record
+  Record.decode(saved)
 }
 
 pub spec fn is_written(change: Change) -> Bool {
@@ -398,8 +401,6 @@ fn Redo.after_undo(
       else now,
   }
 }
-
-pub data DamagedRecord {}
 
 type Restoring = restored | as_it_was(since: Moment?) | changed_since
 

@@ -4,6 +4,7 @@ import ./config { Helper }
 import ./dictation { Rename }
 import ./edits
 import ./encoded
+import ./lines
 import ./outcomes { NewNames, Outcome }
 import ./plan { Blocks }
 import ./relatives { Relative }
@@ -89,11 +90,10 @@ pub fn find(
 ) -> List<Leftover> {
   var found = List<Leftover>(), seen = Set<(Size, List<u8>)>()
   for file in answers.keys().sorted() {
-    var line = 1, counted = 0
+    var counter = lines.Counter()
     for (start, relative) in left_in(answers[file], blocks, renames, helpers) {
       if not seen.add((relative.rename, relative.name)) { continue }
-      line += answers[file].source.bytes[counted..start].count(byte => byte == '\n')
-      counted = start
+      line = counter.advance_to(answers[file].source.bytes, start)
       found.push(Leftover { rename: relative.rename, name: relative.name.utf8_lossy(), file, line })
     }
   }

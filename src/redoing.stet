@@ -10,6 +10,7 @@ import ./disk_clock
 import ./encoded
 import ./journal { Comeback, Passed, Redo }
 import ./leftovers { Leftover }
+import ./lines
 import ./plan { Blocks, Change }
 import ./project { Source, Sources }
 import ./relatives
@@ -72,10 +73,6 @@ fn find_old_names(
     .filter(places => not places.is_empty())
 }
 
-fn count_places(found: [Places]) -> Int {
-  found.sum(places => places.values().sum(starts => starts.size))
-}
-
 fn lines_of(text: [u8]) -> List<[u8]> {
   text.split('\n').map(line => line.strip_suffix("\r") else line)
 }
@@ -85,9 +82,11 @@ fn lines_of(text: [u8]) -> List<[u8]> {
 fn has_gained(old_names: [Names], change: Change, source: Source, helpers: [Helper]) -> Bool {
   written = Set.of(lines_of(change.after))
   new_lines = lines_of(source.bytes).filter(line => not written.has(line)).join("\n")
-  not find_old_names(old_names, new_lines, source, helpers).is_empty()
-    or count_places(find_old_names(old_names, source.bytes, source, helpers))
-      > count_places(find_old_names(old_names, change.after, source, helpers))
+  if not find_old_names(old_names, new_lines, source, helpers).is_empty() { return true }
+
+  now = find_old_names(old_names, source.bytes, source, helpers)
+  then = find_old_names(old_names, change.after, source, helpers)
+  now.sum(places => styles.count_places(places)) > then.sum(places => styles.count_places(places))
 }
 
 // How the rename stood when a file was saved. It's `unchecked` in a redo that never passed its
@@ -149,7 +148,7 @@ fn find_collision(redo: Redo, own: Set<Text>, helpers: [Helper], sources: Source
     })
 
     start = firsts.min() else continue
-    return :name_in_use(path, source.bytes[..start].count(byte => byte == '\n') + 1)
+    return :name_in_use(path, lines.number_at(source.bytes, start))
   }
 
   none

@@ -143,6 +143,8 @@ pub fn names_of(texts: [Text]) -> Names {
 // Where each name starts, in order. A name that's nowhere has no entry.
 pub type Places = Map<List<u8>, List<Size>>
 
+pub fn count_places(places: Places) -> Int { places.map((_, starts) => starts.size).sum() }
+
 // These are just the places before `end` where one of the names stands whole.
 pub spec fn are_places(found: Places, text: [u8], names: Names, styles: [Style], end: Int) -> Bool {
   are_true(found, text, names, styles) and every name in names {
