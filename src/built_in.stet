@@ -34,9 +34,9 @@ pub fn match_names(question: Question, at: Size, helpers: [Helper], sources: Sou
   var reply = Reply { edits: [] }
   for file in question.files {
     if not sources[file].is_text() { continue }
-    naming = sources[file].naming(at, helpers)
-    for name, starts in encoded.find_names(sources[file].bytes, names, naming) {
-      if not styles.is_one_name(name, naming) { continue }
+    hyphens = sources[file].hyphens(at, helpers)
+    for name, starts in encoded.find_names(sources[file].bytes, names, hyphens) {
+      if not styles.is_one_name(name, hyphens) { continue }
       for (rename, Spelling { from, to, .. }) in wanted[name] {
         for start in starts {
           reply.edits.push(RepliedEdit { rename, file, start, from, to })
@@ -54,11 +54,11 @@ pub fn passes_over(answer: Answer, helpers: [Helper], renames: [Rename]) -> Bool
   for at in answer.source.helpers {
     helper = helpers[at]
     if helper.command is not none { continue }
-    naming = answer.source.naming(at, helpers)
+    hyphens = answer.source.hyphens(at, helpers)
     for id, rename in renames {
       names =
         styles.names_of(answer.spellings(id, rename, at, helper).map(spelling => spelling.from))
-      if not encoded.find_names(answer.source.bytes, names, naming).is_empty() { return true }
+      if not encoded.find_names(answer.source.bytes, names, hyphens).is_empty() { return true }
     }
   }
 

@@ -69,7 +69,7 @@ fn edited_spellings(
   }
 
   old_names = styles.names_of(spellings.map(spelling => spelling.from))
-  places = styles.find_names(answer.source.bytes, old_names, helper.styles)
+  places = styles.find_names(answer.source.bytes, old_names, helper.hyphens())
 
   // Most edits begin where their name does, which spares a search of them all for each spelling.
   edited = Set.of(own.map(change => change.start))
@@ -123,7 +123,7 @@ fn first_place(name: [u8], text: [u8], answer: Answer, helpers: [Helper]) -> Siz
   claim (result is not none) == is_in(name, text, answer, helpers)
 
   answer.source.helpers
-    .filter_map(at => styles.find_name(text, name, helpers[at].styles).first())
+    .filter_map(at => styles.find_name(text, name, helpers[at].hyphens()).first())
     .min()
 }
 
@@ -212,7 +212,7 @@ fn find_taken(
 
   before = answer.source.bytes
   after = after_others(id, going, answer)
-  found = answer.source.helpers.map(at => styles.find_names(after, names, helpers[at].styles))
+  found = answer.source.helpers.map(at => styles.find_names(after, names, helpers[at].hyphens()))
   for name in names {
     if not found.any(places => places.has(name)) { continue }
     start = first_place(name, before, answer, helpers) else return :same_new_name(file)

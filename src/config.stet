@@ -1,7 +1,7 @@
 // The project's settings: its helpers, its check, and what to skip.
 import glob
 import json { Json }
-import ./styles { Style }
+import ./styles { Hyphens, Style }
 
 pub const file_name = ".spoken-rename.json"
 
@@ -27,6 +27,13 @@ pub type Helpers = List<Helper> where it.size > 0, "needs a helper"
 pub data Config is Json { helpers: Helpers, check: CommandLine, skip: List<Text> = [] }
 
 pub fn parse(text: [u8]) -> Config { json.decode_strict<Config>(text) }
+
+// What a hyphen does in the helper's own language.
+pub fn Helper.hyphens(self) -> Hyphens {
+  claim (result is :join) == @styles.has(:kebab)
+
+  styles.hyphens_in(@styles)
+}
 
 pub fn Helper.patterns(self) -> List<glob.Pattern> {
   @files.map(text => read_pattern(text) else panic("a Pattern is valid"))

@@ -1,6 +1,6 @@
 // Tells the data of an embedded file, as in "data:image/png;base64,o9IdQ4", from the names that it
 // happens to look like.
-import ./styles { Names, Places, Span, Style }
+import ./styles { Hyphens, Names, Places, Span }
 
 // The byte at `at` is one of the letters, digits, +, / and = that directly follow ";base64,".
 pub spec fn is_data(text: [u8], at: Int) -> Bool {
@@ -49,20 +49,20 @@ pub fn Data.overlaps(self, start: Int, size: Int) -> Bool {
 }
 
 // As `styles.find_names`, but a name doesn't count if any of it is data.
-pub fn find_names(text: [u8], names: Names, naming: [Style]) -> Places {
+pub fn find_names(text: [u8], names: Names, hyphens: Hyphens) -> Places {
   claim every name, starts in result {
     every start in starts { is_outside_data(text, start, name.size) }
   }
 
   claim every name in names {
     every start: Size {
-      if styles.stands_at(text, name, start, naming) and is_outside_data(text, start, name.size) {
+      if styles.stands_at(text, name, start, hyphens) and is_outside_data(text, start, name.size) {
         styles.has_place(result, name, start)
       }
     }
   }
 
-  places = styles.find_names(text, names, naming)
+  places = styles.find_names(text, names, hyphens)
   if places.is_empty() { return places }
 
   data = Data(text)
@@ -84,9 +84,9 @@ pub fn find_names(text: [u8], names: Names, naming: [Style]) -> Places {
 }
 
 // As `styles.list_names`, but a name doesn't count if any of it is data.
-pub fn list_names(text: [u8], naming: [Style]) -> List<Span> {
+pub fn list_names(text: [u8], hyphens: Hyphens) -> List<Span> {
   data = Data(text)
-  var spans = styles.list_names(text, naming)
+  var spans = styles.list_names(text, hyphens)
   spans.retain(span => not data.overlaps(span.start, span.end - span.start))
   spans
 }

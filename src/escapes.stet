@@ -20,7 +20,7 @@ fn letter_starts(
   led = answer.spellings(id, rename, at, helpers[at])
     .map(spelling => spelling.from)
     .filter(name => Words(name).begins_with_letter(rename.from[0]))
-  styles.find_names(answer.source.bytes, styles.names_of(led), answer.source.naming(at, helpers))
+  styles.find_names(answer.source.bytes, styles.names_of(led), answer.source.hyphens(at, helpers))
     .values()
     .flat_map(starts => starts)
 }

@@ -64,8 +64,8 @@ fn left_in(
 
     made = edits.merge(plan.unblocked(answer.edits, blocks))
     new_names = new_names_in(answer, blocks, renames, helpers)
-    naming = answer.source.naming(at, helpers)
-    became = outcomes.find(answer.source.bytes, spans, made, new_names, naming)
+    hyphens = answer.source.hyphens(at, helpers)
+    became = outcomes.find(answer.source.bytes, spans, made, new_names, hyphens)
     data = encoded.Data(answer.source.bytes)
     for (relative, starts) in watched {
       first = starts.first_where(start => {

@@ -1,7 +1,7 @@
 // Works out what a file's edits make of some of its names. That an edit covers a name doesn't show
 // that it changes, since a helper may replace a whole line or file. Nor does one have to cover it.
 import ./edits { Edit }
-import ./styles { Names, Span, Style }
+import ./styles { Hyphens, Names, Span }
 
 // What a name has become, and the renames that edited it or the text around it.
 pub data Outcome { name: List<u8>, renames: List<Size> }
@@ -48,7 +48,7 @@ pub fn find(
   spans: [Span],
   merged: [Edit],
   new_names: NewNames,
-  naming: [Style],
+  hyphens: Hyphens,
 ) -> Map<Int, Outcome> {
   var found = Map<Int, Outcome>()
   edited = merged.map(change => Span { start: change.start, end: change.end() })
@@ -59,10 +59,10 @@ pub fn find(
     after =
       edits.apply(before, inside.map(change => Edit { ..change, start: change.start - start }))
 
-    old_spans = styles.list_names(before, naming)
+    old_spans = styles.list_names(before, hyphens)
     became = pair_names(
       old_spans.map(span => copy before[span.start..span.end]),
-      styles.list_names(after, naming).map(span => copy after[span.start..span.end]),
+      styles.list_names(after, hyphens).map(span => copy after[span.start..span.end]),
       new_names,
     )
     renames = Set.of(inside.map(change => change.rename)).keys()

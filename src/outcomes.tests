@@ -5,8 +5,8 @@ fn traced(text: Str, replacements: [(Str, Str)]) -> Text {
   })
 
   new_names: NewNames = Map.of_pairs([(['a'], ['b']), (['b'], ['a'])])
-  spans = styles.list_names(text, [:snake])
-  found = find(text, spans, merged, new_names, [:snake])
+  spans = styles.list_names(text, :separate)
+  found = find(text, spans, merged, new_names, :separate)
   spans.map(span => found.get(span.start)?.name.utf8_lossy() else "gone").join(" ")
 }
 

@@ -35,7 +35,7 @@ fn answers_for(said: Str, files: [(Str, Str)]) -> Answers {
       helper = [python, web][at]
       for id, rename in samples.renames(said) {
         for spelling in relatives.spellings(id, rename, at, helper, related) {
-          for start in styles.find_name(text, spelling.from, helper.styles) {
+          for start in styles.find_name(text, spelling.from, helper.hyphens()) {
             answer.edits.push(Edit { rename: id, start, from: spelling.from, to: spelling.to })
           }
         }

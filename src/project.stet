@@ -2,7 +2,7 @@
 import io
 import ./config { Config, Helper }
 import ./skipping
-import ./styles { Style }
+import ./styles { Hyphens }
 
 // Where this program keeps its own files.
 pub const state_folder = ".spoken-rename"
@@ -17,11 +17,11 @@ pub data Source { bytes: List<u8>, stat: io.Stat, helpers: List<Size> }
 
 pub fn Source.is_text(self) -> Bool { not @bytes.has(0) }
 
-// The styles that say where a name begins and ends in this file, for the helper at `at`. The
-// built-in one goes by all of the file's helpers, so that it changes no part of another's name.
-pub fn Source.naming(self, at: Size, helpers: [Helper]) -> List<Style> {
-  if helpers[at].command is not none { return helpers[at].styles }
-  @helpers.flat_map(each => helpers[each].styles)
+// What a hyphen does in this file, for the helper at `at`. The built-in one goes by all of the
+// file's helpers, so that it changes no part of another's name.
+pub fn Source.hyphens(self, at: Size, helpers: [Helper]) -> Hyphens {
+  if helpers[at].command is not none { return helpers[at].hyphens() }
+  styles.hyphens_in(@helpers.flat_map(each => helpers[each].styles))
 }
 
 // Every file that some helper handles, by its path.

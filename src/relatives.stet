@@ -50,21 +50,22 @@ pub fn find_old_words(words: Words, old_name: Name, new_names: [Name]) -> List<S
   found
 }
 
-fn is_relative(words: Words, rename: Rename, naming: [Style]) -> Bool {
+fn is_relative(words: Words, rename: Rename, usual: [Style]) -> Bool {
   not find_old_words(words, rename.from, [rename.to]).is_empty()
-    and not naming.any(style => style.spell(rename.from) == words.name)
+    and not usual.any(style => style.spell(rename.from) == words.name)
 }
 
 // The style that spells the old words as they stand, where `joint` is what joins them to the rest.
-fn style_of(written: Str, joint: Str?, old_name: Name, naming: [Style]) -> Style? {
+// The `preferred` styles are tried first, in their order.
+fn style_of(written: Str, joint: Str?, old_name: Name, preferred: [Style]) -> Style? {
   claim if result is some(style) { style.spell(old_name) == written }
 
-  fitting = (naming + Style.all).filter(style => style.spell(old_name) == written)
+  fitting = (preferred + Style.all).filter(style => style.spell(old_name) == written)
   fitting.first_where(style => style.separator == joint) else fitting.first()
 }
 
 // Returns none if no word changes. The spelling's style is that of the first words that do.
-fn respell(words: Words, rename: Rename, naming: [Style]) -> Spelling? {
+fn respell(words: Words, rename: Rename, preferred: [Style]) -> Spelling? {
   claim if result is some(spelling) {
     spelling.from == words.name and differs_only_in_old_words(spelling.to, words, rename)
   }
@@ -77,7 +78,7 @@ fn respell(words: Words, rename: Rename, naming: [Style]) -> Spelling? {
     start = words.spans[first].start
     written = words.name[start..words.spans[last].end]
     joint = words.joint_after(last) else words.joint_after(first - 1)
-    style = style_of(written, joint, rename.from, naming) else continue
+    style = style_of(written, joint, rename.from, preferred) else continue
     changes.push(Edit { rename: 0, start, from: written, to: style.spell(rename.to) })
     used.push(style)
   }
@@ -89,7 +90,7 @@ fn respell(words: Words, rename: Rename, naming: [Style]) -> Spelling? {
   Spelling { style: used[0], from: words.name, to }
 }
 
-fn fate_of(name: [u8], rename: Rename, naming: [Style]) -> Fate {
+fn fate_of(name: [u8], rename: Rename, preferred: [Style]) -> Fate {
   claim if result is :changes(spelling) { is_allowed(spelling, rename) }
 
   text = name.utf8_lossy()
@@ -98,7 +99,7 @@ fn fate_of(name: [u8], rename: Rename, naming: [Style]) -> Fate {
 
   // No question could hold a name that isn't UTF-8.
   if not rename.is_everywhere or name != text.bytes { return :stays }
-  if respell(words, rename, naming) is some(spelling) { :changes(spelling) } else { :stays }
+  if respell(words, rename, preferred) is some(spelling) { :changes(spelling) } else { :stays }
 }
 
 // A quick look, which spares most files from being parted into names.
@@ -113,7 +114,7 @@ fn names_in(at: Size, helpers: [Helper], renames: [Rename], sources: Sources) ->
   for _, source in sources {
     if not (source.helpers.has(at) and source.is_text()) { continue }
     if not may_have_old_words(source.bytes, renames) { continue }
-    for span in encoded.list_names(source.bytes, source.naming(at, helpers)) {
+    for span in encoded.list_names(source.bytes, source.hyphens(at, helpers)) {
       names.add(source.bytes[span.start..span.end])
     }
   }
@@ -174,9 +175,9 @@ pub fn locate(relatives: [Relative], helpers: [Helper], sources: Sources) -> Map
     names = Set.of(by_name.keys())
     for path, source in sources {
       if not source.helpers.has(at) { continue }
-      naming = source.naming(at, helpers)
-      for name, starts in styles.find_names(source.bytes, names, naming) {
-        if not styles.is_one_name(name, naming) { continue }
+      hyphens = source.hyphens(at, helpers)
+      for name, starts in styles.find_names(source.bytes, names, hyphens) {
+        if not styles.is_one_name(name, hyphens) { continue }
         for relative in by_name[name] { found.get_or_insert(path, []).push((relative, starts)) }
       }
     }

@@ -1,12 +1,12 @@
 import ./samples
 
-fn found_in(text: Str, said: Str, naming: config.Styles) -> List<Relative> {
-  helper = Helper { name: "code", files: ["*"], styles: naming, command: none }
+fn found_in(text: Str, said: Str, own_styles: config.Styles) -> List<Relative> {
+  helper = Helper { name: "code", files: ["*"], styles: own_styles, command: none }
   find([helper], samples.renames(said), Map.of_pairs([("a", samples.source(text, [0]))]))
 }
 
-fn listed(text: Str, said: Str, naming: config.Styles = [:snake, :pascal]) -> Text {
-  found_in(text, said, naming).map(relative => relative.name.utf8_lossy()).join(" ")
+fn listed(text: Str, said: Str, own_styles: config.Styles = [:snake, :pascal]) -> Text {
+  found_in(text, said, own_styles).map(relative => relative.name.utf8_lossy()).join(" ")
 }
 
 test "a relative has the old words whole, and isn't a usual spelling" {
@@ -29,8 +29,12 @@ test "words that are part of the new name don't count" {
   expect listed("get_cart get_carts", "carts to cart") == "get_carts"
 }
 
-fn respelled(text: Str, said: Str, naming: config.Styles = [:snake, :pascal, :screaming]) -> Text {
-  found_in(text, said, naming)
+fn respelled(
+  text: Str,
+  said: Str,
+  own_styles: config.Styles = [:snake, :pascal, :screaming],
+) -> Text {
+  found_in(text, said, own_styles)
     .map(relative => if relative.fate is :changes(spelling) { spelling.to } else { "stays" })
     .join(" ")
 }

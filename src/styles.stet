@@ -92,33 +92,39 @@ fn is_name_char_before(text: [u8], end: Int) -> Bool {
   end > 0
 }
 
-fn is_whole_name(text: [u8], start: Int, end: Int, hyphens_join: Bool) -> Bool {
-  from = if hyphens_join and text.get(start - 1) is some('-') { start - 1 } else { start }
-  to = if hyphens_join and text.get(end) is some('-') { end + 1 } else { end }
+// Whether a hyphen between two words makes them one name, as in CSS, or parts two, as in Python.
+pub type Hyphens = join | separate
+
+pub fn hyphens_in(styles: [Style]) -> Hyphens {
+  claim (result is :join) == styles.has(:kebab)
+
+  if styles.has(:kebab) { :join } else { :separate }
+}
+
+fn is_whole_name(text: [u8], start: Int, end: Int, hyphens: Hyphens) -> Bool {
+  from = if hyphens is :join and text.get(start - 1) is some('-') { start - 1 } else { start }
+  to = if hyphens is :join and text.get(end) is some('-') { end + 1 } else { end }
   not is_name_char_before(text, from) and not is_name_char_at(text, to)
 }
 
-pub spec fn stands_at(text: [u8], name: [u8], start: Size, styles: [Style]) -> Bool {
-  appears_at(text, name, start)
-    and is_whole_name(text, start, start + name.size, styles.has(:kebab))
+pub spec fn stands_at(text: [u8], name: [u8], start: Size, hyphens: Hyphens) -> Bool {
+  appears_at(text, name, start) and is_whole_name(text, start, start + name.size, hyphens)
 }
 
-// Returns each place where `name` stands whole, and not as a part of a longer name. In a language
-// that has kebab case, a hyphen between two words makes them one name.
-pub fn find_name(text: [u8], name: [u8], styles: [Style]) -> List<Size> {
+// Returns each place where `name` stands whole, and not as a part of a longer name.
+pub fn find_name(text: [u8], name: [u8], hyphens: Hyphens) -> List<Size> {
   require not name.is_empty()
-  claim every start: Size { result.has(start) == stands_at(text, name, start, styles) }
+  claim every start: Size { result.has(start) == stands_at(text, name, start, hyphens) }
   claim result.is_sorted()
 
-  hyphens_join = styles.has(:kebab)
   var found = List<Size>(), from = 0
   while text[from..].find_bytes(name) is some(offset) {
     invariant every place: Size {
-      found.has(place) == (place < from and stands_at(text, name, place, styles))
+      found.has(place) == (place < from and stands_at(text, name, place, hyphens))
     }
 
     start = from + offset
-    if is_whole_name(text, start, start + name.size, hyphens_join) { found.push(start) }
+    if is_whole_name(text, start, start + name.size, hyphens) { found.push(start) }
     from = start + 1
   }
 
@@ -126,7 +132,7 @@ pub fn find_name(text: [u8], name: [u8], styles: [Style]) -> List<Size> {
 }
 
 // A helper's names may have hyphens in one file and not in the next, where `cart-item` subtracts.
-pub fn is_one_name(name: [u8], styles: [Style]) -> Bool { styles.has(:kebab) or not name.has('-') }
+pub fn is_one_name(name: [u8], hyphens: Hyphens) -> Bool { hyphens is :join or not name.has('-') }
 
 // These are bytes, since a name in a file needn't be UTF-8.
 pub type Names = Set<List<u8>>
@@ -146,10 +152,16 @@ pub type Places = Map<List<u8>, List<Size>>
 pub fn count_places(places: Places) -> Int { places.map((_, starts) => starts.size).sum() }
 
 // These are just the places before `end` where one of the names stands whole.
-pub spec fn are_places(found: Places, text: [u8], names: Names, styles: [Style], end: Int) -> Bool {
-  are_true(found, text, names, styles) and every name in names {
+pub spec fn are_places(
+  found: Places,
+  text: [u8],
+  names: Names,
+  hyphens: Hyphens,
+  end: Int,
+) -> Bool {
+  are_true(found, text, names, hyphens) and every name in names {
     every start: Size {
-      if start < end and stands_at(text, name, start, styles) { has_place(found, name, start) }
+      if start < end and stands_at(text, name, start, hyphens) { has_place(found, name, start) }
     }
   }
 }
@@ -158,12 +170,12 @@ pub spec fn has_place(found: Places, name: [u8], start: Size) -> Bool {
   found.get(name) is some(starts) and starts.has(start)
 }
 
-pub spec fn are_true(found: Places, text: [u8], names: Names, styles: [Style]) -> Bool {
+pub spec fn are_true(found: Places, text: [u8], names: Names, hyphens: Hyphens) -> Bool {
   every name, starts in found {
     names.has(name)
       and starts.size > 0
       and starts.is_sorted()
-      and every start in starts { stands_at(text, name, start, styles) }
+      and every start in starts { stands_at(text, name, start, hyphens) }
   }
 }
 
@@ -171,14 +183,14 @@ pub spec fn are_true(found: Places, text: [u8], names: Names, styles: [Style]) -
 const few_names = 8
 
 // Does what `find_name` does for each of the names, in a time that hardly depends on how many.
-pub fn find_names(text: [u8], names: Names, styles: [Style]) -> Places {
-  claim are_places(result, text, names, styles, text.size + 1)
+pub fn find_names(text: [u8], names: Names, hyphens: Hyphens) -> Places {
+  claim are_places(result, text, names, hyphens, text.size + 1)
 
-  if names.size > few_names { return find_in_one_pass(text, names, styles) }
+  if names.size > few_names { return find_in_one_pass(text, names, hyphens) }
 
   var found = Places()
   for name in names {
-    starts = find_name(text, name, styles)
+    starts = find_name(text, name, hyphens)
     if not starts.is_empty() { found[name] = starts }
   }
 
@@ -194,33 +206,32 @@ fn sizes_by_first_byte(names: Names) -> List<List<Size>> {
   sizes
 }
 
-fn find_in_one_pass(text: [u8], names: Names, styles: [Style]) -> Places {
-  claim are_places(result, text, names, styles, text.size + 1)
+fn find_in_one_pass(text: [u8], names: Names, hyphens: Hyphens) -> Places {
+  claim are_places(result, text, names, hyphens, text.size + 1)
 
-  hyphens_join = styles.has(:kebab)
   sizes = sizes_by_first_byte(names)
   var found = Places()
   for start, byte in text {
     // Every name that begins before here has been found.
-    invariant are_places(found, text, names, styles, start)
+    invariant are_places(found, text, names, hyphens, start)
     invariant every _, starts in found {
       every earlier in starts { earlier <= start }
     }
 
     for tried, size in sizes[byte] {
-      invariant are_places(found, text, names, styles, start)
+      invariant are_places(found, text, names, hyphens, start)
       invariant every _, starts in found {
         every earlier in starts { earlier <= start }
       }
 
       invariant every other in names {
-        if sizes[byte][..tried].has(other.size) and stands_at(text, other, start, styles) {
+        if sizes[byte][..tried].has(other.size) and stands_at(text, other, start, hyphens) {
           has_place(found, other, start)
         }
       }
 
       name = text.slice(start, start + size) else continue
-      if names.has(name) and is_whole_name(text, start, start + size, hyphens_join) {
+      if names.has(name) and is_whole_name(text, start, start + size, hyphens) {
         found.get_or_insert(name, []).push(start)
       }
     }
@@ -233,14 +244,13 @@ fn find_in_one_pass(text: [u8], names: Names, styles: [Style]) -> Places {
 pub data Span { start: Int, end: Int }
 
 // Every whole name in the text, in order.
-pub fn list_names(text: [u8], styles: [Style]) -> List<Span> {
-  hyphens_join = styles.has(:kebab)
+pub fn list_names(text: [u8], hyphens: Hyphens) -> List<Span> {
   var found = List<Span>(), start = 0, at = 0
   while at <= text.size {
     at = text.skip(at, ascii_name_chars)
     next = at + (text.decode_char(at)?.1 else 1)
     is_joint =
-      hyphens_join and start < at and text.get(at) is some('-') and is_name_char_at(text, next)
+      hyphens is :join and start < at and text.get(at) is some('-') and is_name_char_at(text, next)
     if not (is_joint or is_name_char_at(text, at)) {
       if start < at { found.push(Span { start, end: at }) }
       start = next

@@ -41,17 +41,17 @@ test "a spelling that wouldn't change is left out" {
 }
 
 test "only whole names are found" {
-  expect find_name("cart carts my_cart $cart cart2 (cart)", "cart", [:snake]) == [0, 20, 32]
-  expect find_name("écart carté cart\u{301}", "cart", [:snake]) == []
-  expect find_name("\u{feff}cart “cart”", "cart", [:snake]) == [3, 11]
-  expect find_name(concat([[0xe9], "cart cart", [0xe9], " cart"]), "cart", [:snake]) == [12]
-  expect find_name("", "cart", [:snake]) == []
+  expect find_name("cart carts my_cart $cart cart2 (cart)", "cart", :separate) == [0, 20, 32]
+  expect find_name("écart carté cart\u{301}", "cart", :separate) == []
+  expect find_name("\u{feff}cart “cart”", "cart", :separate) == [3, 11]
+  expect find_name(concat([[0xe9], "cart cart", [0xe9], " cart"]), "cart", :separate) == [12]
+  expect find_name("", "cart", :separate) == []
 }
 
 test "a hyphen joins names only where there's kebab case" {
   text = "user-select end-user --user user-"
-  expect find_name(text, "user", [:kebab]) == [23, 28]
-  expect find_name(text, "user", [:snake]) == [0, 16, 23, 28]
+  expect find_name(text, "user", hyphens_in([:kebab])) == [23, 28]
+  expect find_name(text, "user", hyphens_in([:snake])) == [0, 16, 23, 28]
 }
 
 table Piece | text: Str {
@@ -69,17 +69,17 @@ test "it finds what splitting the text into words finds" (pieces: List<Piece>) {
     at += word.size + 1
   }
 
-  expect find_name(text, "a_a", [:snake]) == expected
+  expect find_name(text, "a_a", :separate) == expected
 }
 
 test "a search for many names finds what a search for each does" (pieces: List<Piece>) {
   text = pieces.map(piece => piece.text).join("").replace(".", each("-", "é"))
-  naming = [each(Style.snake, Style.kebab)]
+  hyphens = each(Hyphens.all)
   wanted: List<Text> = ["a", "_", "aa", "a_", "_a", "a_a", "a-a", "é", "aé", "éa", "aaa"]
   names = names_of(wanted[..each(0, few_names, wanted.size)])
 
-  expected: Places = Map.of(names.keys(), name => (name, find_name(text, name, naming)))
-  expect find_names(text, names, naming) == expected.filter((_, starts) => not starts.is_empty())
+  expected: Places = Map.of(names.keys(), name => (name, find_name(text, name, hyphens)))
+  expect find_names(text, names, hyphens) == expected.filter((_, starts) => not starts.is_empty())
 }
 
 const fragments: List<List<u8>> = [
@@ -97,12 +97,12 @@ type Fragments = List<u8> where it.size <= 12
 
 test "the names that are listed are those that a search finds whole" (drawn: Fragments) {
   text = drawn.flat_map(number => fragments[number % 8])
-  naming = [each(Style.snake, Style.kebab)]
-  listed = list_names(text, naming)
+  hyphens = each(Hyphens.all)
+  listed = list_names(text, hyphens)
   for span in listed {
     name = text[span.start..span.end]
     same = listed.filter(other => text[other.start..other.end] == name)
-    expect find_name(text, name, naming) == same.map(other => Size(other.start))
+    expect find_name(text, name, hyphens) == same.map(other => Size(other.start))
   }
 
   for at, byte in text {

@@ -9,7 +9,7 @@ spec fn reaches(change: Edit, start: Size, size: Size) -> Bool {
 // The edit is at a place where this name stands whole.
 spec fn is_at(change: Edit, name: Str, helper: Helper, answer: Answer) -> Bool {
   any start: Size {
-    styles.stands_at(answer.source.bytes, name, start, helper.styles)
+    styles.stands_at(answer.source.bytes, name, start, helper.hyphens())
       and reaches(change, start, name.size)
   }
 }
@@ -47,7 +47,7 @@ spec fn replaces(
 spec fn is_in(name: [u8], text: [u8], answer: Answer, helpers: [Helper]) -> Bool {
   any at in answer.source.helpers {
     helpers.get(at) is some(helper)
-      and any start: Size { styles.stands_at(text, name, start, helper.styles) }
+      and any start: Size { styles.stands_at(text, name, start, helper.hyphens()) }
   }
 }
 
