@@ -5,6 +5,7 @@ import ./dictation { Rename }
 import ./encoded
 import ./project { Sources }
 import ./protocol { Question, RepliedEdit, Reply }
+import ./searches
 import ./styles { Spelling }
 
 pub fn match_names(question: Question, at: Size, helpers: [Helper], sources: Sources) -> Reply {
@@ -34,9 +35,7 @@ pub fn match_names(question: Question, at: Size, helpers: [Helper], sources: Sou
   var reply = Reply { edits: [] }
   for file in question.files {
     if not sources[file].is_text() { continue }
-    hyphens = sources[file].hyphens(at, helpers)
-    for name, starts in encoded.find_names(sources[file].bytes, names, hyphens) {
-      if not styles.is_one_name(name, hyphens) { continue }
+    for name, starts in searches.renamable(names, sources[file], at, helpers) {
       for (rename, Spelling { from, to, .. }) in wanted[name] {
         for start in starts {
           reply.edits.push(RepliedEdit { rename, file, start, from, to })
@@ -54,11 +53,10 @@ pub fn passes_over(answer: Answer, helpers: [Helper], renames: [Rename]) -> Bool
   for at in answer.source.helpers {
     helper = helpers[at]
     if helper.command is not none { continue }
-    hyphens = answer.source.hyphens(at, helpers)
     for id, rename in renames {
       names =
         styles.names_of(answer.spellings(id, rename, at, helper).map(spelling => spelling.from))
-      if not encoded.find_names(answer.source.bytes, names, hyphens).is_empty() { return true }
+      if not searches.renamable(names, answer.source, at, helpers).is_empty() { return true }
     }
   }
 

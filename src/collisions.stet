@@ -7,6 +7,7 @@ import ./config { Helper }
 import ./dictation { Rename }
 import ./edits { Edit }
 import ./lines
+import ./searches
 import ./styles { Names, Spelling }
 
 pub type Collision =
@@ -69,7 +70,7 @@ fn edited_spellings(
   }
 
   old_names = styles.names_of(spellings.map(spelling => spelling.from))
-  places = styles.find_names(answer.source.bytes, old_names, helper.hyphens())
+  places = searches.in_language(old_names, answer.source.bytes, helper)
 
   // Most edits begin where their name does, which spares a search of them all for each spelling.
   edited = Set.of(own.map(change => change.start))
@@ -122,9 +123,7 @@ fn find_merging_spellings(uses: [Use], answers: Answers) -> Collision? {
 fn first_place(name: [u8], text: [u8], answer: Answer, helpers: [Helper]) -> Size? {
   claim (result is not none) == is_in(name, text, answer, helpers)
 
-  answer.source.helpers
-    .filter_map(at => styles.find_name(text, name, helpers[at].hyphens()).first())
-    .min()
+  answer.source.helpers.filter_map(at => searches.first_in_language(name, text, helpers[at])).min()
 }
 
 // Where the relatives that change start, in order. Those of one size are listed together, since a
@@ -212,7 +211,7 @@ fn find_taken(
 
   before = answer.source.bytes
   after = after_others(id, going, answer)
-  found = answer.source.helpers.map(at => styles.find_names(after, names, helpers[at].hyphens()))
+  found = answer.source.helpers.map(at => searches.in_language(names, after, helpers[at]))
   for name in names {
     if not found.any(places => places.has(name)) { continue }
     start = first_place(name, before, answer, helpers) else return :same_new_name(file)

@@ -1,6 +1,5 @@
 // Tells the data of an embedded file, as in "data:image/png;base64,o9IdQ4", from the names that it
 // happens to look like.
-import ./styles { Hyphens, Names, Places, Span }
 
 // The byte at `at` is one of the letters, digits, +, / and = that directly follow ";base64,".
 pub spec fn is_data(text: [u8], at: Int) -> Bool {
@@ -46,47 +45,4 @@ spec fn are_marks(marks: [Bool], text: [u8], end: Int) -> Bool {
 
 pub fn Data.overlaps(self, start: Int, size: Int) -> Bool {
   @marks is some(marks) and marks[start..start + size].has(true)
-}
-
-// As `styles.find_names`, but a name doesn't count if any of it is data.
-pub fn find_names(text: [u8], names: Names, hyphens: Hyphens) -> Places {
-  claim every name, starts in result {
-    every start in starts { is_outside_data(text, start, name.size) }
-  }
-
-  claim every name in names {
-    every start: Size {
-      if styles.stands_at(text, name, start, hyphens) and is_outside_data(text, start, name.size) {
-        styles.has_place(result, name, start)
-      }
-    }
-  }
-
-  places = styles.find_names(text, names, hyphens)
-  if places.is_empty() { return places }
-
-  data = Data(text)
-  var found = Places()
-  for name, starts in places {
-    invariant every done, earlier in places {
-      every start in earlier {
-        if not _rest.has(done) and is_outside_data(text, start, done.size) {
-          styles.has_place(found, done, start)
-        }
-      }
-    }
-
-    outside = starts.filter(start => not data.overlaps(start, name.size))
-    if not outside.is_empty() { found[name] = outside }
-  }
-
-  found
-}
-
-// As `styles.list_names`, but a name doesn't count if any of it is data.
-pub fn list_names(text: [u8], hyphens: Hyphens) -> List<Span> {
-  data = Data(text)
-  var spans = styles.list_names(text, hyphens)
-  spans.retain(span => not data.overlaps(span.start, span.end - span.start))
-  spans
 }

@@ -4,12 +4,14 @@ import ./answers { Answer, Answers }
 import ./config { Helper }
 import ./dictation { Rename }
 import ./lines
+import ./searches
 import ./styles
 import ./words { Words }
 
 pub data Place { file: Text, line: Int }
 
-// Where the helper at `at` would change the letter, alone or at the start of a relative.
+// Where the helper at `at` would change the letter, alone or at the start of a relative. No
+// escape is in base64 data, which has no backslash or percent sign, so that needn't be left out.
 fn letter_starts(
   id: Size,
   rename: Rename,
@@ -20,7 +22,7 @@ fn letter_starts(
   led = answer.spellings(id, rename, at, helpers[at])
     .map(spelling => spelling.from)
     .filter(name => Words(name).begins_with_letter(rename.from[0]))
-  styles.find_names(answer.source.bytes, styles.names_of(led), answer.source.hyphens(at, helpers))
+  searches.editable(styles.names_of(led), answer.source, at, helpers)
     .values()
     .flat_map(starts => starts)
 }

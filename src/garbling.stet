@@ -5,7 +5,8 @@ import ./answers { Answer }
 import ./config { Helper }
 import ./dictation { Rename }
 import ./edits { Edit }
-import ./styles { Hyphens, Names }
+import ./searches
+import ./styles { Names }
 
 // Whether these edits, which are in order and apart, leave fewer of the names than they find in the
 // text from `start` to `end` and in what they replace around it.
@@ -15,13 +16,13 @@ fn loses_a_name(
   end: Int,
   near: [Edit],
   names: Names,
-  hyphens: Hyphens,
+  helper: Helper,
 ) -> Bool {
   from = min(start, near[0].start)
   before = text[from..max(end, near[near.size - 1].end())]
   after = edits.apply(before, near.map(change => Edit { ..change, start: change.start - from }))
-  styles.count_places(styles.find_names(after, names, hyphens))
-    < styles.count_places(styles.find_names(before, names, hyphens))
+  styles.count_places(searches.in_language(names, after, helper))
+    < styles.count_places(searches.in_language(names, before, helper))
 }
 
 // Where several edits are in or beside one old name, they have to leave a spelling of the rename.
@@ -34,12 +35,12 @@ fn garbles(id: Size, rename: Rename, helpers: [Helper], answer: Answer) -> Bool 
   old_names = styles.names_of(spellings.map(spelling => spelling.from))
   names = old_names.union(styles.names_of(spellings.map(spelling => spelling.to)))
   for at in answer.source.helpers {
-    for name, starts in styles.find_names(text, old_names, helpers[at].hyphens()) {
+    for name, starts in searches.in_language(old_names, text, helpers[at]) {
       for start in starts {
         end = start + name.size
         first = own.partition_point(change => change.end() < start)
         near = own[first..own.partition_point(change => change.start <= end)]
-        if near.size > 1 and loses_a_name(text, start, end, near, names, helpers[at].hyphens()) {
+        if near.size > 1 and loses_a_name(text, start, end, near, names, helpers[at]) {
           return true
         }
       }

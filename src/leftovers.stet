@@ -3,11 +3,11 @@ import ./answers { Answer, Answers }
 import ./config { Helper }
 import ./dictation { Rename }
 import ./edits
-import ./encoded
 import ./lines
 import ./outcomes { NewNames, Outcome }
 import ./plan { Blocks }
 import ./relatives { Relative }
+import ./searches
 import ./styles { Span }
 import ./words { Words }
 
@@ -52,7 +52,7 @@ fn left_in(
 ) -> List<(Size, Relative)> {
   var left = List<(Size, Relative)>()
   for at in answer.source.helpers {
-    watched = answer.sightings.filter(
+    var watched = answer.sightings.filter(
       ((relative, _)) => relative.helper == at and is_watched(relative, blocks)
     )
     if watched.is_empty() or not answer.source.is_text() { continue }
@@ -64,14 +64,12 @@ fn left_in(
 
     made = edits.merge(plan.unblocked(answer.edits, blocks))
     new_names = new_names_in(answer, blocks, renames, helpers)
-    hyphens = answer.source.hyphens(at, helpers)
+    hyphens = searches.hyphens_for(answer.source, at, helpers)
     became = outcomes.find(answer.source.bytes, spans, made, new_names, hyphens)
-    data = encoded.Data(answer.source.bytes)
+    searches.keep_renamable(edit watched, answer.source)
     for (relative, starts) in watched {
       first = starts.first_where(start => {
-        not data.overlaps(start, relative.name.size)
-          and became.get(start) is some(outcome)
-          and keeps_old_words(relative, outcome, renames)
+        became.get(start) is some(outcome) and keeps_old_words(relative, outcome, renames)
       })
 
       if first is some(start) { left.push((start, relative)) }

@@ -1,8 +1,7 @@
 // Reads the project's files.
 import io
-import ./config { Config, Helper }
+import ./config { Config }
 import ./skipping
-import ./styles { Hyphens }
 
 // Where this program keeps its own files.
 pub const state_folder = ".spoken-rename"
@@ -16,13 +15,6 @@ pub spec fn is_own(path: Str) -> Bool {
 pub data Source { bytes: List<u8>, stat: io.Stat, helpers: List<Size> }
 
 pub fn Source.is_text(self) -> Bool { not @bytes.has(0) }
-
-// What a hyphen does in this file, for the helper at `at`. The built-in one goes by all of the
-// file's helpers, so that it changes no part of another's name.
-pub fn Source.hyphens(self, at: Size, helpers: [Helper]) -> Hyphens {
-  if helpers[at].command is not none { return helpers[at].hyphens() }
-  styles.hyphens_in(@helpers.flat_map(each => helpers[each].styles))
-}
 
 // Every file that some helper handles, by its path.
 pub type Sources = Map<Text, Source>

@@ -14,6 +14,7 @@ import ./lines
 import ./plan { Blocks, Change }
 import ./project { Source, Sources }
 import ./relatives
+import ./searches
 import ./styles { Names, Places }
 
 // Why the rename can't be put back.
@@ -60,7 +61,7 @@ fn find_old_names(
   claim every at in source.helpers {
     every name in old_names[at] {
       every start: Size {
-        if styles.stands_at(text, name, start, source.hyphens(at, helpers))
+        if styles.stands_at(text, name, start, searches.hyphens_for(source, at, helpers))
             and encoded.is_outside_data(text, start, name.size) {
           not result.is_empty()
         }
@@ -69,7 +70,7 @@ fn find_old_names(
   }
 
   source.helpers
-    .map(at => encoded.find_names(text, old_names[at], source.hyphens(at, helpers)))
+    .map(at => searches.old_names(old_names[at], text, source, at, helpers))
     .filter(places => not places.is_empty())
 }
 
@@ -144,8 +145,7 @@ fn find_collision(redo: Redo, own: Set<Text>, helpers: [Helper], sources: Source
   for path, source in sources {
     if own.has(path) or was_saved_while_in_place(source, redo) { continue }
     firsts = source.helpers.flat_map(at => {
-      styles.find_names(source.bytes, new_names, helpers[at].hyphens())
-        .map((_, starts) => starts[0])
+      searches.in_language(new_names, source.bytes, helpers[at]).map((_, starts) => starts[0])
     })
 
     start = firsts.min() else continue

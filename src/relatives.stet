@@ -6,8 +6,8 @@ import unicode
 import ./config { Helper }
 import ./dictation { Name, Rename }
 import ./edits { Edit }
-import ./encoded
 import ./project { Sources }
+import ./searches
 import ./styles { Names, Spelling, Style }
 import ./words { Words }
 
@@ -114,7 +114,7 @@ fn names_in(at: Size, helpers: [Helper], renames: [Rename], sources: Sources) ->
   for _, source in sources {
     if not (source.helpers.has(at) and source.is_text()) { continue }
     if not may_have_old_words(source.bytes, renames) { continue }
-    for span in encoded.list_names(source.bytes, source.hyphens(at, helpers)) {
+    for span in searches.list_renamable(source, at, helpers) {
       names.add(source.bytes[span.start..span.end])
     }
   }
@@ -175,9 +175,7 @@ pub fn locate(relatives: [Relative], helpers: [Helper], sources: Sources) -> Map
     names = Set.of(by_name.keys())
     for path, source in sources {
       if not source.helpers.has(at) { continue }
-      hyphens = source.hyphens(at, helpers)
-      for name, starts in styles.find_names(source.bytes, names, hyphens) {
-        if not styles.is_one_name(name, hyphens) { continue }
+      for name, starts in searches.editable(names, source, at, helpers) {
         for relative in by_name[name] { found.get_or_insert(path, []).push((relative, starts)) }
       }
     }

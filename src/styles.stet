@@ -131,9 +131,6 @@ pub fn find_name(text: [u8], name: [u8], hyphens: Hyphens) -> List<Size> {
   found
 }
 
-// A helper's names may have hyphens in one file and not in the next, where `cart-item` subtracts.
-pub fn is_one_name(name: [u8], hyphens: Hyphens) -> Bool { hyphens is :join or not name.has('-') }
-
 // These are bytes, since a name in a file needn't be UTF-8.
 pub type Names = Set<List<u8>>
 

@@ -20,7 +20,7 @@ spec fn has_old_name(source: Source, passed: Passed, helpers: [Helper]) -> Bool 
   any at in source.helpers {
     helpers.get(at) is some(helper) and any name: Text {
       is_old_name(name, passed, helper) and any start: Size {
-        styles.stands_at(source.bytes, name, start, source.hyphens(at, helpers))
+        styles.stands_at(source.bytes, name, start, searches.hyphens_for(source, at, helpers))
           and encoded.is_outside_data(source.bytes, start, name.size)
       }
     }
