@@ -6,7 +6,8 @@ import tasks
 import ./config { Config }
 import ./dictation { Rename }
 import ./helpers { HelperFailed }
-import ./journal { DamagedRecord, Journal, Redo, may_have_written, notes_writes }
+import ./history { Redo }
+import ./journal { DamagedRecord, Journal, may_have_written, notes_writes }
 import ./leftovers { Leftover }
 import ./listening
 import ./plan { Change }

@@ -6,8 +6,8 @@ import bytes { Bytes }
 import io
 import system
 import tasks
-import ./dictation { Rename }
 import ./disk_clock
+import ./history { Passed, Redo, Undo }
 import ./plan { Change }
 import ./project { state_folder }
 import ./rescues { Rescue, Rescues }
@@ -27,34 +27,6 @@ const earlier = ".spoken-rename/earlier"
 // A process that wants to cancel locks this folder. Unlike a file, a lock can't be left behind to
 // cancel a later run.
 const request = ".spoken-rename/cancel"
-
-// A redo, and the undo before it. The rename was out of place from the one to the other.
-pub data Comeback is Bytes { canceled_at: Moment, redone_at: Moment, has_passed: Bool = false }
-
-// The renames that a run made, and whose check has passed. `old_names` are the spellings that they
-// replaced, and `new_names` are those that they wrote without "anyway".
-pub data Passed is Bytes {
-  renames: List<Rename>,
-  began_at: Moment,
-  old_names: List<Text>,
-  new_names: List<Text>,
-  comebacks: List<Comeback> = [],
-}
-
-// For a redo whose check has passed.
-pub fn Passed.checked_again(take self) -> Passed {
-  if edit @comebacks.last() is some(latest) { latest.has_passed = true }
-  self
-}
-
-// What it takes to put a rename back. `restored` are the changes that a cancel has undone. Those
-// that it left alone are `waiting` here while a redo is going, since that isn't to undo them.
-pub data Redo is Bytes {
-  passed: Passed,
-  restored: List<Change> = [],
-  waiting: List<Change> = [],
-  canceled_at: Moment? = none,  // This is none while the rename is in place.
-}
 
 // `changes` are what a cancel would undo. Only a rename that has passed its check has a `redo`, and
 // since that's in the record, it lasts just as long as the undo does.
@@ -380,28 +352,6 @@ spec fn Undone.accounts_for(self, changes: [Change]) -> Bool {
   }
 }
 
-// A file that already had its old bytes counts too, since an undo that was killed may have done
-// that. `restored_at` has the times of those files, since the rename hasn't been in place since
-// then.
-fn Redo.after_undo(
-  self,
-  changes: [Change],
-  undone: Undone,
-  now: Moment,
-  restored_at: [Moment],
-) -> Redo {
-  left_alone = Set.of(undone.left_alone)
-  tried = Set.of(changes.map(change => change.path[..]))
-  Redo {
-    passed: @passed,
-    restored: @restored.filter(change => not tried.has(change.path))
-      + changes.filter(change => not left_alone.has(change.path)),
-    canceled_at: @canceled_at
-      else restored_at.filter(time => @passed.began_at <= time < now).min()
-      else now,
-  }
-}
-
 type Restoring = restored | as_it_was(since: Moment?) | changed_since
 
 fn Journal.restore(edit self, change: Change) -> Restoring {
@@ -470,14 +420,14 @@ pub fn Journal.undo(edit self) -> Undone {
 }
 
 fn Journal.restore_all(edit self) -> Undone {
-  started = Clock.now()
+  started_at = Clock.now()
   @renew()
   was_interrupted = @is_unfinished()
   if not was_interrupted and @root.exists(finished) { @root.rename(finished, unfinished) }
-  Record { changes, redo } = @recorded() else return Undone {}
+  record = @recorded() else return Undone {}
 
-  var undone = Undone {}, remaining = List<Change>(), restored_at = List<Moment>()
-  for change in changes {
+  var undone = Undone {}, found = Undo { started_at, was_interrupted }
+  for change in record.changes {
     outcome = @restore(change) catch e {
       undone.stuck.push(Stuck { path: change.path, reason: e.reason })
       continue
@@ -485,10 +435,10 @@ fn Journal.restore_all(edit self) -> Undone {
 
     match outcome {
       :restored => undone.restored.push(change.path)
-      :as_it_was(since) => if was_interrupted and since is some(time) { restored_at.push(time) }
+      :as_it_was(since) => if since is some(time) { found.already_back.push(time) }
       :changed_since => {
         undone.left_alone.push(change.path)
-        remaining.push(change)
+        found.left_alone.push(change)
       }
     }
   }
@@ -496,16 +446,18 @@ fn Journal.restore_all(edit self) -> Undone {
   // On a failing disk, the whole record stays as it is, and the user still hears about each file.
   {
     @renew()
-    if undone.stuck.is_empty() {
-      @redo = redo.map(before => before.after_undo(changes, undone, started, restored_at))
-      @record(remaining + (redo?.waiting else []))
-      if @redo?.canceled_at is some(moment) { disk_clock.catch_up(@root, unfinished, moment) }
-
-      @finish()
-    }
+    if undone.stuck.is_empty() { @finish_undone(record, found) }
   } catch e {
     undone.stuck_record = Stuck { path: e.path, reason: e.reason }
   }
 
   undone
+}
+
+// Replaces the record that has been undone with one for the next cancel, or for a redo.
+fn Journal.finish_undone(edit self, record: Record, found: Undo) {
+  @redo = record.redo.map(before => before.after_undo(record.changes, found))
+  @record(found.left_alone + (record.redo?.waiting else []))
+  if @redo?.canceled_at is some(moment) { disk_clock.catch_up(@root, unfinished, moment) }
+  @finish()
 }

@@ -6,9 +6,8 @@ import ./answers { Answers }
 import ./collisions { Collision }
 import ./config { Config, Helper }
 import ./dictation { Rename }
-import ./disk_clock
 import ./encoded
-import ./journal { Comeback, Passed, Redo }
+import ./history { Passed, Redo }
 import ./leftovers { Leftover }
 import ./lines
 import ./plan { Blocks, Change }
@@ -90,31 +89,6 @@ fn has_gained(old_names: [Names], change: Change, source: Source, helpers: [Help
   now.sum(places => styles.count_places(places)) > then.sum(places => styles.count_places(places))
 }
 
-// How the rename stood when a file was saved. It's `unchecked` in a redo that never passed its
-// check.
-type Stage = not_made | in_place | unchecked | canceled
-
-fn stage_of(source: Source, redo: Redo) -> Stage {
-  saved_at = source.stat.modified.moment()
-  if redo.canceled_at is some(canceled_at) and saved_at >= canceled_at { return :canceled }
-  if redo.passed.comebacks.last_where(each => each.canceled_at <= saved_at) is some(comeback) {
-    if saved_at < comeback.redone_at { return :canceled }
-    return if comeback.has_passed { :in_place } else { :unchecked }
-  }
-
-  if saved_at < redo.passed.began_at - disk_clock.coarsest_tick { :not_made } else { :in_place }
-}
-
-// A redo that didn't pass its check hasn't taken the cancel back.
-fn was_saved_since_cancel(source: Source, redo: Redo) -> Bool {
-  stage_of(source, redo) is :canceled | :unchecked
-}
-
-// If so, a new name in the file means what was renamed, as it does in what the check builds.
-fn was_saved_while_in_place(source: Source, redo: Redo) -> Bool {
-  stage_of(source, redo) is :in_place | :unchecked
-}
-
 // The other files in which a redo would leave an old name that's been saved since the cancel. `own`
 // are the paths of the rename's files.
 fn find_strays(
@@ -126,14 +100,14 @@ fn find_strays(
 ) -> List<Text> {
   proved require are_listed(old_names, redo.passed, helpers)
   claim every path, source in sources {
-    if was_saved_since_cancel(source, redo) and has_old_name(source, redo.passed, helpers) {
+    if history.was_saved_since_cancel(source, redo) and has_old_name(source, redo.passed, helpers) {
       own.has(path) or result.has(path)
     }
   }
 
   var strays = List<Text>()
   for path, source in sources {
-    if own.has(path) or not was_saved_since_cancel(source, redo) { continue }
+    if own.has(path) or not history.was_saved_since_cancel(source, redo) { continue }
     if not find_old_names(old_names, source.bytes, source, helpers).is_empty() { strays.push(path) }
   }
 
@@ -143,7 +117,7 @@ fn find_strays(
 fn find_collision(redo: Redo, own: Set<Text>, helpers: [Helper], sources: Sources) -> Collision? {
   new_names = styles.names_of(redo.passed.new_names)
   for path, source in sources {
-    if own.has(path) or was_saved_while_in_place(source, redo) { continue }
+    if own.has(path) or history.was_saved_while_in_place(source, redo) { continue }
     firsts = source.helpers.flat_map(at => {
       searches.in_language(new_names, source.bytes, helpers[at]).map((_, starts) => starts[0])
     })
@@ -220,7 +194,7 @@ pub fn prepare(
   }
 
   canceled_at = redo.canceled_at else panic("only a canceled rename is redone")
-  ready.passed.comebacks.push(Comeback { canceled_at, redone_at: Clock.now() })
+  ready.passed = ready.passed.with_comeback(canceled_at, Clock.now())
   ready
 }
 
@@ -229,7 +203,7 @@ pub fn prepare(
 pub fn find_leftovers(settings: Config, ready: Redo, sources: Sources) -> List<Leftover> {
   written = Set.of(ready.restored.map(change => change.path[..]))
   saved = sources.filter((path, source) => {
-    source.stat.modified.moment() > ready.passed.began_at and not written.has(path)
+    history.was_saved_since_rename(source, ready.passed) and not written.has(path)
   })
 
   related = relatives.find(settings.helpers, ready.passed.renames, saved)

@@ -7,7 +7,8 @@ import ./built_in
 import ./config { Config }
 import ./dictation { Rename }
 import ./helpers { HelperFailed }
-import ./journal { Journal, Redo, notes_writes }
+import ./history { Redo }
+import ./journal { Journal, notes_writes }
 import ./leftovers { Leftover }
 import ./plan { Change, Plan }
 import ./programs
