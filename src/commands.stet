@@ -6,11 +6,10 @@ import tasks
 import ./config { Config }
 import ./dictation { Rename }
 import ./helpers { HelperFailed }
-import ./history { Redo }
+import ./history { CanceledRename }
 import ./journal { DamagedRecord, Journal, may_have_written, notes_writes }
 import ./leftovers { Leftover }
 import ./listening
-import ./plan { Change }
 import ./programs
 import ./redoing { Obstacle }
 import ./run
@@ -275,18 +274,18 @@ fn withdraw(edit journal: Journal, report: Report) -> Report {
 }
 
 // If this fails, the caller has to undo it.
-fn put_back(edit journal: Journal, settings: Config, undone: Redo, left_alone: [Change]) -> Report {
+fn put_back(edit journal: Journal, settings: Config, last_rename: CanceledRename) -> Report {
   claim if succeeds and result.tells_success() { programs.has_passed(settings.check) }
   claim if succeeds { run.undoes_writes(result.tells_success()) }
   claim if succeeds and result.tells_success() {
     last run.put_back returned ended
-      and summary.tells_leftovers(result.sentences, undone.passed.renames, ended.left)
+      and summary.tells_leftovers(result.sentences, last_rename.passed.renames, ended.left)
   }
 
   claim if fails Report(stop) { not stop.tells_success() }
 
-  done = or_stop(settings, () => run.put_back(edit journal, settings, undone, left_alone))
-  renames = undone.passed.renames
+  done = or_stop(settings, () => run.put_back(edit journal, settings, last_rename))
+  renames = last_rename.passed.renames
   log_leftovers(done.left, renames)
   Report {
     ending: if is_expected(done.left, renames) and done.unsettled.is_empty() {
@@ -305,9 +304,8 @@ fn redo(edit input: io.Reader) -> Report {
   // It only writes what's in the record of a rename that passed its check, and was canceled.
   claim before Journal.write(_, changes) {
     last Journal.begin_redo returned some(record)
-      and record.redo is some(undone)
-      and undone.canceled_at is not none
-      and every change in changes { redoing.is_part(change, undone, record.changes) }
+      and record.history?.standing is some(:canceled(_, restored))
+      and every change in changes { restored.has(change) or record.changes.has(change) }
   }
 
   claim if succeeds {
@@ -321,23 +319,21 @@ fn redo(edit input: io.Reader) -> Report {
   root = open_project()
   settings = read_settings(root)
   var journal = open_for_run()
-  found = journal.begin_redo() catch e {
+  found = journal.begin_redo()?.into_canceled() catch e {
     fail with_rescues(edit journal, match e {
       io.Error(error) => disk_refusal(error)
       DamagedRecord(_) => refusal(damaged_record)
     })
   }
 
-  if found is not some(record) or record.redo is not some(undone) or undone.canceled_at is none {
-    return with_rescues(edit journal, Report {
-      ending: :done,
-      sentences: [summary.nothing_to_redo],
-    })
-  }
+  last_rename = found else return with_rescues(edit journal, Report {
+    ending: :done,
+    sentences: [summary.nothing_to_redo],
+  })
 
   report = tasks.cancel_when_with(
     edit input,
-    () => put_back(edit journal, settings, undone, record.changes),
+    () => put_back(edit journal, settings, last_rename),
     reader => listening.wait_for_cancel(edit reader, root),
   ) catch stop {
     take_back(edit journal, stop)

@@ -19,13 +19,54 @@ pub data Passed is Bytes {
   comebacks: List<Comeback> = [],
 }
 
-// What it takes to put a rename back. `restored` are the changes that a cancel has undone. Those
-// that it left alone are `waiting` here while a redo is going, since that isn't to undo them.
-pub data Redo is Bytes {
+// What a redo does with the rename's files. It leaves alone those that haven't lost the rename.
+pub data RedoPlan is Bytes { to_write: List<Change> = [], left_alone: List<Change> = [] }
+
+// Where the rename stands. A redo that passes its check puts it `in_place` again, and any undo
+// makes it `canceled`.
+pub type Standing = in_place | canceled(at: Moment, restored: List<Change>) | redoing(RedoPlan)
+
+pub data History { passed: Passed, standing: Standing }
+
+pub History is Bytes {
+  is_saved = true
+  version = 2
+
+  fn upgrade(take old: HistoryV1) -> History {
+    standing: Standing = if old.canceled_at is some(at) {
+      :canceled(at, old.restored)
+    } else if old.restored.is_empty() {
+      :in_place
+    } else {
+      :redoing(RedoPlan { to_write: old.restored, left_alone: old.waiting })
+    }
+
+    History { passed: old.passed, standing }
+  }
+}
+
+// A History as earlier releases saved it.
+data HistoryV1 {
   passed: Passed,
   restored: List<Change> = [],
   waiting: List<Change> = [],
-  canceled_at: Moment? = none,  // This is none while the rename is in place.
+  canceled_at: Moment? = none,
+}
+
+pub HistoryV1 is Bytes
+
+// What a redo starts from. Each file of the rename was either restored or left alone.
+pub data CanceledRename {
+  passed: Passed,
+  canceled_at: Moment,
+  restored: List<Change>,
+  left_alone: List<Change>,
+}
+
+// For a rename or a redo whose check has passed.
+pub fn History.checked(take passed: Passed) -> History {
+  if edit passed.comebacks.last() is some(latest) { latest.has_passed = true }
+  History { passed, standing: :in_place }
 }
 
 // What an undo found. `already_back` has the times of the files that had their old bytes already.
@@ -44,52 +85,56 @@ fn Undo.canceled_at(self, passed: Passed) -> Moment {
 
 // `tried` are the changes that were in the record. A file that already had its old bytes counts as
 // restored, since an undo that was killed may have done that.
-pub fn Redo.after_undo(self, tried: [Change], undo: Undo) -> Redo {
+pub fn History.after_undo(self, tried: [Change], undo: Undo) -> History {
+  // These may have their old bytes without being tried, as when a redo didn't get to them.
+  earlier: [Change] = match @standing {
+    :in_place => []
+    :canceled(_, restored) => restored
+    :redoing(redo) => redo.to_write
+  }
+
   paths = Set.of(tried.map(change => change.path[..]))
   left_alone = Set.of(undo.left_alone.map(change => change.path[..]))
-  Redo {
-    passed: @passed,
-    restored: @restored.filter(change => not paths.has(change.path))
-      + tried.filter(change => not left_alone.has(change.path)),
-    canceled_at: @canceled_at else undo.canceled_at(@passed),
-  }
+  now_restored = earlier.filter(change => not paths.has(change.path))
+    + tried.filter(change => not left_alone.has(change.path))
+  canceled_at = if @standing is :canceled(at, _) { at } else { undo.canceled_at(@passed) }
+  History { passed: @passed, standing: :canceled(canceled_at, now_restored) }
 }
 
-// For a redo that begins to write.
-pub fn Passed.with_comeback(take self, canceled_at: Moment, now: Moment) -> Passed {
-  @comebacks.push(Comeback { canceled_at, redone_at: now })
-  self
+// These aren't in the record's changes while a redo is going, since undoing it isn't to touch them.
+pub fn History.left_alone_by_redo(self) -> List<Change> {
+  if @standing is :redoing(redo) { redo.left_alone } else { [] }
 }
 
-// For a redo whose check has passed.
-pub fn Passed.checked_again(take self) -> Passed {
-  if edit @comebacks.last() is some(latest) { latest.has_passed = true }
-  self
+// Notes a redo that's about to write.
+pub fn CanceledRename.redone_at(self, now: Moment) -> Passed {
+  comeback = Comeback { canceled_at: @canceled_at, redone_at: now }
+  Passed { ..@passed, comebacks: @passed.comebacks + [comeback] }
 }
 
 // How the rename stood when a file was saved. It's `unchecked` in a redo that never passed its
 // check.
 type Stage = not_made | in_place | unchecked | canceled
 
-fn stage_of(source: Source, redo: Redo) -> Stage {
+fn stage_of(source: Source, canceled: CanceledRename) -> Stage {
   saved_at = source.stat.modified.moment()
-  if redo.canceled_at is some(canceled_at) and saved_at >= canceled_at { return :canceled }
-  if redo.passed.comebacks.last_where(each => each.canceled_at <= saved_at) is some(comeback) {
+  if saved_at >= canceled.canceled_at { return :canceled }
+  if canceled.passed.comebacks.last_where(each => each.canceled_at <= saved_at) is some(comeback) {
     if saved_at < comeback.redone_at { return :canceled }
     return if comeback.has_passed { :in_place } else { :unchecked }
   }
 
-  if saved_at < redo.passed.began_at - disk_clock.coarsest_tick { :not_made } else { :in_place }
+  if saved_at < canceled.passed.began_at - disk_clock.coarsest_tick { :not_made } else { :in_place }
 }
 
 // A redo that didn't pass its check hasn't taken the cancel back.
-pub fn was_saved_since_cancel(source: Source, redo: Redo) -> Bool {
-  stage_of(source, redo) is :canceled | :unchecked
+pub fn was_saved_since_cancel(source: Source, canceled: CanceledRename) -> Bool {
+  stage_of(source, canceled) is :canceled | :unchecked
 }
 
 // If so, a new name in the file means what was renamed, as it does in what the check builds.
-pub fn was_saved_while_in_place(source: Source, redo: Redo) -> Bool {
-  stage_of(source, redo) is :in_place | :unchecked
+pub fn was_saved_while_in_place(source: Source, canceled: CanceledRename) -> Bool {
+  stage_of(source, canceled) is :in_place | :unchecked
 }
 
 pub fn was_saved_since_rename(source: Source, passed: Passed) -> Bool {

@@ -7,7 +7,7 @@ import io
 import system
 import tasks
 import ./disk_clock
-import ./history { Passed, Redo, Undo }
+import ./history { CanceledRename, History, Passed, RedoPlan, Undo }
 import ./plan { Change }
 import ./project { state_folder }
 import ./rescues { Rescue, Rescues }
@@ -28,11 +28,22 @@ const earlier = ".spoken-rename/earlier"
 // cancel a later run.
 const request = ".spoken-rename/cancel"
 
-// `changes` are what a cancel would undo. Only a rename that has passed its check has a `redo`, and
-// since that's in the record, it lasts just as long as the undo does.
-pub data Record { changes: List<Change>, redo: Redo? = none }
+// `changes` are what a cancel would undo. Only a rename that has passed its check has a `history`,
+// and since that's in the record, the chance to redo lasts just as long as the undo does.
+pub data Record { changes: List<Change>, history: History? = none }
 
-pub Record is Bytes { is_saved = true }
+pub Record is Bytes {
+  is_saved = true
+  history as "redo"
+}
+
+// After a cancel, all that's left to undo is what it left alone.
+pub fn Record.into_canceled(take self) -> CanceledRename? {
+  Record { changes, history } = take self
+  History { passed, standing } = try take history
+  :canceled(canceled_at, restored) = take standing else return none
+  CanceledRename { passed, canceled_at, restored, left_alone: changes }
+}
 
 pub data DamagedRecord {}
 
@@ -45,13 +56,13 @@ spec fn is_record_of(saved: [u8], changes: [Change]) -> Bool {
 }
 
 // Only one process at a time has the project's Journal. `held` is the record of an unfinished run,
-// if this process has saved one, and `redo` goes into each that it saves. `has_written` stays set
-// even if the file is restored.
+// if this process has saved one, and `history` goes into each that it saves. `has_written` stays
+// set even if the file is restored.
 pub type Journal {
   pub readonly root: io.Folder,
   lock: io.Lock,
   held: List<u8>? = none,
-  redo: Redo? = none,
+  history: History? = none,
   rescued: Rescues,
   pub readonly has_written: Bool = false,
 }
@@ -173,11 +184,11 @@ fn Journal.record(edit self, changes: [Change]) {
     any io.Folder.save(_, path, saved, _, is_durable) returned _ {
       path == unfinished
         and is_durable
-        and bytes.try_decode<Record>(saved) == Record { changes, redo: @redo }
+        and bytes.try_decode<Record>(saved) == Record { changes, history: @history }
     }
   }
 
-  encoded = bytes.encode(Record { changes, redo: @redo })
+  encoded = bytes.encode(Record { changes, history: @history })
   @root.save(unfinished, encoded)
   @held = encoded
 }
@@ -268,19 +279,19 @@ pub fn Journal.write(edit self, changes: [Change]) -> Bool {
   true
 }
 
-// Writes the `restored` changes, as `write` does.
-pub fn Journal.write_again(edit self, redo: Redo) -> Bool {
-  claim before Journal.write(_, changes) { changes == redo.restored }
+// Writes a redo's changes, as `write` does.
+pub fn Journal.write_again(edit self, passed: Passed, redo: RedoPlan) -> Bool {
+  claim before Journal.write(_, changes) { changes == redo.to_write }
   claim Journal.write.calls.size == 1
   claim if succeeds {
     last Journal.write(_, changes) returned is_whole
       and is_whole == result
-      and changes == redo.restored
+      and changes == redo.to_write
   }
 
   started = Clock.now()
-  @redo = redo
-  is_whole = @write(redo.restored)
+  @history = History { passed, standing: :redoing(redo) }
+  is_whole = @write(redo.to_write)
   disk_clock.catch_up(@root, unfinished, started)
   is_whole
 }
@@ -316,7 +327,7 @@ pub fn Journal.finish_checked(edit self, changes: [Change], passed: Passed) {
   claim before Journal.record(_, kept) { kept == changes }
 
   @renew()
-  @redo = Redo { passed }
+  @history = History.checked(passed)
   @record(changes)
   @finish()
 }
@@ -407,7 +418,8 @@ pub fn Journal.undo(edit self) -> Undone {
 
   // An undo doesn't make a rename one that can be redone.
   claim before Journal.record(journal, _) {
-    last Journal.recorded returned some(record) and (journal.redo is none) == (record.redo is none)
+    last Journal.recorded returned some(record)
+      and (journal.history is none) == (record.history is none)
   }
 
   // A file only leaves the record once it's back.
@@ -456,8 +468,8 @@ fn Journal.restore_all(edit self) -> Undone {
 
 // Replaces the record that has been undone with one for the next cancel, or for a redo.
 fn Journal.finish_undone(edit self, record: Record, found: Undo) {
-  @redo = record.redo.map(before => before.after_undo(record.changes, found))
-  @record(found.left_alone + (record.redo?.waiting else []))
-  if @redo?.canceled_at is some(moment) { disk_clock.catch_up(@root, unfinished, moment) }
+  @history = record.history.map(before => before.after_undo(record.changes, found))
+  @record(found.left_alone + (record.history?.left_alone_by_redo() else []))
+  if @history?.standing is some(:canceled(at, _)) { disk_clock.catch_up(@root, unfinished, at) }
   @finish()
 }

@@ -93,7 +93,9 @@ test "an undo that can't update its record still says what it left alone" {
   expect journal.is_unfinished()
 }
 
-fn saved_redo() -> Redo? { bytes.try_decode<Record>(io.read(finished))?.redo }
+fn saved_record() -> Record { Record.decode(io.read(finished)) }
+
+fn restored_for_redo() -> List<Change>? { saved_record().into_canceled()?.restored }
 
 test "an undo only remembers what it restored if the rename had passed its check" {
   var journal = new_journal()
@@ -103,12 +105,12 @@ test "an undo only remembers what it restored if the rename had passed its check
 
   io.save("src/c", "mine")
   expect journal.undo().left_alone == ["src/c"]
-  expect saved_redo()?.restored == if has_passed { some(copy changes[..2]) } else { none }
+  expect restored_for_redo() == if has_passed { some(copy changes[..2]) } else { none }
 
   io.save("src/c", "new")
   for _ in 0..2 {
     _ = journal.undo()
-    expect saved_redo()?.restored == if has_passed { some(changes) } else { none }
+    expect restored_for_redo() == if has_passed { some(changes) } else { none }
   }
 }
 
@@ -132,7 +134,7 @@ test "if the disk rounds times down, no save after a cancel or a redo is dated b
   began = Clock.now()
   expect tasks.cancel_when(
     () => if is_redo {
-      journal.write_again(Redo { passed: passed(), restored: changes })
+      journal.write_again(passed(), RedoPlan { to_write: changes })
     } else {
       journal.undo().is_complete()
     },
@@ -150,5 +152,5 @@ test "an older record can be undone, but isn't taken to have passed" {
   for change in changes { Fs.files[change.path] = change.after }
   io.save(finished, bytes.encode(OldRecord { changes }))
   expect journal.undo() == Undone { restored: ["a", "src/b", "src/c"] }
-  expect saved_redo() is none
+  expect saved_record().history is none
 }

@@ -7,7 +7,7 @@ import ./collisions { Collision }
 import ./config { Config, Helper }
 import ./dictation { Rename }
 import ./encoded
-import ./history { Passed, Redo }
+import ./history { CanceledRename, Passed, RedoPlan }
 import ./leftovers { Leftover }
 import ./lines
 import ./plan { Blocks, Change }
@@ -92,32 +92,38 @@ fn has_gained(old_names: [Names], change: Change, source: Source, helpers: [Help
 // The other files in which a redo would leave an old name that's been saved since the cancel. `own`
 // are the paths of the rename's files.
 fn find_strays(
-  redo: Redo,
+  canceled: CanceledRename,
   own: Set<Text>,
   old_names: [Names],
   helpers: [Helper],
   sources: Sources,
 ) -> List<Text> {
-  proved require are_listed(old_names, redo.passed, helpers)
+  proved require are_listed(old_names, canceled.passed, helpers)
   claim every path, source in sources {
-    if history.was_saved_since_cancel(source, redo) and has_old_name(source, redo.passed, helpers) {
+    if history.was_saved_since_cancel(source, canceled)
+        and has_old_name(source, canceled.passed, helpers) {
       own.has(path) or result.has(path)
     }
   }
 
   var strays = List<Text>()
   for path, source in sources {
-    if own.has(path) or not history.was_saved_since_cancel(source, redo) { continue }
+    if own.has(path) or not history.was_saved_since_cancel(source, canceled) { continue }
     if not find_old_names(old_names, source.bytes, source, helpers).is_empty() { strays.push(path) }
   }
 
   strays
 }
 
-fn find_collision(redo: Redo, own: Set<Text>, helpers: [Helper], sources: Sources) -> Collision? {
-  new_names = styles.names_of(redo.passed.new_names)
+fn find_collision(
+  canceled: CanceledRename,
+  own: Set<Text>,
+  helpers: [Helper],
+  sources: Sources,
+) -> Collision? {
+  new_names = styles.names_of(canceled.passed.new_names)
   for path, source in sources {
-    if own.has(path) or history.was_saved_while_in_place(source, redo) { continue }
+    if own.has(path) or history.was_saved_while_in_place(source, canceled) { continue }
     firsts = source.helpers.flat_map(at => {
       searches.in_language(new_names, source.bytes, helpers[at]).map((_, starts) => starts[0])
     })
@@ -130,83 +136,86 @@ fn find_collision(redo: Redo, own: Set<Text>, helpers: [Helper], sources: Source
 }
 
 // The change is one of those that the canceled rename made.
-pub spec fn is_part(change: Change, redo: Redo, left_alone: [Change]) -> Bool {
-  redo.restored.has(change) or left_alone.has(change)
+pub spec fn is_part(change: Change, canceled: CanceledRename) -> Bool {
+  canceled.restored.has(change) or canceled.left_alone.has(change)
 }
 
-// Returns the changes to write as `restored`, the files that still have the rename as `waiting`,
-// and this redo as the last comeback. `left_alone` are the changes that the cancel couldn't undo.
+// Fails with an Obstacle if the rename can't be put back.
 pub fn prepare(
   root: io.Folder,
   helpers: [Helper],
-  redo: Redo,
-  left_alone: [Change],
+  canceled: CanceledRename,
   sources: Sources,
-) -> Redo {
+) -> RedoPlan {
   // Nothing is made up, and no file of the rename is forgotten.
   claim if succeeds {
-    every change in result.restored { is_part(change, redo, left_alone) }
+    every change in result.to_write { is_part(change, canceled) }
   }
 
   claim if succeeds {
-    every change in redo.restored + left_alone {
-      result.restored.has(change) or result.waiting.has(change)
+    every change in canceled.restored + canceled.left_alone {
+      result.to_write.has(change) or result.left_alone.has(change)
     }
   }
 
   // A file that the cancel restored is only passed over if it has the rename's bytes already.
   claim if succeeds {
-    every change in redo.restored {
-      result.restored.has(change) or project.holds(_, change.path, change.after) returned true
+    every change in canceled.restored {
+      result.to_write.has(change) or project.holds(_, change.path, change.after) returned true
     }
   }
 
-  claim if succeeds { leaves_no_old_name(helpers, redo, left_alone, sources) }
+  claim if succeeds { leaves_no_old_name(helpers, canceled, sources) }
 
-  var ready = Redo { passed: redo.passed }, changed = List<Text>()
-  for change in redo.restored {
+  var ready = RedoPlan {}, changed = List<Text>()
+  for change in canceled.restored {
     if project.holds(root, change.path, change.before) {
-      ready.restored.push(change)
+      ready.to_write.push(change)
     } else if project.holds(root, change.path, change.after) {
-      ready.waiting.push(change)
+      ready.left_alone.push(change)
     } else {
       changed.push(change.path)
     }
   }
 
-  old_names = list_old_names(redo.passed, helpers)
-  for change in left_alone {
+  old_names = list_old_names(canceled.passed, helpers)
+  for change in canceled.left_alone {
     if project.holds(root, change.path, change.before) {
-      ready.restored.push(change)
+      ready.to_write.push(change)
     } else if sources.get(change.path) is some(source)
         and has_gained(old_names, change, source, helpers) {
       changed.push(change.path)
     } else {
-      ready.waiting.push(change)
+      ready.left_alone.push(change)
     }
   }
 
-  own = Set.of(redo.restored.map(change => change.path) + left_alone.map(change => change.path))
-  strays = find_strays(redo, own, old_names, helpers, sources)
+  own = Set.of(
+    canceled.restored.map(change => change.path) + canceled.left_alone.map(change => change.path)
+  )
+  strays = find_strays(canceled, own, old_names, helpers, sources)
   if not (changed.is_empty() and strays.is_empty()) { fail Obstacle.changed(changed + strays) }
-  if find_collision(redo, own, helpers, sources) is some(collision) {
+  if find_collision(canceled, own, helpers, sources) is some(collision) {
     fail Obstacle.collides(collision)
   }
 
-  canceled_at = redo.canceled_at else panic("only a canceled rename is redone")
-  ready.passed = ready.passed.with_comeback(canceled_at, Clock.now())
   ready
 }
 
 // The relatives that the rename's own summary may not have counted, since their files have been
 // saved since it began.
-pub fn find_leftovers(settings: Config, ready: Redo, sources: Sources) -> List<Leftover> {
-  written = Set.of(ready.restored.map(change => change.path[..]))
+pub fn find_leftovers(
+  settings: Config,
+  passed: Passed,
+  ready: RedoPlan,
+  sources: Sources,
+) -> List<Leftover> {
+  written = Set.of(ready.to_write.map(change => change.path[..]))
   saved = sources.filter((path, source) => {
-    history.was_saved_since_rename(source, ready.passed) and not written.has(path)
+    history.was_saved_since_rename(source, passed) and not written.has(path)
   })
 
-  related = relatives.find(settings.helpers, ready.passed.renames, saved)
+  related = relatives.find(settings.helpers, passed.renames, saved)
   unedited = answers.gather([], saved, relatives.locate(related, settings.helpers, saved))
-  leftovers.find(ready.passed.renames, settings.helpers, unedited, Blocks())
+  leftovers.find(passed.renames, settings.helpers, unedited, Blocks())
 }

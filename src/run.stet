@@ -7,7 +7,7 @@ import ./built_in
 import ./config { Config }
 import ./dictation { Rename }
 import ./helpers { HelperFailed }
-import ./history { Redo }
+import ./history { CanceledRename }
 import ./journal { Journal, notes_writes }
 import ./leftovers { Leftover }
 import ./plan { Change, Plan }
@@ -238,24 +238,17 @@ pub fn attempt(edit journal: Journal, settings: Config, renames: [Rename]) -> Do
 
 pub data Redone { file_count: Size = 0, left: List<Leftover> = [], unsettled: List<Text> = [] }
 
-// If this fails, the caller has to undo it. `left_alone` are the changes that the cancel couldn't
-// undo.
-pub fn put_back(
-  edit journal: Journal,
-  settings: Config,
-  redo: Redo,
-  left_alone: [Change],
-) -> Redone {
+// If this fails, the caller has to undo it.
+pub fn put_back(edit journal: Journal, settings: Config, canceled: CanceledRename) -> Redone {
   claim before Journal.write(_, changes) {
-    not programs.run_check called
-      and every change in changes { redoing.is_part(change, redo, left_alone) }
+    not programs.run_check called and every change in changes { redoing.is_part(change, canceled) }
   }
 
   // It doesn't go ahead past an old name that was saved after the cancel.
   claim before Journal.write(_, _) {
     last project.scan(_, rules) returned sources
       and rules == settings
-      and redoing.leaves_no_old_name(settings.helpers, redo, left_alone, sources)
+      and redoing.leaves_no_old_name(settings.helpers, canceled, sources)
   }
 
   // It's only done once all that was prepared has been written, and the check has passed.
@@ -263,7 +256,7 @@ pub fn put_back(
     programs.has_passed(settings.check)
       and last redoing.prepare returned ready
       and last Journal.write(_, written) returned true
-      and written == ready.restored
+      and written == ready.to_write
       and written.size == result.file_count
   }
 
@@ -272,13 +265,14 @@ pub fn put_back(
   claim Journal.undo never called
 
   sources = project.scan(journal.root, settings)
-  ready = redoing.prepare(journal.root, settings.helpers, redo, left_alone, sources)
-  if ready.restored.is_empty() { return Redone {} }
+  ready = redoing.prepare(journal.root, settings.helpers, canceled, sources)
+  if ready.to_write.is_empty() { return Redone {} }
 
-  left = redoing.find_leftovers(settings, ready, sources)
+  passed = canceled.redone_at(Clock.now())
+  left = redoing.find_leftovers(settings, passed, ready, sources)
   unedited = answers.gather([], sources, Map())
-  if not journal.write_again(ready) { fail ChangedWhileWriting {} }
-  unsettled = check(journal.root, settings, unedited, ready.restored)
-  journal.finish_checked(ready.restored + ready.waiting, ready.passed.checked_again())
-  Redone { file_count: ready.restored.size, left, unsettled }
+  if not journal.write_again(passed, ready) { fail ChangedWhileWriting {} }
+  unsettled = check(journal.root, settings, unedited, ready.to_write)
+  journal.finish_checked(ready.to_write + ready.left_alone, passed)
+  Redone { file_count: ready.to_write.size, left, unsettled }
 }

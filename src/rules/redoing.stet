@@ -30,17 +30,15 @@ spec fn has_old_name(source: Source, passed: Passed, helpers: [Helper]) -> Bool 
 // No file that was saved after the cancel has an old name, unless it's one of the rename's.
 pub spec fn leaves_no_old_name(
   helpers: [Helper],
-  redo: Redo,
-  left_alone: [Change],
+  canceled: CanceledRename,
   sources: Sources,
 ) -> Bool {
   opaque
 
   every path, source in sources {
-    if redo.canceled_at is some(canceled_at)
-        and source.stat.modified.moment() >= canceled_at
-        and has_old_name(source, redo.passed, helpers) {
-      any change in redo.restored + left_alone { change.path == path }
+    if source.stat.modified.moment() >= canceled.canceled_at
+        and has_old_name(source, canceled.passed, helpers) {
+      any change in canceled.restored + canceled.left_alone { change.path == path }
     }
   }
 }
