@@ -132,9 +132,10 @@ fn log_leftovers(left: [Leftover], renames: [Rename]) {
   }
 }
 
-// A rename without "everywhere" is meant to leave its relatives.
-fn is_expected(left: [Leftover], renames: [Rename]) -> Bool {
-  not left.any(leftover => renames[leftover.rename].is_everywhere)
+// For a run that has come to its end.
+fn report_done(done: run.Done, renames: [Rename], take sentences: List<Text>) -> Report {
+  log_leftovers(done.left, renames)
+  Report { ending: if done.needs_a_look(renames) { :needs_a_look } else { :done }, sentences }
 }
 
 // Puts a run's failure into words.
@@ -161,46 +162,57 @@ inline fn or_stop<T>(
 
 // Undoes a run that has stopped.
 fn take_back(edit journal: Journal, stop: Report) -> Report {
-  undone = undo(edit journal, summary.nothing_changed)
+  of_undo = undo(edit journal, summary.nothing_changed)
   Report {
-    ending: if undone.ending is :done { stop.ending } else { undone.ending },
-    sentences: stop.sentences + undone.sentences,
+    ending: if of_undo.ending is :done { stop.ending } else { of_undo.ending },
+    sentences: stop.sentences + of_undo.sentences,
   }
 }
 
-// If this fails, the caller has to undo it.
-fn attempt(edit journal: Journal, settings: Config, renames: [Rename]) -> Report {
+// Makes an attempt while it listens for "cancel", and undoes the attempt if that stops. Also
+// returns whether it was canceled.
+inline fn run_or_undo(
+  edit journal: Journal,
+  edit input: io.Reader,
+  root: io.Folder,
+  attempt: concurrent fn(edit Journal) -> Report fails Report,
+) -> (Report, Bool) {
+  report = tasks.cancel_when_with(
+    edit input,
+    () => attempt(edit journal),
+    reader => listening.wait_for_cancel(edit reader, root),
+  ) catch stop {
+    return (take_back(edit journal, stop), stop.ending is :canceled)
+  }
+
+  (report, false)
+}
+
+fn attempt_rename(edit journal: Journal, settings: Config, renames: [Rename]) -> Report {
   claim if succeeds and result.tells_success() { programs.has_passed(settings.check) }
   claim if succeeds {
     run.undoes_writes(result.tells_success()) and run.undos_were_complete()
   }
 
   claim if succeeds {
-    last run.attempt returned ended
+    last run.rename returned ended
       and summary.tells_leftovers(result.sentences, renames, ended.left)
   }
 
   claim if fails Report(stop) { not stop.tells_success() }
   claim notes_writes(old journal.has_written, journal.has_written)
 
-  done = or_stop(settings, () => run.attempt(edit journal, settings, renames))
-  log_leftovers(done.left, renames)
-  Report {
-    ending: if done.plan.blocks.is_empty()
-        and is_expected(done.left, renames)
-        and done.not_text.is_empty()
-        and done.unsettled.is_empty() {
-      :done
-    } else {
-      :needs_a_look
-    },
-    sentences: summary.of_run(
+  done = or_stop(settings, () => run.rename(edit journal, settings, renames))
+  report_done(
+    done,
+    renames,
+    summary.of_run(
       renames, done.plan.blocks, done.plan.changes.size, done.unsettled, done.not_text, done.left,
     ),
-  }
+  )
 }
 
-spec fn was_canceled() -> Bool { attempt failed Report { ending: :canceled, .. } }
+spec fn was_canceled() -> Bool { attempt_rename failed Report { ending: :canceled, .. } }
 
 fn rename(said: Str, edit input: io.Reader) -> Report {
   // Whatever was written is undone, unless the user is told that the rename is done. Then it stays.
@@ -232,23 +244,20 @@ fn rename(said: Str, edit input: io.Reader) -> Report {
     fail with_rescues(edit journal, Report { ..refused, sentences })
   }
 
-  var is_canceled = false
-  var report = tasks.cancel_when_with(
+  (report, is_canceled) = run_or_undo(
+    edit journal,
     edit input,
-    () => attempt(edit journal, settings, renames),
-    reader => listening.wait_for_cancel(edit reader, root),
-  ) catch stop {
-    is_canceled = stop.ending is :canceled
-    take_back(edit journal, stop)
-  }
+    root,
+    held => attempt_rename(edit held, settings, renames),
+  )
 
   if is_canceled or journal.has_written {
     journal.drop_earlier()
-  } else {
-    report = withdraw(edit journal, report)
+    return with_rescues(edit journal, report)
   }
 
-  with_rescues(edit journal, report)
+  withdrawn = withdraw(edit journal, report)
+  with_rescues(edit journal, withdrawn)
 }
 
 // Ends a run that has written no file and wasn't canceled.
@@ -273,28 +282,23 @@ fn withdraw(edit journal: Journal, report: Report) -> Report {
   Report { ..report, sentences }
 }
 
-// If this fails, the caller has to undo it.
-fn put_back(edit journal: Journal, settings: Config, last_rename: CanceledRename) -> Report {
+fn attempt_redo(edit journal: Journal, settings: Config, last_rename: CanceledRename) -> Report {
   claim if succeeds and result.tells_success() { programs.has_passed(settings.check) }
   claim if succeeds { run.undoes_writes(result.tells_success()) }
   claim if succeeds and result.tells_success() {
-    last run.put_back returned ended
+    last run.redo returned ended
       and summary.tells_leftovers(result.sentences, last_rename.passed.renames, ended.left)
   }
 
   claim if fails Report(stop) { not stop.tells_success() }
 
-  done = or_stop(settings, () => run.put_back(edit journal, settings, last_rename))
+  done = or_stop(settings, () => run.redo(edit journal, settings, last_rename))
   renames = last_rename.passed.renames
-  log_leftovers(done.left, renames)
-  Report {
-    ending: if is_expected(done.left, renames) and done.unsettled.is_empty() {
-      :done
-    } else {
-      :needs_a_look
-    },
-    sentences: summary.of_redo(renames, done.file_count, done.unsettled, done.left),
-  }
+  report_done(
+    done,
+    renames,
+    summary.of_redo(renames, done.plan.changes.size, done.unsettled, done.left),
+  )
 }
 
 fn redo(edit input: io.Reader) -> Report {
@@ -331,13 +335,12 @@ fn redo(edit input: io.Reader) -> Report {
     sentences: [summary.nothing_to_redo],
   })
 
-  report = tasks.cancel_when_with(
+  (report, _) = run_or_undo(
+    edit journal,
     edit input,
-    () => put_back(edit journal, settings, last_rename),
-    reader => listening.wait_for_cancel(edit reader, root),
-  ) catch stop {
-    take_back(edit journal, stop)
-  }
+    root,
+    held => attempt_redo(edit held, settings, last_rename),
+  )
 
   with_rescues(edit journal, report)
 }
@@ -353,8 +356,8 @@ fn cancel() -> Report {
   var journal = Journal.open(open_project(), 0s) catch io.Error { reason: :busy, .. } {
     // The run undoes itself, but the files that it leaves alone are named here too.
     var taken = Journal.take_over(open_project())
-    undone = undo(edit taken, "Its files are as they were.")
-    report = Report { ..undone, sentences: ["Canceled the running rename."] + undone.sentences }
+    of_undo = undo(edit taken, "Its files are as they were.")
+    report = Report { ..of_undo, sentences: ["Canceled the running rename."] + of_undo.sentences }
     return with_rescues(edit taken, report)
   }
 

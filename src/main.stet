@@ -14,9 +14,9 @@ import ./swapping
 // So the claims on these functions cover every file that's replaced.
 claim never uses swapping.replace_if_unchanged except [Journal.replace, Journal.restore]
 claim never uses Journal.replace except [Journal.write]
-claim never uses Journal.write except [run.attempt, run.put_back]
-claim never uses run.attempt except [commands.rename]
-claim never uses run.put_back except [commands.redo]
+claim never uses Journal.write except [run.rename, run.redo]
+claim never uses run.rename except [commands.rename]
+claim never uses run.redo except [commands.redo]
 claim never uses Journal.restore except [Journal.undo]
 
 // Nothing else can shorten the undo record, or give it up.
@@ -28,8 +28,8 @@ claim never uses Journal.withdraw except [commands.rename]
 claim never uses Journal.drop_earlier except [commands.rename]
 
 // Nothing else can save a record which says that its rename has passed the check.
-claim never uses Journal.finish_checked except [run.attempt, run.put_back]
-claim never uses Journal.write_again except [run.put_back]
+claim never uses Journal.finish_checked except [run.rename, run.redo]
+claim never uses Journal.write_again except [run.redo]
 
 // Nothing else can bring an earlier run's record within reach.
 claim never uses Journal.reach_earlier except [commands.cancel]

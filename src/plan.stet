@@ -26,7 +26,7 @@ pub type Blocks = Map<Size, Block>
 
 pub data Change is Bytes { path: Text, before: List<u8>, after: List<u8> }
 
-pub data Plan { blocks: Blocks, changes: List<Change> }
+pub data Plan { blocks: Blocks = Map(), changes: List<Change> = [] }
 
 fn all_ids(renames: [Rename]) -> Set<Size> {
   claim every id: Size { result.has(id) == (id < renames.size) }

@@ -1,4 +1,4 @@
-// One run: asks the helpers, writes the changes, and runs the check.
+// One run, which is a rename or a redo: works out the changes, writes them, and runs the check.
 import io
 import system
 import tasks
@@ -21,8 +21,19 @@ import ./summary
 const pause_before_asking_again = 1s
 
 // `not_text` are the files that keep an old name because they aren't text. `unsettled` are those
-// that changed during the check, so they may have an old name again.
-pub data Done { plan: Plan, left: List<Leftover>, not_text: List<Text>, unsettled: List<Text> = [] }
+// that changed during the check, so they may have an old name again. A redo's plan blocks nothing.
+pub data Done {
+  plan: Plan,
+  left: List<Leftover> = [],
+  not_text: List<Text> = [],
+  unsettled: List<Text> = [],
+}
+
+// A rename without "everywhere" is meant to leave its relatives.
+pub fn Done.needs_a_look(self, renames: [Rename]) -> Bool {
+  not (@plan.blocks.is_empty() and @not_text.is_empty() and @unsettled.is_empty())
+    or @left.any(leftover => renames[leftover.rename].is_everywhere)
+}
 
 pub data ChangedWhileWriting {}
 pub data Canceled {}
@@ -197,7 +208,7 @@ fn check(root: io.Folder, settings: Config, answers: Answers, written: [Change])
 }
 
 // If this fails, the caller has to undo it.
-pub fn attempt(edit journal: Journal, settings: Config, renames: [Rename]) -> Done {
+pub fn rename(edit journal: Journal, settings: Config, renames: [Rename]) -> Done {
   // A run that changes files is only done once the check has passed.
   claim if succeeds and not result.plan.changes.is_empty() {
     last programs.run_check(command) returned _ and command == settings.check
@@ -236,10 +247,8 @@ pub fn attempt(edit journal: Journal, settings: Config, renames: [Rename]) -> Do
   Done { plan: made, left, not_text, unsettled }
 }
 
-pub data Redone { file_count: Size = 0, left: List<Leftover> = [], unsettled: List<Text> = [] }
-
 // If this fails, the caller has to undo it.
-pub fn put_back(edit journal: Journal, settings: Config, canceled: CanceledRename) -> Redone {
+pub fn redo(edit journal: Journal, settings: Config, canceled: CanceledRename) -> Done {
   claim before Journal.write(_, changes) {
     not programs.run_check called and every change in changes { redoing.is_part(change, canceled) }
   }
@@ -252,21 +261,21 @@ pub fn put_back(edit journal: Journal, settings: Config, canceled: CanceledRenam
   }
 
   // It's only done once all that was prepared has been written, and the check has passed.
-  claim if succeeds and result.file_count != 0 {
+  claim if succeeds and not result.plan.changes.is_empty() {
     programs.has_passed(settings.check)
       and last redoing.prepare returned ready
       and last Journal.write(_, written) returned true
       and written == ready.to_write
-      and written.size == result.file_count
+      and written == result.plan.changes
   }
 
-  claim if succeeds { undoes_writes(result.file_count != 0) }
+  claim if succeeds { undoes_writes(not result.plan.changes.is_empty()) }
   claim before Journal.finish_checked(_, kept, _) { may_finish(kept, settings) }
   claim Journal.undo never called
 
   sources = project.scan(journal.root, settings)
   ready = redoing.prepare(journal.root, settings.helpers, canceled, sources)
-  if ready.to_write.is_empty() { return Redone {} }
+  if ready.to_write.is_empty() { return Done { plan: Plan {} } }
 
   passed = canceled.redone_at(Clock.now())
   left = redoing.find_leftovers(settings, passed, ready, sources)
@@ -274,5 +283,5 @@ pub fn put_back(edit journal: Journal, settings: Config, canceled: CanceledRenam
   if not journal.write_again(passed, ready) { fail ChangedWhileWriting {} }
   unsettled = check(journal.root, settings, unedited, ready.to_write)
   journal.finish_checked(ready.to_write + ready.left_alone, passed)
-  Redone { file_count: ready.to_write.size, left, unsettled }
+  Done { plan: Plan { changes: ready.to_write }, left, unsettled }
 }
