@@ -59,16 +59,24 @@ pub spec fn are_gathered(answers: Answers, replies: [Reply]) -> Bool {
   }
 }
 
-pub fn gather(replies: [Reply], take sources: Sources, located: Map<Text, Sightings>) -> Answers {
+// An answer with no edits for each of the sources.
+pub fn unedited(take sources: Sources, located: Map<Text, Sightings>) -> Answers {
   claim every path: Text { result.get(path)?.source == (old sources).get(path) }
-  claim are_gathered(result, replies)
+  claim every _, answer in result { answer.edits.is_empty() and answer.collisions.is_empty() }
 
   var answers = Answers()
   for path, source in take sources {
     answers[path] = Answer { source, sightings: located.get(path) else [] }
   }
 
-  for reply in replies { add_reply(edit answers, reply) }
+  answers
+}
 
+pub fn gather(replies: [Reply], take sources: Sources, located: Map<Text, Sightings>) -> Answers {
+  claim every path: Text { result.get(path)?.source == (old sources).get(path) }
+  claim are_gathered(result, replies)
+
+  var answers = unedited(sources, located)
+  for reply in replies { add_reply(edit answers, reply) }
   answers
 }

@@ -467,7 +467,7 @@ fn Journal.restore_all(edit self) -> Undone {
 }
 
 // Replaces the record that has been undone with one for the next cancel, or for a redo.
-fn Journal.finish_undone(edit self, record: Record, found: Undo) {
+fn Journal.finish_undone(edit self, record: Record, take found: Undo) {
   @history = record.history.map(before => before.after_undo(record.changes, found))
   @record(found.left_alone + (record.history?.left_alone_by_redo() else []))
   if @history?.standing is some(:canceled(at, _)) { disk_clock.catch_up(@root, unfinished, at) }

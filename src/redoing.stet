@@ -216,6 +216,8 @@ pub fn find_leftovers(
   })
 
   related = relatives.find(settings.helpers, passed.renames, saved)
-  unedited = answers.gather([], saved, relatives.locate(related, settings.helpers, saved))
+
+  // A redo doesn't write these files, so it leaves what a rename would that had no edits for them.
+  unedited = answers.unedited(saved, relatives.locate(related, settings.helpers, saved))
   leftovers.find(passed.renames, settings.helpers, unedited, Blocks())
 }

@@ -38,17 +38,20 @@ pub fn Done.needs_a_look(self, renames: [Rename]) -> Bool {
 pub data ChangedWhileWriting {}
 pub data Canceled {}
 
-// Compares the project with what the run left there.
+// The bytes of each of the project's files, by its path.
+type Contents = Map<Str, [u8]>
+
+// Compares the project with what the run left there, which is what it read but for its changes.
 fn find_unsettled(
   root: io.Folder,
   settings: Config,
-  answers: Answers,
+  as_read: Contents,
   changes: [Change],
 ) -> List<Text> {
   written = Map.of(changes, change => (change.path[..], change.after[..]))
   var unsettled = List<Text>()
   for path, source in project.scan(root, settings) {
-    expected = written.get(path) else answers.get(path)?.source.bytes[..]
+    expected = written.get(path) else as_read.get(path)
     if expected != source.bytes[..] { unsettled.push(path) }
   }
 
@@ -193,10 +196,10 @@ fn plan_and_write(
 }
 
 // Returns the files that changed during the check.
-fn check(root: io.Folder, settings: Config, answers: Answers, written: [Change]) -> List<Text> {
+fn check(root: io.Folder, settings: Config, as_read: Contents, written: [Change]) -> List<Text> {
   Log.line("Checking.")
   programs.run_check(settings.check)
-  unsettled = find_unsettled(root, settings, answers, written)
+  unsettled = find_unsettled(root, settings, as_read, written)
   if not tasks.yield_now() { fail Canceled {} }
   if unsettled.size > summary.max_listed {
     for path in unsettled {
@@ -242,7 +245,8 @@ pub fn rename(edit journal: Journal, settings: Config, renames: [Rename]) -> Don
   if made.changes.is_empty() { return Done { plan: made, left, not_text } }
 
   passed = redoing.describe(renames, made.blocks, settings.helpers, answers, began_at)
-  unsettled = check(journal.root, settings, answers, made.changes)
+  as_read = Map.of_pairs(answers.map((path, answer) => (path[..], answer.source.bytes[..])))
+  unsettled = check(journal.root, settings, as_read, made.changes)
   journal.finish_checked(made.changes, passed)
   Done { plan: made, left, not_text, unsettled }
 }
@@ -279,9 +283,9 @@ pub fn redo(edit journal: Journal, settings: Config, canceled: CanceledRename) -
 
   passed = canceled.redone_at(Clock.now())
   left = redoing.find_leftovers(settings, passed, ready, sources)
-  unedited = answers.gather([], sources, Map())
   if not journal.write_again(passed, ready) { fail ChangedWhileWriting {} }
-  unsettled = check(journal.root, settings, unedited, ready.to_write)
+  as_read = Map.of_pairs(sources.map((path, source) => (path[..], source.bytes[..])))
+  unsettled = check(journal.root, settings, as_read, ready.to_write)
   journal.finish_checked(ready.to_write + ready.left_alone, passed)
   Done { plan: Plan { changes: ready.to_write }, left, unsettled }
 }
