@@ -71,6 +71,14 @@ fn edited_spellings(
 
   old_names = styles.names_of(spellings.map(spelling => spelling.from))
   places = searches.in_language(old_names, answer.source.bytes, helper)
+  prove every spelling in spellings {
+    every change in own {
+      if is_at(change, spelling.from, helper, answer) {
+        places.get(spelling.from.bytes) is some(starts)
+          and reaches_any(change, starts, spelling.from.size)
+      }
+    }
+  }
 
   // Most edits begin where their name does, which spares a search of them all for each spelling.
   edited = Set.of(own.map(change => change.start))
@@ -212,6 +220,10 @@ fn find_taken(
   before = answer.source.bytes
   after = after_others(id, going, answer)
   found = answer.source.helpers.map(at => searches.in_language(names, after, helpers[at]))
+  prove every name in names {
+    found.any(places => places.has(name)) == is_in(name, after, answer, helpers)
+  }
+
   for name in names {
     if not found.any(places => places.has(name)) { continue }
     start = first_place(name, before, answer, helpers) else return :same_new_name(file)

@@ -439,7 +439,9 @@ fn Journal.restore_all(edit self) -> Undone {
   record = @recorded() else return Undone {}
 
   var undone = Undone {}, found = Undo { started_at, was_interrupted }
-  for change in record.changes {
+  for at, change in record.changes {
+    invariant undone.accounts_for(record.changes[..at])
+
     outcome = @restore(change) catch e {
       undone.stuck.push(Stuck { path: change.path, reason: e.reason })
       continue
