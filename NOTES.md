@@ -3,8 +3,8 @@
 ## Rules that must always hold
 1. Canceling gives me back every touched file byte for byte, even after a crash.
 2. My own changes are never overwritten, by a rename or by a cancel. The summary names a file that a
-   cancel leaves alone, and tells me if a save of mine is set aside. The one exception is a disk that
-   can't swap files, where a run goes ahead all the same, as README.md's limits say.
+   cancel leaves alone, and tells me if a save of mine is set aside. The one exception is a disk
+   that can't swap files, where a run goes ahead all the same, as README.md's limits say.
 3. A rename happens everywhere that the helpers said, or nowhere.
 4. Identical edits are applied once, and overlapping edits that disagree block their rename.
 5. Nothing outside the helpers' edits changes, and an edit only lands on the text it was made for.
@@ -22,8 +22,8 @@
 12. A relative that I except is never among that rename's spellings.
 13. The built-in helper never changes the data after `;base64,`.
 14. Rename, cancel and redo, in a row, leave every file byte for byte as the rename alone did.
-15. A redo never goes ahead while an old name stands in a file that I last saved after the cancel and
-    that isn't the rename's.
+15. A redo never goes ahead while an old name stands in a file that I last saved after the cancel
+    and that isn't the rename's.
 
 ## Other rules
 
