@@ -211,9 +211,6 @@ fn find_in_one_pass(text: [u8], names: Names, hyphens: Hyphens) -> Places {
   for start, byte in text {
     // Every name that begins before here has been found.
     invariant are_places(found, text, names, hyphens, start)
-    invariant every _, starts in found {
-      every earlier in starts { earlier <= start }
-    }
 
     for tried, size in sizes[byte] {
       invariant are_places(found, text, names, hyphens, start)
