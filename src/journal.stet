@@ -39,6 +39,17 @@ pub Record is Bytes {
 
 // After a cancel, all that's left to undo is what it left alone.
 pub fn Record.into_canceled(take self) -> CanceledRename? {
+  claim if old @history is some(known) and known.standing is :canceled(at, restored) {
+    result == CanceledRename {
+      passed: known.passed,
+      canceled_at: at,
+      restored,
+      left_alone: old @changes,
+    }
+  } else {
+    result is none
+  }
+
   Record { changes, history } = take self
   History { passed, standing } = try take history
   :canceled(canceled_at, restored) = take standing else return none
